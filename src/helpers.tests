@@ -1,0 +1,25 @@
+import ./pattern { Page, Pattern }
+
+// Reads a pattern that's drawn in binary, with an x for each wildcard, as in "10x1".
+pub fn drawn(bits: Str) -> Pattern {
+  Pattern { first: binary(bits.replace("x", "0")), last: binary(bits.replace("x", "1")) }
+}
+
+fn binary(digits: Str) -> Page {
+  u64(digits.parse_digits(2) else panic("not a drawn pattern"))
+}
+
+// Makes a pattern within the first 256 pages from any two generated bytes.
+pub fn small_pattern(ends: (u8, u8)) -> Pattern {
+  Pattern { first: ends.0 & ends.1, last: ends.0 | ends.1 }
+}
+
+// Says whether the startup code would avoid an address, going by the two numbers that are printed.
+pub fn is_masked(patterns: [Pattern], address: u64) -> Bool {
+  patterns.any(pattern => address & pattern.mask() == pattern.address())
+}
+
+// Lists the pages below `end` that are masked, by trying each in turn.
+pub fn masked_pages(patterns: [Pattern], end: Size = 256) -> List<Page> {
+  List.filled_by(end, page => Page(page)).filter(page => is_masked(patterns, page * 4096))
+}
