@@ -1,0 +1,52 @@
+// Counts the pages that overlapping patterns cover, without visiting the pages.
+import ./pattern { Page, Pattern, all_pages }
+
+// A number of pages, or the number of the page that follows the last one in memory.
+pub type PageCount = Int where 0 <= it <= all_pages
+
+// A pattern that's within this many bits of covering a region is removed by halving the region.
+const max_bits_to_halve = 2
+
+// Counts the pages below `end` that any of the patterns covers.
+pub fn lost_pages(patterns: [Pattern], end: PageCount) -> PageCount {
+  var total: PageCount = 0
+  for i, pattern in patterns { total += pages_outside(pattern, patterns[..i], end) }
+  total
+}
+
+// Counts the pattern's pages that are below `end`.
+pub fn pages_below(pattern: Pattern, end: PageCount) -> PageCount {
+  if Int(pattern.last) < end { return pattern.page_count() }
+  if Int(pattern.first) >= end { return 0 }
+
+  // Split at the highest wildcard, only one half can have pages on both sides of the end.
+  (low, high) = pattern.halves(pattern.wildcards().bit_width() - 1)
+  pages_below(low, end) + pages_below(high, end)
+}
+
+// Counts the region's pages below `end` that none of the others covers.
+//
+// No method is quick on every input, so this chooses between two. Halving the region suits a few
+// wide patterns, and inclusion and exclusion suits narrow ones, which seldom overlap each other.
+fn pages_outside(region: Pattern, others: [Pattern], end: PageCount) -> PageCount {
+  near = others.filter(other => other.overlaps(region))
+  widest = near.min_by(other => cutting_bits(region, other).count_ones())
+    else return pages_below(region, end)
+
+  cuts = cutting_bits(region, widest)
+  if cuts == 0 { return 0 }
+  if cuts.count_ones() <= max_bits_to_halve {
+    (low, high) = region.halves(cuts.trailing_zeros())
+    return pages_outside(low, near, end) + pages_outside(high, near, end)
+  }
+
+  var total = pages_below(region, end)
+  for i, other in near {
+    total -= pages_outside(region.intersection(other), near[..i], end)
+  }
+
+  total
+}
+
+// Returns the bits that are wildcards in the region and fixed in the other pattern.
+fn cutting_bits(region: Pattern, other: Pattern) -> Page { region.wildcards() & ~other.wildcards() }
