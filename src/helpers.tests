@@ -1,3 +1,4 @@
+import ./essential { PageRange }
 import ./pattern { Page, Pattern }
 
 // Reads a pattern that's drawn in binary, with an x for each wildcard, as in "10x1".
@@ -22,4 +23,9 @@ pub fn is_masked(patterns: [Pattern], address: u64) -> Bool {
 // Lists the pages below `end` that are masked, by trying each in turn.
 pub fn masked_pages(patterns: [Pattern], end: Size = 256) -> List<Page> {
   List.filled_by(end, page => Page(page)).filter(page => is_masked(patterns, page * 4096))
+}
+
+// Makes a range of up to 8 pages from any two generated bytes.
+pub fn small_range(shape: (u8, u8)) -> PageRange {
+  PageRange { first: shape.0, last: u64(shape.0) + shape.1 % 8 }
 }

@@ -65,3 +65,23 @@ pub fn Pattern.halves(self, bit: PageBit) -> (Pattern, Pattern) {
   flag = u64(1) << bit
   (Pattern { first: @first, last: @last & ~flag }, Pattern { first: @first | flag, last: @last })
 }
+
+// Returns the lowest of the pattern's pages that isn't below `start`.
+pub fn Pattern.first_from(self, start: Page) -> Page? {
+  claim if result is some(next) { @has(next) and next >= start }
+  claim every page: u64 {
+    if @has(page) and page >= start { result is some(next) and next <= page }
+  }
+
+  if start > @last { return none }
+  wrong_bits = (start ^ @first) & ~@wildcards()
+  if wrong_bits == 0 { return start }
+
+  // The highest wrong bit decides. From there down, the answer has the first page's bits.
+  low_bits = u64.max_value() >> wrong_bits.leading_zeros()
+  if @first & wrong_bits > start & wrong_bits { return (start & ~low_bits) | @first }
+
+  // That bit has to drop to 0, so the wildcards above it count up by one. Setting all the other
+  // bits lets the carry run through them.
+  (((start | low_bits | ~@wildcards()) + 1) & @wildcards()) | @first
+}

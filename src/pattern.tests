@@ -26,3 +26,8 @@ test "patterns overlap unless a fixed bit differs" {
 }
 
 expect drawn("x1x").halves(2) == (drawn("01x"), drawn("11x"))
+
+test "the next page is the one that a scan finds" (ends: (u8, u8), start: u8) {
+  pattern = small_pattern(ends)
+  expect pattern.first_from(start) == masked_pages([pattern]).filter(page => page >= start).min()
+}

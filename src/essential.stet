@@ -1,0 +1,43 @@
+// The pages that no pattern may cover.
+import ./pattern { Page, Pattern }
+
+// A run of pages, which includes both of its ends.
+pub data PageRange { first: Page, last: Page } where first <= last
+
+pub fn PageRange.has(self, page: u64) -> Bool { @first <= page <= @last }
+
+pub fn PageRange.overlaps(self, pattern: Pattern) -> Bool {
+  claim every page: u64 {
+    if @has(page) and pattern.has(page) { result }
+  }
+
+  pattern.first_from(@first) is some(next) and next <= @last
+}
+
+// The ranges are in order, with a gap between each and the next.
+pub type Essential { ranges: List<PageRange> }
+
+pub fn Essential.new(marked: [PageRange]) -> Essential {
+  var ranges = List<PageRange>()
+  for range in marked.sorted_by(range => range.first) {
+    if ranges.last() is some(previous) and range.first <= previous.last + 1 {
+      ranges[ranges.size - 1] = PageRange { ..previous, last: max(previous.last, range.last) }
+    } else {
+      ranges.push(range)
+    }
+  }
+
+  Essential { ranges }
+}
+
+// Says whether the pattern is clear of every essential page. It skips by turns to the next range
+// and to the pattern's next page, so it's quick if there are few of either.
+pub fn Essential.allows(self, pattern: Pattern) -> Bool {
+  var page = pattern.first, at = 0
+  loop {
+    at += @ranges[at..].partition_point(range => range.last < page)
+    range = @ranges.get(at) else return true
+    page = pattern.first_from(max(page, range.first)) else return true
+    if page <= range.last { return false }
+  }
+}
