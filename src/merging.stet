@@ -1,0 +1,99 @@
+// Greedy merging: always join the two patterns whose merge adds the fewest pages.
+import parallel
+import ./essential { Essential }
+import ./pattern { Page, Pattern }
+
+// Each block of memory keeps at least this many patterns, so that costly merges are put off until
+// the whole picture is known. The time per failing page is proportional to it.
+const min_kept = 32
+
+// Blocks with fewer failing pages than this aren't worth handing to another core.
+const min_parallel_pages = 4096
+
+// Covers the pages, which have to be sorted and distinct, with at most `limit` patterns. Returns
+// none if essential pages stop it from merging that far.
+pub fn condense(pages: [Page], limit: Size, essential: Essential) -> List<Pattern>? {
+  kept = try condense_block(pages, max(limit, min_kept), essential)
+  patterns = merge_down(kept, limit, essential)
+  if patterns.size <= limit { patterns } else { none }
+}
+
+// Comparing every pair of a million pages would take too long, so this condenses each half of an
+// aligned block of memory, and then merges the two results.
+fn condense_block(pages: [Page], limit: Size, essential: Essential) -> List<Pattern>? {
+  if pages.size <= min_kept { return pages.map(Pattern.only) }
+
+  top_bit = (pages[0] ^ pages[pages.size - 1]).bit_width() - 1
+  middle = pages.partition_point(page => (page >> top_bit) & 1 == 0)
+  (low, high) = if pages.size < min_parallel_pages {
+    (
+      condense_block(pages[..middle], limit, essential),
+      condense_block(pages[middle..], limit, essential),
+    )
+  } else {
+    parallel.both_complete(
+      () => condense_block(pages[..middle], limit, essential),
+      () => condense_block(pages[middle..], limit, essential),
+    )
+  }
+
+  patterns = merge_down((try low) + (try high), limit, essential)
+  if patterns.size <= limit { patterns } else { none }
+}
+
+// Merges until at most `limit` patterns are left, and then for as long as that adds no page. More
+// are left if every merge would cover an essential page.
+pub simd fn merge_down(
+  take patterns: List<Pattern>,
+  limit: Size,
+  essential: Essential,
+) -> List<Pattern> {
+  var offers = List.filled(patterns.size, Offer {})
+  while offers.find_min_by(offer => offer.cost) is some(at) {
+    cost = offers[at].cost
+    if cost == impossible or (cost > 0 and patterns.size <= limit) { break }
+    partner = offers[at].partner else {
+      offers[at] = best_offer(patterns, at, essential)
+      continue
+    }
+
+    patterns[at] = patterns[at].merged(patterns[partner])
+    offers[at] = Offer {}
+    _ = patterns.swap_remove(partner)
+    _ = offers.swap_remove(partner)
+    for edit offer in offers {
+      if offer.partner == at or offer.partner == partner {
+        offer.partner = none
+      } else if offer.partner == patterns.size {
+        offer.partner = partner  // The last pattern has moved into the gap.
+      }
+    }
+  }
+
+  patterns
+}
+
+// A pattern's cheapest merge. An offer whose partner has changed keeps its cost as a lower bound,
+// and is only worked out again once that's the lowest of all.
+data Offer { cost: Int = 0, partner: Size? = none }
+
+const impossible = Int.max_value()
+
+inline fn best_offer(patterns: [Pattern], at: Size, essential: Essential) -> Offer {
+  own = patterns[at]
+  var best = Offer { cost: impossible }
+  for partner, other in patterns {
+    cost = added_pages(own, other)
+    if cost < best.cost and partner != at and essential.allows(own.merged(other)) {
+      best = Offer { cost, partner }
+    }
+  }
+
+  best
+}
+
+// Counts the pages that the merge of two patterns covers, and neither does alone.
+inline fn added_pages(a: Pattern, b: Pattern) -> Int {
+  in_both = if a.overlaps(b) { a.intersection(b).page_count() } else { 0 }
+  a.merged(b).page_count() - a.page_count() - b.page_count() + in_both
+}
