@@ -1,0 +1,58 @@
+// Turns a request into a set of patterns. The heuristics only propose a set, which is checked here.
+import ./counting { PageCount }
+import ./essential { Essential, PageRange }
+import ./merging
+import ./pattern { Page, Pattern, page_of }
+
+pub type PatternLimit = Size where it >= 1, "must be at least 1"
+
+pub data Request {
+  failures: List<u64>,  // These are addresses, in any order.
+  essential: List<PageRange> = [],
+  max_patterns: PatternLimit,
+  last_address: u64 = u64.max_value(),
+}
+
+pub data Plan { patterns: List<Pattern>, failing_pages: Size, lost_pages: PageCount }
+
+pub type NoPlan =
+  | past_the_end(address: u64)
+  | essential_page_fails(address: u64)
+  | not_found  // A set may still exist.
+
+pub fn make(request: Request) -> Plan {
+  claim if succeeds { is_safe(request, result.patterns) }
+
+  if request.failures.first_where(address => address > request.last_address) is some(address) {
+    fail NoPlan.past_the_end(address)
+  }
+
+  essential = Essential(request.essential)
+  for address in request.failures {
+    if not essential.allows(Pattern.only(page_of(address))) {
+      fail NoPlan.essential_page_fails(address)
+    }
+  }
+
+  pages = distinct_pages(request.failures)
+  end = Int(page_of(request.last_address)) + 1
+  var patterns = merging.condense(pages, request.max_patterns, essential) else fail NoPlan.not_found
+  patterns.sort_by(pattern => (pattern.first, pattern.last))
+  if not is_safe(request, patterns) { panic("the patterns that were found break a rule") }
+
+  Plan { patterns, failing_pages: pages.size, lost_pages: counting.lost_pages(patterns, end) }
+}
+
+// This reads the request as it was given, and not the sorted copies that the heuristics work on.
+fn is_safe(request: Request, patterns: [Pattern]) -> Bool {
+  patterns.size <= request.max_patterns
+    and request.failures.all(address => patterns.any(pattern => pattern.has(page_of(address))))
+    and patterns.all(pattern => not request.essential.any(range => range.overlaps(pattern)))
+}
+
+fn distinct_pages(addresses: [u64]) -> List<Page> {
+  var pages = addresses.map(page_of)
+  pages.sort()
+  pages.dedup()
+  pages
+}

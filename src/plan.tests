@@ -1,0 +1,55 @@
+import ./helpers { drawn, is_masked, masked_pages, small_range }
+
+const second_page = PageRange { first: 1, last: 1 }
+
+test "no failures need no patterns" {
+  expect make(Request { failures: [], max_patterns: 1 })
+    == Plan { patterns: [], failing_pages: 0, lost_pages: 0 }
+}
+
+test "failures may be repeated, out of order, or in the same page" {
+  expect make(Request { failures: [0x3008, 0x0fff, 0x3008, 0x3000], max_patterns: 1 })
+    == Plan { patterns: [drawn("xx")], failing_pages: 2, lost_pages: 4 }
+}
+
+test "the two ends of the address space merge into all of it" {
+  expect make(Request { failures: [0, u64.max_value()], max_patterns: 1 }).lost_pages == 1 << 52
+}
+
+test "each kind of refusal has its own reason" {
+  request = Request { failures: [0x0000, 0x3000], essential: [second_page], max_patterns: 1 }
+  expect make(request) fails :not_found
+  expect make(Request { ..request, max_patterns: 2 }).lost_pages == 2
+  expect make(Request { ..request, failures: [0x1fff] }) fails :essential_page_fails(0x1fff)
+  expect make(Request { ..request, last_address: 0x2fff }) fails :past_the_end(0x3000)
+}
+
+test "the check rejects a set that breaks any one rule" {
+  request = Request { failures: [0x0000, 0x3000], essential: [second_page], max_patterns: 2 }
+  expect is_safe(request, [drawn("00"), drawn("1x")])
+  expect not is_safe(request, [drawn("00"), drawn("10")])
+  expect not is_safe(request, [drawn("00"), drawn("10"), drawn("11")])
+  expect not is_safe(request, [drawn("00"), drawn("x1")])
+}
+
+test "a plan keeps the rules, and one is found if each failing page can have a pattern" (
+  places: List<(u8, u8)>,
+  shapes: List<(u8, u8)>,
+  limit: u8,
+) {
+  essential = shapes.map(small_range)
+  failures = places
+    .filter(((page, _)) => not essential.any(range => range.has(page)))
+    .map(((page, offset)) => u64(page) * 4096 + u64(offset) * 16)
+  max_patterns = Int(limit) % 8 + 1
+  last_address = failures.max() else 0
+  plan = make(Request { failures, essential, max_patterns, last_address }) catch :not_found {
+    expect not essential.is_empty() and distinct_pages(failures).size > max_patterns
+    return
+  }
+
+  expect failures.all(address => is_masked(plan.patterns, address))
+  expect plan.patterns.size <= max_patterns
+  expect not masked_pages(plan.patterns, 512).any(page => essential.any(range => range.has(page)))
+  expect plan.lost_pages == masked_pages(plan.patterns, Int(last_address / 4096) + 1).size
+}
