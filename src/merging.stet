@@ -12,7 +12,7 @@ const min_parallel_pages = 4096
 
 // Covers the pages, which have to be sorted and distinct, with at most `limit` patterns. Returns
 // none if essential pages stop it from merging that far.
-pub fn condense(pages: [Page], limit: Size, essential: Essential) -> List<Pattern>? {
+pub fn condense(pages: [Page], limit: Int, essential: Essential) -> List<Pattern>? {
   kept = try condense_block(pages, max(limit, min_kept), essential)
   patterns = merge_down(kept, limit, essential)
   if patterns.size <= limit { patterns } else { none }
@@ -20,7 +20,7 @@ pub fn condense(pages: [Page], limit: Size, essential: Essential) -> List<Patter
 
 // Comparing every pair of a million pages would take too long, so this condenses each half of an
 // aligned block of memory, and then merges the two results.
-fn condense_block(pages: [Page], limit: Size, essential: Essential) -> List<Pattern>? {
+fn condense_block(pages: [Page], limit: Int, essential: Essential) -> List<Pattern>? {
   if pages.size <= min_kept { return pages.map(Pattern.only) }
 
   top_bit = (pages[0] ^ pages[pages.size - 1]).bit_width() - 1
@@ -45,7 +45,7 @@ fn condense_block(pages: [Page], limit: Size, essential: Essential) -> List<Patt
 // are left if every merge would cover an essential page.
 pub simd fn merge_down(
   take patterns: List<Pattern>,
-  limit: Size,
+  limit: Int,
   essential: Essential,
 ) -> List<Pattern> {
   var offers = List.filled(patterns.size, Offer {})

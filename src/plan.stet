@@ -4,7 +4,7 @@ import ./essential { Essential, PageRange }
 import ./merging
 import ./pattern { Page, Pattern, page_of }
 
-pub type PatternLimit = Size where it >= 1, "must be at least 1"
+pub type PatternLimit = Int where it >= 1
 
 pub data Request {
   failures: List<u64>,  // These are addresses, in any order.
