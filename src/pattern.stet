@@ -41,6 +41,10 @@ pub fn Pattern.merged(self, other: Pattern) -> Pattern {
   Pattern { first: @first & other.first, last: @last | other.last }
 }
 
+pub fn Pattern.widened(self, wildcards: Page) -> Pattern {
+  Pattern { first: @first & ~wildcards, last: @last | wildcards }
+}
+
 pub fn Pattern.overlaps(self, other: Pattern) -> Bool {
   claim every page: u64 {
     if @has(page) and other.has(page) { result }
