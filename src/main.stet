@@ -17,6 +17,7 @@ data Options {
   essential: List<Text>,  // an address, or FIRST-LAST, whose pages no pattern may cover
   essential_file: List<cli.File>,  // a file of essential addresses or ranges, one to a line
   last_address: Text?,  // the last address in memory, so that no page past it counts as lost
+  effort: u32 = 100,  // how long to search for a better set; 0 only merges
 }
 
 Options is cli.Cli {
@@ -55,7 +56,13 @@ fn read_request(options: Options) -> Request {
     failures.push(parsing.address(entry) else fail not_an_address("line {number}"))
   })
 
-  Request { failures, essential, max_patterns: options.patterns, last_address }
+  Request {
+    failures,
+    essential,
+    max_patterns: options.patterns,
+    last_address,
+    effort: options.effort,
+  }
 }
 
 fn read_essential(options: Options) -> List<PageRange> {

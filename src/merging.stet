@@ -97,3 +97,32 @@ inline fn added_pages(a: Pattern, b: Pattern) -> Int {
   in_both = if a.overlaps(b) { a.intersection(b).page_count() } else { 0 }
   a.merged(b).page_count() - a.page_count() - b.page_count() + in_both
 }
+
+// Covers one more page, with a new pattern if the limit has room, or else by growing the one that
+// gains the fewest pages. Returns the pattern's position, or none if essential pages block them
+// all.
+pub simd fn absorb(
+  edit patterns: List<Pattern>,
+  page: Page,
+  limit: Int,
+  essential: Essential,
+) -> Size? {
+  if patterns.find_where(pattern => pattern.has(page)) is some(at) { return at }
+
+  single = Pattern.only(page)
+  if patterns.size < limit {
+    patterns.push(single)
+    return patterns.size - 1
+  }
+
+  var best = Offer { cost: impossible }
+  for partner, pattern in patterns {
+    grown = pattern.merged(single)
+    cost = grown.page_count() - pattern.page_count()
+    if cost < best.cost and essential.allows(grown) { best = Offer { cost, partner } }
+  }
+
+  chosen = try best.partner
+  patterns[chosen] = patterns[chosen].merged(single)
+  chosen
+}

@@ -1,8 +1,8 @@
 // Turns a request into a set of patterns. The heuristics only propose a set, which is checked here.
 import ./counting { PageCount }
 import ./essential { Essential, PageRange }
-import ./merging
 import ./pattern { Page, Pattern, page_of }
+import ./search { Goal }
 
 pub type PatternLimit = Int where it >= 1
 
@@ -11,6 +11,7 @@ pub data Request {
   essential: List<PageRange> = [],
   max_patterns: PatternLimit,
   last_address: u64 = u64.max_value(),
+  effort: u32 = 0,
 }
 
 pub data Plan { patterns: List<Pattern>, failing_pages: Size, lost_pages: PageCount }
@@ -36,7 +37,8 @@ pub fn make(request: Request) -> Plan {
 
   pages = distinct_pages(request.failures)
   end = Int(page_of(request.last_address)) + 1
-  var patterns = merging.condense(pages, request.max_patterns, essential) else fail NoPlan.not_found
+  goal = Goal { pages, essential, limit: request.max_patterns, end }
+  var patterns = search.find(goal, request.effort) else fail NoPlan.not_found
   patterns.sort_by(pattern => (pattern.first, pattern.last))
   if not is_safe(request, patterns) { panic("the patterns that were found break a rule") }
 

@@ -2,7 +2,7 @@
 //
 // It's stored by columns, with a bit set for each bit of the page number. Finding a pattern's
 // members then takes one AND for each fixed bit and each 64 pages.
-import ./pattern { Page, Pattern, page_bits }
+import ./pattern { Page, PageBit, Pattern, page_bits }
 
 const word_count = 32
 pub const capacity = 64 * word_count
@@ -44,7 +44,7 @@ pub simd fn Subset.select(self, rank: Size) -> Position {
 }
 
 // Returns the position of the set bit that has `rank` others below it.
-pub fn select_bit(word: u64, rank: Size) -> Int {
+fn select_bit(word: u64, rank: Size) -> Int {
   require rank < word.count_ones()
 
   var rest = word
@@ -124,6 +124,29 @@ pub simd fn Sample.enclose(self, subset: Subset, within: Pattern) -> Pattern? {
   })
 
   found.widened(wildcards)
+}
+
+// Splits the subset by one of `within`'s wildcards, and encloses each part. Returns none if either
+// is empty.
+pub simd fn Sample.enclose_halves(
+  self,
+  subset: Subset,
+  within: Pattern,
+  bit: PageBit,
+) -> (Pattern, Pattern)? {
+  (zeros, ones) = @divide(subset, bit)
+  (low, high) = within.halves(bit)
+  (try @enclose(zeros, low), try @enclose(ones, high))
+}
+
+// Returns the subset's pages in which the bit is 0, and those in which it's 1.
+pub inline fn Sample.divide(self, subset: Subset, bit: PageBit) -> (Subset, Subset) {
+  (subset.without(@columns[bit]), subset.shared(@columns[bit]))
+}
+
+// Counts the subset's pages in which the bit is 1.
+pub simd fn Sample.count_ones(self, subset: Subset, bit: PageBit) -> Size {
+  subset.shared(@columns[bit]).count()
 }
 
 inline fn Sample.first_in_word(self, subset: Subset, k: Int) -> Pattern {

@@ -1,0 +1,132 @@
+// Improves the greedy answer by simulated annealing.
+//
+// The moves only look at a sample of the failing pages, so they cost the same however many there
+// are. After each round, the result is tried on every page, and some that it missed join the
+// sample. That's how a lone failure among a million is found.
+import parallel
+import random { Rng }
+import ./counting { PageCount }
+import ./cover { Cover, Move, Problem }
+import ./essential { Essential }
+import ./merging
+import ./pattern { Page, Pattern }
+import ./sample { Sample, capacity }
+
+// The number of independent searches is fixed, so that every computer gives the same answer.
+const chain_count = 4
+const round_count = 32
+const added_per_round = 48
+const first_sample_size = capacity - round_count * added_per_round
+
+// Half of the chains start afresh this often, which helps most when there are few patterns.
+const rounds_per_restart = 4
+
+// Rounds take turns with these. Each is about how much a move may add to the loss, as a share of an
+// average pattern's.
+const temperatures = [0.3, 0.1, 0.03, 0.003]
+
+// The pages are sorted and distinct, and none is essential.
+pub data Goal { pages: [Page], essential: read Essential, limit: Int, end: PageCount }
+
+// These patterns cover every failing page.
+data Solution { patterns: List<Pattern>, lost: PageCount }
+
+// Returns the best set that it finds. The time is proportional to `effort`, and at 0 it only
+// merges.
+pub fn find(goal: Goal, effort: u32) -> List<Pattern>? {
+  merged = merging.condense(goal.pages, goal.limit, goal.essential)
+  start = merged.map(patterns => goal.solution(patterns))
+  is_best_possible = goal.limit == 1 or start?.lost == goal.pages.size
+  if effort == 0 or is_best_possible { return merged }
+
+  results = parallel.filled_by(chain_count, chain => goal.run_chain(chain, start, effort))
+  best = try results.filter_map(found => found).min_by(found => (found.lost, found.patterns.size))
+
+  // The moves use every pattern that they may, so join those that gain nothing by being apart.
+  merging.merge_down(best.patterns, goal.limit, goal.essential)
+}
+
+fn Goal.solution(self, take patterns: List<Pattern>) -> Solution {
+  Solution { lost: counting.lost_pages(patterns, @end), patterns }
+}
+
+fn Goal.run_chain(self, chain: Size, start: Solution?, effort: u32) -> Solution? {
+  var rng = random.new(chain)
+  is_sampled = @pages.size > capacity
+  var sample = if is_sampled {
+    Sample(rng.sample(@pages, first_sample_size))
+  } else {
+    Sample(@pages)
+  }
+
+  var best = start, patterns: List<Pattern> = start?.patterns else []
+  for round in 0..round_count {
+    if chain % 2 == 1 and round % rounds_per_restart == 0 { patterns.clear() }
+    problem = Problem { sample, essential: @essential, limit: @limit }
+    temperature = temperatures[round % temperatures.size] / F64(@limit)
+    patterns = @anneal(problem, patterns, temperature, Int(effort) * 20, edit rng)
+
+    missed = @pages.filter(page => not patterns.any(pattern => pattern.has(page)))
+    if @completed(copy patterns, missed) is some(found) {
+      if found.lost < (best?.lost else Int.max_value()) { best = found }
+    }
+
+    if is_sampled {
+      for page in rng.sample(missed, min(missed.size, added_per_round)) { sample.add(page) }
+    }
+  }
+
+  best
+}
+
+// Grows the patterns over the pages that they miss. Returns none if essential pages prevent that.
+fn Goal.completed(self, take patterns: List<Pattern>, missed: [Page]) -> Solution? {
+  for page in missed {
+    _ = try merging.absorb(edit patterns, page, @limit, @essential)
+  }
+
+  @solution(patterns)
+}
+
+// Covering the sample comes first, so the fields' order matters.
+data Score { uncovered: Size, lost: PageCount }
+
+Score is Ordered
+
+// Makes random moves while the temperature falls to 0, and returns the best set that it saw.
+fn Goal.anneal(
+  self,
+  problem: Problem,
+  start: [Pattern],
+  temperature: F64,
+  steps: Int,
+  edit rng: Rng,
+) -> List<Pattern> {
+  var current = Cover(problem, start, edit rng), score = @score(current, problem.sample)
+  var best = current.patterns(), best_score = score
+  for step in 0..steps {
+    var next = copy current
+    next.apply(Move.all[rng.below(Move.all.size)], problem, edit rng)
+    next_score = @score(next, problem.sample)
+    cooled = temperature * F64(steps - step) / F64(steps)
+    if not is_accepted(next_score, score, cooled, edit rng) { continue }
+
+    (current, score) = (next, next_score)
+    if score <= best_score { (best, best_score) = (current.patterns(), score) }
+  }
+
+  best
+}
+
+fn Goal.score(self, cover: Cover, sample: Sample) -> Score {
+  Score {
+    uncovered: cover.uncovered(sample).count(),
+    lost: counting.lost_pages(cover.patterns(), @end),
+  }
+}
+
+fn is_accepted(next: Score, current: Score, temperature: F64, edit rng: Rng) -> Bool {
+  if next.uncovered != current.uncovered { return next.uncovered < current.uncovered }
+  tolerance = temperature * -(1.0 - rng.float()).ln()
+  F64(next.lost) <= F64(current.lost) * (1.0 + tolerance)
+}

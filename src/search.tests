@@ -1,0 +1,58 @@
+import ./essential { PageRange }
+import ./helpers { drawn, masked_pages }
+import ./pattern { all_pages }
+
+// The plain version tries every way to share out the pages, which are below 64, among 3 patterns.
+fn least_loss(pages: [Page], essential_pages: [Page]) -> Int? {
+  covered_by_group = List.filled_by(1 << pages.size, group => {
+    var ones: u64 = 0, zeros: u64 = 0, covered: u64 = 0
+    for i, page in pages {
+      if (group >> i) & 1 == 1 { (ones, zeros) = (ones | page, zeros | ~page) }
+    }
+
+    for page in u64(0)..64 {
+      if page & ~ones == 0 and ~page & ~zeros == 0 { covered |= u64(1) << page }
+    }
+
+    covered
+  })
+
+  var losses = List<Int>()
+  everyone = covered_by_group.size - 1
+  for a in 0..=everyone {
+    for b in 0..=a {
+      if a & b != 0 { continue }
+      covered = covered_by_group[a] | covered_by_group[b] | covered_by_group[everyone - a - b]
+      if essential_pages.all(page => (covered >> page) & 1 == 0) {
+        losses.push(covered.count_ones())
+      }
+    }
+  }
+
+  losses.min()
+}
+
+test "on small cases it finds the least loss, or that there's no set" {
+  var rng = random.new(each(0..6))
+  chosen = rng.sample(List.filled_by(64, page => Page(page)), 8 + each(0, 7))
+  (pages, essential_pages) = (chosen[..8].sorted(), chosen[8..])
+  essential = Essential(essential_pages.map(page => PageRange { first: page, last: page }))
+  found = find(Goal { pages, essential, limit: 3, end: all_pages }, 1)
+  expect found.map(patterns => masked_pages(patterns).size) == least_loss(pages, essential_pages)
+}
+
+test "it finds three thin faults and a stray page, among more pages than the sample holds" {
+  faults = [
+    "0x1xx0xxx1xxx0xxxx", "xx0x1xxx0xx1xxx1xx", "1xxxx1x0xxx0xxxxx1", "011011110110110010",
+  ].map(drawn)
+  var rng = random.new(1), failing = Set<Page>()
+  for fault in faults {
+    for _ in 0..800 { failing.add(fault.first | (rng.next() & fault.wildcards())) }
+  }
+
+  (pages, essential) = (failing.keys().sorted(), Essential([]))
+  goal = Goal { pages, essential, limit: 4, end: all_pages }
+  expect pages.size > capacity
+  expect Set.of(find(goal, 0) else []) != Set.of(faults)
+  expect Set.of(find(goal, 1) else []) == Set.of(faults)
+}
