@@ -8,6 +8,7 @@ import random { Rng }
 import ./counting { PageCount }
 import ./cover { Cover, Move, Problem }
 import ./essential { Essential }
+import ./fitting
 import ./merging
 import ./pattern { Page, Pattern }
 import ./sample { Sample, capacity }
@@ -66,8 +67,9 @@ fn Goal.run_chain(self, chain: Size, start: Solution?, effort: u32) -> Solution?
     temperature = temperatures[round % temperatures.size] / F64(@limit)
     patterns = @anneal(problem, patterns, temperature, Int(effort) * 20, edit rng)
 
-    missed = @pages.filter(page => not patterns.any(pattern => pattern.has(page)))
-    if @completed(copy patterns, missed) is some(found) {
+    missed = fitting.missed_pages(@pages, patterns)
+    if fitting.grown(patterns, missed, @limit, @essential) is some(complete) {
+      found = @solution(fitting.tightened(@pages, complete))
       if found.lost < (best?.lost else Int.max_value()) { best = found }
     }
 
@@ -77,15 +79,6 @@ fn Goal.run_chain(self, chain: Size, start: Solution?, effort: u32) -> Solution?
   }
 
   best
-}
-
-// Grows the patterns over the pages that they miss. Returns none if essential pages prevent that.
-fn Goal.completed(self, take patterns: List<Pattern>, missed: [Page]) -> Solution? {
-  for page in missed {
-    _ = try merging.absorb(edit patterns, page, @limit, @essential)
-  }
-
-  @solution(patterns)
 }
 
 // Covering the sample comes first, so the fields' order matters.
