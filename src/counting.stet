@@ -7,10 +7,22 @@ pub type PageCount = Int where 0 <= it <= all_pages
 // A pattern that's within this many bits of covering a region is removed by halving the region.
 const max_bits_to_halve = 2
 
+// Visiting a region takes about as long as this many comparisons.
+const work_per_region = 16
+
 // Counts the pages below `end` that any of the patterns covers.
 pub fn lost_pages(patterns: [Pattern], end: PageCount) -> PageCount {
+  var work = 0
+  metered_lost_pages(patterns, end, edit work)
+}
+
+// Counts the same pages, and adds to `work` about how many pairs of patterns it compared.
+pub fn metered_lost_pages(patterns: [Pattern], end: PageCount, edit work: Int) -> PageCount {
   var total: PageCount = 0
-  for i, pattern in patterns { total += pages_outside(pattern, patterns[..i], end) }
+  for i, pattern in patterns {
+    total += pages_outside(pattern, patterns[..i], end, edit work)
+  }
+
   total
 }
 
@@ -28,7 +40,8 @@ pub fn pages_below(pattern: Pattern, end: PageCount) -> PageCount {
 //
 // No method is quick on every input, so this chooses between two. Halving the region suits a few
 // wide patterns, and inclusion and exclusion suits narrow ones, which seldom overlap each other.
-fn pages_outside(region: Pattern, others: [Pattern], end: PageCount) -> PageCount {
+fn pages_outside(region: Pattern, others: [Pattern], end: PageCount, edit work: Int) -> PageCount {
+  work += work_per_region + others.size
   near = others.filter(other => other.overlaps(region))
   widest = near.min_by(other => cutting_bits(region, other).count_ones())
     else return pages_below(region, end)
@@ -37,12 +50,12 @@ fn pages_outside(region: Pattern, others: [Pattern], end: PageCount) -> PageCoun
   if cuts == 0 { return 0 }
   if cuts.count_ones() <= max_bits_to_halve {
     (low, high) = region.halves(cuts.trailing_zeros())
-    return pages_outside(low, near, end) + pages_outside(high, near, end)
+    return pages_outside(low, near, end, edit work) + pages_outside(high, near, end, edit work)
   }
 
   var total = pages_below(region, end)
   for i, other in near {
-    total -= pages_outside(region.intersection(other), near[..i], end)
+    total -= pages_outside(region.intersection(other), near[..i], end, edit work)
   }
 
   total

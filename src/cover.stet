@@ -14,6 +14,9 @@ const max_refusals = 8
 
 pub data Problem { sample: read Sample, essential: read Essential, limit: Int }
 
+// Estimates a move's time, in comparisons of two patterns. The numbers come from measurements.
+pub fn Problem.work_per_move(self) -> Int { @limit * (300 + 50 * @essential.range_count().isqrt()) }
+
 // A pattern, and the sample's pages that it covers.
 data Slot { pattern: Pattern, members: Subset }
 

@@ -30,6 +30,8 @@ pub fn Essential.new(marked: [PageRange]) -> Essential {
   Essential { ranges }
 }
 
+pub fn Essential.range_count(self) -> Size { @ranges.size }
+
 // Says whether the pattern is clear of every essential page. It skips by turns to the next range
 // and to the pattern's next page, so it's quick if there are few of either.
 pub fn Essential.allows(self, pattern: Pattern) -> Bool {

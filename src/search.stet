@@ -26,6 +26,14 @@ const rounds_per_restart = 4
 // average pattern's.
 const temperatures = [0.3, 0.1, 0.03, 0.003]
 
+// Time is measured in work and not by the clock, so that runs repeat. A unit is about one
+// comparison of two patterns.
+const annealing_work_per_effort = 100_000  // This is for each round.
+
+// A chain ends early once it has done this many rounds' worth of work. That only happens with so
+// many patterns that counting or fitting them costs far more than the annealing does.
+const max_rounds_of_work = 4 * round_count
+
 // The pages are sorted and distinct, and none is essential.
 pub data Goal { pages: [Page], essential: read Essential, limit: Int, end: PageCount }
 
@@ -61,12 +69,16 @@ fn Goal.run_chain(self, chain: Size, start: Solution?, effort: u32) -> Solution?
   }
 
   var best = start, patterns: List<Pattern> = start?.patterns else []
+  var work = 0
+  budget = Int(effort) * annealing_work_per_effort
   for round in 0..round_count {
+    if work > max_rounds_of_work * budget { break }
     if chain % 2 == 1 and round % rounds_per_restart == 0 { patterns.clear() }
     problem = Problem { sample, essential: @essential, limit: @limit }
     temperature = temperatures[round % temperatures.size] / F64(@limit)
-    patterns = @anneal(problem, patterns, temperature, Int(effort) * 20, edit rng)
+    patterns = @anneal(problem, patterns, temperature, budget, edit work, edit rng)
 
+    work += @pages.size * patterns.size
     missed = fitting.missed_pages(@pages, patterns)
     if fitting.grown(patterns, missed, @limit, @essential) is some(complete) {
       found = @solution(fitting.tightened(@pages, complete))
@@ -92,16 +104,19 @@ fn Goal.anneal(
   problem: Problem,
   start: [Pattern],
   temperature: F64,
-  steps: Int,
+  budget: Int,
+  edit work: Int,
   edit rng: Rng,
 ) -> List<Pattern> {
-  var current = Cover(problem, start, edit rng), score = @score(current, problem.sample)
+  var current = Cover(problem, start, edit rng), score = @score(current, problem.sample, edit work)
   var best = current.patterns(), best_score = score
-  for step in 0..steps {
+  deadline = work + budget
+  while work < deadline {
+    cooled = temperature * F64(deadline - work) / F64(budget)
+    work += problem.work_per_move()
     var next = copy current
     next.apply(Move.all[rng.below(Move.all.size)], problem, edit rng)
-    next_score = @score(next, problem.sample)
-    cooled = temperature * F64(steps - step) / F64(steps)
+    next_score = @score(next, problem.sample, edit work)
     if not is_accepted(next_score, score, cooled, edit rng) { continue }
 
     (current, score) = (next, next_score)
@@ -111,10 +126,10 @@ fn Goal.anneal(
   best
 }
 
-fn Goal.score(self, cover: Cover, sample: Sample) -> Score {
+fn Goal.score(self, cover: Cover, sample: Sample, edit work: Int) -> Score {
   Score {
     uncovered: cover.uncovered(sample).count(),
-    lost: counting.lost_pages(cover.patterns(), @end),
+    lost: counting.metered_lost_pages(cover.patterns(), @end, edit work),
   }
 }
 

@@ -56,3 +56,12 @@ test "it finds three thin faults and a stray page, among more pages than the sam
   expect Set.of(find(goal, 0) else []) != Set.of(faults)
   expect Set.of(find(goal, 1) else []) == Set.of(faults)
 }
+
+// Pages all over the address space give wide patterns that nearly all overlap.
+test "the search ends soon even if its patterns are slow to count" {
+  var rng = random.new(1)
+  pages = List.filled_by(600, _ => Page(rng.below(all_pages))).sorted()
+  essential = Essential([])
+  expect find(Goal { pages, essential, limit: 56, end: all_pages }, 1) is some(patterns)
+    and fitting.missed_pages(pages, patterns).is_empty()
+}
