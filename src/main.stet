@@ -8,6 +8,7 @@ import ./essential { PageRange }
 import ./parsing
 import ./plan { NoPlan, PatternLimit, Request }
 import ./report
+import ./stuck
 
 // Condenses failing memory addresses into a few address and mask pairs. All addresses are
 // hexadecimal.
@@ -39,13 +40,16 @@ fn main() -> u8 {
   }
 
   found = plan.make(request) catch reason { return refuse(reason, request.max_patterns) }
-  io.write_stdout(report.text(found)) catch e { return stop(3, "the output is incomplete: {e}") }
+  stuck_bits = stuck.likely_bits(request.failures, request.last_address)
+  io.write_stdout(report.text(found, stuck_bits)) catch e {
+    return stop(3, "the output is incomplete: {e}")
+  }
 
   0
 }
 
 fn read_request(options: Options) -> Request {
-  var last_address = u64.max_value()
+  var last_address: u64? = none
   if options.last_address is some(text) {
     last_address = parsing.address(text) else fail not_an_address("--last-address")
   }

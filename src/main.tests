@@ -28,10 +28,21 @@ test "it prints the setting, the patterns and the memory lost" with scenarios {
       failing:   2 pages (8 KiB)
       good:      2 pages (8 KiB)
 
+    Likely stuck address bits: none
+
     """
   with_tool(() => {
     expect run_command("failures -n 1") == CommandResult { stdout }
     expect run_command("-n 1", input: "3ff0\n8\n") == CommandResult { stdout }
+  })
+}
+
+test "stuck bits are named, and one pattern covers their failures" with scenarios {
+  input = List.filled_by(64, i => (0x4000 * i + 0x2000 + 8 * (i * 73 % 512)).hex(1)).join("\n")
+  with_tool(() => {
+    printed = run_command("--effort 1", input: input).stdout
+    expect printed.starts_with("badmem=0x2000,0xfffffffffff03000\n")
+    expect printed.ends_with("address bits: bit 12 (fails when 0), bit 13 (fails when 1)\n")
   })
 }
 

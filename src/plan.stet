@@ -10,7 +10,7 @@ pub data Request {
   failures: List<u64>,  // These are addresses, in any order.
   essential: List<PageRange> = [],
   max_patterns: PatternLimit,
-  last_address: u64 = u64.max_value(),
+  last_address: u64? = none,
   effort: u32 = 0,
 }
 
@@ -24,7 +24,8 @@ pub type NoPlan =
 pub fn make(request: Request) -> Plan {
   claim if succeeds { is_safe(request, result.patterns) }
 
-  if request.failures.first_where(address => address > request.last_address) is some(address) {
+  last_address = request.last_address else u64.max_value()
+  if request.failures.first_where(address => address > last_address) is some(address) {
     fail NoPlan.past_the_end(address)
   }
 
@@ -36,7 +37,7 @@ pub fn make(request: Request) -> Plan {
   }
 
   pages = distinct_pages(request.failures)
-  end = Int(page_of(request.last_address)) + 1
+  end = Int(page_of(last_address)) + 1
   goal = Goal { pages, essential, limit: request.max_patterns, end }
   var patterns = search.find(goal, request.effort) else fail NoPlan.not_found
   patterns.sort_by(pattern => (pattern.first, pattern.last))

@@ -2,8 +2,9 @@
 import ./counting { PageCount }
 import ./pattern { Pattern }
 import ./plan { Plan }
+import ./stuck { StuckBit }
 
-pub fn text(plan: Plan) -> Text {
+pub fn text(plan: Plan, stuck_bits: [StuckBit]) -> Text {
   if plan.patterns.is_empty() {
     return "No failing addresses were given, so no memory is lost.\n"
   }
@@ -16,7 +17,13 @@ pub fn text(plan: Plan) -> Text {
   out.add("\nMemory lost: {amount(plan.lost_pages)}\n")
   out.add("  failing:   {amount(plan.failing_pages)}\n")
   out.add("  good:      {amount(plan.lost_pages - plan.failing_pages)}\n")
+  out.add("\nLikely stuck address bits: {stuck_list(stuck_bits)}\n")
   out
+}
+
+fn stuck_list(bits: [StuckBit]) -> Text {
+  if bits.is_empty() { return "none" }
+  bits.map(found => "bit {found.bit} (fails when {found.value})").join(", ")
 }
 
 fn boot_setting(patterns: [Pattern]) -> Text {
