@@ -36,6 +36,7 @@ test "a plan keeps the rules, and one is found if each failing page can have a p
   places: List<(u8, u8)>,
   shapes: List<(u8, u8)>,
   limit: u8,
+  searches: Bool,
 ) {
   essential = shapes.map(small_range)
   failures = places
@@ -43,7 +44,8 @@ test "a plan keeps the rules, and one is found if each failing page can have a p
     .map(((page, offset)) => u64(page) * 4096 + u64(offset) * 16)
   max_patterns = Int(limit) % 8 + 1
   last_address = failures.max() else 0
-  plan = make(Request { failures, essential, max_patterns, last_address }) catch :not_found {
+  request = Request { failures, essential, max_patterns, last_address, effort: u32(Int(searches)) }
+  plan = make(request) catch :not_found {
     expect not essential.is_empty() and distinct_pages(failures).size > max_patterns
     return
   }

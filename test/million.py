@@ -1,0 +1,68 @@
+#!/usr/bin/env python3
+"""Runs the built program on a million failures, and checks what it prints page by page."""
+import os
+import random
+import re
+import subprocess
+import time
+
+FAILURES = 1_000_000
+PAGE_BITS = 24  # 64 GiB
+rng = random.Random(1)
+
+
+def run(pages, limit, essential, end):
+    """Each essential range is a first and a last page, and `end` is the number of pages."""
+    command = [os.environ["PROGRAM"], "-n", str(limit), "--last-address", f"{end * 4096 - 1:x}"]
+    for first, last in essential:
+        command += ["-e", f"{first * 4096:x}-{last * 4096 + 4095:x}"]
+    text = "".join(f"{page * 4096 + rng.getrandbits(12):x}\n" for page in pages)
+    start = time.monotonic()
+    result = subprocess.run(command, input=text, capture_output=True, text=True, timeout=60)
+    print(f"{len(pages)} failures, {limit} patterns: {time.monotonic() - start:.1f} s")
+    return result
+
+
+def check(pages, limit, essential=(), end=1 << PAGE_BITS):
+    """Checks the printed setting against every rule, and returns the number of lost pages."""
+    result = run(pages, limit, essential, end)
+    assert result.returncode == 0, result.stderr
+    numbers = [int(n, 16) for n in re.match(r"badmem=(.*)\n", result.stdout)[1].split(",")]
+    assert len(numbers) <= 2 * limit
+
+    masked = bytearray(1 << PAGE_BITS)
+    for address, mask in zip(numbers[::2], numbers[1::2]):
+        assert mask % 4096 == 0 and address & mask == address
+        wildcards = rest = (mask ^ (2**64 - 1)) // 4096
+        while True:
+            masked[address // 4096 | rest] = 1
+            if rest == 0:
+                break
+            rest = (rest - 1) & wildcards
+
+    assert all(masked[page] for page in pages)
+    assert not any(1 in masked[first : last + 1] for first, last in essential)
+    lost = masked[:end].count(1)
+    assert f"Memory lost: {lost:,} pages" in result.stdout
+    assert f"failing:   {len(set(pages)):,} pages" in result.stdout
+    return lost
+
+
+def fault(wildcard_count, failure_count):
+    wildcards = sum(1 << bit for bit in rng.sample(range(PAGE_BITS), wildcard_count))
+    first = rng.getrandbits(PAGE_BITS) & ~wildcards
+    return [first | rng.getrandbits(PAGE_BITS) & wildcards for _ in range(failure_count)]
+
+
+# It does at least as well as the ten patterns that made the failures, even with ten to spare.
+planted = [page for _ in range(5) for page in fault(18, FAILURES // 5 - 1) + fault(0, 1)]
+assert check(planted, 10) <= 5 * 2**18 + 5
+assert check(planted, 20) <= 5 * 2**18 + 5
+
+# Failures all over 48 GiB but for its first MiB need a pattern for each of the 16 bits above that.
+end = 3 << 22
+scattered = [1 << bit for bit in range(8, PAGE_BITS)]
+scattered += rng.sample(range(256, end), FAILURES - len(scattered))
+check(scattered, 16, [(0, 255)], end)
+refused = run(scattered, 15, [(0, 255)], end)
+assert (refused.returncode, refused.stdout) == (1, "") and "found no set" in refused.stderr
