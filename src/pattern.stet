@@ -1,4 +1,5 @@
 // A pattern is a page number with some of its bits marked as wildcards.
+part proofs/pattern
 
 pub const offset_bits = 12
 pub const page_bits = 64 - offset_bits
@@ -83,6 +84,7 @@ pub fn Pattern.first_from(self, start: Page) -> Page? {
 
   // The highest wrong bit decides. From there down, the answer has the first page's bits.
   low_bits = u64.max_value() >> wrong_bits.leading_zeros()
+  proof no_page_is_skipped(self, start, wrong_bits, low_bits)
   if @first & wrong_bits > start & wrong_bits { return (start & ~low_bits) | @first }
 
   // That bit has to drop to 0, so the wildcards above it count up by one. Setting all the other

@@ -21,8 +21,26 @@ pub type NoPlan =
   | essential_page_fails(address: u64)
   | not_found  // A set may still exist.
 
+// This is the startup code's test, on the two numbers that are printed for each pattern.
+spec fn is_avoided(patterns: [Pattern], address: u64) -> Bool {
+  any pattern in patterns { address & pattern.mask() == pattern.address() }
+}
+
+spec fn is_essential(request: Request, address: u64) -> Bool {
+  any range in request.essential { range.first <= address / 4096 <= range.last }
+}
+
 pub fn make(request: Request) -> Plan {
-  claim if succeeds { is_safe(request, result.patterns) }
+  claim if succeeds { result.patterns.size <= request.max_patterns }
+  claim if succeeds {
+    every address in request.failures { is_avoided(result.patterns, address) }
+  }
+
+  claim if succeeds {
+    every address: u64 {
+      if is_essential(request, address) { not is_avoided(result.patterns, address) }
+    }
+  }
 
   last_address = request.last_address else u64.max_value()
   if request.failures.first_where(address => address > last_address) is some(address) {
