@@ -1,6 +1,8 @@
 // Counts the pages that overlapping patterns cover, without visiting the pages.
 import ./pattern { Page, Pattern, all_pages }
 
+part proofs/counting
+
 // A number of pages, or the number of the page that follows the last one in memory.
 pub type PageCount = Int where 0 <= it <= all_pages
 
@@ -10,16 +12,34 @@ const max_bits_to_halve = 2
 // Visiting a region takes about as long as this many comparisons.
 const work_per_region = 16
 
+// The meaning of the count: try every page below `end`, and add one if any pattern has it.
+pub spec fn covered_below(patterns: [Pattern], end: PageCount) -> Int {
+  if end == 0 { return 0 }
+  covered_below(patterns, end - 1) + Int(is_covered(patterns, u64(end - 1)))
+}
+
+pub spec fn is_covered(patterns: [Pattern], page: u64) -> Bool {
+  any pattern in patterns { pattern.has(page) }
+}
+
 // Counts the pages below `end` that any of the patterns covers.
 pub fn lost_pages(patterns: [Pattern], end: PageCount) -> PageCount {
+  claim result == covered_below(patterns, end)
+
   var work = 0
   metered_lost_pages(patterns, end, edit work)
 }
 
 // Counts the same pages, and adds to `work` about how many pairs of patterns it compared.
 pub fn metered_lost_pages(patterns: [Pattern], end: PageCount, edit work: Int) -> PageCount {
+  claim result == covered_below(patterns, end)
+
+  proof nothing_covers_nothing(patterns[..0], end)
   var total: PageCount = 0
   for i, pattern in patterns {
+    invariant total == covered_below(patterns[..i], end)
+
+    proof one_more_covers(patterns, i, end)
     total += pages_outside(pattern, patterns[..i], end, edit work)
   }
 
@@ -28,11 +48,16 @@ pub fn metered_lost_pages(patterns: [Pattern], end: PageCount, edit work: Int) -
 
 // Counts the pattern's pages that are below `end`.
 pub fn pages_below(pattern: Pattern, end: PageCount) -> PageCount {
+  claim result == inside(pattern, end)
+
+  proof all_are_inside(pattern, end)
+  proof none_is_inside(pattern, end)
   if Int(pattern.last) < end { return pattern.page_count() }
   if Int(pattern.first) >= end { return 0 }
 
   // Split at the highest wildcard, only one half can have pages on both sides of the end.
   (low, high) = pattern.halves(pattern.wildcards().bit_width() - 1)
+  proof inside_splits(pattern, low, high, end)
   pages_below(low, end) + pages_below(high, end)
 }
 
@@ -41,20 +66,32 @@ pub fn pages_below(pattern: Pattern, end: PageCount) -> PageCount {
 // No method is quick on every input, so this chooses between two. Halving the region suits a few
 // wide patterns, and inclusion and exclusion suits narrow ones, which seldom overlap each other.
 fn pages_outside(region: Pattern, others: [Pattern], end: PageCount, edit work: Int) -> PageCount {
+  claim result == outside(region, others, end)
+
   work += work_per_region + others.size
   near = others.filter(other => other.overlaps(region))
+  proof only_near_matter(region, others, near, end)
+  proof outside_of_none(region, near[..0], end)
   widest = near.min_by(other => cutting_bits(region, other).count_ones())
     else return pages_below(region, end)
 
   cuts = cutting_bits(region, widest)
-  if cuts == 0 { return 0 }
+  if cuts == 0 {
+    proof none_is_outside(region, near, widest, end)
+    return 0
+  }
+
   if cuts.count_ones() <= max_bits_to_halve {
     (low, high) = region.halves(cuts.trailing_zeros())
+    proof outside_splits(region, low, high, near, end)
     return pages_outside(low, near, end, edit work) + pages_outside(high, near, end, edit work)
   }
 
   var total = pages_below(region, end)
   for i, other in near {
+    invariant total == outside(region, near[..i], end)
+
+    proof one_more_removes(region, near, i, region.intersection(other), end)
     total -= pages_outside(region.intersection(other), near[..i], end, edit work)
   }
 

@@ -42,6 +42,13 @@ pub fn make(request: Request) -> Plan {
     }
   }
 
+  claim if succeeds {
+    result.lost_pages == counting.covered_below(
+      result.patterns,
+      Int((request.last_address else u64.max_value()) / 4096) + 1,
+    )
+  }
+
   last_address = request.last_address else u64.max_value()
   if request.failures.first_where(address => address > last_address) is some(address) {
     fail NoPlan.past_the_end(address)

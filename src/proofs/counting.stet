@@ -1,0 +1,146 @@
+part of counting
+
+// Counts the region's pages below `end`, one at a time.
+spec fn inside(region: Pattern, end: PageCount) -> Int {
+  if end == 0 { return 0 }
+  inside(region, end - 1) + Int(region.has(u64(end - 1)))
+}
+
+// Counts those of them that none of the others covers.
+spec fn outside(region: Pattern, others: [Pattern], end: PageCount) -> Int {
+  if end == 0 { return 0 }
+  page = u64(end - 1)
+  outside(region, others, end - 1) + Int(region.has(page) and not is_covered(others, page))
+}
+
+spec fn is_split(whole: Pattern, low: Pattern, high: Pattern) -> Bool {
+  every page: u64 {
+    Int(whole.has(page)) == Int(low.has(page)) + Int(high.has(page))
+  }
+}
+
+proof fn inside_splits(whole: Pattern, low: Pattern, high: Pattern, end: PageCount) {
+  require is_split(whole, low, high)
+  claim inside(whole, end) == inside(low, end) + inside(high, end)
+
+  if end > 0 { inside_splits(whole, low, high, end - 1) }
+}
+
+proof fn none_is_inside(region: Pattern, end: PageCount) {
+  claim if Int(region.first) >= end { inside(region, end) == 0 }
+
+  if end > 0 { none_is_inside(region, end - 1) }
+}
+
+proof fn one_is_inside(region: Pattern, end: PageCount) {
+  require region.wildcards() == 0
+  claim inside(region, end) == Int(Int(region.first) < end)
+
+  if end > 0 { one_is_inside(region, end - 1) }
+}
+
+proof fn one_bit_fewer(word: u64, fewer: u64) {
+  require word != 0, fewer == word & (word -% 1)
+  claim fewer.count_ones() == word.count_ones() - 1
+}
+
+// Each wildcard doubles the number of pages.
+proof fn all_are_inside(region: Pattern, end: PageCount) {
+  decreases region.wildcards().count_ones()
+  claim if Int(region.last) < end { inside(region, end) == region.page_count() }
+
+  if region.wildcards() == 0 {
+    one_is_inside(region, end)
+  } else {
+    bit = region.wildcards().trailing_zeros()
+    (low, high) = region.halves(bit)
+    one_bit_fewer(region.wildcards(), low.wildcards())
+    one_bit_fewer(region.wildcards(), high.wildcards())
+    inside_splits(region, low, high, end)
+    all_are_inside(low, end)
+    all_are_inside(high, end)
+  }
+}
+
+proof fn outside_splits(
+  whole: Pattern,
+  low: Pattern,
+  high: Pattern,
+  others: [Pattern],
+  end: PageCount,
+) {
+  require is_split(whole, low, high)
+  claim outside(whole, others, end) == outside(low, others, end) + outside(high, others, end)
+
+  if end > 0 { outside_splits(whole, low, high, others, end - 1) }
+}
+
+proof fn only_near_matter(region: Pattern, others: [Pattern], near: [Pattern], end: PageCount) {
+  require every other in near { others.has(other) }
+  require every other in others {
+    if other.overlaps(region) { near.has(other) }
+  }
+
+  claim outside(region, others, end) == outside(region, near, end)
+
+  if end > 0 { only_near_matter(region, others, near, end - 1) }
+}
+
+proof fn outside_of_none(region: Pattern, others: [Pattern], end: PageCount) {
+  require others.size == 0
+  claim outside(region, others, end) == inside(region, end)
+
+  if end > 0 { outside_of_none(region, others, end - 1) }
+}
+
+proof fn none_is_outside(region: Pattern, others: [Pattern], wider: Pattern, end: PageCount) {
+  require others.has(wider), wider.overlaps(region), cutting_bits(region, wider) == 0
+  claim outside(region, others, end) == 0
+
+  if end > 0 {
+    none_is_outside(region, others, wider, end - 1)
+    prove if region.has(u64(end - 1)) { wider.has(u64(end - 1)) }
+  }
+}
+
+proof fn one_more_pattern(patterns: [Pattern], i: Size, page: u64) {
+  require i < patterns.size
+  claim is_covered(patterns[..i + 1], page)
+    == (is_covered(patterns[..i], page) or patterns[i].has(page))
+}
+
+proof fn one_more_removes(
+  region: Pattern,
+  others: [Pattern],
+  i: Size,
+  both: Pattern,
+  end: PageCount,
+) {
+  require i < others.size
+  require every page: u64 { both.has(page) == (region.has(page) and others[i].has(page)) }
+  claim outside(region, others[..i + 1], end)
+    == outside(region, others[..i], end) - outside(both, others[..i], end)
+
+  if end > 0 {
+    one_more_removes(region, others, i, both, end - 1)
+    one_more_pattern(others, i, u64(end - 1))
+  }
+}
+
+proof fn nothing_covers_nothing(patterns: [Pattern], end: PageCount) {
+  require patterns.size == 0
+  claim covered_below(patterns, end) == 0
+
+  if end > 0 { nothing_covers_nothing(patterns, end - 1) }
+}
+
+proof fn one_more_covers(patterns: [Pattern], i: Size, end: PageCount) {
+  require i < patterns.size
+  claim covered_below(patterns[..i + 1], end)
+    == covered_below(patterns[..i], end) + outside(patterns[i], patterns[..i], end)
+
+  if end > 0 {
+    one_more_covers(patterns, i, end - 1)
+    one_more_pattern(patterns, i, u64(end - 1))
+  }
+}
