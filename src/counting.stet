@@ -34,12 +34,10 @@ pub fn lost_pages(patterns: [Pattern], end: PageCount) -> PageCount {
 pub fn metered_lost_pages(patterns: [Pattern], end: PageCount, edit work: Int) -> PageCount {
   claim result == covered_below(patterns, end)
 
-  proof nothing_covers_nothing(patterns[..0], end)
   var total: PageCount = 0
   for i, pattern in patterns {
     invariant total == covered_below(patterns[..i], end)
 
-    proof one_more_covers(patterns, i, end)
     total += pages_outside(pattern, patterns[..i], end, edit work)
   }
 
@@ -51,7 +49,6 @@ pub fn pages_below(pattern: Pattern, end: PageCount) -> PageCount {
   claim result == inside(pattern, end)
 
   proof all_are_inside(pattern, end)
-  proof none_is_inside(pattern, end)
   if Int(pattern.last) < end { return pattern.page_count() }
   if Int(pattern.first) >= end { return 0 }
 

@@ -26,12 +26,6 @@ proof fn inside_splits(whole: Pattern, low: Pattern, high: Pattern, end: PageCou
   if end > 0 { inside_splits(whole, low, high, end - 1) }
 }
 
-proof fn none_is_inside(region: Pattern, end: PageCount) {
-  claim if Int(region.first) >= end { inside(region, end) == 0 }
-
-  if end > 0 { none_is_inside(region, end - 1) }
-}
-
 proof fn one_is_inside(region: Pattern, end: PageCount) {
   require region.wildcards() == 0
   claim inside(region, end) == Int(Int(region.first) < end)
@@ -103,12 +97,6 @@ proof fn none_is_outside(region: Pattern, others: [Pattern], wider: Pattern, end
   }
 }
 
-proof fn one_more_pattern(patterns: [Pattern], i: Size, page: u64) {
-  require i < patterns.size
-  claim is_covered(patterns[..i + 1], page)
-    == (is_covered(patterns[..i], page) or patterns[i].has(page))
-}
-
 proof fn one_more_removes(
   region: Pattern,
   others: [Pattern],
@@ -121,26 +109,5 @@ proof fn one_more_removes(
   claim outside(region, others[..i + 1], end)
     == outside(region, others[..i], end) - outside(both, others[..i], end)
 
-  if end > 0 {
-    one_more_removes(region, others, i, both, end - 1)
-    one_more_pattern(others, i, u64(end - 1))
-  }
-}
-
-proof fn nothing_covers_nothing(patterns: [Pattern], end: PageCount) {
-  require patterns.size == 0
-  claim covered_below(patterns, end) == 0
-
-  if end > 0 { nothing_covers_nothing(patterns, end - 1) }
-}
-
-proof fn one_more_covers(patterns: [Pattern], i: Size, end: PageCount) {
-  require i < patterns.size
-  claim covered_below(patterns[..i + 1], end)
-    == covered_below(patterns[..i], end) + outside(patterns[i], patterns[..i], end)
-
-  if end > 0 {
-    one_more_covers(patterns, i, end - 1)
-    one_more_pattern(patterns, i, u64(end - 1))
-  }
+  if end > 0 { one_more_removes(region, others, i, both, end - 1) }
 }
