@@ -6,6 +6,7 @@ SPEC.md is silent on these. Each has the answer that the program gives today.
 - **How many patterns are "a few"?** Five, unless the user gives another number.
 - **How large is a page?** 4 KiB. A page is given up whole, so the low 12 bits of every pattern are wildcards.
 - **What if an essential page fails?** No set can keep both rule 1 and rule 3, so the command names the address and prints no patterns.
+- **When is an address bit "likely stuck"?** When at least 16 blocks of memory have failures, and the bit has the same value in 95% of them. A block is a run of addresses over which the bit doesn't change, of at most 16 MiB. So one bad row names no bits, and nor do several large faults that disagree. Bits 0 to 2 are never named, since testers report whole words. A tester that only reports cache lines would make bits 3 to 5 look stuck.
 
 ## Rules that must always hold
 1. Every failing address is covered by one of the printed patterns.
@@ -14,3 +15,11 @@ SPEC.md is silent on these. Each has the answer that the program gives today.
 4. The count of lost pages is exact, even when patterns overlap.
 5. If it finds no such set, it says so, and prints no patterns that I might boot with.
 6. A line that it can't read stops the run, so no failure is silently left out.
+
+## Other rules
+- The same failures and options give the same patterns, in whatever order the failures come and on any number of cores.
+- An address that's listed twice counts once.
+- With no failures, it says so, prints no boot setting and exits with 0.
+- A failure past `--last-address` is bad input. An essential range past it is still kept clear.
+- A block has no say on a stuck bit if flipping that bit would lead out of memory. For this, memory ends at the highest failure unless `--last-address` is given.
+- Patterns are printed in order of address. Counts of pages are exact, and the sizes beside them are rounded.
