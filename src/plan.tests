@@ -55,3 +55,9 @@ test "a plan keeps the rules, and one is found if each failing page can have a p
   expect not masked_pages(plan.patterns, 512).any(page => essential.any(range => range.has(page)))
   expect plan.lost_pages == masked_pages(plan.patterns, Int(last_address / 4096) + 1).size
 }
+
+test "the order of the failures doesn't change what the search finds" {
+  failures = List.filled_by(40, i => u64(i * i * 7_654_321 % (1 << 32)))
+  request = Request { failures, max_patterns: 5, effort: 1 }
+  expect make(request) == make(Request { ..request, failures: failures.reversed() + failures })
+}
