@@ -1,10 +1,11 @@
 // A set of patterns over a sample, and the moves that take it to a neighboring set. No move makes a
 // pattern that covers an essential page, so one may have to leave some of the sample uncovered.
 import random { Rng }
+import ./bit_tricks { each_bit }
 import ./essential { Essential }
 import ./merging
 import ./pattern { Page, Pattern }
-import ./sample { Sample, Subset, each_bit }
+import ./sample { Sample, Subset }
 
 // The most patterns that one move drops.
 const max_dropped = 3

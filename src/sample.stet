@@ -2,6 +2,7 @@
 //
 // It's stored by columns, with a bit set for each bit of the page number. Finding a pattern's
 // members then takes one AND for each fixed bit and each 64 pages.
+import ./bit_tricks { each_bit, select_bit }
 import ./pattern { Page, PageBit, Pattern, page_bits }
 
 const word_count = 32
@@ -41,15 +42,6 @@ pub simd fn Subset.select(self, rank: Size) -> Position {
   }
 
   panic("the rank is past the end of the subset")
-}
-
-// Returns the position of the set bit that has `rank` others below it.
-fn select_bit(word: u64, rank: Size) -> Int {
-  require rank < word.count_ones()
-
-  var rest = word
-  for _ in 0..rank { rest &= rest - 1 }
-  rest.trailing_zeros()
 }
 
 pub type Sample {
@@ -155,11 +147,3 @@ inline fn Sample.first_in_word(self, subset: Subset, k: Int) -> Pattern {
 
 // Copies one bit of the page's number to every bit of a word.
 inline fn spread_bit(page: Page, bit: Int) -> u64 { 0 -% ((page >> bit) & 1) }
-
-pub inline fn each_bit(word: u64, visit: fn(Int)) {
-  var rest = word
-  while rest != 0 {
-    visit(rest.trailing_zeros())
-    rest &= rest - 1
-  }
-}

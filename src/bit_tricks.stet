@@ -1,0 +1,20 @@
+// Visits and picks the set bits of a word.
+
+pub inline fn each_bit(word: u64, visit: fn(Int)) {
+  var rest = word
+  while rest != 0 {
+    visit(rest.trailing_zeros())
+    rest &= rest - 1
+  }
+}
+
+// Returns the position of the set bit that has `rank` others below it.
+pub fn select_bit(word: u64, rank: Size) -> Int {
+  require rank < word.count_ones()
+
+  var rest = word
+  for _ in 0..rank { rest &= rest - 1 }
+  rest.trailing_zeros()
+}
+
+expect select_bit(0b10110, 2) == 4

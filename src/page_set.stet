@@ -1,0 +1,118 @@
+// A set of pages, with one word of bits for each aligned group of 64 that has any.
+import masks
+import random { Rng }
+import ./bit_tricks { each_bit, select_bit }
+import ./pattern { Page, Pattern }
+
+// A page's group is its number without these low bits.
+const place_bits = 6
+const place_mask: u64 = 63
+
+pub type PageSet {
+  pub readonly groups: List<u64>,  // These are in rising order.
+  pub readonly members: List<u64>,
+  pub readonly size: Size,
+} where groups.size == members.size
+
+// The pages have to be in order, but may be repeated.
+pub fn PageSet.new(pages: [Page]) -> PageSet {
+  var set = PageSet { groups: [], members: [], size: 0 }
+  for page in pages {
+    set.add(page >> place_bits, u64(1) << Int(page & place_mask))
+  }
+
+  set
+}
+
+// Adds pages of the last group, or of a later one.
+pub fn PageSet.add(edit self, group: u64, members: u64) {
+  require members != 0, group >= (@groups.last() else 0)
+
+  if @groups.last() != group {
+    @groups.push(group)
+    @members.push(0)
+  }
+
+  at = @groups.size - 1
+  @size += (members & ~@members[at]).count_ones()
+  @members[at] |= members
+}
+
+pub inline fn page_at(group: u64, place: Int) -> Page { (group << place_bits) | u64(place) }
+
+pub fn PageSet.list(self) -> List<Page> {
+  var pages = List<Page>()
+  for at, group in @groups {
+    each_bit(@members[at], place => pages.push(page_at(group, place)))
+  }
+
+  pages
+}
+
+// Returns what `rng.sample` would draw from a list of the pages, without making that list.
+pub simd fn PageSet.sample(self, count: Size, edit rng: Rng) -> List<Page> {
+  var swapped = Map<Int, Int>(), draws = List<(Int, Int)>()
+  for turn in 0..min(count, @size) {
+    drawn = turn + rng.below(@size - turn)
+    draws.push((swapped.get(drawn) else drawn, turn))
+    swapped[drawn] = swapped.get(turn) else turn
+  }
+
+  draws.sort()
+  var pages = List<Page>.filled(draws.size, 0), at = 0, passed = 0
+  for (rank, turn) in draws {
+    while passed + @members[at].count_ones() <= rank {
+      passed += @members[at].count_ones()
+      at += 1
+    }
+
+    pages[turn] = page_at(@groups[at], select_bit(@members[at], rank - passed))
+  }
+
+  pages
+}
+
+// Returns the bounds of the groups that lie between the pattern's first page and its last.
+pub fn PageSet.reach(self, pattern: Pattern) -> (Size, Size) {
+  (
+    @groups.partition_point(group => group < pattern.first >> place_bits),
+    @groups.partition_point(group => group <= pattern.last >> place_bits),
+  )
+}
+
+// A pattern, in a form that tests a whole group at once.
+pub data Stencil { first_group: u64, fixed_bits: u64, places: u64 }
+
+pub inline fn Stencil.new(pattern: Pattern) -> Stencil {
+  (first, fixed) = (u8(pattern.first & place_mask), u8(~pattern.wildcards() & place_mask))
+  Stencil {
+    first_group: pattern.first >> place_bits,
+    fixed_bits: ~(pattern.wildcards() >> place_bits),
+    places: masks.bitmask_x64(place => u8(place) & fixed == first),
+  }
+}
+
+pub fn Stencil.last_group(self) -> u64 { @first_group | ~@fixed_bits }
+
+// Returns a bit for each of the group's pages that the pattern covers.
+pub inline fn Stencil.covered(self, group: u64) -> u64 {
+  if group & @fixed_bits == @first_group { @places } else { 0 }
+}
+
+// Returns the smallest pattern that covers these pages of a group.
+pub inline fn enclose(group: u64, members: u64) -> Pattern {
+  require members != 0
+
+  var first = group << place_bits, last = first
+  for bit, having in places_with_bit {
+    first |= u64(Int(members & ~having == 0)) << bit
+    last |= u64(Int(members & having != 0)) << bit
+  }
+
+  Pattern { first, last }
+}
+
+const places_with_bit: [u64; place_bits] = [
+  0xaaaa_aaaa_aaaa_aaaa, 0xcccc_cccc_cccc_cccc, 0xf0f0_f0f0_f0f0_f0f0,
+  0xff00_ff00_ff00_ff00, 0xffff_0000_ffff_0000, 0xffff_ffff_0000_0000,
+]
