@@ -1,3 +1,4 @@
+import random { Rng }
 import ./essential { PageRange }
 import ./pattern { Page, Pattern }
 
@@ -28,4 +29,14 @@ pub fn masked_pages(patterns: [Pattern], end: Size = 256) -> List<Page> {
 // Makes a range of up to 8 pages from any two generated bytes.
 pub fn small_range(shape: (u8, u8)) -> PageRange {
   PageRange { first: shape.0, last: u64(shape.0) + shape.1 % 8 }
+}
+
+// Merges up to four random pages, whose numbers have this many bits.
+pub fn random_pattern(bits: Int, edit rng: Rng) -> Pattern {
+  var pattern = Pattern.only(Page(rng.below(1 << bits)))
+  for _ in 0..rng.below(4) {
+    pattern = pattern.merged(Pattern.only(Page(rng.below(1 << bits))))
+  }
+
+  pattern
 }

@@ -1,6 +1,8 @@
 // Greedy merging: always join the two patterns whose merge adds the fewest pages.
 import parallel
+import ./bit_tricks { each_bit }
 import ./essential { Essential }
+import ./page_set { PageSet, page_at }
 import ./pattern { Page, Pattern }
 
 // Each block of memory keeps at least this many patterns, so that costly merges are put off until
@@ -10,35 +12,58 @@ const min_kept = 32
 // Blocks with fewer failing pages than this aren't worth handing to another core.
 const min_parallel_pages = 4096
 
-// Covers the pages, which have to be sorted and distinct, with at most `limit` patterns. Returns
-// none if essential pages stop it from merging that far.
-pub fn condense(pages: [Page], limit: Int, essential: Essential) -> List<Pattern>? {
-  kept = try condense_block(pages, max(limit, min_kept), essential)
+// Covers the pages with at most `limit` patterns. Returns none if essential pages stop it from
+// merging that far.
+pub fn condense(pages: PageSet, limit: Int, essential: Essential) -> List<Pattern>? {
+  kept = try condense_block(pages.groups, pages.members, max(limit, min_kept), essential)
   patterns = merge_down(kept, limit, essential)
   if patterns.size <= limit { patterns } else { none }
 }
 
 // Comparing every pair of a million pages would take too long, so this condenses each half of an
-// aligned block of memory, and then merges the two results.
-fn condense_block(pages: [Page], limit: Int, essential: Essential) -> List<Pattern>? {
-  if pages.size <= min_kept { return pages.map(Pattern.only) }
+// aligned block of memory, and then merges the two results. The block is a part of a PageSet.
+simd fn condense_block(
+  groups: [u64],
+  members: [u64],
+  limit: Int,
+  essential: Essential,
+) -> List<Pattern>? {
+  page_count = members.sum(word => word.count_ones())
+  if page_count <= min_kept { return singles(groups, members) }
 
-  top_bit = (pages[0] ^ pages[pages.size - 1]).bit_width() - 1
-  middle = pages.partition_point(page => (page >> top_bit) & 1 == 0)
-  (low, high) = if pages.size < min_parallel_pages {
-    (
-      condense_block(pages[..middle], limit, essential),
-      condense_block(pages[middle..], limit, essential),
-    )
+  // Each half of a group is too small to condense.
+  unmerged = if groups.size == 1 {
+    singles(groups, members)
   } else {
-    parallel.both_complete(
-      () => condense_block(pages[..middle], limit, essential),
-      () => condense_block(pages[middle..], limit, essential),
-    )
+    top_bit = (groups[0] ^ groups[groups.size - 1]).bit_width() - 1
+    middle = groups.partition_point(group => (group >> top_bit) & 1 == 0)
+    (low, high) = if page_count < min_parallel_pages {
+      (
+        condense_block(groups[..middle], members[..middle], limit, essential),
+        condense_block(groups[middle..], members[middle..], limit, essential),
+      )
+    } else {
+      parallel.both_complete(
+        () => condense_block(groups[..middle], members[..middle], limit, essential),
+        () => condense_block(groups[middle..], members[middle..], limit, essential),
+      )
+    }
+
+    (try low) + (try high)
   }
 
-  patterns = merge_down((try low) + (try high), limit, essential)
+  patterns = merge_down(unmerged, limit, essential)
   if patterns.size <= limit { patterns } else { none }
+}
+
+inline fn singles(groups: [u64], members: [u64]) -> List<Pattern> {
+  var patterns = List<Pattern>()
+  patterns.reserve(2 * min_kept)
+  for at, group in groups {
+    each_bit(members[at], place => patterns.push(Pattern.only(page_at(group, place))))
+  }
+
+  patterns
 }
 
 // Merges until at most `limit` patterns are left, and then for as long as that adds no page. More

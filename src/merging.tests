@@ -2,26 +2,26 @@ import ./essential { PageRange }
 import ./helpers { drawn, masked_pages, small_pattern, small_range }
 
 test "the pages that differ in the fewest bits are merged first" {
-  patterns = condense([0b000000, 0b011110, 0b100001], 2, Essential([])) else []
+  patterns = condense(PageSet([0b000000, 0b011110, 0b100001]), 2, Essential([])) else []
   expect Set.of(patterns) == Set.of([drawn("x0000x"), drawn("011110")])
 }
 
 test "a failing row or column takes one pattern, even if more are allowed" {
   row = List.filled_by(256, i => Page(512 + i))
   column = List.filled_by(256, i => Page(8 * i + 5))
-  expect condense(row, 5, Essential([])) == some([drawn("10xxxxxxxx")])
-  expect condense(column, 5, Essential([])) == some([drawn("xxxxxxxx101")])
+  expect condense(PageSet(row), 5, Essential([])) == some([drawn("10xxxxxxxx")])
+  expect condense(PageSet(column), 5, Essential([])) == some([drawn("xxxxxxxx101")])
 }
 
 test "a block that's large enough for two cores gives the same answer" {
   pages = List.filled_by(min_parallel_pages, i => Page(2 * i))
-  expect condense(pages, 5, Essential([])) == some([drawn("xxxxxxxxxxxx0")])
+  expect condense(PageSet(pages), 5, Essential([])) == some([drawn("xxxxxxxxxxxx0")])
 }
 
 test "a merge that would cover an essential page is passed over" {
   essential = Essential([PageRange { first: 1, last: 1 }])
-  expect condense([0b0000, 0b0011], 1, essential) is none
-  patterns = condense([0b00000, 0b00011, 0b11100], 2, essential) else []
+  expect condense(PageSet([0b0000, 0b0011]), 1, essential) is none
+  patterns = condense(PageSet([0b00000, 0b00011, 0b11100]), 2, essential) else []
   expect Set.of(patterns) == Set.of([drawn("xxx00"), drawn("00011")])
 }
 

@@ -1,7 +1,8 @@
 // Turns a request into a set of patterns. The heuristics only propose a set, which is checked here.
 import ./counting { PageCount }
 import ./essential { Essential, PageRange }
-import ./pattern { Page, Pattern, page_of }
+import ./page_set { PageSet }
+import ./pattern { Pattern, page_of }
 import ./search { Goal }
 
 pub type PatternLimit = Int where it >= 1
@@ -78,9 +79,4 @@ fn is_safe(request: Request, patterns: [Pattern]) -> Bool {
     and patterns.all(pattern => not request.essential.any(range => range.overlaps(pattern)))
 }
 
-fn distinct_pages(addresses: [u64]) -> List<Page> {
-  var pages = addresses.map(page_of)
-  pages.sort()
-  pages.dedup()
-  pages
-}
+fn distinct_pages(addresses: [u64]) -> PageSet { PageSet(addresses.map(page_of).sorted()) }

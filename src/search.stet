@@ -10,7 +10,8 @@ import ./cover { Cover, Move, Problem }
 import ./essential { Essential }
 import ./fitting
 import ./merging
-import ./pattern { Page, Pattern }
+import ./page_set { PageSet }
+import ./pattern { Pattern }
 import ./sample { Sample, capacity }
 
 // The number of independent searches is fixed, so that every computer gives the same answer.
@@ -34,8 +35,8 @@ const annealing_work_per_effort = 100_000  // This is for each round.
 // many patterns that counting or fitting them costs far more than the annealing does.
 const max_rounds_of_work = 4 * round_count
 
-// The pages are sorted and distinct, and none is essential.
-pub data Goal { pages: [Page], essential: read Essential, limit: Int, end: PageCount }
+// None of the pages is essential.
+pub data Goal { pages: read PageSet, essential: read Essential, limit: Int, end: PageCount }
 
 // These patterns cover every failing page.
 data Solution { patterns: List<Pattern>, lost: PageCount }
@@ -63,9 +64,9 @@ fn Goal.run_chain(self, chain: Size, start: Solution?, effort: u32) -> Solution?
   var rng = random.new(chain)
   is_sampled = @pages.size > capacity
   var sample = if is_sampled {
-    Sample(rng.sample(@pages, first_sample_size))
+    Sample(@pages.sample(first_sample_size, edit rng))
   } else {
-    Sample(@pages)
+    Sample(@pages.list())
   }
 
   var best = start, patterns: List<Pattern> = start?.patterns else []
@@ -86,7 +87,7 @@ fn Goal.run_chain(self, chain: Size, start: Solution?, effort: u32) -> Solution?
     }
 
     if is_sampled {
-      for page in rng.sample(missed, min(missed.size, added_per_round)) { sample.add(page) }
+      for page in missed.sample(added_per_round, edit rng) { sample.add(page) }
     }
   }
 

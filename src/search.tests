@@ -1,6 +1,6 @@
 import ./essential { PageRange }
 import ./helpers { drawn, masked_pages }
-import ./pattern { all_pages }
+import ./pattern { Page, all_pages }
 
 // The plain version tries every way to share out the pages, which are below 64, among 3 patterns.
 fn least_loss(pages: [Page], essential_pages: [Page]) -> Int? {
@@ -37,7 +37,8 @@ test "on small cases it finds the least loss, or that there's no set" {
   chosen = rng.sample(List.filled_by(64, page => Page(page)), 8 + each(0, 7))
   (pages, essential_pages) = (chosen[..8].sorted(), chosen[8..])
   essential = Essential(essential_pages.map(page => PageRange { first: page, last: page }))
-  found = find(Goal { pages, essential, limit: 3, end: all_pages }, 1)
+  failing = PageSet(pages)
+  found = find(Goal { pages: failing, essential, limit: 3, end: all_pages }, 1)
   expect found.map(patterns => masked_pages(patterns).size) == least_loss(pages, essential_pages)
 }
 
@@ -50,7 +51,7 @@ test "it finds three thin faults and a stray page, among more pages than the sam
     for _ in 0..800 { failing.add(fault.first | (rng.next() & fault.wildcards())) }
   }
 
-  (pages, essential) = (failing.keys().sorted(), Essential([]))
+  (pages, essential) = (PageSet(failing.keys().sorted()), Essential([]))
   goal = Goal { pages, essential, limit: 4, end: all_pages }
   expect pages.size > capacity
   expect Set.of(find(goal, 0) else []) != Set.of(faults)
@@ -60,8 +61,8 @@ test "it finds three thin faults and a stray page, among more pages than the sam
 // Pages all over the address space give wide patterns that nearly all overlap.
 test "the search ends soon even if its patterns are slow to count" {
   var rng = random.new(1)
-  pages = List.filled_by(600, _ => Page(rng.below(all_pages))).sorted()
+  pages = PageSet(List.filled_by(600, _ => Page(rng.below(all_pages))).sorted())
   essential = Essential([])
   expect find(Goal { pages, essential, limit: 56, end: all_pages }, 1) is some(patterns)
-    and fitting.missed_pages(pages, patterns).is_empty()
+    and fitting.missed_pages(pages, patterns).size == 0
 }
