@@ -9,6 +9,7 @@ import ./parsing
 import ./plan { NoPlan, PatternLimit, Request }
 import ./report
 import ./stuck
+import ./word_set { WordSet }
 
 // Condenses failing memory addresses into a few address and mask pairs. All addresses are
 // hexadecimal.
@@ -40,7 +41,7 @@ fn main() -> u8 {
   }
 
   found = plan.make(request) catch reason { return refuse(reason, request.max_patterns) }
-  stuck_bits = stuck.likely_bits(request.failures, request.last_address)
+  stuck_bits = stuck.likely_bits(WordSet(request.failures), request.last_address)
   io.write_stdout(report.text(found, stuck_bits)) catch e {
     return stop(3, "the output is incomplete: {e}")
   }

@@ -2,6 +2,8 @@
 //
 // The failures in one bad row agree on all their high bits too, so it isn't failures that vote.
 // Each block of memory that has any gets one vote.
+import masks
+import ./word_set { WordSet, address_of, byte_bits, region_bits }
 
 pub data StuckBit { bit: Int, value: u64 }
 
@@ -16,16 +18,23 @@ const max_block_bits = 24
 const min_votes = 16
 const min_percent = 95
 
+// The number of blocks in which a bit is 0, and the number in which it's 1.
+type Votes = [Int; 2]
+
+const word_bits = region_bits - byte_bits
+
+// Words are counted about this many at a time.
+const batch_size = 2048
+
 // Memory is taken to end at the highest failure, unless `last_address` is known.
-pub fn likely_bits(failures: [u64], last_address: u64?) -> List<StuckBit> {
-  sorted = failures.sorted()
-  last = last_address else sorted.last() else return []
+pub fn likely_bits(failures: WordSet, last_address: u64?) -> List<StuckBit> {
+  last = last_address else failures.highest
+  votes = all_votes(failures, last)
 
   var found = List<StuckBit>()
   for bit in lowest_bit..last.bit_width() {
-    votes = count_votes(sorted, bit, last)
-    total = votes[0] + votes[1]
-    for value, count in votes {
+    total = votes[bit][0] + votes[bit][1]
+    for value, count in votes[bit] {
       if total >= min_votes and 100 * count >= min_percent * total {
         found.push(StuckBit { bit, value: u64(value) })
       }
@@ -35,10 +44,60 @@ pub fn likely_bits(failures: [u64], last_address: u64?) -> List<StuckBit> {
   found
 }
 
-// Counts the failing blocks in which the bit is 0, and those in which it's 1.
-fn count_votes(sorted: [u64], bit: Int, last_address: u64) -> [Int; 2] {
+simd fn all_votes(failures: WordSet, last_address: u64) -> [Votes; 64] {
+  var votes = [[0, 0]; 64], words = List<u16>(), previous = List<u16>()
+  for region, own in failures.regions {
+    // Only here can flipping one of a word's bits lead out of memory.
+    if region >= last_address >> region_bits {
+      addresses = own.map(word => address_of(region, word))
+      for bit in lowest_bit..region_bits {
+        add_votes(edit votes[bit], addresses, bit, last_address)
+      }
+
+      continue
+    }
+
+    words.extend(own)
+    previous.push(~own[0])  // A region's first word starts a block for every bit.
+    previous.extend(own[..own.size - 1])
+    if words.size >= batch_size {
+      add_word_votes(edit votes, words, previous)
+      words.clear()
+      previous.clear()
+    }
+  }
+
+  add_word_votes(edit votes, words, previous)
+  starts = failures.regions.map((region, _) => address_of(region, 0)).sorted()
+  for bit in region_bits..last_address.bit_width() {
+    add_votes(edit votes[bit], starts, bit, last_address)
+  }
+
+  votes
+}
+
+// A word starts one of a bit's blocks if it differs from the previous word there or higher up.
+simd fn add_word_votes(edit votes: [Votes; 64], words: [u16], previous: [u16]) {
+  require previous.size == words.size, words.size % 32 == 0
+
+  for bit in 0..word_bits {
+    flag = u16(1) << bit
+    var total = 0, ones = 0, at: Size = 0
+    while at + 32 <= words.size {
+      voters = masks.bitmask_x32(k => words[at + k] ^ previous[at + k] >= flag)
+      total += voters.count_ones()
+      ones += (voters & masks.bitmask_x32(k => words[at + k] & flag != 0)).count_ones()
+      at += 32
+    }
+
+    votes[byte_bits + bit][0] += total - ones
+    votes[byte_bits + bit][1] += ones
+  }
+}
+
+fn add_votes(edit votes: Votes, sorted: [u64], bit: Int, last_address: u64) {
   block_size = u64(1) << min(bit, max_block_bits)
-  var votes = [0, 0], previous: u64? = none
+  var previous: u64? = none
   for address in sorted {
     block = address & ~(block_size - 1)
     if previous == block { continue }
@@ -47,6 +106,4 @@ fn count_votes(sorted: [u64], bit: Int, last_address: u64) -> [Int; 2] {
     // If flipping the bit would lead out of memory, it had no choice.
     if block ^ (u64(1) << bit) <= last_address { votes[Int((block >> bit) & 1)] += 1 }
   }
-
-  votes
 }

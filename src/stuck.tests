@@ -1,5 +1,9 @@
 import random
 
+fn likely_in(failures: [u64], last_address: u64?) -> List<StuckBit> {
+  likely_bits(WordSet(failures), last_address)
+}
+
 fn scattered(count: Size, end: Int) -> List<u64> {
   var rng = random.new(count)
   List.filled_by(count, _ => u64(rng.below(end / 8) * 8))
@@ -8,28 +12,54 @@ fn scattered(count: Size, end: Int) -> List<u64> {
 test "it names a bit that's stuck at either value, from the lowest to the highest" {
   (bit, value) = (each(3, 11, 12, 24, 31), u64(each(0, 1)))
   failures = scattered(200, 1 << 32).map(address => (address & ~(u64(1) << bit)) | (value << bit))
-  expect likely_bits(failures, 0xffff_ffff) == [StuckBit { bit, value }]
+  expect likely_in(failures, 0xffff_ffff) == [StuckBit { bit, value }]
 }
 
 test "a few unrelated failures don't hide stuck bits" {
   failures = scattered(500, 1 << 32).map(address => (address | 0x2_0000) & ~0x40)
-  expect likely_bits(failures + scattered(10, 1 << 32), none)
+  expect likely_in(failures + scattered(10, 1 << 32), none)
     == [StuckBit { bit: 6, value: 0 }, StuckBit { bit: 17, value: 1 }]
 }
 
 test "random failures have none, even if little of the memory has its top bit set" {
-  expect likely_bits(scattered(each(0, 1, 20, 3000), each(1 << 32, 0x1_0800_0000)), none) == []
+  expect likely_in(scattered(each(0, 1, 20, 3000), each(1 << 32, 0x1_0800_0000)), none) == []
 }
 
 test "one bad row, or one address that keeps failing, has none" {
-  expect likely_bits(List.filled_by(1024, i => u64(0x7654_2000 + 8 * i)), 0xffff_ffff) == []
-  expect likely_bits(List.filled(100, u64(0x1238)), 0xffff_ffff) == []
+  expect likely_in(List.filled_by(1024, i => u64(0x7654_2000 + 8 * i)), 0xffff_ffff) == []
+  expect likely_in(List.filled(100, u64(0x1238)), 0xffff_ffff) == []
 }
 
 test "it takes 16 blocks, of which 95% agree" {
   odd_words = List.filled_by(19, i => u64(16 * i + 8))
-  expect likely_bits(odd_words[..15], none) == []
-  expect likely_bits(odd_words[..16], none) == [StuckBit { bit: 3, value: 1 }]
-  expect likely_bits(odd_words[..18] + [0], none) == []
-  expect likely_bits(odd_words + [0], none) == [StuckBit { bit: 3, value: 1 }]
+  expect likely_in(odd_words[..15], none) == []
+  expect likely_in(odd_words[..16], none) == [StuckBit { bit: 3, value: 1 }]
+  expect likely_in(odd_words[..18] + [0], none) == []
+  expect likely_in(odd_words + [0], none) == [StuckBit { bit: 3, value: 1 }]
+}
+
+// Counts the failing blocks in which the bit is 0, and those in which it's 1.
+fn plain_votes(sorted: [u64], bit: Int, last_address: u64) -> [Int; 2] {
+  block_size = u64(1) << min(bit, max_block_bits)
+  var votes = [0, 0], previous: u64? = none
+  for address in sorted {
+    block = address & ~(block_size - 1)
+    if previous == block { continue }
+    previous = block
+
+    // If flipping the bit would lead out of memory, it had no choice.
+    if block ^ (u64(1) << bit) <= last_address { votes[Int((block >> bit) & 1)] += 1 }
+  }
+
+  votes
+}
+
+test "the votes are those of a plain count over the addresses" (seed: u16) {
+  var rng = random.new(seed)
+  wildcards = (rng.next() | rng.next()) >> rng.between(38, 56)
+  base = rng.next() >> rng.below(64)
+  failures = List.filled_by(rng.below(300), _ => base ^ (rng.next() & wildcards)).sorted()
+  last = (failures.last() else 0) | (rng.next() >> rng.between(32, 63))
+  votes = all_votes(WordSet(failures), last)
+  for bit in lowest_bit..last.bit_width() { expect votes[bit] == plain_votes(failures, bit, last) }
 }
