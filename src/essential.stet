@@ -32,6 +32,12 @@ pub fn Essential.new(marked: [PageRange]) -> Essential {
 
 pub fn Essential.range_count(self) -> Size { @ranges.size }
 
+// Says whether any page from `first` to `last` is essential.
+pub fn Essential.has_any(self, first: Page, last: Page) -> Bool {
+  @ranges.get(@ranges.partition_point(range => range.last < first)) is some(next)
+    and next.first <= last
+}
+
 // Says whether the pattern is clear of every essential page. It skips by turns to the next range
 // and to the pattern's next page, so it's quick if there are few of either.
 pub fn Essential.allows(self, pattern: Pattern) -> Bool {

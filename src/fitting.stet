@@ -4,7 +4,7 @@ import cpu/simd512
 import ./bit_tricks { each_bit }
 import ./essential { Essential }
 import ./merging
-import ./page_set { PageSet, Stencil, page_at }
+import ./page_set { PageSet, Stencil, covered, page_at }
 import ./pattern { Pattern }
 
 // This many groups of pages stay in registers while every pattern is tried on them.
@@ -41,12 +41,6 @@ pub simd fn missed_pages(pages: PageSet, patterns: [Pattern]) -> PageSet {
   }
 
   missed
-}
-
-inline fn covered(stencils: [Stencil], group: u64) -> u64 {
-  var places: u64 = 0
-  for stencil in stencils { places |= stencil.covered(group) }
-  places
 }
 
 // Grows the patterns over the pages that they miss. Returns none if essential pages prevent that.

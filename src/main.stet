@@ -4,12 +4,12 @@
 import cli
 import io
 import system
-import ./essential { PageRange }
+import ./essential { Essential, PageRange }
 import ./parsing
 import ./plan { NoPlan, PatternLimit, Request }
+import ./reading
 import ./report
-import ./stuck
-import ./word_set { WordSet }
+import ./stuck { StuckBit }
 
 // Condenses failing memory addresses into a few address and mask pairs. All addresses are
 // hexadecimal.
@@ -33,15 +33,15 @@ type BadInput { message: Text }
 
 fn main() -> u8 {
   options = cli.read<Options>("badmask") catch e { return cli.report(e) }
-  request = read_request(options) catch e {
+  (request, stuck_bits) = read_input(options) catch e {
     return match e {
       BadInput(bad) => stop(2, bad.message)
+      reading.BadLine(line) => stop(2, not_an_address("line {line.number}").message)
       io.Error(error) => stop(2, "{error}")
     }
   }
 
   found = plan.make(request) catch reason { return refuse(reason, request.max_patterns) }
-  stuck_bits = stuck.likely_bits(WordSet(request.failures), request.last_address)
   io.write_stdout(report.text(found, stuck_bits)) catch e {
     return stop(3, "the output is incomplete: {e}")
   }
@@ -49,25 +49,29 @@ fn main() -> u8 {
   0
 }
 
-fn read_request(options: Options) -> Request {
+// The stuck bits are found here, so that the failing words can be freed before the search.
+fn read_input(options: Options) -> (Request, List<StuckBit>) {
   var last_address: u64? = none
   if options.last_address is some(text) {
     last_address = parsing.address(text) else fail not_an_address("--last-address")
   }
 
   essential = read_essential(options)
-  var failures = List<u64>()
-  each_entry(io.reader_or_stdin(options.file?.path()), (number, entry) => {
-    failures.push(parsing.address(entry) else fail not_an_address("line {number}"))
-  })
-
-  Request {
-    failures,
+  log = reading.read_log(
+    options.file?.path(),
+    last_address else u64.max_value(),
+    Essential(essential),
+  )
+  request = Request {
+    failing: log.failures.pages(),
+    misplaced: log.misplaced,
     essential,
     max_patterns: options.patterns,
     last_address,
     effort: options.effort,
   }
+
+  (request, stuck.likely_bits(log.failures, last_address))
 }
 
 fn read_essential(options: Options) -> List<PageRange> {

@@ -40,6 +40,21 @@ pub fn PageSet.add(edit self, group: u64, members: u64) {
 
 pub inline fn page_at(group: u64, place: Int) -> Page { (group << place_bits) | u64(place) }
 
+pub spec fn PageSet.has(self, page: u64) -> Bool {
+  any at in 0..@groups.size {
+    @groups[at] == page / 64 and (@members[at] >> Int(page % 64)) & 1 == 1
+  }
+}
+
+pub fn PageSet.is_covered_by(self, patterns: [Pattern]) -> Bool {
+  stencils = patterns.map(pattern => Stencil(pattern))
+  for at, group in @groups {
+    if @members[at] & ~covered(stencils, group) != 0 { return false }
+  }
+
+  true
+}
+
 pub fn PageSet.list(self) -> List<Page> {
   var pages = List<Page>()
   for at, group in @groups {
@@ -97,6 +112,12 @@ pub fn Stencil.last_group(self) -> u64 { @first_group | ~@fixed_bits }
 // Returns a bit for each of the group's pages that the pattern covers.
 pub inline fn Stencil.covered(self, group: u64) -> u64 {
   if group & @fixed_bits == @first_group { @places } else { 0 }
+}
+
+pub inline fn covered(stencils: [Stencil], group: u64) -> u64 {
+  var places: u64 = 0
+  for stencil in stencils { places |= stencil.covered(group) }
+  places
 }
 
 // Returns the smallest pattern that covers these pages of a group.

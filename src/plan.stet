@@ -1,6 +1,7 @@
 // Turns a request into a set of patterns. The heuristics only propose a set, which is checked here.
 import ./counting { PageCount }
 import ./essential { Essential, PageRange }
+import ./misplaced { Misplaced }
 import ./page_set { PageSet }
 import ./pattern { Pattern, page_of }
 import ./search { Goal }
@@ -8,7 +9,8 @@ import ./search { Goal }
 pub type PatternLimit = Int where it >= 1
 
 pub data Request {
-  failures: List<u64>,  // These are addresses, in any order.
+  failing: PageSet,
+  misplaced: Misplaced,
   essential: List<PageRange> = [],
   max_patterns: PatternLimit,
   last_address: u64? = none,
@@ -32,51 +34,48 @@ spec fn is_essential(request: Request, address: u64) -> Bool {
 }
 
 pub fn make(request: Request) -> Plan {
-  claim if succeeds { result.patterns.size <= request.max_patterns }
-  claim if succeeds {
-    every address in request.failures { is_avoided(result.patterns, address) }
+  tested claim if succeeds { result.patterns.size <= request.max_patterns }
+  tested claim if succeeds {
+    every address: u64 {
+      if request.failing.has(address / 4096) { is_avoided(result.patterns, address) }
+    }
   }
 
-  claim if succeeds {
+  tested claim if succeeds {
     every address: u64 {
       if is_essential(request, address) { not is_avoided(result.patterns, address) }
     }
   }
 
-  claim if succeeds {
+  tested claim if succeeds {
     result.lost_pages == counting.covered_below(
       result.patterns,
       Int((request.last_address else u64.max_value()) / 4096) + 1,
     )
   }
 
-  last_address = request.last_address else u64.max_value()
-  if request.failures.first_where(address => address > last_address) is some(address) {
-    fail NoPlan.past_the_end(address)
+  if request.misplaced.past_the_end is some(address) { fail NoPlan.past_the_end(address) }
+  if request.misplaced.in_essential_page is some(address) {
+    fail NoPlan.essential_page_fails(address)
   }
 
   essential = Essential(request.essential)
-  for address in request.failures {
-    if not essential.allows(Pattern.only(page_of(address))) {
-      fail NoPlan.essential_page_fails(address)
-    }
-  }
-
-  pages = distinct_pages(request.failures)
-  end = Int(page_of(last_address)) + 1
-  goal = Goal { pages, essential, limit: request.max_patterns, end }
+  end = Int(page_of(request.last_address else u64.max_value())) + 1
+  goal = Goal { pages: request.failing, essential, limit: request.max_patterns, end }
   var patterns = search.find(goal, request.effort) else fail NoPlan.not_found
   patterns.sort_by(pattern => (pattern.first, pattern.last))
   if not is_safe(request, patterns) { panic("the patterns that were found break a rule") }
 
-  Plan { patterns, failing_pages: pages.size, lost_pages: counting.lost_pages(patterns, end) }
+  Plan {
+    patterns,
+    failing_pages: request.failing.size,
+    lost_pages: counting.lost_pages(patterns, end),
+  }
 }
 
-// This reads the request as it was given, and not the sorted copies that the heuristics work on.
+// This reads the essential ranges as they were given, and not the copies that the heuristics use.
 fn is_safe(request: Request, patterns: [Pattern]) -> Bool {
   patterns.size <= request.max_patterns
-    and request.failures.all(address => patterns.any(pattern => pattern.has(page_of(address))))
+    and request.failing.is_covered_by(patterns)
     and patterns.all(pattern => not request.essential.any(range => range.overlaps(pattern)))
 }
-
-fn distinct_pages(addresses: [u64]) -> PageSet { PageSet(addresses.map(page_of).sorted()) }

@@ -1,35 +1,58 @@
 import ./helpers { drawn, is_masked, masked_pages, small_range }
+import ./word_set { WordSet }
 
 const second_page = PageRange { first: 1, last: 1 }
 
+// A request with its failures as the log lists them.
+data Case {
+  failures: List<u64>,
+  essential: List<PageRange> = [],
+  max_patterns: PatternLimit,
+  last_address: u64? = none,
+  effort: u32 = 0,
+}
+
+fn Case.as_read(self) -> Request {
+  Request {
+    failing: WordSet(@failures).pages(),
+    misplaced: Misplaced(@failures, @last_address else u64.max_value(), Essential(@essential)),
+    essential: @essential,
+    max_patterns: @max_patterns,
+    last_address: @last_address,
+    effort: @effort,
+  }
+}
+
+fn plan_for(case: Case) -> Plan { make(case.as_read()) }
+
 test "no failures need no patterns" {
-  expect make(Request { failures: [], max_patterns: 1 })
+  expect plan_for(Case { failures: [], max_patterns: 1 })
     == Plan { patterns: [], failing_pages: 0, lost_pages: 0 }
 }
 
 test "failures may be repeated, out of order, or in the same page" {
-  expect make(Request { failures: [0x3008, 0x0fff, 0x3008, 0x3000], max_patterns: 1 })
+  expect plan_for(Case { failures: [0x3008, 0x0fff, 0x3008, 0x3000], max_patterns: 1 })
     == Plan { patterns: [drawn("xx")], failing_pages: 2, lost_pages: 4 }
 }
 
 test "the two ends of the address space merge into all of it" {
-  expect make(Request { failures: [0, u64.max_value()], max_patterns: 1 }).lost_pages == 1 << 52
+  expect plan_for(Case { failures: [0, u64.max_value()], max_patterns: 1 }).lost_pages == 1 << 52
 }
 
 test "each kind of refusal has its own reason" {
-  request = Request { failures: [0x0000, 0x3000], essential: [second_page], max_patterns: 1 }
-  expect make(request) fails :not_found
-  expect make(Request { ..request, max_patterns: 2 }).lost_pages == 2
-  expect make(Request { ..request, failures: [0x1fff] }) fails :essential_page_fails(0x1fff)
-  expect make(Request { ..request, last_address: 0x2fff }) fails :past_the_end(0x3000)
+  request = Case { failures: [0x0000, 0x3000], essential: [second_page], max_patterns: 1 }
+  expect plan_for(request) fails :not_found
+  expect plan_for(Case { ..request, max_patterns: 2 }).lost_pages == 2
+  expect plan_for(Case { ..request, failures: [0x1fff] }) fails :essential_page_fails(0x1fff)
+  expect plan_for(Case { ..request, last_address: 0x2fff }) fails :past_the_end(0x3000)
 }
 
 test "the check rejects a set that breaks any one rule" {
-  request = Request { failures: [0x0000, 0x3000], essential: [second_page], max_patterns: 2 }
-  expect is_safe(request, [drawn("00"), drawn("1x")])
-  expect not is_safe(request, [drawn("00"), drawn("10")])
-  expect not is_safe(request, [drawn("00"), drawn("10"), drawn("11")])
-  expect not is_safe(request, [drawn("00"), drawn("x1")])
+  request = Case { failures: [0x0000, 0x3000], essential: [second_page], max_patterns: 2 }
+  expect is_safe(request.as_read(), [drawn("00"), drawn("1x")])
+  expect not is_safe(request.as_read(), [drawn("00"), drawn("10")])
+  expect not is_safe(request.as_read(), [drawn("00"), drawn("10"), drawn("11")])
+  expect not is_safe(request.as_read(), [drawn("00"), drawn("x1")])
 }
 
 test "a plan keeps the rules, and one is found if each failing page can have a pattern" (
@@ -44,9 +67,9 @@ test "a plan keeps the rules, and one is found if each failing page can have a p
     .map(((page, offset)) => u64(page) * 4096 + u64(offset) * 16)
   max_patterns = Int(limit) % 8 + 1
   last_address = failures.max() else 0
-  request = Request { failures, essential, max_patterns, last_address, effort: u32(Int(searches)) }
-  plan = make(request) catch :not_found {
-    expect not essential.is_empty() and distinct_pages(failures).size > max_patterns
+  request = Case { failures, essential, max_patterns, last_address, effort: u32(Int(searches)) }
+  plan = plan_for(request) catch :not_found {
+    expect not essential.is_empty() and Set.of(failures.map(page_of)).size > max_patterns
     return
   }
 
@@ -58,6 +81,6 @@ test "a plan keeps the rules, and one is found if each failing page can have a p
 
 test "the order of the failures doesn't change what the search finds" {
   failures = List.filled_by(40, i => u64(i * i * 7_654_321 % (1 << 32)))
-  request = Request { failures, max_patterns: 5, effort: 1 }
-  expect make(request) == make(Request { ..request, failures: failures.reversed() + failures })
+  request = Case { failures, max_patterns: 5, effort: 1 }
+  expect plan_for(request) == plan_for(Case { ..request, failures: failures.reversed() + failures })
 }

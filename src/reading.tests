@@ -1,0 +1,50 @@
+import random
+import system { FakeDisk }
+import ./essential { PageRange }
+
+with Fs, Disk, FileInfo, FileControl = FakeDisk.new()
+
+// The plain version takes one line at a time.
+fn plain_log(last_address: u64, essential: Essential) -> TesterLog {
+  var addresses = List<u64>(), number = 0
+  io.reader("log").each_line(line => {
+    number += 1
+    entry = parsing.without_comment(line)
+    if not entry.is_empty() {
+      addresses.push(parsing.address(entry) else fail BadLine { number })
+    }
+  })
+
+  misplaced = Misplaced(addresses, last_address, essential)
+  TesterLog { failures: WordSet(addresses), misplaced, line_count: number }
+}
+
+type Outcome = good(TesterLog) | bad(line_number: Int)
+
+fn outcome(read_all: fn() -> TesterLog fails BadLine | io.Error) -> Outcome {
+  Outcome.good(read_all()) catch BadLine(line) { :bad(line.number) }
+}
+
+test "a file and a stream read as they do by lines, wherever the pieces end" (seed: u16) {
+  var rng = random.new(seed), text = List<u8>()
+  for line in 0..rng.below(30) {
+    if rng.chance(if line == 0 { 0.3 } else { 0.01 }) { text.extend(byte_order_mark) }
+    if rng.chance(0.8) { text.extend(rng.below(1 << 16).hex(1)) }
+    if rng.chance(0.02) { text.extend("?") }
+    if rng.chance(0.1) { text.extend(" #{"-".repeat(rng.below(3 * overhang))}") }
+    text.extend(if rng.chance(0.2) { "\r\n" } else { "\n" })
+  }
+
+  if rng.chance(0.5) { text.pop() }
+  io.save("log", text)
+  (last, essential) = (u64(0xf000), Essential([PageRange { first: 3, last: 4 }]))
+  piece_size = rng.between(1, 40)
+  expected = outcome(() => plain_log(last, essential))
+  expect outcome(() => read_log("log", last, essential, piece_size)) == expected
+  expect outcome(() => read_stream(io.reader("log"), last, essential, piece_size)) == expected
+}
+
+test "a file that has become shorter isn't taken for a whole one" {
+  io.save("log", "1000\n2000\n")
+  expect lines_starting_in(io.open("log"), 15, 5, 15) fails io.Error { reason: :busy, .. }
+}
