@@ -26,26 +26,3 @@ pub fn page_range(text: [u8]) -> PageRange? {
   if first > last { return none }
   PageRange { first: page_of(first), last: page_of(last) }
 }
-
-// If a line is bad, this only goes as far as that one.
-pub data Lines { addresses: List<u64> = [], count: Int = 0, has_bad_line: Bool = false }
-
-// Reads the first line of the text, and returns its size with its ending.
-pub fn Lines.add_first(edit self, text: [u8]) -> Size {
-  end = text.find_or_end('\n')
-  entry = without_comment(text[..end])
-  @count += 1
-  if address(entry) is some(value) {
-    @addresses.push(value)
-  } else {
-    @has_bad_line = not entry.is_empty()
-  }
-
-  min(end + 1, text.size)
-}
-
-pub fn address_lines(text: [u8]) -> Lines {
-  var lines = Lines {}, at = 0
-  while at < text.size and not lines.has_bad_line { at += lines.add_first(text[at..]) }
-  lines
-}

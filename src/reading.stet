@@ -4,8 +4,8 @@ import io
 import streams
 import system
 import ./essential { Essential }
+import ./lines { Lines }
 import ./misplaced { Misplaced }
-import ./parsing
 import ./word_set { Batch, WordSet }
 
 // A piece and its addresses fit in a core's cache.
@@ -110,9 +110,7 @@ fn read_stream(
 data Piece { failures: Batch, misplaced: Misplaced, line_count: Int, has_bad_line: Bool }
 
 fn Piece.new(text: [u8], is_first: Bool, last_address: u64, essential: Essential) -> Piece {
-  lines = parsing.address_lines(
-    if is_first { text.strip_prefix(byte_order_mark) else text } else { text }
-  )
+  lines = Lines(if is_first { text.strip_prefix(byte_order_mark) else text } else { text })
   Piece {
     failures: Batch(lines.addresses),
     misplaced: Misplaced(lines.addresses, last_address, essential),

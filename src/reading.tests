@@ -1,6 +1,7 @@
 import random
 import system { FakeDisk }
 import ./essential { PageRange }
+import ./parsing
 
 with Fs, Disk, FileInfo, FileControl = FakeDisk.new()
 

@@ -1,0 +1,135 @@
+// Reads many lines of addresses. A tester prints nearly all of them in the same layout, so those
+// are read several at a time, and any other line is read by itself.
+import masks
+import ./parsing
+
+// If a line is bad, this only goes as far as that one.
+pub data Lines { addresses: List<u64> = [], count: Int = 0, has_bad_line: Bool = false }
+
+// Working out a layout costs about as much as reading this many lines one by one.
+const lines_per_layout = 16
+
+pub fn Lines.new(text: [u8]) -> Lines {
+  var lines = Lines {}, layout: Layout? = none, misfits = 0, at: Size = 0
+  while at < text.size {
+    line = text[at..at + lines.add_first(text[at..])]
+    if lines.has_bad_line { break }
+    at += line.size
+    misfits += 1
+    if layout is none or misfits % lines_per_layout == 0 { layout = Layout.of(line) }
+    if layout is some(usual) {
+      count = usual.read_run(text[at..], edit lines.addresses)
+      lines.count += count
+      at += count * usual.line_size
+      if count > 1 { misfits = 0 }
+    }
+  }
+
+  lines
+}
+
+// Reads the first line of the text, and returns its size with its ending.
+fn Lines.add_first(edit self, text: [u8]) -> Size {
+  end = text.find_or_end('\n')
+  entry = parsing.without_comment(text[..end])
+  @count += 1
+  if parsing.address(entry) is some(address) {
+    @addresses.push(address)
+  } else {
+    @has_bad_line = not entry.is_empty()
+  }
+
+  min(end + 1, text.size)
+}
+
+const window_size = 64
+const max_lines = 8  // This many addresses fill a window.
+
+type Window = [u8; window_size]
+
+// Describes a window of text that starts with lines which differ only in their digits.
+type Layout {
+  line_size: Int where 1 <= it <= window_size,
+  line_count: Int where 1 <= it <= max_lines,
+  model: Window = [0; window_size],
+  digit_places: u64 = 0,
+  other_places: u64 = 0,  // The text has to match the model here.
+
+  // These give the places of the two digits for each byte of each address. A digit that the lines
+  // don't have gets the place of a line feed, which counts as 0.
+  low_digits: Window = [0; window_size],
+  high_digits: Window = [0; window_size],
+}
+
+// The line has to be a good one.
+fn Layout.of(line: [u8]) -> Layout? {
+  if line.size > window_size or not line.ends_with("\n") { return none }
+  end = line.cut('#').0.trim_end().size
+  var start = end
+  while start > max(end - 16, 0) and line[start - 1].to_digit(16) is not none { start -= 1 }
+  if start == end { return none }
+
+  var layout = Layout { line_size: line.size, line_count: min(window_size / line.size, max_lines) }
+  for number in 0..layout.line_count {
+    offset = number * line.size
+    for at, byte in line {
+      layout.model[offset + at] = byte
+      flag = u64(1) << (offset + at)
+      if start <= at < end { layout.digit_places |= flag } else { layout.other_places |= flag }
+    }
+
+    for byte in 0..8 {
+      (low, high) = (end - 2 * byte - 1, end - 2 * byte - 2)
+      layout.low_digits[8 * number + byte] =
+        u8(if low >= start { offset + low } else { line.size - 1 })
+      layout.high_digits[8 * number + byte] =
+        u8(if high >= start { offset + high } else { line.size - 1 })
+    }
+  }
+
+  layout
+}
+
+// Reads lines until one has another layout or the text's last window is near, and counts them.
+simd fn Layout.read_run(self, text: [u8], edit addresses: List<u64>) -> Size {
+  var staged = [u64(0); 16 * max_lines], count: Size = 0, at: Size = 0
+  before = addresses.size
+  addresses.reserve(text.size / @line_size)
+  while at + window_size <= text.size {
+    var window = [u8(0); window_size], digits = [u8(0); window_size]
+    for k in 0..window_size { window[k] = text[at + k] }
+    for k in 0..window_size { digits[k] = digit_value(window[k]) }
+    misfits = (@digit_places & masks.bitmask_x64(k => digits[k] == not_a_digit))
+      | (@other_places & masks.bitmask_x64(k => window[k] != @model[k]))
+
+    var bytes = [u8(0); window_size]
+    for k in 0..window_size {
+      bytes[k] = (digits[Int(@high_digits[k] % window_size)] <<% 4)
+        | (digits[Int(@low_digits[k] % window_size)] % 16)
+    }
+
+    for k in 0..max_lines { staged[count + k] = bytes.load_le64(8 * k) }
+    if misfits != 0 {
+      count += misfits.trailing_zeros() / @line_size
+      break
+    }
+
+    count += @line_count
+    at += @line_count * @line_size
+    if count + max_lines > staged.size {
+      addresses.extend(staged[..count])
+      count = 0
+    }
+  }
+
+  addresses.extend(staged[..count])
+  addresses.size - before
+}
+
+// Its low four bits are 0.
+const not_a_digit = 16
+
+inline fn digit_value(byte: u8) -> u8 {
+  (digit, letter) = (byte -% '0', (byte | 0x20) -% 'a')
+  if digit < 10 { digit } else if letter < 6 { letter +% 10 } else { not_a_digit }
+}
