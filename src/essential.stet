@@ -15,7 +15,7 @@ pub fn PageRange.overlaps(self, pattern: Pattern) -> Bool {
 }
 
 // The ranges are in order, with a gap between each and the next.
-pub type Essential { ranges: List<PageRange> }
+pub type Essential { pub readonly ranges: List<PageRange> }
 
 pub fn Essential.new(marked: [PageRange]) -> Essential {
   var ranges = List<PageRange>()

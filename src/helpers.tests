@@ -1,5 +1,5 @@
 import random { Rng }
-import ./essential { PageRange }
+import ./essential { Essential, PageRange }
 import ./pattern { Page, Pattern }
 
 // Reads a pattern that's drawn in binary, with an x for each wildcard, as in "10x1".
@@ -39,4 +39,13 @@ pub fn random_pattern(bits: Int, edit rng: Rng) -> Pattern {
   }
 
   pattern
+}
+
+// Makes `count` ranges, which leave most of the pages whose numbers have this many bits.
+pub fn random_essential(bits: Int, count: Int, edit rng: Rng) -> Essential {
+  Essential(List.filled_by(count, _ => {
+    first = rng.below(1 << bits)
+    more = rng.below(1 << rng.below(bits)) / (4 * count)
+    PageRange { first: u64(first), last: u64(first + more) }
+  }))
 }

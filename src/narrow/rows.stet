@@ -1,0 +1,95 @@
+// The modules in this folder give the same answers as those of the same names above it. They're for
+// failures in the first 128 GiB, where a page's number and a position fit in one 32-bit lane.
+//
+// A row is a small array that the processor works on all at once.
+import masks
+import /src/pattern { Pattern }
+
+pub const narrow_bits = 25
+pub const narrow_pages = 1 << narrow_bits
+
+// A Pattern whose pages are all below `narrow_pages`.
+pub data Narrow { first: u32, last: u32 }
+
+pub fn Narrow.of(pattern: Pattern) -> Narrow {
+  require pattern.last < narrow_pages
+
+  Narrow { first: u32(pattern.first), last: u32(pattern.last) }
+}
+
+pub inline fn Narrow.only(page: u32) -> Narrow { Narrow { first: page, last: page } }
+
+pub inline fn Narrow.wide(self) -> Pattern { Pattern { first: @first, last: @last } }
+
+pub inline fn Narrow.wildcards(self) -> u32 { @first ^ @last }
+
+pub inline fn Narrow.page_count(self) -> u32 { pages_for(@wildcards()) }
+
+pub inline fn pages_for(wildcards: u32) -> u32 { u32(1) << (wildcards.count_ones() % 32) }
+
+pub inline fn Narrow.merged(self, other: Narrow) -> Narrow {
+  Narrow { first: @first & other.first, last: @last | other.last }
+}
+
+pub inline fn Narrow.overlaps(self, other: Narrow) -> Bool {
+  (@first | other.first) & ~(@last & other.last) == 0
+}
+
+// A list of up to n patterns. The lanes past its size hold leftovers.
+pub data Patterns<n> { firsts: [u32; n], lasts: [u32; n], size: Int }
+
+pub inline fn no_patterns<n>() -> Patterns<n> {
+  Patterns { firsts: [0; n], lasts: [0; n], size: 0 }
+}
+
+pub inline fn narrowed<n>(patterns: [Pattern]) -> Patterns<n> {
+  var row = no_patterns<n>()
+  for at, pattern in patterns {
+    narrow = Narrow.of(pattern)
+    (row.firsts[at], row.lasts[at]) = (narrow.first, narrow.last)
+  }
+
+  row.size = patterns.size
+  row
+}
+
+pub fn Patterns.list<n>(self) -> List<Pattern> { List.filled_by(@size, at => @get(at).wide()) }
+
+pub inline fn Patterns.get<n>(self, at: Int) -> Narrow {
+  Narrow { first: @firsts[at], last: @lasts[at] }
+}
+
+pub inline fn Patterns.set<n>(edit self, at: Int, pattern: Narrow) {
+  set_lane(edit @firsts, at, pattern.first)
+  set_lane(edit @lasts, at, pattern.last)
+}
+
+pub inline fn Patterns.swap_remove<n>(edit self, at: Int) {
+  @size -= 1
+  @set(at, @get(@size))
+}
+
+// This writes the whole row, because reading one just after a single lane was written is slow.
+pub inline fn set_lane<n>(edit row: [u32; n], at: Int, value: u32) {
+  lane = u32(at)
+  for k in 0..n {
+    row[k] = if u32(k) == lane { value } else { row[k] }
+  }
+}
+
+pub inline fn least<n>(row: [u32; n]) -> u32 {
+  var found = u32.max_value()
+  for k in 0..n { found = min(found, row[k]) }
+  found
+}
+
+// Returns a bit for each lane that passes the test.
+pub inline fn lanes_where<n>(test: fn(Int) -> Bool) -> u64 {
+  if n <= 16 { return masks.bitmask_x16(k => k < n and test(k)) }
+  if n <= 32 { return masks.bitmask_x32(k => k < n and test(k)) }
+  masks.bitmask_x64(k => k < n and test(k))
+}
+
+pub inline fn first_lanes(count: Int) -> u64 {
+  if count == 64 { u64.max_value() } else { (u64(1) << count) - 1 }
+}
