@@ -2,6 +2,9 @@
 import parallel
 import ./bit_tricks { each_bit }
 import ./essential { Essential }
+import ./narrow/fence { Fence }
+import ./narrow/merging as narrow_merging
+import ./narrow/rows
 import ./page_set { PageSet, page_at }
 import ./pattern { Page, Pattern }
 
@@ -15,7 +18,13 @@ const min_parallel_pages = 4096
 // Covers the pages with at most `limit` patterns. Returns none if essential pages stop it from
 // merging that far.
 pub fn condense(pages: PageSet, limit: Int, essential: Essential) -> List<Pattern>? {
-  kept = try condense_block(pages.groups, pages.members, max(limit, min_kept), essential)
+  kept = try condense_block(
+    pages.groups,
+    pages.members,
+    max(limit, min_kept),
+    essential,
+    Fence(essential),
+  )
   patterns = merge_down(kept, limit, essential)
   if patterns.size <= limit { patterns } else { none }
 }
@@ -27,6 +36,7 @@ simd fn condense_block(
   members: [u64],
   limit: Int,
   essential: Essential,
+  fence: Fence,
 ) -> List<Pattern>? {
   page_count = members.sum(word => word.count_ones())
   if page_count <= min_kept { return singles(groups, members) }
@@ -39,20 +49,28 @@ simd fn condense_block(
     middle = groups.partition_point(group => (group >> top_bit) & 1 == 0)
     (low, high) = if page_count < min_parallel_pages {
       (
-        condense_block(groups[..middle], members[..middle], limit, essential),
-        condense_block(groups[middle..], members[middle..], limit, essential),
+        condense_block(groups[..middle], members[..middle], limit, essential, fence),
+        condense_block(groups[middle..], members[middle..], limit, essential, fence),
       )
     } else {
       parallel.both_complete(
-        () => condense_block(groups[..middle], members[..middle], limit, essential),
-        () => condense_block(groups[middle..], members[middle..], limit, essential),
+        () => condense_block(groups[..middle], members[..middle], limit, essential, fence),
+        () => condense_block(groups[middle..], members[middle..], limit, essential, fence),
       )
     }
 
     (try low) + (try high)
   }
 
-  patterns = merge_down(unmerged, limit, essential)
+  is_narrow = page_at(groups[groups.size - 1], 0) < rows.narrow_pages
+  patterns = if is_narrow and unmerged.size <= 64 {
+    var row = rows.narrowed<64>(unmerged)
+    narrow_merging.merge_down(edit row, limit, fence)
+    row.list()
+  } else {
+    merge_down(unmerged, limit, essential)
+  }
+
   if patterns.size <= limit { patterns } else { none }
 }
 

@@ -1,5 +1,6 @@
+import random
 import ./essential { PageRange }
-import ./helpers { drawn, masked_pages, small_pattern, small_range }
+import ./helpers { drawn, masked_pages, random_essential, small_pattern, small_range }
 
 test "the pages that differ in the fewest bits are merged first" {
   patterns = condense(PageSet([0b000000, 0b011110, 0b100001]), 2, Essential([])) else []
@@ -43,4 +44,27 @@ test "merging drops no page, and stops short only if no merge is allowed" (
   if after.size > limit {
     expect after.all(a => after.all(b => a == b or not essential.allows(a.merged(b))))
   }
+}
+
+// The plain version halves a sorted list of pages, and only merges by the general code.
+fn plain_block(pages: [Page], limit: Int, essential: Essential) -> List<Pattern>? {
+  if pages.size <= min_kept { return pages.map(Pattern.only) }
+
+  top_bit = (pages[0] ^ pages[pages.size - 1]).bit_width() - 1
+  middle = pages.partition_point(page => (page >> top_bit) & 1 == 0)
+  low = try plain_block(pages[..middle], limit, essential)
+  high = try plain_block(pages[middle..], limit, essential)
+  patterns = merge_down(low + high, limit, essential)
+  if patterns.size <= limit { patterns } else { none }
+}
+
+test "a block condenses as a plain list does, on both sides of the last narrow page" (seed: u16) {
+  var rng = random.new(seed)
+  bits = rng.between(6, 12)
+  base = if rng.chance(0.8) { 0 } else { rows.narrow_pages - (1 << bits) / 2 }
+  essential = random_essential(bits, rng.below(3), edit rng)
+  pages = PageSet(List.filled_by(rng.below(250), _ => Page(base + rng.below(1 << bits))).sorted())
+  limit = min_kept + rng.below(2)
+  expect condense_block(pages.groups, pages.members, limit, essential, Fence(essential))
+    == plain_block(pages.list(), limit, essential)
 }
