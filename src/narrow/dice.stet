@@ -1,0 +1,93 @@
+// Gives an Rng's numbers from a block that's drawn ahead, so that a row of them can be read at
+// once.
+import hint
+import random { Rng }
+
+const block_size = 512
+pub const lookahead = 32
+
+// This many of a draw's top bits are kept as its rough value.
+pub const rough_bits = 25
+
+pub type Dice {
+  draws: [u64; block_size + lookahead],
+  rough: [u32; block_size + lookahead],
+  at: Int where 0 <= it < block_size,
+  before_block: Rng,
+  after_block: Rng,
+}
+
+pub fn Dice.new(rng: Rng) -> Dice {
+  var dice = Dice {
+    draws: [0; block_size + lookahead],
+    rough: [0; block_size + lookahead],
+    at: 0,
+    before_block: rng,
+    after_block: rng,
+  }
+
+  dice.draw_block()
+  dice
+}
+
+simd fn Dice.draw_block(edit self) {
+  hint.no_inline()
+  var rng = copy @after_block
+  @before_block = rng
+  for k in 0..block_size { @draws[k] = rng.next() }
+  @after_block = rng
+  for k in block_size..block_size + lookahead { @draws[k] = rng.next() }
+  for k in 0..block_size + lookahead { @rough[k] = u32(@draws[k] >> (64 - rough_bits)) }
+}
+
+// Returns an Rng that carries on from here.
+pub fn Dice.rng(self) -> Rng {
+  var rng = @before_block
+  for _ in 0..@at { _ = rng.next() }
+  rng
+}
+
+pub inline fn Dice.peek(self, ahead: Int) -> u64 {
+  require 0 <= ahead < lookahead
+
+  @draws[@at + ahead]
+}
+
+pub inline fn Dice.peek_rough(self) -> [u32; lookahead] {
+  var row = [u32(0); lookahead]
+  for k in 0..lookahead { row[k] = @rough[@at + k] }
+  row
+}
+
+pub inline fn Dice.skip(edit self, count: Int) {
+  require 0 <= count <= lookahead
+
+  next = @at + count
+  if next >= block_size {
+    hint.cold_path()
+    @draw_block()
+  }
+
+  @at = next % block_size
+}
+
+// The rest give what Rng's methods of the same names do.
+pub inline fn Dice.next(edit self) -> u64 {
+  draw = @peek(0)
+  @skip(1)
+  draw
+}
+
+pub inline fn Dice.float(edit self) -> F64 { F64(Int(@next() >> 11)) / F64(1 << 53) }
+
+// This is Lemire's method, which draws again in the rare cases that would favor some answers.
+pub inline fn Dice.below(edit self, end: Int) -> Int {
+  require end >= 1
+
+  range = u64(end)
+  loop {
+    draw = @next()
+    low = draw *% range
+    if low >= range or low >= (0 -% range) % range { return Int(draw.mul_high(range)) }
+  }
+}
