@@ -7,10 +7,10 @@ part proofs/counting
 pub type PageCount = Int where 0 <= it <= all_pages
 
 // A pattern that's within this many bits of covering a region is removed by halving the region.
-const max_bits_to_halve = 2
+pub const max_bits_to_halve = 2
 
 // Visiting a region takes about as long as this many comparisons.
-const work_per_region = 16
+pub const work_per_region = 16
 
 // The meaning of the count: try every page below `end`, and add one if any pattern has it.
 pub spec fn covered_below(patterns: [Pattern], end: PageCount) -> Int {

@@ -83,6 +83,12 @@ pub inline fn least<n>(row: [u32; n]) -> u32 {
   found
 }
 
+pub inline fn wrapping_sum<n>(row: [u32; n]) -> u32 {
+  var total: u32 = 0
+  for k in 0..n { total +%= row[k] }
+  total
+}
+
 // Returns a bit for each lane that passes the test.
 pub inline fn lanes_where<n>(test: fn(Int) -> Bool) -> u64 {
   if n <= 16 { return masks.bitmask_x16(k => k < n and test(k)) }
