@@ -6,7 +6,9 @@
 import /src/bit_tricks { each_bit }
 import /src/counting { PageCount, max_bits_to_halve, work_per_region }
 import ./fence { lane_bits, lane_of, no_bid }
-import ./rows { Narrow, Patterns, first_lanes, lanes_where, least, narrow_pages, pages_for }
+import ./rows {
+  Narrow, Patterns, first_lanes, has_bit, lanes_where, least, narrow_pages, pages_for,
+}
 
 // A region whose covered pages are still to be added to the total or taken from it. `near` has a
 // bit for each pattern that covers some.
@@ -42,7 +44,7 @@ pub simd fn Counter.lost_pages<n>(edit self, patterns: Patterns<n>, edit work: I
     for k in 0..n {
       cuts = task.region.wildcards() & ~patterns.get(k).wildcards()
       bid = (u32(cuts.count_ones()) << lane_bits) | u32(k)
-      bids[k] = if has_lane(task.near, k) { bid } else { no_bid }
+      bids[k] = if has_bit(task.near, k) { bid } else { no_bid }
     }
 
     if lanes_where<n>(k => bids[k] < (max_bits_to_halve + 1) << lane_bits) == 0 {
@@ -55,8 +57,6 @@ pub simd fn Counter.lost_pages<n>(edit self, patterns: Patterns<n>, edit work: I
   work = count.work
   Int(rows.wrapping_sum(count.pages))
 }
-
-inline fn has_lane(lanes: u32, k: Int) -> Bool { lanes & (u32(1) << k) != 0 }
 
 inline fn earlier_overlaps<n>(patterns: Patterns<n>) -> [u32; n] {
   var found = [u32(0); n]
@@ -77,7 +77,7 @@ inline fn Count.include_and_exclude<n>(edit self, task: Task, edit tasks: List<T
   for k in 0..n {
     parts.firsts[k] = @patterns.firsts[k] | task.region.first
     parts.lasts[k] = @patterns.lasts[k] & task.region.last
-    rivals[k] = if has_lane(task.near, k) { @earlier[k] & task.near } else { 0 }
+    rivals[k] = if has_bit(task.near, k) { @earlier[k] & task.near } else { 0 }
     rival_counts[k] = u32(rivals[k].count_ones())
   }
 
@@ -111,7 +111,7 @@ inline fn Count.include_and_exclude<n>(edit self, task: Task, edit tasks: List<T
   (whole, twice) = (pages_below(parts, @end), pages_below(shared, @end))
   for k in 0..n {
     own = whole[k] -% (if rival_counts[k] == 1 { twice[k] } else { 0 })
-    @pages[k] +%= if has_lane(task.near, k) { task.signed(own) } else { 0 }
+    @pages[k] +%= if has_bit(task.near, k) { task.signed(own) } else { 0 }
   }
 }
 

@@ -99,3 +99,5 @@ pub inline fn lanes_where<n>(test: fn(Int) -> Bool) -> u64 {
 pub inline fn first_lanes(count: Int) -> u64 {
   if count == 64 { u64.max_value() } else { (u64(1) << count) - 1 }
 }
+
+pub inline fn has_bit(word: u32, bit: Int) -> Bool { word & (u32(1) << bit) != 0 }

@@ -1,0 +1,41 @@
+import random
+import /src/helpers { random_pattern }
+import /src/pattern { Pattern }
+
+fn around(pages: [Page]) -> Pattern? {
+  var smallest = Pattern.only(try pages.first())
+  for page in pages { smallest = smallest.merged(Pattern.only(page)) }
+  smallest
+}
+
+fn check_against_plain<w>(seed: u16) {
+  var rng = random.new(seed)
+  bits = min(rng.between(1, 30), rows.narrow_bits)
+  size = if rng.chance(0.1) { 32 * w } else { rng.between(1, 100) }
+  pages = List.filled_by(size, _ => Page(rng.below(1 << bits)))
+  pattern = random_pattern(bits, edit rng).merged(random_pattern(bits, edit rng))
+  inside = pages.filter(page => pattern.has(page))
+
+  sample = of<w>(pages)
+  members = sample.members(Narrow.of(pattern))
+  expect members.is_empty() == inside.is_empty()
+  expect List.filled_by(members.count(), rank => pages[members.pick(_ => rank)]) == inside
+  if inside.is_empty() { return }
+
+  expect sample.enclose(members).wide() == around(inside)
+  (counts, (lows, highs)) = (sample.count_ones(members), sample.enclose_halves(members))
+  for bit in 0..rows.narrow_bits {
+    zeros = inside.filter(page => (page >> bit) & 1 == 0)
+    ones = inside.filter(page => (page >> bit) & 1 == 1)
+    expect counts[bit] == ones.size
+    expect members.shared(sample.having(bit, false)).count() == zeros.size
+    expect members.shared(sample.having(bit, true)).count() == ones.size
+    if zeros.is_empty() or ones.is_empty() { continue }
+    expect lows.get(bit).wide() == around(zeros) and highs.get(bit).wide() == around(ones)
+  }
+}
+
+test "it agrees with plain loops over the pages" (seed: u16) {
+  check_against_plain<32>(seed)
+  check_against_plain<64>(seed)
+}
