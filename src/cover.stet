@@ -136,7 +136,7 @@ fn Cover.split_one(edit self, problem: Problem, edit rng: Rng) {
 // Starts from a pattern around all the pages, and keeps the fuller side of its most lopsided
 // wildcard until the rest look like chance. That finds a fault whose failures are too far apart for
 // merging to tell that they belong together. Returns none if there are no pages.
-fn Problem.dense_pattern(self, pages: Subset, edit rng: Rng) -> Pattern? {
+pub fn Problem.dense_pattern(self, pages: Subset, edit rng: Rng) -> Pattern? {
   threshold = 1.5 + 2.5 * rng.float()  // This and each bias are in standard deviations.
   var left = pages, pattern = try @sample.enclose(pages, @sample.span)
   loop {

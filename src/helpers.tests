@@ -49,3 +49,15 @@ pub fn random_essential(bits: Int, count: Int, edit rng: Rng) -> Essential {
     PageRange { first: u64(first), last: u64(first + more) }
   }))
 }
+
+// Draws up to `count` distinct pages from a few faults, and leaves out any that are essential.
+pub fn random_failures(bits: Int, count: Int, essential: Essential, edit rng: Rng) -> List<Page> {
+  faults = List.filled_by(rng.between(1, 40), _ => random_pattern(bits, edit rng))
+  var pages = Set<Page>()
+  for _ in 0..count {
+    fault = faults[rng.below(faults.size)]
+    pages.add(fault.first | (rng.next() & fault.wildcards()))
+  }
+
+  pages.keys().filter(page => essential.allows(Pattern.only(page)))
+}

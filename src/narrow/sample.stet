@@ -1,8 +1,11 @@
 // A sample of up to 32 * w failing pages.
 import /src/bit_tricks { each_bit }
 import /src/pattern { Page }
+import /src/sample as general
 import ./rows { Narrow, Patterns, has_bit, lanes_where, narrow_pages }
 import ./subset { Subset }
+
+pub const capacity = general.capacity
 
 // A row with a lane for each bit of a page's number.
 pub type ByBit = [u32; 32]
@@ -20,7 +23,7 @@ pub type Sample<w> {
 }
 
 pub inline fn of<w>(pages: [Page]) -> Sample<w> {
-  require pages.size <= 32 * w, pages.all(page => page < narrow_pages)
+  require pages.size <= 32 * w <= capacity, pages.all(page => page < narrow_pages)
 
   var sample = Sample {
     everything: subset.empty<w>(),
