@@ -8,10 +8,10 @@ import ./pattern { Page, Pattern }
 import ./sample { Sample, Subset }
 
 // The most patterns that one move drops.
-const max_dropped = 3
+pub const max_dropped = 3
 
 // A repair is abandoned once it has met this many pages that no pattern may grow over.
-const max_refusals = 8
+pub const max_refusals = 8
 
 pub data Problem { sample: read Sample, essential: read Essential, limit: Int }
 
