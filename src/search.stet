@@ -10,7 +10,10 @@ import ./cover { Cover, Move, Problem }
 import ./essential { Essential }
 import ./fitting
 import ./merging
-import ./page_set { PageSet }
+import ./narrow/fence { Fence }
+import ./narrow/rows { narrow_pages }
+import ./narrow/search as narrow_search
+import ./page_set { PageSet, page_at }
 import ./pattern { Pattern }
 import ./sample { Sample, capacity }
 
@@ -60,6 +63,10 @@ fn Goal.solution(self, take patterns: List<Pattern>) -> Solution {
   Solution { lost: counting.lost_pages(patterns, @end), patterns }
 }
 
+fn Goal.is_narrow(self) -> Bool {
+  @limit <= narrow_search.max_patterns and page_at(@pages.groups.last() else 0, 0) < narrow_pages
+}
+
 fn Goal.run_chain(self, chain: Size, start: Solution?, effort: u32) -> Solution? {
   var rng = random.new(chain)
   is_sampled = @pages.size > capacity
@@ -71,13 +78,19 @@ fn Goal.run_chain(self, chain: Size, start: Solution?, effort: u32) -> Solution?
 
   var best = start, patterns: List<Pattern> = start?.patterns else []
   var work = 0
+  fence = if @is_narrow() { some(Fence(@essential)) } else { none }
   budget = Int(effort) * annealing_work_per_effort
-  for round in 0..round_count {
+  for number in 0..round_count {
     if work > max_rounds_of_work * budget { break }
-    if chain % 2 == 1 and round % rounds_per_restart == 0 { patterns.clear() }
+    if chain % 2 == 1 and number % rounds_per_restart == 0 { patterns.clear() }
     problem = Problem { sample, essential: @essential, limit: @limit }
-    temperature = temperatures[round % temperatures.size] / F64(@limit)
-    patterns = @anneal(problem, patterns, temperature, budget, edit work, edit rng)
+    temperature = temperatures[number % temperatures.size] / F64(@limit)
+    round = Round { problem, start: patterns, end: @end, temperature, budget }
+    patterns = if fence is some(tables) {
+      narrow_search.anneal(round, tables, edit work, edit rng)
+    } else {
+      round.anneal(edit work, edit rng)
+    }
 
     work += @pages.size * patterns.size
     missed = fitting.missed_pages(@pages, patterns)
@@ -95,30 +108,30 @@ fn Goal.run_chain(self, chain: Size, start: Solution?, effort: u32) -> Solution?
 }
 
 // Covering the sample comes first, so the fields' order matters.
-data Score { uncovered: Size, lost: PageCount }
+pub data Score { uncovered: Size, lost: PageCount }
 
 Score is Ordered
 
+// The temperature is the one that it starts at, and the budget is in units of work.
+pub data Round { problem: Problem, start: [Pattern], end: PageCount, temperature: F64, budget: Int }
+
+pub inline fn Round.temperature_at(self, work_left: Int) -> F64 {
+  @temperature * F64(work_left) / F64(@budget)
+}
+
 // Makes random moves while the temperature falls to 0, and returns the best set that it saw.
-fn Goal.anneal(
-  self,
-  problem: Problem,
-  start: [Pattern],
-  temperature: F64,
-  budget: Int,
-  edit work: Int,
-  edit rng: Rng,
-) -> List<Pattern> {
-  var current = Cover(problem, start, edit rng), score = @score(current, problem.sample, edit work)
+pub fn Round.anneal(self, edit work: Int, edit rng: Rng) -> List<Pattern> {
+  problem = @problem
+  var current = Cover(problem, @start, edit rng), score = @score(current, edit work)
   var best = current.patterns(), best_score = score
-  deadline = work + budget
+  deadline = work + @budget
   while work < deadline {
-    cooled = temperature * F64(deadline - work) / F64(budget)
+    cooled = @temperature_at(deadline - work)
     work += problem.work_per_move()
     var next = copy current
     next.apply(Move.all[rng.below(Move.all.size)], problem, edit rng)
-    next_score = @score(next, problem.sample, edit work)
-    if not is_accepted(next_score, score, cooled, edit rng) { continue }
+    next_score = @score(next, edit work)
+    if not is_accepted(next_score, score, cooled, () => rng.float()) { continue }
 
     (current, score) = (next, next_score)
     if score <= best_score { (best, best_score) = (current.patterns(), score) }
@@ -127,15 +140,22 @@ fn Goal.anneal(
   best
 }
 
-fn Goal.score(self, cover: Cover, sample: Sample, edit work: Int) -> Score {
+fn Round.score(self, cover: Cover, edit work: Int) -> Score {
   Score {
-    uncovered: cover.uncovered(sample).count(),
+    uncovered: cover.uncovered(@problem.sample).count(),
     lost: counting.metered_lost_pages(cover.patterns(), @end, edit work),
   }
 }
 
-fn is_accepted(next: Score, current: Score, temperature: F64, edit rng: Rng) -> Bool {
+pub inline fn is_accepted(
+  next: Score,
+  current: Score,
+  temperature: F64,
+  draw: fn() -> F64,
+) -> Bool {
   if next.uncovered != current.uncovered { return next.uncovered < current.uncovered }
-  tolerance = temperature * -(1.0 - rng.float()).ln()
+  chance = draw()
+  if next.lost <= current.lost { return true }
+  tolerance = temperature * -(1.0 - chance).ln()
   F64(next.lost) <= F64(current.lost) * (1.0 + tolerance)
 }

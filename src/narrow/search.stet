@@ -1,0 +1,67 @@
+// One round of simulated annealing, with rows that are as short as the problem allows.
+import random { Rng }
+import /src/cover as general
+import /src/pattern { Pattern }
+import /src/search as general_search
+import ./counting { Counter }
+import ./cover { Problem, max_extra }
+import ./dice { Dice }
+import ./fence { Fence }
+import ./rows
+import ./sample
+
+type Round = general_search.Round
+type Score = general_search.Score
+
+pub const max_patterns = 32 - max_extra
+
+pub fn anneal(round: Round, fence: Fence, edit work: Int, edit rng: Rng) -> List<Pattern> {
+  require round.problem.limit <= max_patterns
+
+  match (round.problem.limit + max_extra <= 16, round.problem.sample.pages.size <= 32 * 32) {
+    (true, true) => anneal_in<16, 32>(round, fence, edit work, edit rng)
+    (true, false) => anneal_in<16, 64>(round, fence, edit work, edit rng)
+    (false, true) => anneal_in<32, 32>(round, fence, edit work, edit rng)
+    (false, false) => anneal_in<32, 64>(round, fence, edit work, edit rng)
+  }
+}
+
+simd fn anneal_in<n, w>(
+  round: Round,
+  fence: Fence,
+  edit work: Int,
+  edit rng: Rng,
+) -> List<Pattern> {
+  pages = sample.of<w>(round.problem.sample.pages)
+  problem = Problem { sample: pages, fence, limit: round.problem.limit }
+  var dice = Dice(rng), counter = Counter(round.end), shelves = cover.empty_shelves<w>()
+  var current = cover.of(rows.narrowed<n>(round.start), pages, edit shelves)
+  var score = Score {
+    uncovered: current.repair(problem, edit shelves, edit dice),
+    lost: counter.lost_pages(current.patterns, edit work),
+  }
+
+  var best = current.patterns, best_score = score
+  (deadline, work_per_move) = (work + round.budget, round.problem.work_per_move())
+  while work < deadline {
+    temperature = round.temperature_at(deadline - work)
+    work += work_per_move
+    shelves.reserve_for(current)
+    var next = copy current
+    move = general.Move.all[dice.below(general.Move.all.size)]
+    next_score = Score {
+      uncovered: next.apply(move, problem, edit shelves, edit dice),
+      lost: counter.lost_pages(next.patterns, edit work),
+    }
+
+    if not general_search.is_accepted(next_score, score, temperature, () => dice.float()) {
+      continue
+    }
+
+    (current, score) = (next, next_score)
+    if score <= best_score { (best, best_score) = (current.patterns, score) }
+  }
+
+  rng = dice.rng()
+  best.list()
+}
