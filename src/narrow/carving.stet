@@ -5,7 +5,7 @@ import ./dice { Dice, rough_bits }
 import ./fence { Fence }
 import ./rows { Narrow, has_bit, lanes_where }
 import ./sample { ByBit, Sample, capacity }
-import ./subset { Subset }
+import ./subset { Subset, common, size_of }
 
 // Starts from a pattern around all the pages, and keeps the fuller side of its most lopsided
 // wildcard until the rest look like chance. Returns none if there are no pages.
@@ -16,7 +16,7 @@ pub simd fn dense_pattern<w>(
   edit dice: Dice,
 ) -> Narrow? {
   threshold = 1.5 + 2.5 * dice.float()
-  var left = pages, total = u32(pages.count())
+  var left = pages, total = u32(size_of(pages))
   if total == 0 { return none }
   loop {
     ones = sample.count_ones(left)
@@ -29,7 +29,7 @@ pub simd fn dense_pattern<w>(
     (bit, bias) = most_lopsided(ones, total, pattern.wildcards(), threshold, edit dice)
     if bias < threshold and fence.allows(pattern) { return pattern }
     zeros = total - ones[bit]
-    left = left.shared(sample.having(bit, ones[bit] > zeros))
+    left = common(left, sample.having(bit, ones[bit] > zeros))
     total = max(ones[bit], zeros)
   }
 }

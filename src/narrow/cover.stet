@@ -8,7 +8,7 @@ import ./fence { Fence, lane_bits, lane_of, no_bid }
 import ./merging
 import ./rows { Narrow, Patterns, first_lanes, has_bit, lanes_where, least }
 import ./sample { Sample }
-import ./subset { Subset }
+import ./subset { Subset, common, is_empty, pick, size_of, union, without }
 
 // A move may have this many patterns over the limit before it merges them.
 pub const max_extra = 2
@@ -91,7 +91,7 @@ inline fn Cover.swap_remove<n>(edit self, at: Int) {
 
 inline fn Cover.uncovered<n, w>(self, pages: Subset<w>, shelves: Shelves<w>) -> Subset<w> {
   var left = pages
-  for at in 0..@patterns.size { left = left.without(shelves.members[@shelf_of[at]]) }
+  for at in 0..@patterns.size { left = without(left, shelves.members[@shelf_of[at]]) }
   left
 }
 
@@ -110,7 +110,7 @@ pub simd fn Cover.apply<n, w>(
       var left = @uncovered(problem.sample.everything, shelves)
       while @patterns.size < problem.limit {
         dense = carving.dense_pattern(left, problem.sample, problem.fence, edit dice) else break
-        left = left.without(@push(dense, problem.sample, edit shelves))
+        left = without(left, @push(dense, problem.sample, edit shelves))
       }
     }
     :remerge => {
@@ -157,11 +157,11 @@ pub simd fn Cover.repair<n, w>(
 ) -> Size {
   sample = problem.sample
   var orphans = @uncovered(sample.everything, shelves), refusals = 0
-  while refusals < max_refusals and not orphans.is_empty() {
-    position = orphans.pick(count => dice.below(count))
+  while refusals < max_refusals and not is_empty(orphans) {
+    position = pick(orphans, count => dice.below(count))
     single = Narrow.only(sample.pages[position])
     if @patterns.size < problem.limit {
-      orphans = orphans.without(@push(single, sample, edit shelves))
+      orphans = without(orphans, @push(single, sample, edit shelves))
       continue
     }
 
@@ -175,18 +175,18 @@ pub simd fn Cover.repair<n, w>(
     bid = problem.fence.lowest_allowed(bids, @patterns, single)
     if bid == no_bid {
       refusals += 1
-      orphans = orphans.without(subset.only<w>(position))
+      orphans = without(orphans, subset.only<w>(position))
       continue
     }
 
     at = lane_of(bid)
     @release(at)
-    orphans = orphans.without(@put(at, @patterns.get(at).merged(single), sample, edit shelves))
+    orphans = without(orphans, @put(at, @patterns.get(at).merged(single), sample, edit shelves))
   }
 
   @tighten(sample, edit shelves)
   for _ in @patterns.size..problem.limit { @split_one(sample, edit shelves, edit dice) }
-  if refusals == 0 { 0 } else { @uncovered(sample.everything, shelves).count() }
+  if refusals == 0 { 0 } else { size_of(@uncovered(sample.everything, shelves)) }
 }
 
 // Shrinks each pattern in turn around the pages that no other covers, and drops it if it has none.
@@ -194,7 +194,7 @@ simd fn Cover.tighten<n, w>(edit self, sample: Sample<w>, edit shelves: Shelves<
   var later = subset.empty<w>(), earlier = subset.empty<w>(), kept = 0
   for at in reverse 0..@patterns.size {
     shelves.later[at] = later
-    later = later.union(shelves.members[@shelf_of[at]])
+    later = union(later, shelves.members[@shelf_of[at]])
   }
 
   for at in 0..@patterns.size {
@@ -204,11 +204,11 @@ simd fn Cover.tighten<n, w>(edit self, sample: Sample<w>, edit shelves: Shelves<
       @shelf_of[kept] = @shelf_of[at]
     }
 
-    others = earlier.union(shelves.later[at])
+    others = union(earlier, shelves.later[at])
     if (shelves.witnessed >> shelf) & 1 == 0
-        or not shelves.witnesses[shelf].shared(others).is_empty() {
-      own = shelves.members[shelf].without(others)
-      if own.is_empty() {
+        or not is_empty(common(shelves.witnesses[shelf], others)) {
+      own = without(shelves.members[shelf], others)
+      if is_empty(own) {
         @release(kept)
         continue
       }
@@ -223,7 +223,7 @@ simd fn Cover.tighten<n, w>(edit self, sample: Sample<w>, edit shelves: Shelves<
       shelves.witnessed |= u64(1) << Int(@shelf_of[kept])
     }
 
-    earlier = earlier.union(shelves.members[@shelf_of[kept]])
+    earlier = union(earlier, shelves.members[@shelf_of[kept]])
     kept += 1
   }
 

@@ -85,9 +85,13 @@ pub inline fn Dice.below(edit self, end: Int) -> Int {
   require end >= 1
 
   range = u64(end)
-  loop {
-    draw = @next()
-    low = draw *% range
-    if low >= range or low >= (0 -% range) % range { return Int(draw.mul_high(range)) }
-  }
+  draw = @next()
+  if draw *% range >= range { Int(draw.mul_high(range)) } else { @below_or_redraw(draw, range) }
+}
+
+fn Dice.below_or_redraw(edit self, first_draw: u64, range: u64) -> Int {
+  hint.no_inline()  // Otherwise every call pays for the division.
+  var draw = first_draw
+  while draw *% range < (0 -% range) % range { draw = @next() }
+  Int(draw.mul_high(range))
 }

@@ -4,24 +4,20 @@
 // pages, a table has the set of blocks that the digit doesn't rule out. Any block in all of those
 // sets overlaps the pattern.
 import /src/essential { Essential }
-import ./rows { Narrow, Patterns, least, narrow_bits, narrow_pages, set_lane }
-
-const digit_bits = 5
-const digit_values = 1 << digit_bits
-const digit_count = narrow_bits / digit_bits
+import ./rows {
+  ByDigit, Narrow, Patterns, digit, digit_count, digit_values, least, narrow_pages, set_lane,
+}
 
 const set_words = 8
 const max_blocks = 32 * set_words
 
-type Table<T> = [[T; digit_values]; digit_count]
-
 pub type Fence {
-  by_first: Table<[u32; set_words]>,
-  by_last: Table<[u32; set_words]>,
+  by_first: ByDigit<[u32; set_words]>,
+  by_last: ByDigit<[u32; set_words]>,
 
   // These repeat each set's first word, which has the 32 largest blocks, to test whole rows with.
-  large_by_first: Table<u32>,
-  large_by_last: Table<u32>,
+  large_by_first: ByDigit<u32>,
+  large_by_last: ByDigit<u32>,
   overflow: Essential?,  // This is only kept if some blocks didn't fit.
 }
 
@@ -66,17 +62,8 @@ fn aligned_blocks(essential: Essential) -> List<Narrow> {
   blocks
 }
 
-inline fn digit(page: u32, place: Int) -> Int { Int((page >> (digit_bits * place)) % digit_values) }
-
 pub inline fn Fence.allows(self, pattern: Narrow) -> Bool {
-  var hit = [u32.max_value(); set_words]
-  for place in 0..digit_count {
-    (first, last) = (digit(pattern.first, place), digit(pattern.last, place))
-    for k in 0..set_words {
-      hit[k] &= @by_first[place][first][k] & @by_last[place][last][k]
-    }
-  }
-
+  hit = rows.look_up(@by_first, @by_last, pattern)
   var any_hit: u32 = 0
   for k in 0..set_words { any_hit |= hit[k] }
   if any_hit != 0 { return false }

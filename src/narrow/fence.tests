@@ -3,7 +3,7 @@ import /src/helpers { random_essential, random_pattern }
 
 test "it allows what the ranges do, however many blocks they make" (seed: u16) {
   var rng = random.new(seed)
-  bits = rng.between(1, narrow_bits)
+  bits = rng.between(1, rows.narrow_bits)
   essential = random_essential(bits + 1, rng.below(1 << rng.below(9)), edit rng)
   fence = Fence(essential)
   patterns = List.filled_by(16, _ => random_pattern(bits, edit rng))

@@ -101,3 +101,31 @@ pub inline fn first_lanes(count: Int) -> u64 {
 }
 
 pub inline fn has_bit(word: u32, bit: Int) -> Bool { word & (u32(1) << bit) != 0 }
+
+pub const digit_bits = 5
+pub const digit_values = 1 << digit_bits
+pub const digit_count = narrow_bits / digit_bits
+
+// A table with an entry for each value of each digit of a page's number.
+pub type ByDigit<T> = [[T; digit_values]; digit_count]
+
+pub inline fn digit(page: u32, place: Int) -> Int {
+  Int((page >> (digit_bits * place)) % digit_values)
+}
+
+// Returns what's in the sets of bits for all the digits of the pattern's first and last pages.
+pub inline fn look_up<w>(
+  by_first: ByDigit<[u32; w]>,
+  by_last: ByDigit<[u32; w]>,
+  pattern: Narrow,
+) -> [u32; w] {
+  var found = [u32.max_value(); w]
+  for place in 0..digit_count {
+    (first, last) = (digit(pattern.first, place), digit(pattern.last, place))
+    for k in 0..w {
+      found[k] &= by_first[place][first][k] & by_last[place][last][k]
+    }
+  }
+
+  found
+}

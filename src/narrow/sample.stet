@@ -2,21 +2,24 @@
 import /src/bit_tricks { each_bit }
 import /src/pattern { Page }
 import /src/sample as general
-import ./rows { Narrow, Patterns, has_bit, lanes_where, narrow_pages }
-import ./subset { Subset }
+import ./rows {
+  ByDigit, Narrow, Patterns, digit, digit_bits, digit_count, digit_values, has_bit, lanes_where,
+  narrow_pages,
+}
+import ./subset { Subset, common }
 
 pub const capacity = general.capacity
 
 // A row with a lane for each bit of a page's number.
 pub type ByBit = [u32; 32]
 
-// A pattern is looked up by octal digits. Each of a digit's bits is 0, a wildcard or 1.
-const digit_count = 9
-const digit_forms = 27
-
 pub type Sample<w> {
   pub readonly everything: Subset<w>,
-  matches: [[Subset<w>; digit_forms]; digit_count],
+
+  // For each digit of a pattern's first and last pages, these have the pages that it allows.
+  by_first: ByDigit<Subset<w>>,
+  by_last: ByDigit<Subset<w>>,
+  by_bit: [[Subset<w>; 2]; 32],
   columns: [ByBit; w],  // For each word, a bit's lane has the pages in which that bit is 1.
   pub readonly pages: [u32; 32 * w],
   word_count: Int where 0 <= it <= w,
@@ -27,7 +30,9 @@ pub inline fn of<w>(pages: [Page]) -> Sample<w> {
 
   var sample = Sample {
     everything: subset.empty<w>(),
-    matches: [[subset.empty<w>(); digit_forms]; digit_count],
+    by_first: [[[0; w]; digit_values]; digit_count],
+    by_last: [[[0; w]; digit_values]; digit_count],
+    by_bit: [[[0; w]; 2]; 32],
     columns: [[0; 32]; w],
     pages: [0; 32 * w],
     word_count: pages.size.ceil_div(32),
@@ -41,53 +46,39 @@ simd fn Sample.fill<w>(edit self, pages: [Page]) {
   for at, page in pages {
     flag = u32(1) << (at % 32)
     @pages[at] = u32(page)
-    @everything.words[at / 32] |= flag
+    @everything[at / 32] |= flag
     for bit in 0..32 {
       @columns[at / 32][bit] |= if has_bit(u32(page), bit) { flag } else { 0 }
     }
   }
 
+  for bit in 0..32 {
+    for k in 0..w {
+      @by_bit[bit][0][k] = @everything[k] & ~@columns[k][bit]
+      @by_bit[bit][1][k] = @columns[k][bit]
+    }
+  }
+
   for place in 0..digit_count {
-    for form in 0..digit_forms {
-      var matching = copy @everything, rest = form
-      for bit in 3 * place..3 * place + 3 {
-        for k in 0..@word_count {
-          if rest % 3 == 0 { matching.words[k] &= ~@columns[k][bit] }
-          if rest % 3 == 2 { matching.words[k] &= @columns[k][bit] }
-        }
-
-        rest /= 3
-      }
-
-      @matches[place][form] = matching
+    (@by_first[place][0], @by_last[place][digit_values - 1]) = (@everything, @everything)
+    for fixed in 1..digit_values {
+      (bit, others) = (digit_bits * place + fixed.trailing_zeros(), fixed & (fixed - 1))
+      @by_first[place][fixed] = common(@by_first[place][others], @having(bit, true))
+      @by_last[place][digit_values - 1 - fixed] =
+        common(@by_last[place][digit_values - 1 - others], @having(bit, false))
     }
   }
 }
 
 pub inline fn Sample.members<w>(self, pattern: Narrow) -> Subset<w> {
-  forms = in_base_three(pattern.first) + in_base_three(pattern.last)
-  var words = [u32.max_value(); w]
-  for place in 0..digit_count {
-    form = Int((forms >> (3 * place + 27 * (place % 2))) % 32)
-    for k in 0..w { words[k] &= @matches[place][form].words[k] }
-  }
-
-  Subset { words }
-}
-
-// Reads each octal digit's bits as a number in base three. To give each digit six bits of room, the
-// odd ones move 27 bits up.
-inline fn in_base_three(page: u32) -> u64 {
-  spread = u64(page) | (u64(page) << 27)
-  lowest: u64 = 0x1_0410_4104_1041
-  (spread & lowest) + 3 * ((spread >> 1) & lowest) + 9 * ((spread >> 2) & lowest)
+  rows.look_up(@by_first, @by_last, pattern)
 }
 
 // Counts the subset's pages in which each bit is 1.
 pub inline fn Sample.count_ones<w>(self, pages: Subset<w>) -> ByBit {
   var counts = [u32(0); 32]
   for at in 0..@word_count {
-    word = pages.words[at]
+    word = pages[at]
     for bit in 0..32 { counts[bit] +%= u32((@columns[at][bit] & word).count_ones()) }
   }
 
@@ -98,7 +89,7 @@ pub inline fn Sample.count_ones<w>(self, pages: Subset<w>) -> ByBit {
 pub inline fn Sample.enclose<w>(self, pages: Subset<w>) -> Narrow {
   var ones = [u32(0); 32], zeros = [u32(0); 32]
   for at in 0..@word_count {
-    word = pages.words[at]
+    word = pages[at]
     for bit in 0..32 {
       ones[bit] |= word & @columns[at][bit]
       zeros[bit] |= word & ~@columns[at][bit]
@@ -116,8 +107,8 @@ pub inline fn Sample.enclose<w>(self, pages: Subset<w>) -> Narrow {
 pub inline fn Sample.enclose_halves<w>(self, pages: Subset<w>) -> (Patterns<32>, Patterns<32>) {
   var low_firsts = [u32.max_value(); 32], low_lasts = [u32(0); 32]
   var high_firsts = [u32.max_value(); 32], high_lasts = [u32(0); 32]
-  each_bit(lanes_where<w>(k => pages.words[k] != 0), at => {
-    each_bit(pages.words[at], place => {
+  each_bit(lanes_where<w>(k => pages[k] != 0), at => {
+    each_bit(pages[at], place => {
       page = @pages[32 * at + place]
       for bit in 0..32 {
         is_high = has_bit(page, bit)
@@ -137,5 +128,5 @@ pub inline fn Sample.enclose_halves<w>(self, pages: Subset<w>) -> (Patterns<32>,
 
 // Returns the pages in which the bit has this value.
 pub inline fn Sample.having<w>(self, bit: Int, is_one: Bool) -> Subset<w> {
-  @matches[bit / 3][digit_forms / 2 + (2 * Int(is_one) - 1) * [1, 3, 9][bit % 3]]
+  @by_bit[bit][Int(is_one)]
 }

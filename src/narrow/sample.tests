@@ -1,6 +1,7 @@
 import random
 import /src/helpers { random_pattern }
 import /src/pattern { Pattern }
+import ./subset { common, is_empty, pick, size_of }
 
 fn around(pages: [Page]) -> Pattern? {
   var smallest = Pattern.only(try pages.first())
@@ -18,8 +19,8 @@ fn check_against_plain<w>(seed: u16) {
 
   sample = of<w>(pages)
   members = sample.members(Narrow.of(pattern))
-  expect members.is_empty() == inside.is_empty()
-  expect List.filled_by(members.count(), rank => pages[members.pick(_ => rank)]) == inside
+  expect is_empty(members) == inside.is_empty()
+  expect List.filled_by(size_of(members), rank => pages[pick(members, _ => rank)]) == inside
   if inside.is_empty() { return }
 
   expect sample.enclose(members).wide() == around(inside)
@@ -28,8 +29,8 @@ fn check_against_plain<w>(seed: u16) {
     zeros = inside.filter(page => (page >> bit) & 1 == 0)
     ones = inside.filter(page => (page >> bit) & 1 == 1)
     expect counts[bit] == ones.size
-    expect members.shared(sample.having(bit, false)).count() == zeros.size
-    expect members.shared(sample.having(bit, true)).count() == ones.size
+    expect size_of(common(members, sample.having(bit, false))) == zeros.size
+    expect size_of(common(members, sample.having(bit, true))) == ones.size
     if zeros.is_empty() or ones.is_empty() { continue }
     expect lows.get(bit).wide() == around(zeros) and highs.get(bit).wide() == around(ones)
   }

@@ -2,54 +2,59 @@
 import /src/bit_tricks
 import ./rows { lanes_where }
 
-pub data Subset<w> { words: [u32; w] }
+// This is a bare array, because a record around it would be copied through memory.
+pub type Subset<w> = [u32; w]
 
-pub inline fn empty<w>() -> Subset<w> { Subset { words: [0; w] } }
+pub inline fn empty<w>() -> Subset<w> { [0; w] }
 
-inline fn Subset.combined<w>(self, other: Subset<w>, operation: fn(u32, u32) -> u32) -> Subset<w> {
+inline fn combined<w>(
+  pages: Subset<w>,
+  other: Subset<w>,
+  operation: fn(u32, u32) -> u32,
+) -> Subset<w> {
   var words = [u32(0); w]
-  for k in 0..w { words[k] = operation(@words[k], other.words[k]) }
-  Subset { words }
+  for k in 0..w { words[k] = operation(pages[k], other[k]) }
+  words
 }
 
-pub inline fn Subset.union<w>(self, other: Subset<w>) -> Subset<w> {
-  @combined(other, (a, b) => a | b)
+pub inline fn union<w>(pages: Subset<w>, other: Subset<w>) -> Subset<w> {
+  combined(pages, other, (a, b) => a | b)
 }
 
-pub inline fn Subset.shared<w>(self, other: Subset<w>) -> Subset<w> {
-  @combined(other, (a, b) => a & b)
+pub inline fn common<w>(pages: Subset<w>, other: Subset<w>) -> Subset<w> {
+  combined(pages, other, (a, b) => a & b)
 }
 
-pub inline fn Subset.without<w>(self, other: Subset<w>) -> Subset<w> {
-  @combined(other, (a, b) => a & ~b)
+pub inline fn without<w>(pages: Subset<w>, other: Subset<w>) -> Subset<w> {
+  combined(pages, other, (a, b) => a & ~b)
 }
 
-pub inline fn Subset.is_empty<w>(self) -> Bool {
+pub inline fn is_empty<w>(pages: Subset<w>) -> Bool {
   var folded = [u32(0); 16]
   for part in 0..w / 16 {
-    for k in 0..16 { folded[k] |= @words[16 * part + k] }
+    for k in 0..16 { folded[k] |= pages[16 * part + k] }
   }
 
   lanes_where<16>(k => folded[k] != 0) == 0
 }
 
-pub inline fn Subset.count<w>(self) -> Size {
+pub inline fn size_of<w>(pages: Subset<w>) -> Size {
   var counts = [u32(0); w]
-  for k in 0..w { counts[k] = u32(@words[k].count_ones()) }
+  for k in 0..w { counts[k] = u32(pages[k].count_ones()) }
   rows.wrapping_sum(counts)
 }
 
 pub inline fn only<w>(position: Int) -> Subset<w> {
   var words = [u32(0); w]
   rows.set_lane(edit words, position / 32, u32(1) << (position % 32))
-  Subset { words }
+  words
 }
 
 // `choose_rank` is given the number of pages, and this returns the position that has that rank. The
 // subset can't be empty.
-pub inline fn Subset.pick<w>(self, choose_rank: fn(Int) -> Int) -> Int {
+pub inline fn pick<w>(pages: Subset<w>, choose_rank: fn(Int) -> Int) -> Int {
   var sums = [u16(0); w]
-  for k in 0..w { sums[k] = u16(@words[k].count_ones()) }
+  for k in 0..w { sums[k] = u16(pages[k].count_ones()) }
   sums = plus_earlier<w, 1>(sums)
   sums = plus_earlier<w, 2>(sums)
   sums = plus_earlier<w, 4>(sums)
@@ -59,7 +64,7 @@ pub inline fn Subset.pick<w>(self, choose_rank: fn(Int) -> Int) -> Int {
 
   rank = u16(choose_rank(sums[w - 1]))
   at = lanes_where<w>(k => sums[k] <= rank).count_ones()
-  word = @words[at]
+  word = pages[at]
   32 * at + select_bit(word, Int(rank) + word.count_ones() - sums[at])
 }
 
