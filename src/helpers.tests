@@ -61,3 +61,10 @@ pub fn random_failures(bits: Int, count: Int, essential: Essential, edit rng: Rn
 
   pages.keys().filter(page => essential.allows(Pattern.only(page)))
 }
+
+// Returns the smallest pattern that covers the pages.
+pub fn around(pages: [Page]) -> Pattern? {
+  var smallest = Pattern.only(try pages.first())
+  for page in pages { smallest = smallest.merged(Pattern.only(page)) }
+  smallest
+}

@@ -6,8 +6,9 @@ import ./carving
 import ./dice { Dice }
 import ./fence { Fence, lane_bits, lane_of, no_bid }
 import ./merging
-import ./rows { Narrow, Patterns, first_lanes, has_bit, lanes_where, least }
+import ./rows { Narrow, Patterns, first_lanes, lanes_where }
 import ./sample { Sample }
+import ./splitting { Splitter }
 import ./subset { Subset, common, is_empty, pick, size_of, union, without }
 
 // A move may have this many patterns over the limit before it merges them.
@@ -25,6 +26,7 @@ pub type Shelves<w> {
   later: [Subset<w>; 32],  // This is scratch space for `tighten`.
   witnessed: u64,
   reserved: u64,
+  splitter: Splitter<w>,
 }
 
 pub inline fn empty_shelves<w>() -> Shelves<w> {
@@ -35,6 +37,7 @@ pub inline fn empty_shelves<w>() -> Shelves<w> {
     later: [nothing; 32],
     witnessed: 0,
     reserved: 0,
+    splitter: splitting.new_splitter<w>(),
   }
 }
 
@@ -242,31 +245,13 @@ simd fn Cover.split_one<n, w>(
   (whole, shelf) = (@patterns.get(larger), @shelf_of[larger])
   @swap_remove(larger)
   own = @uncovered(shelves.members[shelf], shelves)
-
-  // The top bit is 0 in every page, so its low half has them all.
-  (lows, highs) = sample.enclose_halves(own)
-  wildcards = lows.lasts[31] & ~lows.firsts[31]
-  if wildcards == 0 {
+  bit = shelves.splitter.best_bit(own, sample, edit dice) else {
     _ = @push(whole, sample, edit shelves)
     return
   }
 
-  var sizes = [u32(0); 32]
-  for bit in 0..32 {
-    size = lows.get(bit).page_count() +% highs.get(bit).page_count()
-    sizes[bit] = if has_bit(wildcards, bit) { size } else { u32.max_value() }
-  }
-
-  // Each wildcard gets a draw, which breaks ties.
-  smallest = least(sizes)
-  tied = lanes_where<32>(bit => sizes[bit] == smallest)
-  var best = tied.trailing_zeros(), best_draw = u64.max_value()
-  each_bit(tied, bit => {
-    draw = dice.peek((wildcards & ((u32(1) << bit) - 1)).count_ones())
-    if draw < best_draw { (best, best_draw) = (bit, draw) }
-  })
-
-  dice.skip(wildcards.count_ones())
-  _ = @push(lows.get(best), sample, edit shelves)
-  _ = @push(highs.get(best), sample, edit shelves)
+  low = sample.enclose(common(own, sample.having(bit, false)))
+  high = sample.enclose(common(own, sample.having(bit, true)))
+  _ = @push(low, sample, edit shelves)
+  _ = @push(high, sample, edit shelves)
 }

@@ -1,10 +1,8 @@
 // A sample of up to 32 * w failing pages.
-import /src/bit_tricks { each_bit }
 import /src/pattern { Page }
 import /src/sample as general
 import ./rows {
-  ByDigit, Narrow, Patterns, digit, digit_bits, digit_count, digit_values, has_bit, lanes_where,
-  narrow_pages,
+  ByDigit, Narrow, digit, digit_bits, digit_count, digit_values, has_bit, lanes_where, narrow_pages,
 }
 import ./subset { Subset, common }
 
@@ -100,30 +98,6 @@ pub inline fn Sample.enclose<w>(self, pages: Subset<w>) -> Narrow {
     first: u32(lanes_where<32>(bit => zeros[bit] == 0)),
     last: u32(lanes_where<32>(bit => ones[bit] != 0)),
   }
-}
-
-// Splits the subset by every bit at once. A bit's lane encloses the pages in which it's 0, and then
-// those in which it's 1. The lane means nothing unless there are some of each.
-pub inline fn Sample.enclose_halves<w>(self, pages: Subset<w>) -> (Patterns<32>, Patterns<32>) {
-  var low_firsts = [u32.max_value(); 32], low_lasts = [u32(0); 32]
-  var high_firsts = [u32.max_value(); 32], high_lasts = [u32(0); 32]
-  each_bit(lanes_where<w>(k => pages[k] != 0), at => {
-    each_bit(pages[at], place => {
-      page = @pages[32 * at + place]
-      for bit in 0..32 {
-        is_high = has_bit(page, bit)
-        low_firsts[bit] = if is_high { low_firsts[bit] } else { low_firsts[bit] & page }
-        low_lasts[bit] = if is_high { low_lasts[bit] } else { low_lasts[bit] | page }
-        high_firsts[bit] = if is_high { high_firsts[bit] & page } else { high_firsts[bit] }
-        high_lasts[bit] = if is_high { high_lasts[bit] | page } else { high_lasts[bit] }
-      }
-    })
-  })
-
-  (
-    Patterns { firsts: low_firsts, lasts: low_lasts, size: 32 },
-    Patterns { firsts: high_firsts, lasts: high_lasts, size: 32 },
-  )
 }
 
 // Returns the pages in which the bit has this value.

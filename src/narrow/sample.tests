@@ -1,13 +1,6 @@
 import random
-import /src/helpers { random_pattern }
-import /src/pattern { Pattern }
+import /src/helpers { around, random_pattern }
 import ./subset { common, is_empty, pick, size_of }
-
-fn around(pages: [Page]) -> Pattern? {
-  var smallest = Pattern.only(try pages.first())
-  for page in pages { smallest = smallest.merged(Pattern.only(page)) }
-  smallest
-}
 
 fn check_against_plain<w>(seed: u16) {
   var rng = random.new(seed)
@@ -24,15 +17,13 @@ fn check_against_plain<w>(seed: u16) {
   if inside.is_empty() { return }
 
   expect sample.enclose(members).wide() == around(inside)
-  (counts, (lows, highs)) = (sample.count_ones(members), sample.enclose_halves(members))
+  counts = sample.count_ones(members)
   for bit in 0..rows.narrow_bits {
     zeros = inside.filter(page => (page >> bit) & 1 == 0)
     ones = inside.filter(page => (page >> bit) & 1 == 1)
     expect counts[bit] == ones.size
     expect size_of(common(members, sample.having(bit, false))) == zeros.size
     expect size_of(common(members, sample.having(bit, true))) == ones.size
-    if zeros.is_empty() or ones.is_empty() { continue }
-    expect lows.get(bit).wide() == around(zeros) and highs.get(bit).wide() == around(ones)
   }
 }
 

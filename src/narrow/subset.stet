@@ -38,6 +38,10 @@ pub inline fn is_empty<w>(pages: Subset<w>) -> Bool {
   lanes_where<16>(k => folded[k] != 0) == 0
 }
 
+pub inline fn are_equal<w>(pages: Subset<w>, other: Subset<w>) -> Bool {
+  is_empty(combined(pages, other, (a, b) => a ^ b))
+}
+
 pub inline fn size_of<w>(pages: Subset<w>) -> Size {
   var counts = [u32(0); w]
   for k in 0..w { counts[k] = u32(pages[k].count_ones()) }
