@@ -2,6 +2,7 @@
 // once.
 import hint
 import random { Rng }
+import cpu/simd512
 
 const block_size = 512
 pub const lookahead = 32
@@ -9,12 +10,15 @@ pub const lookahead = 32
 // This many of a draw's top bits are kept as its rough value.
 pub const rough_bits = 25
 
+// An Rng is xoshiro256**, and promises the same numbers in every release.
+type State = (u64, u64, u64, u64)
+
 pub type Dice {
   draws: [u64; block_size + lookahead],
   rough: [u32; block_size + lookahead],
   at: Int where 0 <= it < block_size,
-  before_block: Rng,
-  after_block: Rng,
+  before_block: State,
+  after_block: State,
 }
 
 pub fn Dice.new(rng: Rng) -> Dice {
@@ -22,27 +26,42 @@ pub fn Dice.new(rng: Rng) -> Dice {
     draws: [0; block_size + lookahead],
     rough: [0; block_size + lookahead],
     at: 0,
-    before_block: rng,
-    after_block: rng,
+    before_block: rng.stand_in(),
+    after_block: rng.stand_in(),
   }
 
   dice.draw_block()
   dice
 }
 
+// Each state needs the one before, but the numbers can then be made from them by rows.
 simd fn Dice.draw_block(edit self) {
   hint.no_inline()
-  var rng = copy @after_block
-  @before_block = rng
-  for k in 0..block_size { @draws[k] = rng.next() }
-  @after_block = rng
-  for k in block_size..block_size + lookahead { @draws[k] = rng.next() }
-  for k in 0..block_size + lookahead { @rough[k] = u32(@draws[k] >> (64 - rough_bits)) }
+  simd512.enable()
+  @before_block = @after_block
+  @after_block = step_through(@before_block, edit @draws[..block_size])
+  _ = step_through(@after_block, edit @draws[block_size..])
+  for k in 0..block_size + lookahead {
+    turned = (@draws[k] +% (@draws[k] <<% 2)).rotate_left(7)
+    @draws[k] = turned +% (turned <<% 3)
+    @rough[k] = u32(@draws[k] >> (64 - rough_bits))
+  }
+}
+
+// Saves the second word of each state, and returns the state that follows them.
+inline fn step_through(start: State, edit seconds: [u64]) -> State {
+  var (a, b, c, d) = start
+  for edit second in seconds {
+    second = b
+    (a, b, c, d) = (a ^ (b ^ d), b ^ (a ^ c), (a ^ c) ^ (b <<% 17), (b ^ d).rotate_left(45))
+  }
+
+  (a, b, c, d)
 }
 
 // Returns an Rng that carries on from here.
 pub fn Dice.rng(self) -> Rng {
-  var rng = @before_block
+  var rng = Rng.from_stand_in(@before_block) else panic("the state came from an Rng")
   for _ in 0..@at { _ = rng.next() }
   rng
 }
