@@ -5,40 +5,79 @@ import ./bit_tricks { each_bit }
 import ./essential { Essential }
 import ./merging
 import ./page_set { PageSet, Stencil, covered, page_at }
-import ./pattern { Pattern }
+import ./pattern { Pattern, all_pages }
 
 // This many groups of pages stay in registers while every pattern is tried on them.
 const batch_size = 32
 
+type Row = [u64; batch_size]
+
+// Reads a batch's part of the list. The last one is filled out with zeros.
+inline fn row_at(words: [u64], start: Size) -> Row {
+  var row = [u64(0); batch_size]
+  if start + batch_size > words.size { return last_row(words[start..]) }
+  for k in 0..batch_size { row[k] = words[start + k] }
+  row
+}
+
+fn last_row(words: [u64]) -> Row {
+  var row = [u64(0); batch_size]
+  row[..words.size].copy_from(words)
+  row
+}
+
+inline fn is_empty(row: Row) -> Bool {
+  var all: u64 = 0
+  for k in 0..batch_size { all |= row[k] }
+  all == 0
+}
+
+// Passes on the pages that `wanted` has and the others don't cover, a group at a time. `visit`
+// returns a pattern whose pages it no longer needs to be told of.
+inline fn each_uncovered(
+  pages: PageSet,
+  wanted: Pattern,
+  others: [Stencil],
+  visit: fn(u64, u64) -> Stencil,
+) {
+  (from, to) = pages.reach(wanted)
+  whole = Stencil(wanted)
+  var skipped = page_set.blank_stencil
+  for start in from..to by batch_size {
+    // The batch's groups all have the same bits here, which rules out most patterns.
+    lowest = pages.groups[start]
+    shared_bits =
+      u64.max_value() <<% (lowest ^ pages.groups[min(start + batch_size, to) - 1]).bit_width()
+    if not whole.may_cover(lowest, shared_bits) { continue }
+
+    groups = row_at(pages.groups, start)
+    var left = row_at(pages.members, start)
+    for k in 0..batch_size {
+      left[k] &= whole.covered(groups[k]) & ~skipped.covered(groups[k])
+    }
+
+    if is_empty(left) { continue }
+
+    for other in others {
+      if not other.may_cover(lowest, shared_bits) { continue }
+      for k in 0..batch_size { left[k] &= ~other.covered(groups[k]) }
+    }
+
+    if is_empty(left) { continue }
+    each_bit(masks.bitmask_x32(k => left[k] != 0), k => {
+      skipped = visit(pages.groups[start + k], left[k])
+    })
+  }
+}
+
 pub simd fn missed_pages(pages: PageSet, patterns: [Pattern]) -> PageSet {
   simd512.enable()
-  stencils = patterns.map(pattern => Stencil(pattern))
-  var missed = PageSet([]), at: Size = 0
-  while at + batch_size <= pages.groups.size {
-    var groups = [u64(0); batch_size], left = [u64(0); batch_size]
-    for k in 0..batch_size { groups[k] = pages.groups[at + k] }
-    for k in 0..batch_size { left[k] = pages.members[at + k] }
-
-    // The batch's groups all have the same bits here, which rules out most patterns.
-    shared_bits = u64.max_value() <<% (groups[0] ^ groups[batch_size - 1]).bit_width()
-    for stencil in stencils {
-      if (groups[0] ^ stencil.first_group) & stencil.fixed_bits & shared_bits != 0 { continue }
-      for k in 0..batch_size { left[k] &= ~stencil.covered(groups[k]) }
-    }
-
-    if masks.bitmask_x32(k => left[k] != 0) != 0 {
-      for k, members in left {
-        if members != 0 { missed.add(pages.groups[at + k], members) }
-      }
-    }
-
-    at += batch_size
-  }
-
-  for k in at..pages.groups.size {
-    left = pages.members[k] & ~covered(stencils, pages.groups[k])
-    if left != 0 { missed.add(pages.groups[k], left) }
-  }
+  var missed = PageSet([])
+  everything = Pattern { first: 0, last: all_pages - 1 }
+  each_uncovered(pages, everything, patterns.map(pattern => Stencil(pattern)), (group, members) => {
+    missed.add(group, members)
+    page_set.blank_stencil
+  })
 
   missed
 }
@@ -88,34 +127,16 @@ pub simd fn tightened(pages: PageSet, patterns: [Pattern]) -> List<Pattern> {
 // Returns the smallest pattern around the pages that this one covers and the others don't.
 simd fn around_own_pages(pages: PageSet, pattern: Pattern, others: [Stencil]) -> Pattern? {
   simd512.enable()
-  (from, to) = pages.reach(pattern)
-  whole = Stencil(pattern)
-  var tight: Pattern? = none, found = Stencil { ..whole, places: 0 }
-  for start in from..to by batch_size {
-    end = min(start + batch_size, to)
-    (groups, members) = (pages.groups[start..end], pages.members[start..end])
-
-    // Only a page outside what's been found can widen it, and few groups have one.
-    candidates = if groups.size < batch_size {
-      (u64(1) << groups.size) - 1
-    } else {
-      u64(masks.bitmask_x32(k => {
-        members[k] & whole.covered(groups[k]) & ~found.covered(groups[k]) != 0
-      }))
+  var tight: Pattern? = none, found = page_set.blank_stencil
+  each_uncovered(pages, pattern, others, (group, own) => {
+    if own & ~found.covered(group) != 0 {
+      here = page_set.enclose(group, own)
+      wider = here.merged(tight else here)
+      (tight, found) = (some(wider), Stencil(wider))
     }
 
-    each_bit(candidates, k => {
-      group = groups[k]
-      own = members[k] & whole.covered(group) & ~found.covered(group) & ~covered(others, group)
-      if own != 0 {
-        here = page_set.enclose(group, own)
-        wider = here.merged(tight else here)
-        (tight, found) = (some(wider), Stencil(wider))
-      }
-    })
-
-    if tight == pattern { break }
-  }
+    found
+  })
 
   tight
 }

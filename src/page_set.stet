@@ -107,7 +107,12 @@ pub inline fn Stencil.new(pattern: Pattern) -> Stencil {
   }
 }
 
-pub fn Stencil.last_group(self) -> u64 { @first_group | ~@fixed_bits }
+pub const blank_stencil = Stencil { first_group: 0, fixed_bits: 0, places: 0 }
+
+// Says whether the pattern may have pages in a group that agrees with this one on the given bits.
+pub inline fn Stencil.may_cover(self, group: u64, known_bits: u64) -> Bool {
+  (group ^ @first_group) & @fixed_bits & known_bits == 0
+}
 
 // Returns a bit for each of the group's pages that the pattern covers.
 pub inline fn Stencil.covered(self, group: u64) -> u64 {
