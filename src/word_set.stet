@@ -1,6 +1,7 @@
 // The failing words of memory. Each takes about two bytes, however often it's listed.
 import masks
 import sorted/numbers
+import ./bit_tricks { each_bit }
 import ./page_set { PageSet }
 import ./pattern { offset_bits }
 
@@ -16,7 +17,7 @@ pub fn address_of(region: u64, word: u16) -> u64 {
 
 // Some addresses, in the form that's quickest to add to a set.
 pub type Batch {
-  words: List<u16>,
+  words: List<u16>,  // A spare row follows the last, so that a row can be read from anywhere.
   regions: List<(u64, Size)>,  // Each has the end of its words, which are in rising order.
   highest: u64,
 }
@@ -37,20 +38,31 @@ pub simd fn Batch.new(addresses: [u64]) -> Batch {
 }
 
 simd fn rising_batch(addresses: [u64]) -> Batch {
-  var regions = List<(u64, Size)>(), at: Size = 0
-  while at < addresses.size {
-    region = addresses[at] >> region_bits
-    while at + 32 <= addresses.size {
-      count = masks.bitmask_x32(k => addresses[at + k] >> region_bits == region).count_ones()
-      at += count
-      if count < 32 { break }
+  var regions = List<(u64, Size)>()
+  var words = List<u16>.filled(addresses.size + row_size, 0)
+  var at: Size = 0
+  while at + 32 < addresses.size {
+    var changes = [u16(0); 32]
+    for k in 0..32 { words[at + k] = u16.wrap(addresses[at + k] >> byte_bits) }
+    for k in 0..32 {
+      changes[k] = u16(min((addresses[at + k] ^ addresses[at + k + 1]) >> region_bits, 1))
     }
 
-    while at < addresses.size and addresses[at] >> region_bits == region { at += 1 }
-    regions.push((region, at))
+    each_bit(
+      masks.bitmask_x32(k => changes[k] != 0),
+      k => regions.push((addresses[at + k] >> region_bits, at + k + 1)),
+    )
+    at += 32
   }
 
-  words = addresses.map(address => u16.wrap(address >> byte_bits))
+  for k in at..addresses.size {
+    words[k] = u16.wrap(addresses[k] >> byte_bits)
+    region = addresses[k] >> region_bits
+    if k + 1 == addresses.size or addresses[k + 1] >> region_bits != region {
+      regions.push((region, k + 1))
+    }
+  }
+
   Batch { words, regions, highest: addresses.last() else 0 }
 }
 
@@ -68,38 +80,73 @@ pub fn WordSet.new(addresses: [u64]) -> WordSet {
   set
 }
 
+const prefetch_distance = 4  // This is in regions.
+
 pub simd fn WordSet.add(edit self, batch: Batch) {
   @highest = max(@highest, batch.highest)
-  var start: Size = 0, unknown = List<u16>()
+  var start: Size = 0, at = 0, unknown = List<u16>()
   for (region, end) in batch.regions {
-    words = batch.words[start..end]
-    start = end
-    edit known = @regions.get_or_insert(region, [])
-    if known.is_empty() {
-      insert(edit known, words)
-    } else {
-      find_unknown(known, words, edit unknown)
-      if not unknown.is_empty() { insert(edit known, unknown) }
+    // Each pass lists the regions in the same order, which usually saves looking this one up.
+    if not (at < @regions.size and @regions.key_at(at) == region) {
+      at = @regions.position_or_insert(region, [])
     }
+
+    if at + prefetch_distance < @regions.size {
+      coming = @regions.value_at(at + prefetch_distance)
+      for row in 0..3 { coming.prefetch(row * row_size) }
+    }
+
+    edit known = @regions.value_at(at)
+    find_unknown(known, batch.words, start, end, edit unknown)
+    if not unknown.is_empty() { insert(edit known, unknown) }
+    (start, at) = (end, at + 1)
   }
 }
 
-// After a tester's first pass, nearly all words are known, so most of the time is spent here.
-inline fn find_unknown(known: [u16], words: [u16], edit unknown: List<u16>) {
+// After a tester's first pass, nearly all words are known, so most of the time is spent here. It
+// looks for a row of words in a row of known ones, by a binary search in each lane.
+inline fn find_unknown(
+  known: [u16],
+  words: [u16],
+  start: Size,
+  end: Size,
+  edit unknown: List<u16>,
+) {
   unknown.clear()
-  var at: Size = 0
-  for start in 0..known.size / row_size {
-    var row = [u16(0); row_size]
-    for k in 0..row_size { row[k] = known[start * row_size + k] }
-    last = known[start * row_size + row_size - 1]
-    while at < words.size and words[at] <= last {
-      word = words[at]
-      if masks.bitmask_x32(k => row[k] == word) == 0 { unknown.push(word) }
-      at += 1
-    }
+  var at = start, from: Size = 0
+  while from + row_size <= known.size {
+    var row = [u16(0); row_size], sought = [u16(0); row_size], places = [u16(0); row_size]
+    for k in 0..row_size { row[k] = known[from + k] }
+    ahead = words[at..at + row_size]
+    for k in 0..row_size { sought[k] = ahead[k] }
+    last = known[from + row_size - 1]
+    count = min((~u64(masks.bitmask_x32(k => sought[k] <= last))).trailing_zeros(), end - at)
+
+    advance(edit places, 16, row, sought)
+    advance(edit places, 8, row, sought)
+    advance(edit places, 4, row, sought)
+    advance(edit places, 2, row, sought)
+    advance(edit places, 1, row, sought)
+    absent = u64(masks.bitmask_x32(k => row[places[k] % row_size] != sought[k]))
+    each_bit(absent & ((u64(1) << count) - 1), k => unknown.push(ahead[k]))
+
+    at += count
+    if count < row_size or words[at] > last { from += row_size }
   }
 
-  if at < words.size { unknown.extend(words[at..]) }
+  if at < end { unknown.extend(words[at..end]) }
+}
+
+type Row = [u16; row_size]
+
+inline fn advance(edit places: Row, step: u16, row: Row, sought: Row) {
+  for k in 0..row_size {
+    places[k] = if row[(places[k] | (step - 1)) % row_size] < sought[k] {
+      places[k] | step
+    } else {
+      places[k]
+    }
+  }
 }
 
 fn insert(edit known: List<u16>, unknown: [u16]) {
