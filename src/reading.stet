@@ -8,8 +8,8 @@ import ./lines { Lines }
 import ./misplaced { Misplaced }
 import ./word_set { Batch, WordSet }
 
-// A piece and its addresses fit in a core's cache.
-const usual_piece_size = 96 * 1024
+// Larger pieces are hardly faster, and past 64 KiB they take megabytes more.
+const usual_piece_size = 60 * 1024
 
 // This much more is read with each piece of a file, which usually finishes its last line.
 const overhang = 128
