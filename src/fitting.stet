@@ -4,7 +4,7 @@ import cpu/simd512
 import ./bit_tricks { each_bit }
 import ./essential { Essential }
 import ./merging
-import ./page_set { PageSet, Stencil, covered, page_at }
+import ./page_set { PageSet, Stencil, page_at }
 import ./pattern { Pattern, all_pages }
 
 // This many groups of pages stay in registers while every pattern is tried on them.
@@ -101,6 +101,12 @@ pub simd fn grown(
   }
 
   larger
+}
+
+inline fn covered(stencils: [Stencil], group: u64) -> u64 {
+  var places: u64 = 0
+  for stencil in stencils { places |= stencil.covered(group) }
+  places
 }
 
 // Shrinks each pattern around the pages that no other covers, and drops it if it has none. The

@@ -42,17 +42,54 @@ pub inline fn page_at(group: u64, place: Int) -> Page { (group << place_bits) | 
 
 pub spec fn PageSet.has(self, page: u64) -> Bool {
   any at in 0..@groups.size {
-    @groups[at] == page / 64 and (@members[at] >> Int(page % 64)) & 1 == 1
+    @groups[at] == page >> place_bits and has_place(@members[at], page)
   }
 }
 
+spec fn has_place(places: u64, page: u64) -> Bool { (places >> Int(page & place_mask)) & 1 == 1 }
+
 pub fn PageSet.is_covered_by(self, patterns: [Pattern]) -> Bool {
-  stencils = patterns.map(pattern => Stencil(pattern))
-  for at, group in @groups {
-    if @members[at] & ~covered(stencils, group) != 0 { return false }
+  claim every page: u64 {
+    if result and @has(page) {
+      any pattern in patterns { pattern.has(page) }
+    }
   }
 
-  true
+  var left = copy @members
+  for i, pattern in patterns {
+    invariant left.size == @groups.size
+    invariant every at in 0..left.size {
+      every page: u64 {
+        if @groups[at] == page >> place_bits and has_place(@members[at], page) {
+          has_place(left[at], page) or any earlier in patterns[..i] { earlier.has(page) }
+        }
+      }
+    }
+
+    remove_covered(edit left, @groups, pattern)
+  }
+
+  left.all(places => places == 0)
+}
+
+simd fn remove_covered(edit left: [u64], groups: [u64], pattern: Pattern) {
+  require left.size == groups.size
+  claim every at in 0..left.size {
+    every page: u64 {
+      if groups[at] == page >> place_bits and has_place((old left)[at], page) {
+        has_place(left[at], page) or pattern.has(page)
+      }
+    }
+  }
+
+  stencil = Stencil(pattern)
+  for at in 0..left.size {
+    invariant every k in 0..left.size {
+      left[k] == if k < at { stencil.removed_from((old left)[k], groups[k]) } else { (old left)[k] }
+    }
+
+    left[at] = stencil.removed_from(left[at], groups[at])
+  }
 }
 
 pub fn PageSet.list(self) -> List<Page> {
@@ -98,7 +135,15 @@ pub fn PageSet.reach(self, pattern: Pattern) -> (Size, Size) {
 // A pattern, in a form that tests a whole group at once.
 pub data Stencil { first_group: u64, fixed_bits: u64, places: u64 }
 
+spec fn Stencil.has(self, page: u64) -> Bool {
+  (page >> place_bits) & @fixed_bits == @first_group and has_place(@places, page)
+}
+
 pub inline fn Stencil.new(pattern: Pattern) -> Stencil {
+  claim every page: u64 {
+    if result.has(page) { pattern.has(page) }
+  }
+
   (first, fixed) = (u8(pattern.first & place_mask), u8(~pattern.wildcards() & place_mask))
   Stencil {
     first_group: pattern.first >> place_bits,
@@ -119,10 +164,14 @@ pub inline fn Stencil.covered(self, group: u64) -> u64 {
   if group & @fixed_bits == @first_group { @places } else { 0 }
 }
 
-pub inline fn covered(stencils: [Stencil], group: u64) -> u64 {
-  var places: u64 = 0
-  for stencil in stencils { places |= stencil.covered(group) }
-  places
+inline fn Stencil.removed_from(self, members: u64, group: u64) -> u64 {
+  claim every page: u64 {
+    if group == page >> place_bits and has_place(members, page) {
+      has_place(result, page) or @has(page)
+    }
+  }
+
+  members & ~@covered(group)
 }
 
 // Returns the smallest pattern that covers these pages of a group.

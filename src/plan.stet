@@ -34,20 +34,20 @@ spec fn is_essential(request: Request, address: u64) -> Bool {
 }
 
 pub fn make(request: Request) -> Plan {
-  tested claim if succeeds { result.patterns.size <= request.max_patterns }
-  tested claim if succeeds {
+  claim if succeeds { result.patterns.size <= request.max_patterns }
+  claim if succeeds {
     every address: u64 {
       if request.failing.has(address / 4096) { is_avoided(result.patterns, address) }
     }
   }
 
-  tested claim if succeeds {
+  claim if succeeds {
     every address: u64 {
       if is_essential(request, address) { not is_avoided(result.patterns, address) }
     }
   }
 
-  tested claim if succeeds {
+  claim if succeeds {
     result.lost_pages == counting.covered_below(
       result.patterns,
       Int((request.last_address else u64.max_value()) / 4096) + 1,
