@@ -1,4 +1,5 @@
 // Visits and picks the set bits of a word.
+import masks
 
 pub inline fn each_bit(word: u64, visit: fn(Int)) {
   var rest = word
@@ -13,7 +14,7 @@ pub fn select_bit(word: u64, rank: Size) -> Int {
   require rank < word.count_ones()
 
   var rest = word
-  for _ in 0..rank { rest &= rest - 1 }
+  for _ in 0..rank { rest = masks.clear_first_set_bit(rest) }
   rest.trailing_zeros()
 }
 

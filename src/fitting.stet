@@ -1,6 +1,5 @@
 // Fits patterns that were made for a sample to all of the failing pages.
 import masks
-import cpu/simd512
 import ./bit_tricks { each_bit }
 import ./essential { Essential }
 import ./merging
@@ -71,7 +70,6 @@ inline fn each_uncovered(
 }
 
 pub simd fn missed_pages(pages: PageSet, patterns: [Pattern]) -> PageSet {
-  simd512.enable()
   var missed = PageSet([])
   everything = Pattern { first: 0, last: all_pages - 1 }
   each_uncovered(pages, everything, patterns.map(pattern => Stencil(pattern)), (group, members) => {
@@ -132,7 +130,6 @@ pub simd fn tightened(pages: PageSet, patterns: [Pattern]) -> List<Pattern> {
 
 // Returns the smallest pattern around the pages that this one covers and the others don't.
 simd fn around_own_pages(pages: PageSet, pattern: Pattern, others: [Stencil]) -> Pattern? {
-  simd512.enable()
   var tight: Pattern? = none, found = page_set.blank_stencil
   each_uncovered(pages, pattern, others, (group, own) => {
     if own & ~found.covered(group) != 0 {

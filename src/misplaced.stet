@@ -1,12 +1,10 @@
 // Finds the failures that rule out any plan. The first in the log is the one that's reported.
-import cpu/simd512
 import ./essential { Essential }
 import ./pattern { page_of }
 
 pub data Misplaced { past_the_end: u64? = none, in_essential_page: u64? = none }
 
 pub simd fn Misplaced.new(addresses: [u64], last_address: u64, essential: Essential) -> Misplaced {
-  simd512.enable()
   var lowest = u64.max_value(), highest: u64 = 0, found = Misplaced {}
   for address in addresses {
     (lowest, highest) = (min(lowest, address), max(highest, address))

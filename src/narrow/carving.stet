@@ -1,5 +1,4 @@
 // Finds where the failures are densest, as the general cover's `dense_pattern` does.
-import hint
 import /src/bit_tricks { each_bit }
 import ./dice { Dice, rough_bits }
 import ./fence { Fence }
@@ -64,7 +63,6 @@ inline fn most_lopsided(
   rough = F64(highest) / one
   rivals = lanes_where<32>(bit => highest -% biases[bit] <= margin)
   if rivals.count_ones() > 1 or (rough - threshold).abs() <= F64(margin) / one {
-    hint.cold_path()
     return exactly_most_lopsided(ones, total, wildcards, edit dice)
   }
 
@@ -77,7 +75,6 @@ const scales: List<u32> = List.filled_by(capacity + 1, total => {
 })
 
 fn exactly_most_lopsided(ones: ByBit, total: u32, wildcards: u32, edit dice: Dice) -> (Int, F64) {
-  hint.no_inline()
   var best_bit = 0, best_bias = 0.0
   each_bit(wildcards, bit => {
     bias = F64((2 * Int(ones[bit]) - total).abs()) / F64(total).sqrt() + dice.float()

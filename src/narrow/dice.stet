@@ -1,8 +1,6 @@
 // Gives an Rng's numbers from a block that's drawn ahead, so that a row of them can be read at
 // once.
-import hint
 import random { Rng }
-import cpu/simd512
 
 const block_size = 512
 pub const lookahead = 32
@@ -36,15 +34,16 @@ pub fn Dice.new(rng: Rng) -> Dice {
 
 // Each state needs the one before, but the numbers can then be made from them by rows.
 simd fn Dice.draw_block(edit self) {
-  hint.no_inline()
-  simd512.enable()
   @before_block = @after_block
   @after_block = step_through(@before_block, edit @draws[..block_size])
   _ = step_through(@after_block, edit @draws[block_size..])
-  for k in 0..block_size + lookahead {
-    turned = (@draws[k] +% (@draws[k] <<% 2)).rotate_left(7)
-    @draws[k] = turned +% (turned <<% 3)
-    @rough[k] = u32(@draws[k] >> (64 - rough_bits))
+  for start in 0..block_size + lookahead by 16 {
+    var row = [u64(0); 16]
+    for k in 0..16 { row[k] = @draws[start + k] }
+    for k in 0..16 { row[k] = (row[k] +% (row[k] <<% 2)).rotate_left(7) }
+    for k in 0..16 { row[k] +%= row[k] <<% 3 }
+    for k in 0..16 { @draws[start + k] = row[k] }
+    for k in 0..16 { @rough[start + k] = u32(row[k] >> (64 - rough_bits)) }
   }
 }
 
@@ -82,10 +81,7 @@ pub inline fn Dice.skip(edit self, count: Int) {
   require 0 <= count <= lookahead
 
   next = @at + count
-  if next >= block_size {
-    hint.cold_path()
-    @draw_block()
-  }
+  if next >= block_size { @draw_block() }
 
   @at = next % block_size
 }
@@ -109,7 +105,6 @@ pub inline fn Dice.below(edit self, end: Int) -> Int {
 }
 
 fn Dice.below_or_redraw(edit self, first_draw: u64, range: u64) -> Int {
-  hint.no_inline()  // Otherwise every call pays for the division.
   var draw = first_draw
   while draw *% range < (0 -% range) % range { draw = @next() }
   Int(draw.mul_high(range))
