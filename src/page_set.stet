@@ -57,7 +57,6 @@ pub fn PageSet.is_covered_by(self, patterns: [Pattern]) -> Bool {
 
   var left = copy @members
   for i, pattern in patterns {
-    invariant left.size == @groups.size
     invariant every at in 0..left.size {
       every page: u64 {
         if @groups[at] == page >> place_bits and has_place(@members[at], page) {
@@ -83,13 +82,7 @@ simd fn remove_covered(edit left: [u64], groups: [u64], pattern: Pattern) {
   }
 
   stencil = Stencil(pattern)
-  for at in 0..left.size {
-    invariant every k in 0..left.size {
-      left[k] == if k < at { stencil.removed_from((old left)[k], groups[k]) } else { (old left)[k] }
-    }
-
-    left[at] = stencil.removed_from(left[at], groups[at])
-  }
+  for at in 0..left.size { left[at] = stencil.removed_from(left[at], groups[at]) }
 }
 
 pub fn PageSet.list(self) -> List<Page> {
