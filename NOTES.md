@@ -21,5 +21,6 @@ SPEC.md is silent on these. Each has the answer that the program gives today.
 - An address that's listed twice counts once.
 - With no failures, it says so, prints no boot setting and exits with 0.
 - A failure past `--last-address` is bad input. An essential range past it is still kept clear.
+- If the log has several problems, the one that's reported is its first unreadable line, or else its first failure past `--last-address`, or else its first in an essential page.
 - A block has no say on a stuck bit if flipping that bit would lead out of memory. For this, memory ends at the highest failure unless `--last-address` is given.
 - Patterns are printed in order of address. Counts of pages are exact, and the sizes beside them are rounded.

@@ -34,9 +34,23 @@ It exits with 0 for success, 1 if it finds no set that avoids the essential page
 ## How it works
 It merges patterns greedily by their differing bits (src/merging.stet), improves them by simulated annealing on a sample of the failures (src/search.stet), and checks the answer (src/plan.stet). The search can miss a better set, or the only one.
 
-On four cores, a million failures take 1 to 4 seconds with up to 20 patterns, and about 12 seconds with 1,000. Counting overlaps exactly is exponential at worst: hundreds of patterns over failures that are strewn across all 64 address bits can take minutes or more.
+The log is read in pieces on all cores (src/reading.stet), and only its distinct words are kept. src/narrow/ has vector versions of the merging and the annealing, for failures in the first 128 GiB and up to 30 patterns. They make the same moves as the general code, which handles everything else, so a change to the search has to be made in both.
+
+## Speed
+These are rough times on four cores with AVX-512. With only AVX2, the first three take about half as long again.
+
+| Failures | Patterns | Time | Memory |
+|-|-|-|-|
+| Ten passes over a million in 16 GiB, which is nine million lines | 5 | 0.18 s | 10 MB |
+| The same | 10 | 0.12 s | 10 MB |
+| The same | 20 | 0.12 s | 11 MB |
+| A million at random in 64 GiB | 20 | 0.6 s | 30 MB |
+| The same | 1,000 | 8 s | 32 MB |
+| A million strewn across all 64 address bits | 5 | 3 s | 150 MB |
+
+`bench/run.sh PROGRAM...` times the first three. Counting overlaps exactly is exponential at worst: hundreds of patterns over failures that are strewn across all 64 address bits can take minutes or more.
 
 ## What's proved, checked and tested
 - **Proved:** the count of lost pages is exactly the number of pages that the patterns cover, however they overlap.
-- **Checked on every run:** every failing address is covered, there are no more patterns than allowed, and no address in an essential page is covered. It's proved that a set that passes the check keeps these three rules. One that didn't pass would stop the program before it printed anything.
-- **Only tested:** reading the input, printing the report, the split of the loss into failing and good pages, the stuck bits, and that the search finds a set and a good one. The search is compared with trying every set on small cases, and with planted faults on large ones. test/million.py checks the printed setting page by page for a million failures.
+- **Checked on every run:** every address in a failing page is covered, there are no more patterns than allowed, and no address in an essential page is covered. It's proved that a set that passes the check keeps these three rules. One that didn't pass would stop the program before it printed anything.
+- **Only tested:** reading the input and gathering its addresses into the set of failing pages, printing the report, the split of the loss into failing and good pages, the stuck bits, and that the search finds a set and a good one. The search is compared with trying every set on small cases, and with planted faults on large ones. test/million.py checks the printed setting page by page for a million failures. That the fast code agrees with the plain or general code is only tested too, on generated inputs, and test/ten_passes.py holds the program to the answers that it gave before it was tuned.

@@ -1,6 +1,7 @@
 // badmask [OPTIONS] [FILE]
 //
-// Only this module uses ports. It reads the input, and prints the report or the reason for none.
+// This reads the options, and prints the report or the reason for none. Only it and reading.stet
+// use ports.
 import cli
 import io
 import system
