@@ -114,7 +114,7 @@ fn Piece.new(text: [u8], is_first: Bool, last_address: u64, essential: Essential
   Piece {
     failures: Batch(lines.addresses),
     misplaced: Misplaced(lines.addresses, last_address, essential),
-    line_count: lines.count,
+    line_count: max(lines.count, Int(not text.is_empty())),  // A lone byte-order mark is a line.
     has_bad_line: lines.has_bad_line,
   }
 }

@@ -49,3 +49,8 @@ test "a file that has become shorter isn't taken for a whole one" {
   io.save("log", "1000\n2000\n")
   expect lines_starting_in(io.open("log"), 15, 5, 15) fails io.Error { reason: :busy, .. }
 }
+
+test "a byte-order mark by itself is one blank line" {
+  io.save("log", byte_order_mark)
+  expect read_log("log", 0, Essential([]), each(1, 40)) == plain_log(0, Essential([]))
+}
