@@ -2,22 +2,42 @@
 import masks
 import random { Rng }
 import ./bit_tricks { each_bit, select_bit }
-import ./pattern { Page, Pattern }
+import ./counting { PageCount }
+import ./pattern { Page, Pattern, all_pages }
+
+part proofs/page_set
 
 // A page's group is its number without these low bits.
 const place_bits = 6
 const place_mask: u64 = 63
 
+pub const all_groups = all_pages >> place_bits
+
 pub type PageSet {
-  pub readonly groups: List<u64>,  // These are in rising order.
+  pub readonly groups: List<u64>,
   pub readonly members: List<u64>,
   pub readonly size: Size,
 } where groups.size == members.size
+  claim every j in 0..@groups.size {
+    every i in 0..j { @groups[i] < @groups[j] }
+  }
+
+  claim every group in @groups { group < all_groups }
+  claim every places in @members { places != 0 }
+  claim @size == @members.sum(places => places.count_ones())
 
 // The pages have to be in order, but may be repeated.
 pub fn PageSet.new(pages: [Page]) -> PageSet {
+  claim every page: u64 {
+    result.has(page) == any given in pages { given == page }
+  }
+
   var set = PageSet { groups: [], members: [], size: 0 }
-  for page in pages {
+  for at, page in pages {
+    invariant every other: u64 {
+      set.has(other) == any given in pages[..at] { given == other }
+    }
+
     set.add(page >> place_bits, u64(1) << Int(page & place_mask))
   }
 
@@ -26,7 +46,11 @@ pub fn PageSet.new(pages: [Page]) -> PageSet {
 
 // Adds pages of the last group, or of a later one.
 pub fn PageSet.add(edit self, group: u64, members: u64) {
-  require members != 0, group >= (@groups.last() else 0)
+  require members != 0, (@groups.last() else 0) <= group < all_groups
+  claim every page: u64 {
+    @has(page)
+      == ((old self).has(page) or (page >> place_bits == group and has_place(members, page)))
+  }
 
   if @groups.last() != group {
     @groups.push(group)
@@ -46,7 +70,21 @@ pub spec fn PageSet.has(self, page: u64) -> Bool {
   }
 }
 
-spec fn has_place(places: u64, page: u64) -> Bool { (places >> Int(page & place_mask)) & 1 == 1 }
+pub spec fn has_place(places: u64, page: u64) -> Bool {
+  (places >> Int(page & place_mask)) & 1 == 1
+}
+
+// The meaning of the size: try every page below `end`, and add one if the set has it.
+pub spec fn PageSet.count_below(self, end: PageCount) -> Int {
+  if end == 0 { return 0 }
+  @count_below(end - 1) + Int(@has(u64(end - 1)))
+}
+
+pub proof fn size_is_exact(set: PageSet) {
+  claim set.size == set.count_below(all_pages)
+
+  count_up_to_group(set, set.groups.size, all_pages)
+}
 
 pub fn PageSet.is_covered_by(self, patterns: [Pattern]) -> Bool {
   claim every page: u64 {
