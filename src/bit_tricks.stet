@@ -1,6 +1,8 @@
 // Visits and picks the set bits of a word.
 import masks
 
+pub spec fn has_bit(word: u64, bit: Int) -> Bool { 0 <= bit < 64 and (word >> bit) & 1 == 1 }
+
 pub inline fn each_bit(word: u64, visit: fn(Int)) {
   var rest = word
   while rest != 0 {

@@ -1,7 +1,7 @@
 // The failing words of memory. Each takes about two bytes, however often it's listed.
 import masks
 import sorted/numbers
-import ./bit_tricks { each_bit }
+import ./bit_tricks { each_bit, has_bit }
 import ./page_set { PageSet }
 import ./pattern { offset_bits }
 
@@ -15,14 +15,54 @@ pub fn address_of(region: u64, word: u16) -> u64 {
   (region << region_bits) | (u64(word) << byte_bits)
 }
 
+spec fn region_of(address: u64) -> u64 { address >> region_bits }
+
+spec fn word_of(address: u64) -> u16 { u16.wrap(address >> byte_bits) }
+
+// Says whether any of the addresses is in the same 8-byte word as this one.
+pub spec fn lists_word(addresses: [u64], address: u64) -> Bool {
+  any listed in addresses { listed >> byte_bits == address >> byte_bits }
+}
+
 // Some addresses, in the form that's quickest to add to a set.
 pub type Batch {
   words: List<u16>,  // A spare row follows the last, so that a row can be read from anywhere.
   regions: List<(u64, Size)>,  // Each has the end of its words, which are in rising order.
   highest: u64,
+  addresses: ProofOnly<List<u64>>,  // The words and regions are those of these addresses.
+}
+  claim @words.size == @addresses.size + row_size
+  claim every k, address in @addresses { @words[k] == word_of(address) }
+  claim are_runs(@regions, @addresses) and run_start(@regions, @regions.size) == @addresses.size
+
+pub spec fn Batch.has(self, address: u64) -> Bool { lists_word(@addresses, address) }
+
+spec fn run_start(regions: [(u64, Size)], run: Int) -> Int {
+  if 0 < run <= regions.size { regions[run - 1].1 } else { 0 }
+}
+
+// Each region is that of all the addresses from the previous end to its own.
+spec fn are_runs(regions: [(u64, Size)], addresses: [u64]) -> Bool {
+  every run in 0..regions.size {
+    run_start(regions, run) < regions[run].1 <= addresses.size
+      and every k in run_start(regions, run)..regions[run].1 {
+        region_of(addresses[k]) == regions[run].0
+      }
+  }
+}
+
+// All the runs that end before the address at `done` have been listed.
+spec fn has_runs_before(regions: [(u64, Size)], addresses: [u64], done: Int) -> Bool {
+  start = run_start(regions, regions.size)
+  are_runs(regions, addresses)
+    and start <= done <= addresses.size
+    and (done < addresses.size or start == done)
+    and every k in start..done { region_of(addresses[k]) == region_of(addresses[done]) }
 }
 
 pub simd fn Batch.new(addresses: [u64]) -> Batch {
+  claim every address: u64 { result.has(address) == lists_word(addresses, address) }
+
   var out_of_order = 0
   for at in 1..addresses.size {
     out_of_order |= Int(addresses[at - 1] >> byte_bits >= addresses[at] >> byte_bits)
@@ -38,24 +78,29 @@ pub simd fn Batch.new(addresses: [u64]) -> Batch {
 }
 
 simd fn rising_batch(addresses: [u64]) -> Batch {
+  claim result.addresses == addresses
+
   var regions = List<(u64, Size)>()
   var words = List<u16>.filled(addresses.size + row_size, 0)
   var at: Size = 0
   while at + 32 < addresses.size {
+    invariant every k in 0..at { words[k] == word_of(addresses[k]) }
+    invariant has_runs_before(regions, addresses, at)
+
     var changes = [u16(0); 32]
     for k in 0..32 { words[at + k] = u16.wrap(addresses[at + k] >> byte_bits) }
     for k in 0..32 {
-      changes[k] = u16(min((addresses[at + k] ^ addresses[at + k + 1]) >> region_bits, 1))
+      changes[k] = region_change(addresses[at + k], addresses[at + k + 1])
     }
 
-    each_bit(
-      masks.bitmask_x32(k => changes[k] != 0),
-      k => regions.push((addresses[at + k] >> region_bits, at + k + 1)),
-    )
+    end_runs(edit regions, addresses, at, masks.bitmask_x32(k => changes[k] != 0))
     at += 32
   }
 
   for k in at..addresses.size {
+    invariant every i in 0..k { words[i] == word_of(addresses[i]) }
+    invariant has_runs_before(regions, addresses, k)
+
     words[k] = u16.wrap(addresses[k] >> byte_bits)
     region = addresses[k] >> region_bits
     if k + 1 == addresses.size or addresses[k + 1] >> region_bits != region {
@@ -63,7 +108,47 @@ simd fn rising_batch(addresses: [u64]) -> Batch {
     }
   }
 
-  Batch { words, regions, highest: addresses.last() else 0 }
+  Batch { words, regions, highest: addresses.last() else 0, addresses: proof_only(addresses) }
+}
+
+inline fn region_change(address: u64, next: u64) -> u16 {
+  claim (result != 0) == (region_of(address) != region_of(next))
+
+  u16(min((address ^ next) >> region_bits, 1))
+}
+
+// Lists the runs that end among 32 addresses. `ends` has a bit for the last address of each.
+inline fn end_runs(edit regions: List<(u64, Size)>, addresses: [u64], at: Size, ends: u64) {
+  proved require at + 32 < addresses.size, has_runs_before(regions, addresses, at)
+  proved require every k in 0..64 {
+    has_bit(ends, k)
+      == (k < 32 and region_of(addresses[at + k]) != region_of(addresses[at + k + 1]))
+  }
+
+  claim has_runs_before(regions, addresses, at + 32)
+
+  var rest = ends
+  spec var done = 0
+  while rest != 0 {
+    invariant 0 <= done <= 32 and has_runs_before(regions, addresses, at + done)
+    invariant every k in 0..64 { has_bit(rest, k) == (k >= done and has_bit(ends, k)) }
+
+    k = rest.trailing_zeros()
+    prove has_bit(rest, k)
+    prove every i in done..k { not has_bit(rest, i) }
+    prove every i in done..k + 1 {
+      region_of(addresses[at + i]) == region_of(addresses[at + done])
+    }
+
+    regions.push((addresses[at + k] >> region_bits, at + k + 1))
+    rest &= rest - 1
+    spec done = k + 1
+  }
+
+  prove every i in done..32 { not has_bit(rest, i) }
+  prove every i in done..33 {
+    region_of(addresses[at + i]) == region_of(addresses[at + done])
+  }
 }
 
 // A region's words are in rising order, and the last is repeated to fill whole rows of this size.
