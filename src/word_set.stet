@@ -5,6 +5,8 @@ import ./bit_tricks { each_bit, has_bit }
 import ./page_set { PageSet }
 import ./pattern { offset_bits }
 
+part proofs/word_set
+
 // An address is the number of a 512 KiB region, then that of a word in it, and then a byte's.
 pub const byte_bits = 3
 pub const region_bits = byte_bits + 16
@@ -49,15 +51,6 @@ spec fn are_runs(regions: [(u64, Size)], addresses: [u64]) -> Bool {
         region_of(addresses[k]) == regions[run].0
       }
   }
-}
-
-// All the runs that end before the address at `done` have been listed.
-spec fn has_runs_before(regions: [(u64, Size)], addresses: [u64], done: Int) -> Bool {
-  start = run_start(regions, regions.size)
-  are_runs(regions, addresses)
-    and start <= done <= addresses.size
-    and (done < addresses.size or start == done)
-    and every k in start..done { region_of(addresses[k]) == region_of(addresses[done]) }
 }
 
 pub simd fn Batch.new(addresses: [u64]) -> Batch {
@@ -159,7 +152,13 @@ pub type WordSet {
   pub readonly highest: u64,  // This is the highest address that was added, or 0 if none was.
 }
 
+pub spec fn WordSet.has(self, address: u64) -> Bool {
+  @regions.get(region_of(address)) is some(words) and words.has(word_of(address))
+}
+
 pub fn WordSet.new(addresses: [u64]) -> WordSet {
+  claim every address: u64 { result.has(address) == lists_word(addresses, address) }
+
   var set = WordSet { regions: Map(), highest: 0 }
   set.add(Batch(addresses))
   set
@@ -168,9 +167,20 @@ pub fn WordSet.new(addresses: [u64]) -> WordSet {
 const prefetch_distance = 4  // This is in regions.
 
 pub simd fn WordSet.add(edit self, batch: Batch) {
+  claim every address: u64 {
+    @has(address) == ((old self).has(address) or batch.has(address))
+  }
+
   @highest = max(@highest, batch.highest)
   var start: Size = 0, at = 0, unknown = List<u16>()
-  for (region, end) in batch.regions {
+  for run, (region, end) in batch.regions {
+    invariant start == run_start(batch.regions, run) and start <= batch.addresses.size
+    invariant every address: u64 {
+      @has(address) == ((old self).has(address) or lists_word(batch.addresses[..start], address))
+    }
+
+    spec before = self
+
     // Each pass lists the regions in the same order, which usually saves looking this one up.
     if not (at < @regions.size and @regions.key_at(at) == region) {
       at = @regions.position_or_insert(region, [])
@@ -184,6 +194,17 @@ pub simd fn WordSet.add(edit self, batch: Batch) {
     edit known = @regions.value_at(at)
     find_unknown(known, batch.words, start, end, edit unknown)
     if not unknown.is_empty() { insert(edit known, unknown) }
+    prove every other: u64 {
+      if other != region { @regions.get(other) == before.regions.get(other) }
+    }
+
+    prove every word: u16 {
+      @regions[region].has(word)
+        == ((before.regions.get(region) is some(had) and had.has(word))
+          or batch.words[start..end].has(word))
+    }
+
+    proof one_more_run(batch, run)
     (start, at) = (end, at + 1)
   }
 }
@@ -197,9 +218,17 @@ inline fn find_unknown(
   end: Size,
   edit unknown: List<u16>,
 ) {
+  proved require start <= end, end + row_size <= words.size
+  claim every word in unknown { words[start..end].has(word) }
+  claim every k in start..end { known.has(words[k]) or unknown.has(words[k]) }
+
   unknown.clear()
   var at = start, from: Size = 0
   while from + row_size <= known.size {
+    invariant start <= at <= end
+    invariant every word in unknown { words[start..end].has(word) }
+    invariant every k in start..at { known.has(words[k]) or unknown.has(words[k]) }
+
     var row = [u16(0); row_size], sought = [u16(0); row_size], places = [u16(0); row_size]
     for k in 0..row_size { row[k] = known[from + k] }
     ahead = words[at..at + row_size]
@@ -213,13 +242,46 @@ inline fn find_unknown(
     advance(edit places, 2, row, sought)
     advance(edit places, 1, row, sought)
     absent = u64(masks.bitmask_x32(k => row[places[k] % row_size] != sought[k]))
-    each_bit(absent & ((u64(1) << count) - 1), k => unknown.push(ahead[k]))
+    prove every k in 0..count {
+      has_bit(absent, k) or row[places[k] % row_size] == words[at + k]
+    }
+
+    prove every k in 0..count { has_bit(absent, k) or known.has(words[at + k]) }
+    push_chosen(edit unknown, ahead, absent, count)
+    prove every k in at..at + count {
+      ahead[k - at] == words[k] and (has_bit(absent, k - at) or known.has(words[k]))
+    }
 
     at += count
     if count < row_size or words[at] > last { from += row_size }
   }
 
   if at < end { unknown.extend(words[at..end]) }
+}
+
+// Pushes those of the first `count` words that have a bit in `chosen`.
+inline fn push_chosen(edit list: List<u16>, words: [u16], chosen: u64, count: Int) {
+  proved require 0 <= count <= words.size, count < 64
+  claim every word in old list { list.has(word) }
+  claim every k in 0..count {
+    if has_bit(chosen, k) { list.has(words[k]) }
+  }
+
+  claim every word in list { (old list).has(word) or words[..count].has(word) }
+
+  var rest = chosen & ((u64(1) << count) - 1)
+  while rest != 0 {
+    invariant every word in old list { list.has(word) }
+    invariant rest >> count == 0
+    invariant every k in 0..count {
+      if has_bit(chosen, k) { has_bit(rest, k) or list.has(words[k]) }
+    }
+
+    invariant every word in list { (old list).has(word) or words[..count].has(word) }
+
+    list.push(words[rest.trailing_zeros()])
+    rest &= rest - 1
+  }
 }
 
 type Row = [u16; row_size]
@@ -235,8 +297,16 @@ inline fn advance(edit places: Row, step: u16, row: Row, sought: Row) {
 }
 
 fn insert(edit known: List<u16>, unknown: [u16]) {
+  claim every word: u16 {
+    known.has(word) == ((old known).has(word) or unknown.has(word))
+  }
+
   var end = known.size
-  while end > 1 and known[end - 1] == known[end - 2] { end -= 1 }
+  while end > 1 and known[end - 1] == known[end - 2] {
+    invariant every word: u16 { known[..end].has(word) == known.has(word) }
+
+    end -= 1
+  }
 
   count = end + unknown.size
   known.reserve_exact(count.round_up(row_size) - known.size)
@@ -245,32 +315,75 @@ fn insert(edit known: List<u16>, unknown: [u16]) {
   // Merging from the back moves each known word at most once.
   var left = unknown.size
   while left > 0 and end > 0 {
+    invariant end + left <= count <= known.size
+    invariant every word: u16 {
+      (known[..end].has(word) or unknown[..left].has(word) or known[end + left..count].has(word))
+        == ((old known).has(word) or unknown.has(word))
+    }
+
+    spec before = known
+    spec (old_end, old_left) = (end, left)
     word = unknown[left - 1]
     place = known[..end].partition_point(other => other < word)
     known.copy_items(place, place + left, end - place)
     (end, left) = (place, left - 1)
     known[end + left] = word
+    prove known[..end] == before[..end]
+    prove known[end + left..count]
+      == [word] + before[end..old_end] + before[old_end + old_left..count]
+    prove before[..old_end] == before[..end] + before[end..old_end]
+    prove unknown[..old_left] == unknown[..left] + [word]
   }
 
+  spec merged = known
   known[..left].copy_from(unknown[..left])
+  prove known[..count] == merged[..end] + unknown[..left] + merged[end + left..count]
   known[count..].fill(known[count - 1])
 }
 
 // Returns the pages that have any of the words.
 pub simd fn WordSet.pages(self) -> PageSet {
+  claim every page: u64 { result.has(page) == @has_page(page) }
+
   var pages = PageSet([])
-  for region in @regions.keys().sorted() {
-    var low: u64 = 0, high: u64 = 0
-    for word in @regions[region] {
-      page = u64(word) >> page_shift
-      flag = u64(1) << Int(page % 64)
-      low |= if page < 64 { flag } else { 0 }
-      high |= if page < 64 { 0 } else { flag }
+  regions = @regions.keys().sorted()
+  for at, region in regions {
+    invariant every page: u64 {
+      pages.has(page) == (regions[..at].has(page / 128) and @has_page(page))
     }
 
+    (low, high) = page_flags(@regions[region])
     if low != 0 { pages.add(2 * region, low) }
     if high != 0 { pages.add(2 * region + 1, high) }
   }
 
   pages
+}
+
+pub spec fn WordSet.has_page(self, page: u64) -> Bool {
+  @regions.get(page / 128) is some(words) and is_touched(words, page % 128)
+}
+
+spec fn is_touched(words: [u16], page: Int) -> Bool {
+  any word in words { word >> page_shift == page }
+}
+
+// Returns a bit for each of a region's first 64 pages that has any of the words, and for its
+// last 64.
+inline fn page_flags(words: [u16]) -> (u64, u64) {
+  claim every k in 0..64 { has_bit(result.0, k) == is_touched(words, k) }
+  claim every k in 0..64 { has_bit(result.1, k) == is_touched(words, 64 + k) }
+
+  var low: u64 = 0, high: u64 = 0
+  for at, word in words {
+    invariant every k in 0..64 { has_bit(low, k) == is_touched(words[..at], k) }
+    invariant every k in 0..64 { has_bit(high, k) == is_touched(words[..at], 64 + k) }
+
+    page = u64(word) >> page_shift
+    flag = u64(1) << Int(page % 64)
+    low |= if page < 64 { flag } else { 0 }
+    high |= if page < 64 { 0 } else { flag }
+  }
+
+  (low, high)
 }
