@@ -14,12 +14,31 @@ pub fn PageRange.overlaps(self, pattern: Pattern) -> Bool {
   pattern.first_from(@first) is some(next) and next <= @last
 }
 
-// The ranges are in order, with a gap between each and the next.
+pub spec fn is_marked(ranges: [PageRange], page: u64) -> Bool {
+  any range in ranges { range.first <= page <= range.last }
+}
+
 pub type Essential { pub readonly ranges: List<PageRange> }
+  claim are_apart(@ranges)
+
+// The ranges are in order, with a gap between each and the next.
+spec fn are_apart(ranges: [PageRange]) -> Bool {
+  every j in 0..ranges.size {
+    every i in 0..j { ranges[i].last + 1 < ranges[j].first }
+  }
+}
 
 pub fn Essential.new(marked: [PageRange]) -> Essential {
+  claim every page: u64 { is_marked(result.ranges, page) == is_marked(marked, page) }
+  claim result.ranges.size <= marked.size
+
   var ranges = List<PageRange>()
-  for range in marked.sorted_by(range => range.first) {
+  in_order = marked.sorted_by(range => range.first)
+  for at, range in in_order {
+    invariant are_apart(ranges) and ranges.size <= at
+    invariant ranges.is_empty() or ranges[ranges.size - 1].first <= in_order[at - 1].first
+    invariant every page: u64 { is_marked(ranges, page) == is_marked(in_order[..at], page) }
+
     if ranges.last() is some(previous) and range.first <= previous.last + 1 {
       ranges[ranges.size - 1] = PageRange { ..previous, last: max(previous.last, range.last) }
     } else {
@@ -34,6 +53,12 @@ pub fn Essential.range_count(self) -> Size { @ranges.size }
 
 // Says whether any page from `first` to `last` is essential.
 pub fn Essential.has_any(self, first: Page, last: Page) -> Bool {
+  claim every page in first..=last {
+    if is_marked(@ranges, page) { result }
+  }
+
+  claim if result and first == last { is_marked(@ranges, first) }
+
   @ranges.get(@ranges.partition_point(range => range.last < first)) is some(next)
     and next.first <= last
 }
@@ -41,6 +66,8 @@ pub fn Essential.has_any(self, first: Page, last: Page) -> Bool {
 // Says whether the pattern is clear of every essential page. It skips by turns to the next range
 // and to the pattern's next page, so it's quick if there are few of either.
 pub fn Essential.allows(self, pattern: Pattern) -> Bool {
+  claim if @ranges.is_empty() { result }
+
   var page = pattern.first, at = 0
   loop {
     at += @ranges[at..].partition_point(range => range.last < page)
