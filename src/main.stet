@@ -11,6 +11,7 @@ import ./plan { NoPlan, PatternLimit, Request }
 import ./reading
 import ./report
 import ./stuck { StuckBit }
+import ./tester_log
 
 // Condenses failing memory addresses into a few address and mask pairs. All addresses are
 // hexadecimal.
@@ -37,7 +38,7 @@ fn main() -> u8 {
   (request, stuck_bits) = read_input(options) catch e {
     return match e {
       BadInput(bad) => stop(2, bad.message)
-      reading.BadLine(line) => stop(2, not_an_address("line {line.number}").message)
+      tester_log.BadLine(line) => stop(2, not_an_address("line {line.number}").message)
       io.Error(error) => stop(2, "{error}")
     }
   }

@@ -42,16 +42,3 @@ pub fn Misplaced.followed_by(self, later: Misplaced) -> Misplaced {
     in_essential_page: @in_essential_page else later.in_essential_page,
   }
 }
-
-pub proof fn parts_join(
-  earlier: Misplaced,
-  later: Misplaced,
-  before: [u64],
-  after: [u64],
-  last_address: u64,
-  essential: [PageRange],
-) {
-  require earlier.describes(before, last_address, essential),
-    later.describes(after, last_address, essential)
-  claim earlier.followed_by(later).describes(before + after, last_address, essential)
-}

@@ -4,20 +4,13 @@ import io
 import streams
 import system
 import ./essential { Essential }
-import ./lines { Lines }
-import ./misplaced { Misplaced }
-import ./word_set { Batch, WordSet }
+import ./tester_log { Piece, TesterLog }
 
 // Larger pieces are hardly faster, and past 64 KiB they take megabytes more.
 const usual_piece_size = 60 * 1024
 
 // This much more is read with each piece of a file, which usually finishes its last line.
 const overhang = 128
-
-const byte_order_mark: [u8; 3] = [0xef, 0xbb, 0xbf]
-
-pub data TesterLog { failures: WordSet, misplaced: Misplaced, line_count: Int }
-pub data BadLine { number: Int }
 
 // Reads standard input if there's no path.
 pub fn read_log(
@@ -26,6 +19,10 @@ pub fn read_log(
   essential: Essential,
   piece_size: Size = usual_piece_size,
 ) -> TesterLog {
+  claim if succeeds {
+    result.misplaced.describes(result.addresses, last_address, essential.ranges)
+  }
+
   opened = if path is some(named) { some(io.open(named)) } else { io.open_stdin() }
   file = take opened else return read_stream(io.stdin(), last_address, essential, piece_size)
   stat = file.stat()
@@ -84,11 +81,17 @@ fn read_stream(
   essential: Essential,
   piece_size: Size,
 ) -> TesterLog {
+  claim if succeeds {
+    result.misplaced.describes(result.addresses, last_address, essential.ranges)
+  }
+
   var stream = Stream { input, lines: streams.LineReader.new_batching(system.no_limit, piece_size) }
 
   // A short log isn't worth starting the other cores for.
   var beginning = TesterLog(), size = 0
   while size <= piece_size {
+    invariant beginning.misplaced.describes(beginning.addresses, last_address, essential.ranges)
+
     text = stream.next() else return beginning
     beginning.add(Piece(text, size == 0, last_address, essential))
     size += text.size
@@ -104,28 +107,4 @@ fn read_stream(
   )
 
   whole
-}
-
-// What some whole lines hold. If one is bad, the count ends with it.
-data Piece { failures: Batch, misplaced: Misplaced, line_count: Int, has_bad_line: Bool }
-
-fn Piece.new(text: [u8], is_first: Bool, last_address: u64, essential: Essential) -> Piece {
-  lines = Lines(if is_first { text.strip_prefix(byte_order_mark) else text } else { text })
-  Piece {
-    failures: Batch(lines.addresses),
-    misplaced: Misplaced(lines.addresses, last_address, essential),
-    line_count: max(lines.count, Int(not text.is_empty())),  // A lone byte-order mark is a line.
-    has_bad_line: lines.has_bad_line,
-  }
-}
-
-fn TesterLog.new() -> TesterLog {
-  TesterLog { failures: WordSet([]), misplaced: Misplaced {}, line_count: 0 }
-}
-
-fn TesterLog.add(edit self, piece: Piece) {
-  @line_count += piece.line_count
-  if piece.has_bad_line { fail BadLine { number: @line_count } }
-  @failures.add(piece.failures)
-  @misplaced = @misplaced.followed_by(piece.misplaced)
 }

@@ -1,12 +1,22 @@
 import random
 import system { FakeDisk }
 import ./essential { PageRange }
+import ./misplaced { Misplaced }
 import ./parsing
+import ./tester_log { BadLine, byte_order_mark }
+import ./word_set { WordSet }
 
 with Fs, Disk, FileInfo, FileControl = FakeDisk.new()
 
+// The parts of a TesterLog that exist when the program runs.
+data Kept { failures: WordSet, misplaced: Misplaced, line_count: Int }
+
+fn kept(log: TesterLog) -> Kept {
+  Kept { failures: log.failures, misplaced: log.misplaced, line_count: log.line_count }
+}
+
 // The plain version takes one line at a time.
-fn plain_log(last_address: u64, essential: Essential) -> TesterLog {
+fn plain_log(last_address: u64, essential: Essential) -> Kept {
   var addresses = List<u64>(), number = 0
   io.reader("log").each_line(line => {
     number += 1
@@ -17,12 +27,12 @@ fn plain_log(last_address: u64, essential: Essential) -> TesterLog {
   })
 
   misplaced = Misplaced(addresses, last_address, essential)
-  TesterLog { failures: WordSet(addresses), misplaced, line_count: number }
+  Kept { failures: WordSet(addresses), misplaced, line_count: number }
 }
 
-type Outcome = good(TesterLog) | bad(line_number: Int)
+type Outcome = good(Kept) | bad(line_number: Int)
 
-fn outcome(read_all: fn() -> TesterLog fails BadLine | io.Error) -> Outcome {
+fn outcome(read_all: fn() -> Kept fails BadLine | io.Error) -> Outcome {
   Outcome.good(read_all()) catch BadLine(line) { :bad(line.number) }
 }
 
@@ -41,8 +51,8 @@ test "a file and a stream read as they do by lines, wherever the pieces end" (se
   (last, essential) = (u64(0xf000), Essential([PageRange { first: 3, last: 4 }]))
   piece_size = rng.between(1, 40)
   expected = outcome(() => plain_log(last, essential))
-  expect outcome(() => read_log("log", last, essential, piece_size)) == expected
-  expect outcome(() => read_stream(io.reader("log"), last, essential, piece_size)) == expected
+  expect outcome(() => kept(read_log("log", last, essential, piece_size))) == expected
+  expect outcome(() => kept(read_stream(io.reader("log"), last, essential, piece_size))) == expected
 }
 
 test "a file that has become shorter isn't taken for a whole one" {
@@ -52,5 +62,5 @@ test "a file that has become shorter isn't taken for a whole one" {
 
 test "a byte-order mark by itself is one blank line" {
   io.save("log", byte_order_mark)
-  expect read_log("log", 0, Essential([]), each(1, 40)) == plain_log(0, Essential([]))
+  expect kept(read_log("log", 0, Essential([]), each(1, 40))) == plain_log(0, Essential([]))
 }

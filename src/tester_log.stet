@@ -1,0 +1,63 @@
+// What's kept of a tester's log, which is put together from pieces.
+import ./essential { Essential }
+import ./lines { Lines }
+import ./misplaced { Misplaced }
+import ./word_set { Batch, WordSet, lists_word }
+
+pub const byte_order_mark: [u8; 3] = [0xef, 0xbb, 0xbf]
+
+// What some whole lines hold. If one is bad, the count ends with it.
+pub type Piece {
+  failures: Batch,
+  pub readonly misplaced: Misplaced,
+  line_count: Int,
+  has_bad_line: Bool,
+  pub readonly addresses: ProofOnly<List<u64>>,
+}
+  claim every address: u64 { @failures.has(address) == lists_word(@addresses, address) }
+
+pub fn Piece.new(text: [u8], is_first: Bool, last_address: u64, essential: Essential) -> Piece {
+  claim result.misplaced.describes(result.addresses, last_address, essential.ranges)
+
+  lines = Lines(if is_first { text.strip_prefix(byte_order_mark) else text } else { text })
+  Piece {
+    failures: Batch(lines.addresses),
+    misplaced: Misplaced(lines.addresses, last_address, essential),
+    line_count: max(lines.count, Int(not text.is_empty())),  // A lone byte-order mark is a line.
+    has_bad_line: lines.has_bad_line,
+    addresses: proof_only(lines.addresses),
+  }
+}
+
+// Each word is kept once, so only proofs have the whole list of addresses.
+pub type TesterLog {
+  pub readonly failures: WordSet,
+  pub readonly misplaced: Misplaced,
+  pub readonly line_count: Int,
+  pub readonly addresses: ProofOnly<List<u64>>,
+}
+  claim every address: u64 { @failures.has(address) == lists_word(@addresses, address) }
+
+pub data BadLine { number: Int }
+
+pub fn TesterLog.new() -> TesterLog {
+  claim result.addresses.is_empty() and result.misplaced == Misplaced {}
+
+  TesterLog {
+    failures: WordSet([]),
+    misplaced: Misplaced {},
+    line_count: 0,
+    addresses: proof_only([]),
+  }
+}
+
+pub fn TesterLog.add(edit self, piece: Piece) {
+  claim if succeeds { @addresses == old @addresses + piece.addresses }
+  claim if succeeds { @misplaced == (old @misplaced).followed_by(piece.misplaced) }
+
+  @line_count += piece.line_count
+  if piece.has_bad_line { fail BadLine { number: @line_count } }
+  @failures.add(piece.failures)
+  @misplaced = @misplaced.followed_by(piece.misplaced)
+  @addresses = proof_only(@addresses + piece.addresses)
+}
