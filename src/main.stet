@@ -59,20 +59,9 @@ fn read_input(options: Options) -> (Request, List<StuckBit>) {
   }
 
   essential = read_essential(options)
-  log = reading.read_log(
-    options.file?.path(),
-    last_address else u64.max_value(),
-    Essential(essential),
-  )
-  request = Request {
-    failing: log.failures.pages(),
-    misplaced: log.misplaced,
-    essential,
-    max_patterns: options.patterns,
-    last_address,
-    effort: options.effort,
-  }
-
+  end = last_address else u64.max_value()
+  log = reading.read_log(options.file?.path(), end, Essential(essential))
+  request = Request(log, essential, options.patterns, end, options.effort)
   (request, stuck.likely_bits(log.failures, last_address))
 }
 

@@ -5,16 +5,44 @@ import ./misplaced { Misplaced }
 import ./page_set { PageSet }
 import ./pattern { Pattern, page_of }
 import ./search { Goal }
+import ./tester_log { TesterLog }
+import ./word_set
 
 pub type PatternLimit = Int where it >= 1
 
-pub data Request {
+pub type Request {
+  pub readonly addresses: ProofOnly<List<u64>>,  // These are the failures as the log lists them.
   failing: PageSet,
   misplaced: Misplaced,
-  essential: List<PageRange> = [],
+  pub readonly essential: List<PageRange>,
+  pub readonly max_patterns: PatternLimit,
+  pub readonly last_address: u64,
+  effort: u32,
+}
+  claim every page: u64 { @failing.has(page) == is_failing(@addresses, page) }
+  claim @misplaced.describes(@addresses, @last_address, @essential)
+
+pub fn Request.new(
+  log: TesterLog,
+  essential: [PageRange],
   max_patterns: PatternLimit,
-  last_address: u64? = none,
-  effort: u32 = 0,
+  last_address: u64,
+  effort: u32,
+) -> Request {
+  proved require log.misplaced.describes(log.addresses, last_address, essential)
+  claim result.addresses == log.addresses and result.essential == essential
+  claim result.max_patterns == max_patterns and result.last_address == last_address
+
+  proof word_set.same_pages(log.failures, log.addresses)
+  Request {
+    addresses: proof_only(log.addresses),
+    failing: log.failures.pages(),
+    misplaced: log.misplaced,
+    essential,
+    max_patterns,
+    last_address,
+    effort,
+  }
 }
 
 pub data Plan { patterns: List<Pattern>, failing_pages: Size, lost_pages: PageCount }
@@ -33,11 +61,20 @@ spec fn is_essential(request: Request, address: u64) -> Bool {
   any range in request.essential { range.first <= address / 4096 <= range.last }
 }
 
+spec fn is_failing(addresses: [u64], page: u64) -> Bool {
+  any address in addresses { address / 4096 == page }
+}
+
 pub fn make(request: Request) -> Plan {
   claim if succeeds { result.patterns.size <= request.max_patterns }
   claim if succeeds {
+    every address in request.addresses { is_avoided(result.patterns, address) }
+  }
+
+  // So is the rest of each failing page.
+  claim if succeeds {
     every address: u64 {
-      if request.failing.has(address / 4096) { is_avoided(result.patterns, address) }
+      if is_failing(request.addresses, address / 4096) { is_avoided(result.patterns, address) }
     }
   }
 
@@ -48,10 +85,8 @@ pub fn make(request: Request) -> Plan {
   }
 
   claim if succeeds {
-    result.lost_pages == counting.covered_below(
-      result.patterns,
-      Int((request.last_address else u64.max_value()) / 4096) + 1,
-    )
+    result.lost_pages
+      == counting.covered_below(result.patterns, Int(request.last_address / 4096) + 1)
   }
 
   if request.misplaced.past_the_end is some(address) { fail NoPlan.past_the_end(address) }
@@ -60,11 +95,12 @@ pub fn make(request: Request) -> Plan {
   }
 
   essential = Essential(request.essential)
-  end = Int(page_of(request.last_address else u64.max_value())) + 1
+  end = Int(page_of(request.last_address)) + 1
   goal = Goal { pages: request.failing, essential, limit: request.max_patterns, end }
   var patterns = search.find(goal, request.effort) else fail NoPlan.not_found
   patterns.sort_by(pattern => (pattern.first, pattern.last))
   if not is_safe(request, patterns) { panic("the patterns that were found break a rule") }
+  prove every address in request.addresses { request.failing.has(address / 4096) }
 
   Plan {
     patterns,

@@ -1,5 +1,5 @@
 import ./helpers { drawn, is_masked, masked_pages, small_range }
-import ./word_set { WordSet }
+import ./tester_log { Piece }
 
 const second_page = PageRange { first: 1, last: 1 }
 
@@ -13,14 +13,11 @@ data Case {
 }
 
 fn Case.as_read(self) -> Request {
-  Request {
-    failing: WordSet(@failures).pages(),
-    misplaced: Misplaced(@failures, @last_address else u64.max_value(), Essential(@essential)),
-    essential: @essential,
-    max_patterns: @max_patterns,
-    last_address: @last_address,
-    effort: @effort,
-  }
+  last_address = @last_address else u64.max_value()
+  text = @failures.map(address => address.hex(1)).join("\n")
+  var log = TesterLog()
+  log.add(Piece(text, true, last_address, Essential(@essential))) catch _ { panic("a line is bad") }
+  Request(log, @essential, @max_patterns, last_address, @effort)
 }
 
 fn plan_for(case: Case) -> Plan { make(case.as_read()) }

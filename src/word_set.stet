@@ -10,6 +10,7 @@ part proofs/word_set
 // An address is the number of a 512 KiB region, then that of a word in it, and then a byte's.
 pub const byte_bits = 3
 pub const region_bits = byte_bits + 16
+const all_regions = 1 << (64 - region_bits)
 
 const page_shift = offset_bits - byte_bits  // This turns a word into one of its region's 128 pages.
 
@@ -151,6 +152,7 @@ pub type WordSet {
   pub readonly regions: Map<u64, List<u16>>,
   pub readonly highest: u64,  // This is the highest address that was added, or 0 if none was.
 }
+  claim every region, _ in @regions { region < all_regions }
 
 pub spec fn WordSet.has(self, address: u64) -> Bool {
   @regions.get(region_of(address)) is some(words) and words.has(word_of(address))
@@ -362,6 +364,22 @@ pub simd fn WordSet.pages(self) -> PageSet {
 
 pub spec fn WordSet.has_page(self, page: u64) -> Bool {
   @regions.get(page / 128) is some(words) and is_touched(words, page % 128)
+}
+
+pub proof fn same_pages(set: WordSet, addresses: [u64]) {
+  require every address: u64 { set.has(address) == lists_word(addresses, address) }
+  claim every page: u64 {
+    set.has_page(page) == any address in addresses { address / 4096 == page }
+  } by {
+    prove every address in addresses { set.has(address) and set.has_page(address / 4096) }
+    if set.regions.get(page / 128) is some(words)
+        and words.first_where(word => word >> page_shift == page % 128) is some(word) {
+      prove page / 128 < all_regions
+      address = u64((page / 128) * 524288 + word * 8)
+      prove region_of(address) == page / 128 and word_of(address) == word and address / 4096 == page
+      prove set.has(address)
+    }
+  }
 }
 
 spec fn is_touched(words: [u16], page: Int) -> Bool {
