@@ -3,10 +3,12 @@ import ./counting { PageCount }
 import ./essential { Essential, PageRange }
 import ./misplaced { Misplaced }
 import ./page_set { PageSet }
-import ./pattern { Pattern, page_of }
+import ./pattern { Pattern, all_pages, page_of }
 import ./search { Goal }
 import ./tester_log { TesterLog }
 import ./word_set
+
+part proofs/plan
 
 pub type PatternLimit = Int where it >= 1
 
@@ -65,6 +67,22 @@ spec fn is_failing(addresses: [u64], page: u64) -> Bool {
   any address in addresses { address / 4096 == page }
 }
 
+// The meaning of the failing count: try every page below `end`, and add one if it has a failure.
+spec fn failing_below(addresses: [u64], end: PageCount) -> Int {
+  if end == 0 { return 0 }
+  failing_below(addresses, end - 1) + Int(is_failing(addresses, u64(end - 1)))
+}
+
+// This counts the pages that are covered though they have no failure.
+spec fn good_below(patterns: [Pattern], addresses: [u64], end: PageCount) -> Int {
+  claim result >= 0
+
+  if end == 0 { return 0 }
+  page = u64(end - 1)
+  good_below(patterns, addresses, end - 1)
+    + Int(counting.is_covered(patterns, page) and not is_failing(addresses, page))
+}
+
 pub fn make(request: Request) -> Plan {
   claim if succeeds { result.patterns.size <= request.max_patterns }
   claim if succeeds {
@@ -89,6 +107,16 @@ pub fn make(request: Request) -> Plan {
       == counting.covered_below(result.patterns, Int(request.last_address / 4096) + 1)
   }
 
+  claim if succeeds {
+    result.failing_pages == failing_below(request.addresses, all_pages)
+  }
+
+  // The rest of the loss is good memory.
+  claim if succeeds {
+    result.lost_pages - result.failing_pages
+      == good_below(result.patterns, request.addresses, Int(request.last_address / 4096) + 1)
+  }
+
   if request.misplaced.past_the_end is some(address) { fail NoPlan.past_the_end(address) }
   if request.misplaced.in_essential_page is some(address) {
     fail NoPlan.essential_page_fails(address)
@@ -101,6 +129,9 @@ pub fn make(request: Request) -> Plan {
   patterns.sort_by(pattern => (pattern.first, pattern.last))
   if not is_safe(request, patterns) { panic("the patterns that were found break a rule") }
   prove every address in request.addresses { request.failing.has(address / 4096) }
+  proof size_counts_failing(request)
+  proof none_fails_past(request.addresses, end, all_pages)
+  proof loss_splits(patterns, request.addresses, end)
 
   Plan {
     patterns,
