@@ -117,6 +117,21 @@ pub fn make(request: Request) -> Plan {
       == good_below(result.patterns, request.addresses, Int(request.last_address / 4096) + 1)
   }
 
+  // It refuses a misplaced failure just when there is one, and names the first.
+  spec past = request.addresses.first_where(address => address > request.last_address)
+  spec in_essential = request.addresses.first_where(address => is_essential(request, address))
+  claim if past is some(address) {
+    fails :past_the_end(named) and named == address
+  } else {
+    never fails :past_the_end(_)
+  }
+
+  claim if past is none and in_essential is some(address) {
+    fails :essential_page_fails(named) and named == address
+  } else {
+    never fails :essential_page_fails(_)
+  }
+
   if request.misplaced.past_the_end is some(address) { fail NoPlan.past_the_end(address) }
   if request.misplaced.in_essential_page is some(address) {
     fail NoPlan.essential_page_fails(address)
