@@ -1,6 +1,5 @@
 // Greedy merging: always join the two patterns whose merge adds the fewest pages.
 import parallel
-import ./bit_tricks { each_bit }
 import ./essential { Essential }
 import ./narrow/fence { Fence }
 import ./narrow/merging as narrow_merging
@@ -18,6 +17,10 @@ const min_parallel_pages = 4096
 // Covers the pages with at most `limit` patterns. Returns none if essential pages stop it from
 // merging that far.
 pub fn condense(pages: PageSet, limit: Int, essential: Essential) -> List<Pattern>? {
+  claim if limit >= 1 and (essential.ranges.is_empty() or pages.size <= limit) {
+    result is not none
+  }
+
   kept = try condense_block(
     pages.groups,
     pages.members,
@@ -38,6 +41,14 @@ simd fn condense_block(
   essential: Essential,
   fence: Fence,
 ) -> List<Pattern>? {
+  require groups.size == members.size, limit >= min_kept
+  spec failing = members.sum(word => word.count_ones())
+  claim if (essential.ranges.is_empty() and fence.is_open()) or failing <= limit {
+    result is not none
+  }
+
+  claim if result is some(patterns) { patterns.size <= failing }
+
   page_count = members.sum(word => word.count_ones())
   if page_count <= min_kept { return singles(groups, members) }
 
@@ -75,10 +86,22 @@ simd fn condense_block(
 }
 
 inline fn singles(groups: [u64], members: [u64]) -> List<Pattern> {
+  require groups.size == members.size
+  claim result.size == members.sum(word => word.count_ones())
+
   var patterns = List<Pattern>()
   patterns.reserve(2 * min_kept)
   for at, group in groups {
-    each_bit(members[at], place => patterns.push(Pattern.only(page_at(group, place))))
+    invariant patterns.size == members[..at].sum(word => word.count_ones())
+
+    var rest = members[at]
+    while rest != 0 {
+      invariant patterns.size + rest.count_ones()
+        == members[..at + 1].sum(word => word.count_ones())
+
+      patterns.push(Pattern.only(page_at(group, rest.trailing_zeros())))
+      rest &= rest - 1
+    }
   }
 
   patterns
@@ -91,8 +114,16 @@ pub simd fn merge_down(
   limit: Int,
   essential: Essential,
 ) -> List<Pattern> {
+  claim result.size <= (old patterns).size
+  claim if essential.ranges.is_empty() and limit >= 1 { result.size <= limit }
+
   var offers = List.filled(patterns.size, Offer {})
   while offers.find_min_by(offer => offer.cost) is some(at) {
+    invariant offers.size == patterns.size <= (old patterns).size
+    invariant if essential.ranges.is_empty() and patterns.size >= 2 {
+      every offer in offers { offer.cost < impossible }
+    }
+
     cost = offers[at].cost
     if cost == impossible or (cost > 0 and patterns.size <= limit) { break }
     partner = offers[at].partner else {
@@ -123,9 +154,13 @@ data Offer { cost: Int = 0, partner: Size? = none }
 const impossible = Int.max_value()
 
 inline fn best_offer(patterns: [Pattern], at: Size, essential: Essential) -> Offer {
+  claim if essential.ranges.is_empty() and patterns.size >= 2 { result.cost < impossible }
+
   own = patterns[at]
   var best = Offer { cost: impossible }
   for partner, other in patterns {
+    invariant if essential.ranges.is_empty() and partner > Int(at == 0) { best.cost < impossible }
+
     cost = added_pages(own, other)
     if cost < best.cost and partner != at and essential.allows(own.merged(other)) {
       best = Offer { cost, partner }
@@ -137,6 +172,8 @@ inline fn best_offer(patterns: [Pattern], at: Size, essential: Essential) -> Off
 
 // Counts the pages that the merge of two patterns covers, and neither does alone.
 inline fn added_pages(a: Pattern, b: Pattern) -> Int {
+  claim result < impossible
+
   in_both = if a.overlaps(b) { a.intersection(b).page_count() } else { 0 }
   a.merged(b).page_count() - a.page_count() - b.page_count() + in_both
 }

@@ -20,7 +20,11 @@ pub fn Pattern.only(page: Page) -> Pattern { Pattern { first: page, last: page }
 
 pub fn Pattern.wildcards(self) -> Page { @first ^ @last }
 
-pub fn Pattern.page_count(self) -> Int { 1 << @wildcards().count_ones() }
+pub fn Pattern.page_count(self) -> Int {
+  claim 1 <= result <= all_pages
+
+  1 << @wildcards().count_ones()
+}
 
 pub fn Pattern.has(self, page: u64) -> Bool { page & ~@wildcards() == @first }
 

@@ -132,6 +132,15 @@ pub fn make(request: Request) -> Plan {
     never fails :essential_page_fails(_)
   }
 
+  // It only gives up if some pages are essential, and too many fail for each to have a pattern.
+  claim if fails :not_found {
+    not request.essential.is_empty()
+      and failing_below(request.addresses, all_pages) > request.max_patterns
+  }
+
+  claim if request.essential.is_empty() and past is none { succeeds }
+
+  proof size_counts_failing(request)
   if request.misplaced.past_the_end is some(address) { fail NoPlan.past_the_end(address) }
   if request.misplaced.in_essential_page is some(address) {
     fail NoPlan.essential_page_fails(address)
@@ -144,7 +153,6 @@ pub fn make(request: Request) -> Plan {
   patterns.sort_by(pattern => (pattern.first, pattern.last))
   if not is_safe(request, patterns) { panic("the patterns that were found break a rule") }
   prove every address in request.addresses { request.failing.has(address / 4096) }
-  proof size_counts_failing(request)
   proof none_fails_past(request.addresses, end, all_pages)
   proof loss_splits(patterns, request.addresses, end)
 

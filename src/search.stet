@@ -47,6 +47,10 @@ data Solution { patterns: List<Pattern>, lost: PageCount }
 // Returns the best set that it finds. The time is proportional to `effort`, and at 0 it only
 // merges.
 pub fn find(goal: Goal, effort: u32) -> List<Pattern>? {
+  claim if goal.limit >= 1 and (goal.essential.ranges.is_empty() or goal.pages.size <= goal.limit) {
+    result is not none
+  }
+
   merged = merging.condense(goal.pages, goal.limit, goal.essential)
   start = merged.map(patterns => goal.solution(patterns))
   is_best_possible = goal.limit == 1 or start?.lost == goal.pages.size
@@ -68,6 +72,8 @@ fn Goal.is_narrow(self) -> Bool {
 }
 
 fn Goal.run_chain(self, chain: Size, start: Solution?, effort: u32) -> Solution? {
+  claim if start is not none { result is not none }
+
   var rng = random.new(chain)
   is_sampled = @pages.size > capacity
   var sample = if is_sampled {

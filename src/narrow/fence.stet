@@ -21,7 +21,16 @@ pub type Fence {
   overflow: Essential?,  // This is only kept if some blocks didn't fit.
 }
 
+// No table has a block, so it allows every pattern.
+pub spec fn Fence.is_open(self) -> Bool {
+  @overflow is none and every value in 0..digit_values {
+    every k in 0..set_words { @by_first[0][value][k] == 0 }
+  }
+}
+
 pub fn Fence.new(essential: Essential) -> Fence {
+  claim if essential.ranges.is_empty() { result.is_open() }
+
   blocks = aligned_blocks(essential).sorted_by(block => -Int(block.page_count()))
   var fence = Fence {
     by_first: [[[0; set_words]; digit_values]; digit_count],
@@ -48,6 +57,8 @@ pub fn Fence.new(essential: Essential) -> Fence {
 }
 
 fn aligned_blocks(essential: Essential) -> List<Narrow> {
+  claim if essential.ranges.is_empty() { result.is_empty() }
+
   var blocks = List<Narrow>()
   for range in essential.ranges {
     var first: u64 = range.first
@@ -63,6 +74,8 @@ fn aligned_blocks(essential: Essential) -> List<Narrow> {
 }
 
 pub inline fn Fence.allows(self, pattern: Narrow) -> Bool {
+  claim if @is_open() { result }
+
   hit = rows.look_up(@by_first, @by_last, pattern)
   var any_hit: u32 = 0
   for k in 0..set_words { any_hit |= hit[k] }

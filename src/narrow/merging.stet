@@ -1,6 +1,9 @@
 // Greedy merging, which prices a pattern's merge with every other at once.
+import /src/bit_tricks { has_bit }
 import ./fence { Fence, lane_bits, lane_of, no_bid }
 import ./rows { Narrow, Patterns, first_lanes, lanes_where, least, pages_for }
+
+part proofs/merging
 
 const impossible = no_bid >> lane_bits
 const no_partner = u8.max_value()
@@ -8,6 +11,10 @@ const no_partner = u8.max_value()
 // This makes the same merges as the general version, in the same order. In place of a search for
 // the cheapest offer at each step, it works through all those that tie at one level of cost.
 pub simd fn merge_down<n>(edit patterns: Patterns<n>, limit: Int, fence: Fence) {
+  claim patterns.size <= old patterns.size
+  claim if fence.is_open() and (old patterns).are_valid() and limit >= 1 { patterns.size <= limit }
+
+  spec is_free = fence.is_open() and patterns.are_valid() and limit >= 1
   if patterns.size == 0 { return }
   var span = patterns.get(0)
   for at in 0..patterns.size { span = span.merged(patterns.get(at)) }
@@ -16,6 +23,14 @@ pub simd fn merge_down<n>(edit patterns: Patterns<n>, limit: Int, fence: Fence) 
   var costs = [impossible; n], partners = [no_partner; 64]
   var level: u32 = 0, tied = first_lanes(patterns.size), just_merged: Int? = none
   loop {
+    invariant patterns.size <= old patterns.size
+    invariant if is_free and patterns.size > limit { patterns.are_valid() and level < impossible }
+    invariant if is_free and patterns.size > limit {
+      every k in 0..patterns.size {
+        costs[k] < impossible or (has_bit(tied, k) and partners[k] == no_partner)
+      }
+    }
+
     if just_merged is none {
       if tied == 0 {
         level = least(costs)
@@ -50,7 +65,7 @@ pub simd fn merge_down<n>(edit patterns: Patterns<n>, limit: Int, fence: Fence) 
     partners[at] = no_partner
     (costs[partner], partners[partner]) = (costs[last], partners[last])
     costs[last] = impossible
-    tied = ((tied & ~(u64(1) << partner)) | ((tied >> last) << partner)) & first_lanes(last)
+    tied = moved_bit(tied, last, partner)
     (grown, gap, moved) = (u8(at), u8(partner), u8(last))
     for k in 0..64 {
       other = partners[k]
@@ -70,7 +85,20 @@ pub simd fn merge_down<n>(edit patterns: Patterns<n>, limit: Int, fence: Fence) 
   }
 }
 
+// Moves the last lane's bit into the gap.
+inline fn moved_bit(lanes: u64, last: Int, gap: Int) -> u64 {
+  claim every k in 0..last {
+    if has_bit(lanes, if k == gap { last } else { k }) { has_bit(result, k) }
+  }
+
+  ((lanes & ~(u64(1) << gap)) | ((lanes >> last) << gap)) & first_lanes(last)
+}
+
 inline fn best_bid<n>(patterns: Patterns<n>, at: Int, is_fenced: Bool, fence: Fence) -> u32 {
+  claim if not is_fenced and patterns.are_valid() and patterns.size >= 2 {
+    result >> lane_bits < impossible
+  }
+
   (own, own_lane, size) = (patterns.get(at), u32(at), u32(patterns.size))
   var bids = [u32(0); n]
   for k in 0..n {
@@ -78,11 +106,16 @@ inline fn best_bid<n>(patterns: Patterns<n>, at: Int, is_fenced: Bool, fence: Fe
     bids[k] = if (u32(k) < size) & (u32(k) != own_lane) { bid } else { no_bid }
   }
 
+  spec other = if at == 0 { 1 } else { 0 }
+  prove if patterns.are_valid() and patterns.size >= 2 { bids[other] >> lane_bits < impossible }
   if is_fenced { fence.lowest_allowed(bids, patterns, own) } else { least(bids) }
 }
 
 // The sum is never negative, though it may be on the way.
 inline fn added_pages(a: Narrow, b: Narrow) -> u32 {
+  claim if a.is_valid() and b.is_valid() { result <= rows.narrow_pages }
+
+  proof if a.is_valid() and b.is_valid() { merge_is_no_smaller(a, b) }
   in_both = if a.overlaps(b) { pages_for(a.wildcards() & b.wildcards()) } else { 0 }
   a.merged(b).page_count() -% a.page_count() -% b.page_count() +% in_both
 }

@@ -11,6 +11,8 @@ pub const narrow_pages = 1 << narrow_bits
 // A Pattern whose pages are all below `narrow_pages`.
 pub data Narrow { first: u32, last: u32 }
 
+pub spec fn Narrow.is_valid(self) -> Bool { @first & ~@last == 0 and @last < narrow_pages }
+
 pub fn Narrow.of(pattern: Pattern) -> Narrow {
   require pattern.last < narrow_pages
 
@@ -28,6 +30,8 @@ pub inline fn Narrow.page_count(self) -> u32 { pages_for(@wildcards()) }
 pub inline fn pages_for(wildcards: u32) -> u32 { u32(1) << (wildcards.count_ones() % 32) }
 
 pub inline fn Narrow.merged(self, other: Narrow) -> Narrow {
+  claim if @is_valid() and other.is_valid() { result.is_valid() }
+
   Narrow { first: @first & other.first, last: @last | other.last }
 }
 
@@ -38,13 +42,21 @@ pub inline fn Narrow.overlaps(self, other: Narrow) -> Bool {
 // A list of up to n patterns. The lanes past its size hold leftovers.
 pub data Patterns<n> { firsts: [u32; n], lasts: [u32; n], size: Int }
 
+pub spec fn Patterns.are_valid<n>(self) -> Bool {
+  0 <= @size <= n and every k in 0..n { Narrow { first: @firsts[k], last: @lasts[k] }.is_valid() }
+}
+
 pub inline fn no_patterns<n>() -> Patterns<n> {
   Patterns { firsts: [0; n], lasts: [0; n], size: 0 }
 }
 
 pub inline fn narrowed<n>(patterns: [Pattern]) -> Patterns<n> {
+  claim result.are_valid() and result.size == patterns.size
+
   var row = no_patterns<n>()
   for at, pattern in patterns {
+    invariant row.are_valid() and at <= n
+
     narrow = Narrow.of(pattern)
     (row.firsts[at], row.lasts[at]) = (narrow.first, narrow.last)
   }
@@ -60,17 +72,27 @@ pub inline fn Patterns.get<n>(self, at: Int) -> Narrow {
 }
 
 pub inline fn Patterns.set<n>(edit self, at: Int, pattern: Narrow) {
+  claim @size == old @size
+  claim if (old self).are_valid() and pattern.is_valid() { @are_valid() }
+
   set_lane(edit @firsts, at, pattern.first)
   set_lane(edit @lasts, at, pattern.last)
 }
 
 pub inline fn Patterns.swap_remove<n>(edit self, at: Int) {
+  claim @size == old @size - 1
+  claim if (old self).are_valid() { @are_valid() }
+
   @size -= 1
   @set(at, @get(@size))
 }
 
 // This writes the whole row, because reading one just after a single lane was written is slow.
 pub inline fn set_lane<n>(edit row: [u32; n], at: Int, value: u32) {
+  claim every k in 0..n {
+    row[k] == if k == at { value } else { (old row)[k] }
+  }
+
   lane = u32(at)
   for k in 0..n {
     row[k] = if u32(k) == lane { value } else { row[k] }
@@ -78,6 +100,8 @@ pub inline fn set_lane<n>(edit row: [u32; n], at: Int, value: u32) {
 }
 
 pub inline fn least<n>(row: [u32; n]) -> u32 {
+  claim every k in 0..n { result <= row[k] }
+
   var found = u32.max_value()
   for k in 0..n { found = min(found, row[k]) }
   found
