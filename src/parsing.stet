@@ -2,16 +2,40 @@
 import ./essential { PageRange }
 import ./pattern { page_of }
 
-// Drops a line's comment and the spaces around what's left.
-pub fn without_comment(line: [u8]) -> [u8] { line.cut('#').0.trim() }
+// What's left of a line without its comment and the spaces at its ends.
+pub spec fn entry_of(line: [u8]) -> [u8] { line[..line.find_or_end('#')].trim() }
 
-// Reads an address of up to 64 bits, with or without 0x.
+pub spec fn has_prefix(text: [u8]) -> Bool {
+  text.size >= 2 and text[0] == '0' and text[1] is 'x' | 'X'
+}
+
+// The meaning of an address: hexadecimal digits, with or without 0x, whose value fits in 64 bits.
+pub spec fn address_in(text: [u8]) -> u64? {
+  digits = if has_prefix(text) { text[2..] } else { text }
+  value = value_of_digits(digits, 16)
+  is_hex = digits.size > 0 and every digit in digits { digit_of(digit) < 16 }
+  if is_hex and value <= u64.max_value() { u64(value) } else { none }
+}
+
+pub fn without_comment(line: [u8]) -> [u8] {
+  claim result == entry_of(line)
+
+  line.cut('#').0.trim()
+}
+
 pub fn address(text: [u8]) -> u64? {
+  claim result == address_in(text)
+
   digits = text.strip_prefix("0x") else text.strip_prefix("0X") else text
+  prove digits == if has_prefix(text) { text[2..] } else { text }
   if digits.is_empty() { return none }
 
   var value: u64 = 0
-  for digit in digits {
+  for at, digit in digits {
+    invariant value == value_of_digits(digits[..at], 16)
+    invariant every earlier in digits[..at] { digit_of(earlier) < 16 }
+
+    proof valued_on(digits, 16, at + 1)
     value = (try value.checked_mul(16)) | u64(try digit.to_digit(16))
   }
 
@@ -20,6 +44,15 @@ pub fn address(text: [u8]) -> u64? {
 
 // Reads FIRST-LAST or a single address, and returns every page that it touches.
 pub fn page_range(text: [u8]) -> PageRange? {
+  spec dash = text.find_or_end('-')
+  spec from = address_in(text[..dash].trim())
+  spec to = if dash == text.size { from } else { address_in(text[dash + 1..].trim()) }
+  claim if from is some(low) and to is some(high) and low <= high {
+    result is some(range) and range.first == low / 4096 and range.last == high / 4096
+  } else {
+    result is none
+  }
+
   (before, after) = text.cut('-')
   first = try address(before.trim())
   last = try address((after else before).trim())
