@@ -1,10 +1,19 @@
 // Reads many lines of addresses. A tester prints nearly all of them in the same layout, so those
 // are read several at a time, and any other line is read by itself.
 import masks
-import ./parsing
+import ./bit_tricks { has_bit }
+import ./parsing { address_in, entry_of, has_prefix }
+
+part proofs/layout
 
 // If a line is bad, this only goes as far as that one.
 pub data Lines { addresses: List<u64> = [], count: Int = 0, has_bad_line: Bool = false }
+
+pub spec fn address_on(line: [u8]) -> u64? { address_in(entry_of(line)) }
+
+pub spec fn is_bad(line: [u8]) -> Bool {
+  not entry_of(line).is_empty() and address_on(line) is none
+}
 
 // Working out a layout costs about as much as reading this many lines one by one.
 const lines_per_layout = 16
@@ -59,26 +68,49 @@ type Layout {
   // don't have gets the place of a line feed, which counts as 0.
   low_digits: Window = [0; window_size],
   high_digits: Window = [0; window_size],
+  shape: ProofOnly<Shape>,
 }
 
-// The line has to be a good one.
+// The layout is only sound if the line is a good one.
 fn Layout.of(line: [u8]) -> Layout? {
+  claim if is_good_line(line) and result is some(layout) { layout.is_sound() }
+
   if line.size > window_size or not line.ends_with("\n") { return none }
   end = line.cut('#').0.trim_end().size
   var start = end
-  while start > max(end - 16, 0) and line[start - 1].to_digit(16) is not none { start -= 1 }
+  while start > max(end - 16, 0) and line[start - 1].to_digit(16) is not none {
+    invariant max(end - 16, 0) <= start <= end and every k in start..end { digit_of(line[k]) < 16 }
+
+    start -= 1
+  }
+
   if start == end { return none }
 
-  var layout = Layout { line_size: line.size, line_count: min(window_size / line.size, max_lines) }
+  spec shape = Shape { line, start, end }
+  proof if is_good_line(line) { last_digits_are_the_address(shape) }
+  var layout = Layout {
+    line_size: line.size,
+    line_count: min(window_size / line.size, max_lines),
+    shape: proof_only(shape),
+  }
+
   for number in 0..layout.line_count {
+    invariant layout.has_places(number * line.size) and layout.has_digits(number)
+
     offset = number * line.size
     for at, byte in line {
+      invariant layout.has_places(offset + at) and layout.has_digits(number)
+
+      prove (offset + at) % line.size == at
       layout.model[offset + at] = byte
       flag = u64(1) << (offset + at)
       if start <= at < end { layout.digit_places |= flag } else { layout.other_places |= flag }
     }
 
     for byte in 0..8 {
+      invariant layout.has_digits(number)
+      invariant every b in 0..byte { layout.finds_byte(number, b) }
+
       (low, high) = (end - 2 * byte - 1, end - 2 * byte - 2)
       layout.low_digits[8 * number + byte] =
         u8(if low >= start { offset + low } else { line.size - 1 })
