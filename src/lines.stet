@@ -4,10 +4,27 @@ import masks
 import ./bit_tricks { has_bit }
 import ./parsing { address_in, entry_of, has_prefix }
 
-part proofs/layout
+part proofs/layout, proofs/lines
 
 // If a line is bad, this only goes as far as that one.
 pub data Lines { addresses: List<u64> = [], count: Int = 0, has_bad_line: Bool = false }
+
+// Each line ends at a line feed, which the last one needn't have.
+pub spec fn lines_of(text: [u8]) -> List<List<u8>> {
+  decreases text.size
+
+  if text.is_empty() { return [] }
+  end = text.find_or_end('\n')
+  [text[..end]] + lines_of(text[min(end + 1, text.size)..])
+}
+
+pub spec fn addresses_on(lines: [List<u8>]) -> List<u64> {
+  lines.flat_map(line => if address_on(line) is some(address) { [address] } else { [] })
+}
+
+pub spec fn are_good(lines: [List<u8>]) -> Bool {
+  every line in lines { not is_bad(line) }
+}
 
 pub spec fn address_on(line: [u8]) -> u64? { address_in(entry_of(line)) }
 
@@ -19,15 +36,42 @@ pub spec fn is_bad(line: [u8]) -> Bool {
 const lines_per_layout = 16
 
 pub fn Lines.new(text: [u8]) -> Lines {
+  spec all = lines_of(text)
+  claim if result.has_bad_line {
+    0 < result.count <= all.size
+      and are_good(all[..result.count - 1])
+      and is_bad(all[result.count - 1])
+  } else {
+    result.count == all.size and are_good(all) and result.addresses == addresses_on(all)
+  }
+
   var lines = Lines {}, layout: Layout? = none, misfits = 0, at: Size = 0
   while at < text.size {
+    invariant not lines.has_bad_line and is_read(text, at, lines.count, lines.addresses)
+    invariant if layout is some(usual) { usual.is_sound() }
+
+    proof read_next_line(text, at, lines.count, lines.addresses)
     line = text[at..at + lines.add_first(text[at..])]
     if lines.has_bad_line { break }
     at += line.size
+    prove is_read(text, at, lines.count, lines.addresses)
+    prove line.find_or_end('\n') == text[at - line.size..].find_or_end('\n')
+    prove is_good_line(line)
     misfits += 1
     if layout is none or misfits % lines_per_layout == 0 { layout = Layout.of(line) }
     if layout is some(usual) {
+      spec before = lines.addresses
       count = usual.read_run(text[at..], edit lines.addresses)
+      proof reads_join(
+        text,
+        at,
+        lines.count,
+        before,
+        count * usual.line_size,
+        count,
+        lines.addresses[before.size..],
+      )
+      prove lines.addresses == before + lines.addresses[before.size..]
       lines.count += count
       at += count * usual.line_size
       if count > 1 { misfits = 0 }
@@ -39,6 +83,11 @@ pub fn Lines.new(text: [u8]) -> Lines {
 
 // Reads the first line of the text, and returns its size with its ending.
 fn Lines.add_first(edit self, text: [u8]) -> Size {
+  spec first = text[..text.find_or_end('\n')]
+  claim result == min(first.size + 1, text.size) and @count == old @count + 1
+  claim @addresses == old @addresses + addresses_on([first])
+  claim if not old @has_bad_line { @has_bad_line == is_bad(first) }
+
   end = text.find_or_end('\n')
   entry = parsing.without_comment(text[..end])
   @count += 1
@@ -124,10 +173,19 @@ fn Layout.of(line: [u8]) -> Layout? {
 
 // Reads lines until one has another layout or the text's last window is near, and counts them.
 simd fn Layout.read_run(self, text: [u8], edit addresses: List<u64>) -> Size {
+  proved require @is_sound()
+  claim (old addresses).is_prefix_of(addresses)
+  claim is_read(text, result * @line_size, result, addresses[old addresses.size..])
+
   var staged = [u64(0); 16 * max_lines], count: Size = 0, at: Size = 0
   before = addresses.size
   addresses.reserve(text.size / @line_size)
+  spec var found = List<u64>()
   while at + window_size <= text.size {
+    invariant count + max_lines <= staged.size
+      and addresses + staged[..count] == old addresses + found
+    invariant at == found.size * @line_size and is_read(text, at, found.size, found)
+
     var window = [u8(0); window_size], digits = [u8(0); window_size]
     for k in 0..window_size { window[k] = text[at + k] }
     for k in 0..window_size { digits[k] = digit_value(window[k]) }
@@ -140,7 +198,18 @@ simd fn Layout.read_run(self, text: [u8], edit addresses: List<u64>) -> Size {
         | (digits[Int(@low_digits[k] % window_size)] % 16)
     }
 
+    spec kept = staged[..count]
     for k in 0..max_lines { staged[count + k] = bytes.load_le64(8 * k) }
+    spec fitting = if misfits != 0 { misfits.trailing_zeros() / @line_size } else { @line_count }
+    prove window == text[at..at + window_size]
+    prove @has_decoded(window, digits, bytes) and @has_misfits(window, misfits)
+    proof count_fitting_lines(self, window, misfits, fitting)
+    spec more = staged[count..count + fitting]
+    prove every k in 0..fitting { more[k] == bytes.load_le64(8 * k) }
+    proof window_is_read(self, text[at..], window, digits, bytes, more)
+    proof reads_join(text, at, found.size, found, fitting * @line_size, fitting, more)
+    prove staged[..count + fitting] == kept + more
+    spec found = found + more
     if misfits != 0 {
       count += misfits.trailing_zeros() / @line_size
       break
@@ -155,6 +224,7 @@ simd fn Layout.read_run(self, text: [u8], edit addresses: List<u64>) -> Size {
   }
 
   addresses.extend(staged[..count])
+  prove addresses == old addresses + found and addresses[before..] == found
   addresses.size - before
 }
 
@@ -162,6 +232,8 @@ simd fn Layout.read_run(self, text: [u8], edit addresses: List<u64>) -> Size {
 const not_a_digit = 16
 
 inline fn digit_value(byte: u8) -> u8 {
+  claim result == min(digit_of(byte), not_a_digit)
+
   (digit, letter) = (byte -% '0', (byte | 0x20) -% 'a')
   if digit < 10 { digit } else if letter < 6 { letter +% 10 } else { not_a_digit }
 }
