@@ -1,10 +1,15 @@
 // What's kept of a tester's log, which is put together from pieces.
 import ./essential { Essential }
-import ./lines { Lines }
+import ./lines { Lines, addresses_on, are_good, lines_of }
 import ./misplaced { Misplaced }
 import ./word_set { Batch, WordSet, lists_word }
 
 pub const byte_order_mark: [u8; 3] = [0xef, 0xbb, 0xbf]
+
+// The lines of a log, or of a piece of one. Only the first piece can have a byte-order mark.
+pub spec fn lines_in(text: [u8], is_first: Bool) -> List<List<u8>> {
+  lines_of(if is_first and byte_order_mark.is_prefix_of(text) { text[3..] } else { text })
+}
 
 // What some whole lines hold. If one is bad, the count ends with it.
 pub type Piece {
@@ -12,12 +17,16 @@ pub type Piece {
   pub readonly misplaced: Misplaced,
   line_count: Int,
   has_bad_line: Bool,
+  pub readonly lines: ProofOnly<List<List<u8>>>,
   pub readonly addresses: ProofOnly<List<u64>>,
 }
   claim every address: u64 { @failures.has(address) == lists_word(@addresses, address) }
+  claim @has_bad_line == not are_good(@lines)
+  claim @has_bad_line or @addresses == addresses_on(@lines)
 
 pub fn Piece.new(text: [u8], is_first: Bool, last_address: u64, essential: Essential) -> Piece {
   claim result.misplaced.describes(result.addresses, last_address, essential.ranges)
+  claim result.lines == lines_in(text, is_first)
 
   lines = Lines(if is_first { text.strip_prefix(byte_order_mark) else text } else { text })
   Piece {
@@ -25,6 +34,7 @@ pub fn Piece.new(text: [u8], is_first: Bool, last_address: u64, essential: Essen
     misplaced: Misplaced(lines.addresses, last_address, essential),
     line_count: max(lines.count, Int(not text.is_empty())),  // A lone byte-order mark is a line.
     has_bad_line: lines.has_bad_line,
+    lines: proof_only(lines_in(text, is_first)),
     addresses: proof_only(lines.addresses),
   }
 }
@@ -34,24 +44,29 @@ pub type TesterLog {
   pub readonly failures: WordSet,
   pub readonly misplaced: Misplaced,
   pub readonly line_count: Int,
+  pub readonly lines: ProofOnly<List<List<u8>>>,
   pub readonly addresses: ProofOnly<List<u64>>,
 }
   claim every address: u64 { @failures.has(address) == lists_word(@addresses, address) }
+  claim are_good(@lines) and @addresses == addresses_on(@lines)
 
 pub data BadLine { number: Int }
 
 pub fn TesterLog.new() -> TesterLog {
-  claim result.addresses.is_empty() and result.misplaced == Misplaced {}
+  claim result.lines.is_empty() and result.addresses.is_empty() and result.misplaced == Misplaced {}
 
   TesterLog {
     failures: WordSet([]),
     misplaced: Misplaced {},
     line_count: 0,
+    lines: proof_only([]),
     addresses: proof_only([]),
   }
 }
 
 pub fn TesterLog.add(edit self, piece: Piece) {
+  claim succeeds == are_good(piece.lines)
+  claim if succeeds { @lines == old @lines + piece.lines }
   claim if succeeds { @addresses == old @addresses + piece.addresses }
   claim if succeeds { @misplaced == (old @misplaced).followed_by(piece.misplaced) }
 
@@ -59,5 +74,6 @@ pub fn TesterLog.add(edit self, piece: Piece) {
   if piece.has_bad_line { fail BadLine { number: @line_count } }
   @failures.add(piece.failures)
   @misplaced = @misplaced.followed_by(piece.misplaced)
+  @lines = proof_only(@lines + piece.lines)
   @addresses = proof_only(@addresses + piece.addresses)
 }
