@@ -1,7 +1,6 @@
 // Reads a tester's log a piece at a time, on all cores.
 import cores
 import io
-import streams
 import system
 import ./essential { Essential }
 import ./lines
@@ -15,6 +14,17 @@ const usual_piece_size = 60 * 1024
 // This much more is read with each piece of a file, which usually finishes its last line.
 const overhang = 128
 
+// All that was read agrees with `contents`, as it does unless the log is changed meanwhile.
+spec fn input_holds(path: Path?, contents: [u8]) -> Bool {
+  if path is some(named) {
+    io.holds(named.display(), contents)
+  } else {
+    (every io.open_stdin() returned opened {
+      if opened is some(file) { io.holds(file.name, contents) }
+    }) and every io.stdin() returned input { io.holds(input.name, contents) }
+  }
+}
+
 // Reads standard input if there's no path.
 pub fn read_log(
   path: Path?,
@@ -24,6 +34,12 @@ pub fn read_log(
 ) -> TesterLog {
   claim if succeeds {
     result.misplaced.describes(result.addresses, last_address, essential.ranges)
+  }
+
+  // No line is left out, and a TesterLog has no bad one.
+  claim never uses files except [files.read]
+  claim every contents: List<u8> {
+    if succeeds and input_holds(path, contents) { result.lines == lines_in(contents, true) }
   }
 
   opened = if path is some(named) { some(io.open(named)) } else { io.open_stdin() }
@@ -171,14 +187,51 @@ fn read_range(file: io.File, start: Size, end: Size) -> List<u8> {
   file.read_exact(start, end - start) else fail file.error(:busy)
 }
 
-type Stream { input: io.Reader, lines: streams.LineReader }
+type Stream { input: io.Reader, piece_size: Size }
 
+// Takes about a piece of the whole lines that have arrived. Returns none at the end of the input.
 fn Stream.next(edit self) -> List<u8>? {
-  has_more = @lines.next(() => @input.next()) catch streams.LineTooLong(_) {
-    panic("a line's length has no limit")
+  spec start = (old @input).position()
+  claim @input.name == old @input.name
+    and @input.end == old @input.end
+    and @input.position() >= start
+  claim every contents: List<u8> {
+    if succeeds and @holds(contents) and is_line_start(contents, start) {
+      if result is some(text) {
+        is_piece(contents, start, @input.position(), text)
+      } else {
+        @input.position() == start == contents.size
+      }
+    }
   }
 
-  if has_more { @lines.take_line_with_ending() } else { none }
+  var text = List<u8>()
+  while @input.fill(1) > 0 {
+    invariant @input.name == old @input.name and @input.end == old @input.end
+    invariant @input.position() == start + text.size
+    invariant every contents: List<u8> {
+      if @holds(contents) and start <= contents.size { appears_at(contents, text, start) }
+    }
+
+    ahead = @input.buffered().first_items(@piece_size)
+    last_ending = ahead.find_last('\n')
+    size = if last_ending is some(at) { at + 1 } else { ahead.size }
+    text.extend(ahead[..size])
+    @input.skip(size)
+    if last_ending is not none { break }
+  }
+
+  if text.is_empty() { return none }
+  prove every contents: List<u8> {
+    if @holds(contents) and is_line_start(contents, start) {
+      is_piece(contents, start, start + text.size, text)
+    }
+  } by {
+    prove text == contents[start..start + text.size]
+    log_grows(contents, start, start + text.size)
+  }
+
+  text
 }
 
 fn read_stream(
@@ -187,23 +240,73 @@ fn read_stream(
   essential: Essential,
   piece_size: Size,
 ) -> TesterLog {
+  require piece_size > 0
+  proved require input.position() == 0 and input.end == system.no_limit
   claim if succeeds {
     result.misplaced.describes(result.addresses, last_address, essential.ranges)
   }
 
-  var stream = Stream { input, lines: streams.LineReader.new_batching(system.no_limit, piece_size) }
-
-  // A short log isn't worth starting the other cores for.
-  var beginning = TesterLog(), size = 0
-  while size <= piece_size {
-    invariant beginning.misplaced.describes(beginning.addresses, last_address, essential.ranges)
-
-    text = stream.next() else return beginning
-    beginning.add(Piece(text, size == 0, last_address, essential))
-    size += text.size
+  claim every contents: List<u8> {
+    if succeeds and io.holds(old input.name, contents) { result.lines == lines_in(contents, true) }
   }
 
-  (whole, _) = cores.fold_stream(
+  // A short log isn't worth starting the other cores for.
+  var stream = Stream { input, piece_size }, beginning = TesterLog()
+  while stream.input.position() <= piece_size {
+    invariant beginning.misplaced.describes(beginning.addresses, last_address, essential.ranges)
+    invariant stream.input.name == old input.name and stream.input.end == system.no_limit
+    invariant every contents: List<u8> {
+      if stream.holds(contents) {
+        is_read_up_to(contents, stream.input.position(), beginning.lines)
+      }
+    }
+
+    is_first = stream.input.position() == 0
+    text = stream.next() else return beginning
+    beginning.add(Piece(text, is_first, last_address, essential))
+  }
+
+  (whole, _) = read_rest(stream, beginning, last_address, essential)
+  whole
+}
+
+// This returns the stream too, so that its claims can say how far the log has got.
+fn read_rest(
+  take stream: Stream,
+  take beginning: TesterLog,
+  last_address: u64,
+  essential: Essential,
+) -> (TesterLog, Stream) {
+  spec start = (old stream).input.position()
+  proved require stream.input.position() > 0 and stream.input.end == system.no_limit
+  proved require beginning.misplaced.describes(beginning.addresses, last_address, essential.ranges)
+  claim if succeeds {
+    result.0.misplaced.describes(result.0.addresses, last_address, essential.ranges)
+  }
+
+  claim if succeeds {
+    result.1.input.position() > 0
+      and result.1.input.end == system.no_limit
+      and result.1.input.name == old stream.input.name
+  }
+
+  claim every contents: List<u8> {
+    if succeeds
+        and io.holds(old stream.input.name, contents)
+        and is_read_up_to(contents, start, old beginning.lines) {
+      is_read_up_to(contents, result.1.input.position(), result.0.lines)
+    }
+  }
+
+  claim every contents: List<u8> {
+    if succeeds
+        and io.holds(old stream.input.name, contents)
+        and is_read_up_to(contents, start, old beginning.lines) {
+      result.1.input.position() == contents.size
+    }
+  }
+
+  cores.fold_stream(
     stream,
     Stream.next,
     :in_order,
@@ -211,6 +314,4 @@ fn read_stream(
     text => Piece(text, false, last_address, essential),
     (edit log, take piece) => log.add(piece),
   )
-
-  whole
 }

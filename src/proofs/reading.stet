@@ -65,3 +65,18 @@ proof fn lines_join(before: [u8], after: [u8]) {
     lines_join(before[end + 1..], after)
   }
 }
+
+spec fn is_read_up_to(text: [u8], at: Int, read: [List<u8>]) -> Bool {
+  is_line_start(text, at) and read == lines_in(text[..at], true)
+}
+
+spec fn Stream.holds(self, contents: [u8]) -> Bool {
+  @input.end == system.no_limit and io.holds(@input.name, contents)
+}
+
+// The piece has the lines that the text has from `start` to `end`.
+spec fn is_piece(text: [u8], start: Int, end: Int, piece: [u8]) -> Bool {
+  is_line_start(text, start)
+    and is_line_start(text, end)
+    and lines_in(text[..end], true) == lines_in(text[..start], true) + lines_in(piece, start == 0)
+}
