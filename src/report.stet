@@ -1,24 +1,69 @@
 // Writes a plan out for the person who will set up the computer.
 import ./counting { PageCount }
+import ./parsing { address_in }
 import ./pattern { Pattern }
 import ./plan { Plan }
 import ./stuck { StuckBit }
 
+part proofs/report
+
+// The first line is badmem= and then each pattern's address and mask, with commas between them.
+pub spec fn has_setting(report: [u8], patterns: [Pattern]) -> Bool {
+  line = report[..report.find_or_end('\n')]
+  line.starts_with("badmem=") and are_pairs(line[7..].parts(','), patterns)
+}
+
+spec fn are_pairs(numbers: [List<u8>], patterns: [Pattern]) -> Bool {
+  numbers.size == 2 * patterns.size and every k, pattern in patterns {
+    address_in(numbers[2 * k]) == pattern.address()
+      and address_in(numbers[2 * k + 1]) == pattern.mask()
+  }
+}
+
+// The report has a line that starts with the label, and goes on with this number of pages.
+spec fn has_count(report: [u8], label: [u8], pages: Int) -> Bool {
+  report.contains("\n" + label + decimal_with_commas(pages) + " page")
+}
+
 pub fn text(plan: Plan, stuck_bits: [StuckBit]) -> Text {
+  claim if plan.patterns.is_empty() {
+    not result.starts_with("badmem=")
+  } else {
+    has_setting(result, plan.patterns)
+  }
+
+  claim if not plan.patterns.is_empty() {
+    has_count(result, "Memory lost: ", plan.lost_pages)
+      and has_count(result, "  failing:   ", plan.failing_pages)
+      and has_count(result, "  good:      ", plan.lost_pages - plan.failing_pages)
+  }
+
   if plan.patterns.is_empty() {
     return "No failing addresses were given, so no memory is lost.\n"
   }
 
-  var out = "{boot_setting(plan.patterns)}\n\nAddress             Mask\n"
+  setting = boot_setting(plan.patterns)
+  var out = "{setting}\n\nAddress             Mask\n"
   for pattern in plan.patterns {
+    invariant out.starts_with(setting + "\n")
+
     out.add("0x{pattern.address().hex(16)}  0x{pattern.mask().hex(16)}\n")
   }
 
-  out.add("\nMemory lost: {amount(plan.lost_pages)}\n")
-  out.add("  failing:   {amount(plan.failing_pages)}\n")
-  out.add("  good:      {amount(plan.lost_pages - plan.failing_pages)}\n")
-  out.add("\nLikely stuck address bits: {stuck_list(stuck_bits)}\n")
+  add_count(edit out, "Memory lost: ", plan.lost_pages)
+  add_count(edit out, "  failing:   ", plan.failing_pages)
+  add_count(edit out, "  good:      ", plan.lost_pages - plan.failing_pages)
+  out.add("\n\nLikely stuck address bits: {stuck_list(stuck_bits)}\n")
+  prove out.starts_with(setting + "\n") and out.find_or_end('\n') == setting.size
+  prove out[..setting.size] == setting
   out
+}
+
+fn add_count(edit out: Text, label: Str, pages: PageCount) {
+  claim out.starts_with(old out) and has_count(out, label, pages)
+
+  out.add("\n{label}{amount(pages)}")
+  prove appears_at(out, "\n" + label + decimal_with_commas(pages) + " page", old out.size)
 }
 
 fn stuck_list(bits: [StuckBit]) -> Text {
@@ -27,8 +72,30 @@ fn stuck_list(bits: [StuckBit]) -> Text {
 }
 
 fn boot_setting(patterns: [Pattern]) -> Text {
-  pairs = patterns.map(pattern => "0x{pattern.address().hex(1)},0x{pattern.mask().hex(1)}")
+  require not patterns.is_empty()
+  claim result.starts_with("badmem=")
+    and not result.has('\n')
+    and are_pairs(result[7..].parts(','), patterns)
+
+  pairs = patterns.map(pair)
+  proof pairs_read_back(pairs, patterns)
   "badmem={pairs.join(",")}"
+}
+
+fn pair(pattern: Pattern) -> Text {
+  claim not result.has('\n') and are_pairs(result.parts(','), [pattern])
+
+  (address, mask) = (number(pattern.address()), number(pattern.mask()))
+  proof parts_join(address, ',', mask)
+  "{address},{mask}"
+}
+
+fn number(value: u64) -> Text {
+  claim address_in(result) == value and not result.has(',') and not result.has('\n')
+
+  digits = value.hex(1)
+  prove every digit in digits.bytes { digit_of(digit) < 16 }
+  "0x{digits}"
 }
 
 const kib_per_page = 4
@@ -36,6 +103,8 @@ const units: List<Text> = ["KiB", "MiB", "GiB", "TiB", "PiB", "EiB"]
 
 // The count of pages is exact, and the size beside it is rounded.
 fn amount(pages: PageCount) -> Text {
+  claim result.starts_with(decimal_with_commas(pages) + " page")
+
   var size = F64(pages * kib_per_page), unit = 0
   while size >= 1024.0 {
     size /= 1024.0
