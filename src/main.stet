@@ -5,7 +5,8 @@
 import cli
 import io
 import system
-import ./essential { Essential, PageRange }
+import ./essential { Essential, PageRange, is_marked }
+import ./lines
 import ./parsing
 import ./plan { NoPlan, PatternLimit, Request }
 import ./reading
@@ -33,7 +34,41 @@ Options is cli.Cli {
 
 type BadInput { message: Text }
 
+// Rule 1: the printed setting avoids every address on the log's lines.
+claim before io.write_stdout(printed) {
+  last reading.read_log returned log
+    and every address in lines.addresses_on(log.lines) { report.avoids(printed, address) }
+}
+
+// Rule 2: it has no more pairs than were allowed.
+claim before io.write_stdout(printed) {
+  last cli.read<Options> returned options
+    and report.setting_in(printed).size <= 2 * options.patterns
+}
+
+// Rule 3: it avoids no address in an essential page.
+claim before io.write_stdout(printed) {
+  last read_essential returned ranges and every address: u64 {
+    if is_marked(ranges, address / 4096) { not report.avoids(printed, address) }
+  }
+}
+
+// Rule 4: its counts are those of the plan whose pairs it holds.
+claim before io.write_stdout(printed) {
+  last plan.make returned found
+    and report.are_pairs(report.setting_in(printed), found.patterns)
+    and (found.patterns.is_empty() or report.has_counts(printed, found))
+}
+
+// Rules 5 and 6: nothing else is printed on standard output, but for --help.
+claim never uses Stdout except [io.write_stdout, cli.read, cli.report]
+
 fn main() -> u8 {
+  claim io.write_stdout.calls.size <= 1
+  claim before io.write_stdout(_) { read_input never failed and plan.make never failed }
+  claim io.write_stdout returned _ or io.report called or cli.report called
+  claim if result == 0 { io.write_stdout returned _ or cli.read<Options> failed _ }
+
   options = cli.read<Options>("badmask") catch e { return cli.report(e) }
   (request, stuck_bits) = read_input(options) catch e {
     return match e {
@@ -44,15 +79,20 @@ fn main() -> u8 {
   }
 
   found = plan.make(request) catch reason { return refuse(reason, request.max_patterns) }
-  io.write_stdout(report.text(found, stuck_bits)) catch e {
-    return stop(3, "the output is incomplete: {e}")
-  }
+  text = report.text(found, stuck_bits)
+  proof report.setting_avoids_the_same(text, found.patterns)
+  io.write_stdout(text) catch e { return stop(3, "the output is incomplete: {e}") }
 
   0
 }
 
 // The stuck bits are found here, so that the failing words can be freed before the search.
 fn read_input(options: Options) -> (Request, List<StuckBit>) {
+  claim if succeeds {
+    result.0.last_address
+      == if options.last_address is some(text) { parsing.address_in(text) } else { u64.max_value() }
+  }
+
   var last_address: u64? = none
   if options.last_address is some(text) {
     last_address = parsing.address(text) else fail not_an_address("--last-address")

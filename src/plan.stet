@@ -55,7 +55,7 @@ pub type NoPlan =
   | not_found  // A set may still exist.
 
 // This is the startup code's test, on the two numbers that are printed for each pattern.
-spec fn is_avoided(patterns: [Pattern], address: u64) -> Bool {
+pub spec fn is_avoided(patterns: [Pattern], address: u64) -> Bool {
   any pattern in patterns { address & pattern.mask() == pattern.address() }
 }
 

@@ -7,17 +7,32 @@ import ./stuck { StuckBit }
 
 part proofs/report
 
-// The first line is badmem= and then each pattern's address and mask, with commas between them.
-pub spec fn has_setting(report: [u8], patterns: [Pattern]) -> Bool {
-  line = report[..report.find_or_end('\n')]
-  line.starts_with("badmem=") and are_pairs(line[7..].parts(','), patterns)
+// The numbers in the boot setting, which is the report's first line. It may have no setting.
+pub spec fn setting_in(report: [u8]) -> List<List<u8>> {
+  if report.starts_with("badmem=") { report[7..report.find_or_end('\n')].parts(',') } else { [] }
 }
 
-spec fn are_pairs(numbers: [List<u8>], patterns: [Pattern]) -> Bool {
+// This is the startup code's test, on the text that's printed.
+pub spec fn avoids(report: [u8], address: u64) -> Bool {
+  numbers = setting_in(report)
+  any k in 0..numbers.size / 2 {
+    address_in(numbers[2 * k]) is some(first)
+      and address_in(numbers[2 * k + 1]) is some(mask)
+      and address & mask == first
+  }
+}
+
+pub spec fn are_pairs(numbers: [List<u8>], patterns: [Pattern]) -> Bool {
   numbers.size == 2 * patterns.size and every k, pattern in patterns {
     address_in(numbers[2 * k]) == pattern.address()
       and address_in(numbers[2 * k + 1]) == pattern.mask()
   }
+}
+
+pub spec fn has_counts(report: [u8], plan: Plan) -> Bool {
+  has_count(report, "Memory lost: ", plan.lost_pages)
+    and has_count(report, "  failing:   ", plan.failing_pages)
+    and has_count(report, "  good:      ", plan.lost_pages - plan.failing_pages)
 }
 
 // The report has a line that starts with the label, and goes on with this number of pages.
@@ -25,18 +40,16 @@ spec fn has_count(report: [u8], label: [u8], pages: Int) -> Bool {
   report.contains("\n" + label + decimal_with_commas(pages) + " page")
 }
 
-pub fn text(plan: Plan, stuck_bits: [StuckBit]) -> Text {
-  claim if plan.patterns.is_empty() {
-    not result.starts_with("badmem=")
-  } else {
-    has_setting(result, plan.patterns)
+pub proof fn setting_avoids_the_same(report: [u8], patterns: [Pattern]) {
+  require are_pairs(setting_in(report), patterns)
+  claim every address: u64 {
+    avoids(report, address) == plan.is_avoided(patterns, address)
   }
+}
 
-  claim if not plan.patterns.is_empty() {
-    has_count(result, "Memory lost: ", plan.lost_pages)
-      and has_count(result, "  failing:   ", plan.failing_pages)
-      and has_count(result, "  good:      ", plan.lost_pages - plan.failing_pages)
-  }
+pub fn text(plan: Plan, stuck_bits: [StuckBit]) -> Text {
+  claim are_pairs(setting_in(result), plan.patterns)
+  claim plan.patterns.is_empty() or has_counts(result, plan)
 
   if plan.patterns.is_empty() {
     return "No failing addresses were given, so no memory is lost.\n"
@@ -55,7 +68,7 @@ pub fn text(plan: Plan, stuck_bits: [StuckBit]) -> Text {
   add_count(edit out, "  good:      ", plan.lost_pages - plan.failing_pages)
   out.add("\n\nLikely stuck address bits: {stuck_list(stuck_bits)}\n")
   prove out.starts_with(setting + "\n") and out.find_or_end('\n') == setting.size
-  prove out[..setting.size] == setting
+  prove out[7..setting.size] == setting[7..]
   out
 }
 
