@@ -7,7 +7,7 @@ import io
 import system
 import ./essential { Essential, PageRange, is_marked }
 import ./lines
-import ./parsing
+import ./parsing { entry_of }
 import ./plan { NoPlan, PatternLimit, Request }
 import ./reading
 import ./report
@@ -106,28 +106,57 @@ fn read_input(options: Options) -> (Request, List<StuckBit>) {
 }
 
 fn read_essential(options: Options) -> List<PageRange> {
+  claim if succeeds {
+    every text in options.essential { lists_range(result, text) }
+  }
+
+  claim if succeeds {
+    read_essential_file.calls.size == options.essential_file.size
+      and every read_essential_file(_) returned some_ranges {
+        every range in some_ranges { result.has(range) }
+      }
+  }
+
   var ranges = List<PageRange>()
   for text in options.essential {
     ranges.push(parsing.page_range(text) else fail not_a_range("--essential {text}"))
   }
 
-  for file in options.essential_file {
-    each_entry(io.reader(file.path()), (number, entry) => {
-      ranges.push(parsing.page_range(entry) else fail not_a_range("line {number} of {file}"))
-    })
-  }
-
+  for file in options.essential_file { ranges.append(read_essential_file(file)) }
   ranges
 }
 
-// Passes on each line that has more than a comment, with its line number.
-fn each_entry(take input: io.Reader, handle: fn(Int, [u8]) fails BadInput) {
-  var number = 0
-  input.each_line(line => {
-    number += 1
-    entry = parsing.without_comment(line)
-    if not entry.is_empty() { handle(number, entry) }
-  })
+spec fn lists_range(ranges: [PageRange], text: [u8]) -> Bool {
+  parsing.range_in(text) is some(range) and ranges.has(range)
+}
+
+fn read_essential_file(file: cli.File) -> List<PageRange> {
+  claim if succeeds {
+    last io.Reader.read_all returned contents
+      and every line in tester_log.lines_in(contents, true) {
+        entry_of(line).is_empty() or lists_range(result, entry_of(line))
+      }
+  }
+
+  contents = io.reader(file.path()).read_all()
+  var ranges = List<PageRange>(), number = 0
+  var rest = contents.strip_prefix(tester_log.byte_order_mark) else contents
+  spec all = lines.lines_of(rest)
+  while not rest.is_empty() {
+    invariant 0 <= number <= all.size and all[number..] == lines.lines_of(rest)
+    invariant every line in all[..number] {
+      entry_of(line).is_empty() or lists_range(ranges, entry_of(line))
+    }
+
+    end = rest.find_or_end('\n')
+    prove all[number..] == [rest[..end]] + lines.lines_of(rest[min(end + 1, rest.size)..])
+    entry = parsing.without_comment(rest[..end])
+    (rest, number) = (rest[min(end + 1, rest.size)..], number + 1)
+    if entry.is_empty() { continue }
+    ranges.push(parsing.page_range(entry) else fail not_a_range("line {number} of {file}"))
+  }
+
+  ranges
 }
 
 fn not_an_address(place: Str) -> BadInput {

@@ -86,3 +86,13 @@ test "input that can't be read stops the run" with scenarios {
     expect run_command("failures -n 0").exit_code == 2
   })
 }
+
+test "every line of every essential file counts, however it begins and ends" with scenarios {
+  line = each("\u{feff}3000", "# tables\r\n\r\n 2fff - 3000 # last\r\n", "9000\n3fff")
+  with_tool(() => {
+    scenarios.write_file("more", line)
+    files = each("more --essential-file firmware", "firmware --essential-file more")
+    expect run_command("failures --essential-file {files}")
+      == refusal(1, "no set of patterns exists: the failure at 0x3ff0 is in an essential page")
+  })
+}

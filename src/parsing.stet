@@ -42,16 +42,20 @@ pub fn address(text: [u8]) -> u64? {
   value
 }
 
-// Reads FIRST-LAST or a single address, and returns every page that it touches.
-pub fn page_range(text: [u8]) -> PageRange? {
-  spec dash = text.find_or_end('-')
-  spec from = address_in(text[..dash].trim())
-  spec to = if dash == text.size { from } else { address_in(text[dash + 1..].trim()) }
-  claim if from is some(low) and to is some(high) and low <= high {
-    result is some(range) and range.first == low / 4096 and range.last == high / 4096
+// The meaning of FIRST-LAST, or of a single address: every page that it touches.
+pub spec fn range_in(text: [u8]) -> PageRange? {
+  dash = text.find_or_end('-')
+  first = try address_in(text[..dash].trim())
+  last = if dash == text.size { first } else { try address_in(text[dash + 1..].trim()) }
+  if first <= last {
+    PageRange { first: u64(first / 4096), last: u64(last / 4096) }
   } else {
-    result is none
+    none
   }
+}
+
+pub fn page_range(text: [u8]) -> PageRange? {
+  claim result == range_in(text)
 
   (before, after) = text.cut('-')
   first = try address(before.trim())

@@ -28,6 +28,12 @@ expect_exit 1 "$PROGRAM" -n 1 --essential-file essential < in
 expect_text err 'found no set'
 test ! -s out
 
+mkfifo pipe
+timeout 20 sh -c 'cat essential > pipe' &
+expect_exit 1 "$PROGRAM" in -n 1 --essential-file pipe
+expect_text err 'found no set'
+wait
+
 expect_exit 2 "$PROGRAM" missing
 expect_text err 'no such file or folder'
 
