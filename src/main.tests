@@ -1,4 +1,5 @@
 // These tests run the real main on a simulated machine.
+import random
 import server/scenarios { CommandResult, run_command }
 
 fn with_tool(scene: fn()) {
@@ -95,4 +96,62 @@ test "every line of every essential file counts, however it begins and ends" wit
     expect run_command("failures --essential-file {files}")
       == refusal(1, "no set of patterns exists: the failure at 0x3ff0 is in an essential page")
   })
+}
+
+// The model knows only the README. Its pages are below 256, so it can try each one.
+test "what's printed keeps every rule, or the refusal is the one that's due" (seed: u16)
+    with scenarios {
+  var rng = random.new(seed)
+  end = rng.between(100, 256)
+  essential = List.filled_by(rng.below(3), _ => rng.below(256))
+  addresses = List.filled_by(rng.between(1, 40), _ => rng.below(end * 4096 + 8192) % (256 * 4096))
+  limit = rng.between(1, 8)
+  bad_line = if rng.chance(0.1) { some(rng.below(addresses.size)) } else { none }
+
+  var log = "", command = "-n {limit} --effort 0 --last-address {(end * 4096 - 1).hex(1)}"
+  for page in essential { command.add(" -e {(page * 4096 + rng.below(4096)).hex(1)}") }
+  for at, address in addresses {
+    log.add(if at == bad_line { "0x0001g\n" } else { "0x{address.hex(5)}\n" })
+  }
+
+  with_tool(() => {
+    ran = run_command(command, input: log)
+    failing = Set.of(addresses.map(address => address / 4096))
+    if bad_line is some(at) {
+      expect ran == refusal(2, "line {at + 1}: expected a hexadecimal address of up to 64 bits")
+    } else if addresses.first_where(address => address >= end * 4096) is some(past) {
+      expect ran == refusal(2, "the failure at 0x{past.hex(1)} is past --last-address")
+    } else if addresses.first_where(address => essential.has(address / 4096)) is some(clash) {
+      reason = "the failure at 0x{clash.hex(1)} is in an essential page"
+      expect ran == refusal(1, "no set of patterns exists: {reason}")
+    } else if ran.exit_code != 0 {
+      expect not essential.is_empty() and failing.size > limit
+      expect ran.exit_code == 1 and ran.stdout == "" and ran.stderr.contains("found no set")
+    } else {
+      pairs = printed_pairs(ran.stdout)
+      avoided = List.filled_by(256, page => page).filter(page => {
+        pairs.any(((address, mask)) => u64(page * 4096) & mask == address)
+      })
+
+      lost = avoided.count(page => page < end)
+      expect pairs.size <= limit and pairs.all(((_, mask)) => mask % 4096 == 0)
+      expect failing.all(page => avoided.has(page)) and not essential.any(page => avoided.has(page))
+      expect ran.stdout.contains("Memory lost: {lost} page")
+      expect ran.stdout.contains("failing:   {failing.size} page")
+      expect ran.stdout.contains("good:      {lost - failing.size} page")
+    }
+  })
+}
+
+// Reads the boot setting, and expects the table below it to have the same pairs.
+fn printed_pairs(stdout: Str) -> List<(u64, u64)> {
+  rows = stdout.lines()
+  numbers = rows[0].trim_prefix("badmem=").split(',').map(number => {
+    parsing.address(number) else panic("the setting has something that isn't a number")
+  })
+
+  pairs = numbers.chunks(2).map(pair => (pair[0], pair[1]))
+  expect rows[3..=3 + pairs.size].join("\n")
+    == pairs.map(((address, mask)) => "0x{address.hex(16)}  0x{mask.hex(16)}\n").join("")
+  pairs
 }

@@ -26,6 +26,15 @@ test "a merge that would cover an essential page is passed over" {
   expect Set.of(patterns) == Set.of([drawn("xxx00"), drawn("00011")])
 }
 
+test "a block that can't be merged at all gives no set, unless each page may have a pattern" {
+  all = List.filled_by(128, page => Page(page))
+  pages = PageSet(all.filter(page => page.count_ones() % 2 == 0))
+  others = all.filter(page => page.count_ones() % 2 == 1)
+  essential = Essential(others.map(page => PageRange { first: page, last: page }))
+  expect condense(pages, 63, essential) is none
+  expect (condense(pages, 64, essential) else []).size == 64
+}
+
 test "a merge costs the pages that it adds" (left: (u8, u8), right: (u8, u8)) {
   (a, b) = (small_pattern(left), small_pattern(right))
   expect added_pages(a, b) == masked_pages([a.merged(b)]).size - masked_pages([a, b]).size

@@ -117,6 +117,12 @@ pub fn make(request: Request) -> Plan {
       == good_below(result.patterns, request.addresses, Int(request.last_address / 4096) + 1)
   }
 
+  claim if succeeds {
+    every k in 1..result.patterns.size {
+      result.patterns[k - 1].address() <= result.patterns[k].address()
+    }
+  }
+
   // It refuses a misplaced failure just when there is one, and names the first.
   spec past = request.addresses.first_where(address => address > request.last_address)
   spec in_essential = request.addresses.first_where(address => is_essential(request, address))

@@ -1,5 +1,5 @@
 import random
-import system { FakeDisk }
+import system { FakeDisk, FakeStdin }
 import ./essential { PageRange }
 import ./misplaced { Misplaced }
 import ./parsing
@@ -63,4 +63,22 @@ test "a file that has become shorter isn't taken for a whole one" {
 test "a byte-order mark by itself is one blank line" {
   io.save("log", byte_order_mark)
   expect kept(read_log("log", 0, Essential([]), each(1, 40))) == plain_log(0, Essential([]))
+}
+
+test "a line that arrives in parts is one line" with Stdin = FakeStdin.new([]) {
+  text = byte_order_mark + "1000\r\n# 2000\n\n3008".bytes
+  io.save("log", text)
+  for at, part in text.chunks(each(1, 2, 5)).list() { Stdin.after(1s * at, part) }
+  expect kept(read_log(none, 0xffff, Essential([]), each(1, 40)))
+    == plain_log(0xffff, Essential([]))
+}
+
+test "a read that fails is never taken for the end of the log" {
+  io.save("log", "1000\n2000\n3000\n4000\n")
+  expected = plain_log(0xffff, Essential([]))
+  piece_size = each(7, 40)
+  simulate(() => {
+    log = read_log("log", 0xffff, Essential([]), piece_size) catch io.Error(_) { return }
+    expect kept(log) == expected
+  })
 }

@@ -37,5 +37,11 @@ wait
 expect_exit 2 "$PROGRAM" missing
 expect_text err 'no such file or folder'
 
+# A setting that may have been cut short mustn't look like a success.
+if [ -w /dev/full ]; then
+  expect_exit 3 sh -c '"$PROGRAM" in > /dev/full'
+  expect_text err 'the output is incomplete'
+fi
+
 expect_exit 0 "$PROGRAM" --help
 expect_text out usage
