@@ -68,7 +68,6 @@ fn pages_outside(region: Pattern, others: [Pattern], end: PageCount, edit work: 
   work += work_per_region + others.size
   near = others.filter(other => other.overlaps(region))
   proof only_near_matter(region, others, near, end)
-  proof outside_of_none(region, near[..0], end)
   widest = near.min_by(other => cutting_bits(region, other).count_ones())
     else return pages_below(region, end)
 

@@ -48,15 +48,14 @@ pub fn Lines.new(text: [u8]) -> Lines {
   var lines = Lines {}, layout: Layout? = none, misfits = 0, at: Size = 0
   while at < text.size {
     invariant not lines.has_bad_line and is_read(text, at, lines.count, lines.addresses)
+
+    // A layout only ever comes from a good line.
     invariant if layout is some(usual) { usual.is_sound() }
 
     proof read_next_line(text, at, lines.count, lines.addresses)
     line = text[at..at + lines.add_first(text[at..])]
     if lines.has_bad_line { break }
     at += line.size
-    prove is_read(text, at, lines.count, lines.addresses)
-    prove line.find_or_end('\n') == text[at - line.size..].find_or_end('\n')
-    prove is_good_line(line)
     misfits += 1
     if layout is none or misfits % lines_per_layout == 0 { layout = Layout.of(line) }
     if layout is some(usual) {
@@ -71,7 +70,6 @@ pub fn Lines.new(text: [u8]) -> Lines {
         count,
         lines.addresses[before.size..],
       )
-      prove lines.addresses == before + lines.addresses[before.size..]
       lines.count += count
       at += count * usual.line_size
       if count > 1 { misfits = 0 }
@@ -127,12 +125,7 @@ fn Layout.of(line: [u8]) -> Layout? {
   if line.size > window_size or not line.ends_with("\n") { return none }
   end = line.cut('#').0.trim_end().size
   var start = end
-  while start > max(end - 16, 0) and line[start - 1].to_digit(16) is not none {
-    invariant max(end - 16, 0) <= start <= end and every k in start..end { digit_of(line[k]) < 16 }
-
-    start -= 1
-  }
-
+  while start > max(end - 16, 0) and line[start - 1].to_digit(16) is not none { start -= 1 }
   if start == end { return none }
 
   spec shape = Shape { line, start, end }
@@ -157,9 +150,6 @@ fn Layout.of(line: [u8]) -> Layout? {
     }
 
     for byte in 0..8 {
-      invariant layout.has_digits(number)
-      invariant every b in 0..byte { layout.finds_byte(number, b) }
-
       (low, high) = (end - 2 * byte - 1, end - 2 * byte - 2)
       layout.low_digits[8 * number + byte] =
         u8(if low >= start { offset + low } else { line.size - 1 })
@@ -200,12 +190,12 @@ simd fn Layout.read_run(self, text: [u8], edit addresses: List<u64>) -> Size {
 
     spec kept = staged[..count]
     for k in 0..max_lines { staged[count + k] = bytes.load_le64(8 * k) }
+
+    // Of these, only the lines before the first misfit count.
     spec fitting = if misfits != 0 { misfits.trailing_zeros() / @line_size } else { @line_count }
-    prove window == text[at..at + window_size]
     prove @has_decoded(window, digits, bytes) and @has_misfits(window, misfits)
     proof count_fitting_lines(self, window, misfits, fitting)
     spec more = staged[count..count + fitting]
-    prove every k in 0..fitting { more[k] == bytes.load_le64(8 * k) }
     proof window_is_read(self, text[at..], window, digits, bytes, more)
     proof reads_join(text, at, found.size, found, fitting * @line_size, fitting, more)
     prove staged[..count + fitting] == kept + more
@@ -224,7 +214,6 @@ simd fn Layout.read_run(self, text: [u8], edit addresses: List<u64>) -> Size {
   }
 
   addresses.extend(staged[..count])
-  prove addresses == old addresses + found and addresses[before..] == found
   addresses.size - before
 }
 

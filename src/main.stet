@@ -149,7 +149,6 @@ fn read_essential_file(file: cli.File) -> List<PageRange> {
     }
 
     end = rest.find_or_end('\n')
-    prove all[number..] == [rest[..end]] + lines.lines_of(rest[min(end + 1, rest.size)..])
     entry = parsing.without_comment(rest[..end])
     (rest, number) = (rest[min(end + 1, rest.size)..], number + 1)
     if entry.is_empty() { continue }

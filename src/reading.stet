@@ -141,15 +141,7 @@ fn lines_starting_in(file: io.File, file_size: Size, start: Size, end: Size) -> 
   offset = max(start - 1, 0)
   var bytes = read_range(file, offset, min(end + overhang, file_size))
   from = if start == 0 { 0 } else { bytes.find_or_end('\n') + 1 }
-  if offset + from >= end {
-    prove every contents: List<u8> {
-      if contents.size == file_size and io.holds(file.name, contents) {
-        line_start(contents, start) == line_start(contents, end)
-      }
-    }
-
-    return ([], 0)
-  }
+  if offset + from >= end { return ([], 0) }
 
   prove every contents: List<u8> {
     if contents.size == file_size and io.holds(file.name, contents) {
@@ -253,8 +245,6 @@ fn read_stream(
   // A short log isn't worth starting the other cores for.
   var stream = Stream { input, piece_size }, beginning = TesterLog()
   while stream.input.position() <= piece_size {
-    invariant beginning.misplaced.describes(beginning.addresses, last_address, essential.ranges)
-    invariant stream.input.name == old input.name and stream.input.end == system.no_limit
     invariant every contents: List<u8> {
       if stream.holds(contents) {
         is_read_up_to(contents, stream.input.position(), beginning.lines)

@@ -58,8 +58,6 @@ pub fn text(plan: Plan, stuck_bits: [StuckBit]) -> Text {
   setting = boot_setting(plan.patterns)
   var out = "{setting}\n\nAddress             Mask\n"
   for pattern in plan.patterns {
-    invariant out.starts_with(setting + "\n")
-
     out.add("0x{pattern.address().hex(16)}  0x{pattern.mask().hex(16)}\n")
   }
 
@@ -68,7 +66,6 @@ pub fn text(plan: Plan, stuck_bits: [StuckBit]) -> Text {
   add_count(edit out, "  good:      ", plan.lost_pages - plan.failing_pages)
   out.add("\n\nLikely stuck address bits: {stuck_list(stuck_bits)}\n")
   prove out.starts_with(setting + "\n") and out.find_or_end('\n') == setting.size
-  prove out[7..setting.size] == setting[7..]
   out
 }
 
@@ -99,7 +96,6 @@ fn pair(pattern: Pattern) -> Text {
   claim not result.has('\n') and are_pairs(result.parts(','), [pattern])
 
   (address, mask) = (number(pattern.address()), number(pattern.mask()))
-  proof parts_join(address, ',', mask)
   "{address},{mask}"
 }
 
@@ -107,7 +103,6 @@ fn number(value: u64) -> Text {
   claim address_in(result) == value and not result.has(',') and not result.has('\n')
 
   digits = value.hex(1)
-  prove every digit in digits.bytes { digit_of(digit) < 16 }
   "0x{digits}"
 }
 

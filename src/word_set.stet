@@ -79,6 +79,8 @@ simd fn rising_batch(addresses: [u64]) -> Batch {
   var at: Size = 0
   while at + 32 < addresses.size {
     invariant every k in 0..at { words[k] == word_of(addresses[k]) }
+
+    // The run that `at` is in stays open.
     invariant has_runs_before(regions, addresses, at)
 
     var changes = [u16(0); 32]
@@ -92,7 +94,6 @@ simd fn rising_batch(addresses: [u64]) -> Batch {
   }
 
   for k in at..addresses.size {
-    invariant every i in 0..k { words[i] == word_of(addresses[i]) }
     invariant has_runs_before(regions, addresses, k)
 
     words[k] = u16.wrap(addresses[k] >> byte_bits)
@@ -128,8 +129,6 @@ inline fn end_runs(edit regions: List<(u64, Size)>, addresses: [u64], at: Size, 
     invariant every k in 0..64 { has_bit(rest, k) == (k >= done and has_bit(ends, k)) }
 
     k = rest.trailing_zeros()
-    prove has_bit(rest, k)
-    prove every i in done..k { not has_bit(rest, i) }
     prove every i in done..k + 1 {
       region_of(addresses[at + i]) == region_of(addresses[at + done])
     }
@@ -139,7 +138,6 @@ inline fn end_runs(edit regions: List<(u64, Size)>, addresses: [u64], at: Size, 
     spec done = k + 1
   }
 
-  prove every i in done..32 { not has_bit(rest, i) }
   prove every i in done..33 {
     region_of(addresses[at + i]) == region_of(addresses[at + done])
   }
@@ -228,7 +226,6 @@ inline fn find_unknown(
   var at = start, from: Size = 0
   while from + row_size <= known.size {
     invariant start <= at <= end
-    invariant every word in unknown { words[start..end].has(word) }
     invariant every k in start..at { known.has(words[k]) or unknown.has(words[k]) }
 
     var row = [u16(0); row_size], sought = [u16(0); row_size], places = [u16(0); row_size]
@@ -243,16 +240,10 @@ inline fn find_unknown(
     advance(edit places, 4, row, sought)
     advance(edit places, 2, row, sought)
     advance(edit places, 1, row, sought)
-    absent = u64(masks.bitmask_x32(k => row[places[k] % row_size] != sought[k]))
-    prove every k in 0..count {
-      has_bit(absent, k) or row[places[k] % row_size] == words[at + k]
-    }
 
-    prove every k in 0..count { has_bit(absent, k) or known.has(words[at + k]) }
+    // A word only counts as known if it's found, so even a wrong search can't drop one.
+    absent = u64(masks.bitmask_x32(k => row[places[k] % row_size] != sought[k]))
     push_chosen(edit unknown, ahead, absent, count)
-    prove every k in at..at + count {
-      ahead[k - at] == words[k] and (has_bit(absent, k - at) or known.has(words[k]))
-    }
 
     at += count
     if count < row_size or words[at] > last { from += row_size }
@@ -273,13 +264,10 @@ inline fn push_chosen(edit list: List<u16>, words: [u16], chosen: u64, count: In
 
   var rest = chosen & ((u64(1) << count) - 1)
   while rest != 0 {
-    invariant every word in old list { list.has(word) }
     invariant rest >> count == 0
     invariant every k in 0..count {
       if has_bit(chosen, k) { has_bit(rest, k) or list.has(words[k]) }
     }
-
-    invariant every word in list { (old list).has(word) or words[..count].has(word) }
 
     list.push(words[rest.trailing_zeros()])
     rest &= rest - 1
@@ -304,11 +292,7 @@ fn insert(edit known: List<u16>, unknown: [u16]) {
   }
 
   var end = known.size
-  while end > 1 and known[end - 1] == known[end - 2] {
-    invariant every word: u16 { known[..end].has(word) == known.has(word) }
-
-    end -= 1
-  }
+  while end > 1 and known[end - 1] == known[end - 2] { end -= 1 }
 
   count = end + unknown.size
   known.reserve_exact(count.round_up(row_size) - known.size)
@@ -330,16 +314,11 @@ fn insert(edit known: List<u16>, unknown: [u16]) {
     known.copy_items(place, place + left, end - place)
     (end, left) = (place, left - 1)
     known[end + left] = word
-    prove known[..end] == before[..end]
     prove known[end + left..count]
       == [word] + before[end..old_end] + before[old_end + old_left..count]
-    prove before[..old_end] == before[..end] + before[end..old_end]
-    prove unknown[..old_left] == unknown[..left] + [word]
   }
 
-  spec merged = known
   known[..left].copy_from(unknown[..left])
-  prove known[..count] == merged[..end] + unknown[..left] + merged[end + left..count]
   known[count..].fill(known[count - 1])
 }
 
@@ -371,13 +350,10 @@ pub proof fn same_pages(set: WordSet, addresses: [u64]) {
   claim every page: u64 {
     set.has_page(page) == any address in addresses { address / 4096 == page }
   } by {
-    prove every address in addresses { set.has(address) and set.has_page(address / 4096) }
     if set.regions.get(page / 128) is some(words)
         and words.first_where(word => word >> page_shift == page % 128) is some(word) {
-      prove page / 128 < all_regions
-      address = u64((page / 128) * 524288 + word * 8)
+      address = u64(((page / 128) << region_bits) + (word << byte_bits))
       prove region_of(address) == page / 128 and word_of(address) == word and address / 4096 == page
-      prove set.has(address)
     }
   }
 }
@@ -393,10 +369,7 @@ inline fn page_flags(words: [u16]) -> (u64, u64) {
   claim every k in 0..64 { has_bit(result.1, k) == is_touched(words, 64 + k) }
 
   var low: u64 = 0, high: u64 = 0
-  for at, word in words {
-    invariant every k in 0..64 { has_bit(low, k) == is_touched(words[..at], k) }
-    invariant every k in 0..64 { has_bit(high, k) == is_touched(words[..at], 64 + k) }
-
+  for word in words {
     page = u64(word) >> page_shift
     flag = u64(1) << Int(page % 64)
     low |= if page < 64 { flag } else { 0 }

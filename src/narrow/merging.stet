@@ -23,7 +23,7 @@ pub simd fn merge_down<n>(edit patterns: Patterns<n>, limit: Int, fence: Fence) 
   var costs = [impossible; n], partners = [no_partner; 64]
   var level: u32 = 0, tied = first_lanes(patterns.size), just_merged: Int? = none
   loop {
-    invariant patterns.size <= old patterns.size
+    // With nothing in the way, each pattern has a possible offer, or is waiting to make one.
     invariant if is_free and patterns.size > limit { patterns.are_valid() and level < impossible }
     invariant if is_free and patterns.size > limit {
       every k in 0..patterns.size {

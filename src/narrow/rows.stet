@@ -55,8 +55,6 @@ pub inline fn narrowed<n>(patterns: [Pattern]) -> Patterns<n> {
 
   var row = no_patterns<n>()
   for at, pattern in patterns {
-    invariant row.are_valid() and at <= n
-
     narrow = Narrow.of(pattern)
     (row.firsts[at], row.lasts[at]) = (narrow.first, narrow.last)
   }

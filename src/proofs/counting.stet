@@ -80,13 +80,6 @@ proof fn only_near_matter(region: Pattern, others: [Pattern], near: [Pattern], e
   if end > 0 { only_near_matter(region, others, near, end - 1) }
 }
 
-proof fn outside_of_none(region: Pattern, others: [Pattern], end: PageCount) {
-  require others.size == 0
-  claim outside(region, others, end) == inside(region, end)
-
-  if end > 0 { outside_of_none(region, others, end - 1) }
-}
-
 proof fn none_is_outside(region: Pattern, others: [Pattern], wider: Pattern, end: PageCount) {
   require others.has(wider), wider.overlaps(region), cutting_bits(region, wider) == 0
   claim outside(region, others, end) == 0

@@ -82,29 +82,6 @@ spec fn has_entry_at(line: [u8], from: Int, to: Int, stop: Int) -> Bool {
 proof fn entry_is_at(line: [u8], from: Int, to: Int, stop: Int) {
   require has_entry_at(line, from, to, stop)
   claim entry_of(line) == line[from..to]
-
-  prove line.find_or_end('#') == stop
-
-  spaces_lead(line[..stop], 0)
-  prove spaces_from(line[..stop], 0) == from
-  spaces_trail(line[..stop], from, stop)
-  prove spaces_back(line[..stop], from, stop) == to
-}
-
-proof fn spaces_lead(text: [u8], start: Int) {
-  require 0 <= start <= text.size
-  decreases text.size - start
-  claim every k in start..spaces_from(text, start) { is_space(text[k]) }
-
-  if start < text.size { spaces_lead(text, start + 1) }
-}
-
-proof fn spaces_trail(text: [u8], start: Int, end: Int) {
-  require 0 <= start <= end <= text.size
-  decreases end
-  claim every k in spaces_back(text, start, end)..end { is_space(text[k]) }
-
-  if end > start { spaces_trail(text, start, end - 1) }
 }
 
 proof fn last_digits_are_the_address(shape: Shape) {
@@ -122,29 +99,15 @@ proof fn last_digits_are_the_address(shape: Shape) {
   body = line[..line.size - 1]
   stop = body.find_or_end('#')
   prove line.find_or_end('#') == if stop == body.size { line.size } else { stop }
-  prove shape.end <= stop
   prove every k in shape.end..stop { is_space(body[k]) }
   from = spaces_from(body[..stop], 0)
-  spaces_lead(body[..stop], 0)
   prove from <= shape.start
-  spaces_trail(body[..stop], from, stop)
-  prove spaces_back(body[..stop], from, stop) == shape.end
   entry = body[from..shape.end]
-  prove entry_of(body) == entry
   first = if has_prefix(entry) { from + 2 } else { from }
-  prove first <= shape.start
-  prove (if has_prefix(entry) { entry[2..] } else { entry }) == line[first..shape.end]
-  prove every k in first..shape.end { digit_of(line[k]) < 16 } by {
-    prove line[first..shape.end][k - first] == line[k]
-  }
+  prove every k in first..shape.end { digit_of(line[k]) < 16 }
 
-  prove has_entry_at(body, from, shape.end, stop)
-  if first < shape.start {
-    sixteen_digits_fill(line[first..shape.end])
-    prove line[first..shape.end][..shape.start - first] == line[first..shape.start]
-  }
+  if first < shape.start { sixteen_digits_fill(line[first..shape.end]) }
 
-  prove value_of_digits(line[first..shape.start], 16) == 0
   prove every other: List<u8> {
     if shape.fits(other) { shape.gives_address(other) }
   } by {
@@ -164,16 +127,9 @@ proof fn fitting_line_reads(shape: Shape, other: [u8], from: Int, first: Int, st
 
   claim shape.gives_address(other)
 
-  prove other[other.size - 1] == '\n' and every k in 0..other.size - 1 { other[k] != '\n' }
   prove other.find_or_end('\n') == other.size - 1
   body = other[..other.size - 1]
   entry_is_at(body, from, shape.end, stop)
-  entry = body[from..shape.end]
-  digits = other[first..shape.end]
-  prove every digit in digits { digit_of(digit) < 16 }
-  prove has_prefix(entry) == (first > from)
-  prove digits == if has_prefix(entry) { entry[2..] } else { entry }
-  prove digits == line[first..shape.start] + other[shape.start..shape.end]
   digits_join(line[first..shape.start], other[shape.start..shape.end])
   digits_are_bounded(other[shape.start..shape.end])
 }
@@ -195,10 +151,7 @@ proof fn digits_join(high: [u8], low: [u8]) {
   claim value_of_digits(high + low, 16)
     == value_of_digits(high, 16) * power_of_16(low.size) + value_of_digits(low, 16)
 
-  if low.size > 0 {
-    prove (high + low)[..high.size + low.size - 1] == high + low[..low.size - 1]
-    digits_join(high, low[..low.size - 1])
-  }
+  if low.size > 0 { digits_join(high, low[..low.size - 1]) }
 }
 
 proof fn digits_are_bounded(digits: [u8]) {
@@ -212,9 +165,4 @@ proof fn digits_are_bounded(digits: [u8]) {
 proof fn sixteen_digits_fill(digits: [u8]) {
   require digits.size >= 16, value_of_digits(digits, 16) <= u64.max_value()
   claim value_of_digits(digits[..digits.size - 16], 16) == 0
-
-  prove digits == digits[..digits.size - 16] + digits[digits.size - 16..]
-
-  digits_join(digits[..digits.size - 16], digits[digits.size - 16..])
-  prove power_of_16(16) == 1 << 64 by { unfold power_of_16(16) 17 }
 }

@@ -21,11 +21,6 @@ proof fn reads_join(
 ) {
   require is_read(text, at, count, addresses), is_read(text[at..], size, more_lines, more)
   claim is_read(text, at + size, count + more_lines, addresses + more)
-
-  (all, rest) = (lines_of(text), lines_of(text[at..]))
-  prove text[at..][size..] == text[at + size..]
-  prove all[..count + more_lines] == all[..count] + rest[..more_lines]
-  prove all[count + more_lines..] == rest[more_lines..]
 }
 
 proof fn read_next_line(text: [u8], at: Int, count: Int, addresses: [u64]) {
@@ -35,13 +30,6 @@ proof fn read_next_line(text: [u8], at: Int, count: Int, addresses: [u64]) {
   claim count < lines_of(text).size and lines_of(text)[count] == line
   claim if not is_bad(line) {
     is_read(text, min(at + line.size + 1, text.size), count + 1, addresses + addresses_on([line]))
-  }
-
-  size = min(line.size + 1, text.size - at)
-  prove lines_of(text[at..]) == [line] + lines_of(text[at..][size..])
-  prove lines_of(text[at..])[..1] == [line]
-  if not is_bad(line) {
-    reads_join(text, at, count, addresses, size, 1, addresses_on([line]))
   }
 }
 
@@ -81,15 +69,6 @@ proof fn count_fitting_lines(layout: Layout, window: Window, misfits: u64, count
   require count
     == if misfits != 0 { misfits.trailing_zeros() / layout.line_size } else { layout.line_count }
   claim layout.fits(window, count)
-
-  if misfits != 0 {
-    prove has_bit(misfits, misfits.trailing_zeros())
-    prove misfits.trailing_zeros() < layout.line_count * layout.line_size
-  }
-
-  prove 0 <= count <= layout.line_count
-    and count * layout.line_size <= layout.line_count * layout.line_size
-  prove every k in 0..count * layout.line_size { not has_bit(misfits, k) }
 }
 
 proof fn window_is_read(
@@ -112,16 +91,8 @@ proof fn window_is_read(
     window_is_read(layout, text, window, digits, bytes, found[..number])
     line = text[at..at + size]
     prove every k in 0..size { (at + k) % size == k and line[k] == window[at + k] }
-    prove layout.shape.fits(line)
-    prove layout.shape.gives_address(line)
-    prove text[at..].find_or_end('\n') == size - 1
-    prove text[at..][..size - 1] == line[..size - 1]
-    prove (size - 1) % size == size - 1 and window[size - 1] == '\n'
     bytes_hold_digits(layout, window, digits, bytes, number, line, 0)
     loads_64(bytes, 8 * number)
-    prove addresses_on([line[..size - 1]]) == [found[number]]
-    prove found == found[..number] + [found[number]]
-    read_next_line(text, at, number, found[..number])
   }
 }
 
@@ -152,21 +123,10 @@ proof fn bytes_hold_digits(
   if byte < 8 {
     bytes_hold_digits(layout, window, digits, bytes, number, line, byte + 1)
     (k, last) = (8 * number + byte, end - 2 * byte - 1)
-    prove layout.finds_byte(number, byte)
     (high, low) = (
       digits[Int(layout.high_digits[k] % window_size)],
       digits[Int(layout.low_digits[k] % window_size)],
     )
-    prove low == if last >= start { digit_of(line[last]) } else { not_a_digit }
-    prove high == if last > start { digit_of(line[last - 1]) } else { not_a_digit }
     prove bytes[k] == 16 * (high % 16) + low % 16
-    prove bytes[k..8 * number + 8][1..] == bytes[k + 1..8 * number + 8]
-    if last >= start {
-      prove line[start..last + 1][..last - start] == line[start..last]
-    }
-
-    if last > start {
-      prove line[start..last][..last - 1 - start] == line[start..last - 1]
-    }
   }
 }

@@ -12,7 +12,6 @@ proof fn count_up_to_group(set: PageSet, at: Size, end: PageCount) {
     count_in_group(set, at - 1, 64)
     count_up_to_group(set, at - 1, end - 64)
   } else if end > 0 {
-    prove not set.has(u64(end - 1))
     count_up_to_group(set, at, end - 1)
   }
 }
@@ -27,9 +26,6 @@ proof fn count_in_group(set: PageSet, at: Size, count: Size) {
     == set.count_below(64 * set.groups[at]) + low_places(set.members[at], count).count_ones()
 
   if count > 0 {
-    page = u64(64 * set.groups[at] + count - 1)
-    prove set.has(page) == has_place(set.members[at], page)
-    prove page & place_mask == count - 1
     one_more_place(set.members[at], count - 1)
     count_in_group(set, at, count - 1)
   }
@@ -38,7 +34,5 @@ proof fn count_in_group(set: PageSet, at: Size, count: Size) {
 proof fn one_more_place(places: u64, place: Size) {
   require place < 64
   claim low_places(places, place + 1).count_ones()
-      == low_places(places, place).count_ones() + Int((places >> place) & 1 == 1) by {
-    cases place
-  }
+    == low_places(places, place).count_ones() + Int((places >> place) & 1 == 1)
 }

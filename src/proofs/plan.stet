@@ -4,13 +4,6 @@ proof fn size_counts_failing(request: Request) {
   claim request.failing.size == failing_below(request.addresses, all_pages)
 
   page_set.size_is_exact(request.failing)
-  counts_agree(request, all_pages)
-}
-
-proof fn counts_agree(request: Request, end: PageCount) {
-  claim request.failing.count_below(end) == failing_below(request.addresses, end)
-
-  if end > 0 { counts_agree(request, end - 1) }
 }
 
 proof fn none_fails_past(addresses: [u64], end: PageCount, later: PageCount) {

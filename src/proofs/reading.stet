@@ -32,9 +32,7 @@ proof fn pieces_join(text: [u8], starts: [Size], piece_size: Size) {
 
   if starts.last() is some(last) {
     pieces_join(text, starts[..starts.size - 1], piece_size)
-    prove last == (starts.size - 1) * piece_size and starts.size * piece_size == last + piece_size
     (from, to) = (line_start(text, last), line_start(text, last + piece_size))
-    prove from <= to and to == line_start(text, min(last + piece_size, text.size))
     log_grows(text, from, to)
   }
 }
@@ -46,8 +44,6 @@ proof fn log_grows(text: [u8], from: Int, to: Int) {
 
   if 0 < from < to {
     mark = if tester_log.byte_order_mark.is_prefix_of(text[..to]) { 3 } else { 0 }
-    prove mark < from and tester_log.byte_order_mark.is_prefix_of(text[..from]) == (mark == 3)
-    prove text[..to][mark..] == text[..from][mark..] + text[from..to]
     lines_join(text[..from][mark..], text[from..to])
   }
 }
@@ -60,8 +56,6 @@ proof fn lines_join(before: [u8], after: [u8]) {
   if not before.is_empty() {
     end = before.find_or_end('\n')
     prove end < before.size and (before + after).find_or_end('\n') == end
-    prove (before + after)[..end] == before[..end]
-      and (before + after)[end + 1..] == before[end + 1..] + after
     lines_join(before[end + 1..], after)
   }
 }

@@ -10,8 +10,5 @@ proof fn pairs_read_back(pairs: [Text], patterns: [Pattern]) {
   claim not pairs.join(",").has('\n') and are_pairs(pairs.join(",").parts(','), patterns)
 
   last = pairs.size - 1
-  if last > 0 {
-    pairs_read_back(pairs[..last], patterns[..last])
-    parts_join(pairs[..last].join(","), ',', pairs[last])
-  }
+  if last > 0 { pairs_read_back(pairs[..last], patterns[..last]) }
 }

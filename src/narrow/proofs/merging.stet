@@ -25,7 +25,4 @@ proof fn fewer_pages(some_bits: u32, all_bits: u32) {
   require some_bits & ~all_bits == 0, all_bits < rows.narrow_pages
   claim some_bits == all_bits or 2 * pages_for(some_bits) <= pages_for(all_bits)
   claim pages_for(all_bits) <= rows.narrow_pages
-
-  prove some_bits == all_bits or some_bits.count_ones() < all_bits.count_ones() by bits
-  prove all_bits.count_ones() <= rows.narrow_bits by bits
 }
