@@ -51,6 +51,26 @@ These are rough times on four cores with AVX-512. With only AVX2, the first thre
 `bench/run.sh PROGRAM...` times the first three. Counting overlaps exactly is exponential at worst: hundreds of patterns over failures that are strewn across all 64 address bits can take minutes or more.
 
 ## What's proved, checked and tested
-- **Proved:** the count of lost pages is exactly the number of pages that the patterns cover, however they overlap.
-- **Checked on every run:** every address in a failing page is covered, there are no more patterns than allowed, and no address in an essential page is covered. It's proved that a set that passes the check keeps these three rules. One that didn't pass would stop the program before it printed anything.
-- **Only tested:** reading the input and gathering its addresses into the set of failing pages, printing the report, the split of the loss into failing and good pages, the stuck bits, and that the search finds a set and a good one. The search is compared with trying every set on small cases, and with planted faults on large ones. test/million.py checks the printed setting page by page for a million failures. That the fast code agrees with the plain or general code is only tested too, on generated inputs, and test/ten_passes.py holds the program to the answers that it gave before it was tuned.
+The claims at the top of src/main.stet are about the text that's printed, and those on `plan.make` are about the counts and the refusals.
+
+**Proved**
+- **Reading.** If the log is read to its end, each of its lines was blank, a comment or an address, and the failures are exactly those addresses. That holds for a file or a pipe, on the fast path too, and however the log is cut into pieces. Each essential range that's read, from an option or a file, is kept.
+- **Gathering.** The failing pages are exactly the pages of those addresses.
+- **Counting.** The counts of lost, failing and good pages are exact, however the patterns overlap.
+- **Refusing.** A log that can be read is refused for a failure past `--last-address`, or else for one in an essential page, just when it has one, and the reason holds the first. The search never gives up if no page is essential, or if each failing page can have a pattern of its own.
+- **Printing.** The boot setting reads back as exactly the pairs that were checked, in order of address, and the report has those three counts. After a line or a range that it can't read, or a refusal, nothing is printed on standard output and the exit code isn't 0.
+
+**Checked on every run:** the patterns cover every failing address, there are no more than allowed, and they cover no address in an essential page. It's proved that a set that passes the check keeps these three rules, from the log's lines to the printed setting. One that didn't pass would stop the program before it printed anything.
+
+**Where the proofs stop**
+- They're about runs that end without a panic. That the search ends, and that its set passes the check, is only tested.
+- They assume that the log doesn't change while it's read. A pipe whose writer died looks like a whole log.
+- They take the standard library on trust, including its parsing of the command line, and that work on several cores gives a plain loop's result.
+
+**Only tested**
+- That the files opened are the ones named, that a good log or range is accepted, and each message's wording, line number and exit code.
+- The table below the setting, the rounded sizes and the stuck bits.
+- That the search finds a good set, or any set when essential pages are in the way, and that the order of the failures doesn't change it. It's compared with trying every set on small cases, and with planted faults on large ones.
+- That src/narrow/ makes the same moves as the general code, on generated inputs.
+
+src/main.tests compares whole runs with a model, test/million.py checks the printed setting page by page for a million failures, and test/ten_passes.py holds the program to the answers that it gave before it was tuned.

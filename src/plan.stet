@@ -89,7 +89,7 @@ pub fn make(request: Request) -> Plan {
     every address in request.addresses { is_avoided(result.patterns, address) }
   }
 
-  // So is the rest of each failing page.
+  // The rest of each failing page is avoided too.
   claim if succeeds {
     every address: u64 {
       if is_failing(request.addresses, address / 4096) { is_avoided(result.patterns, address) }
