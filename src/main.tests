@@ -98,6 +98,18 @@ test "every line of every essential file counts, however it begins and ends" wit
   })
 }
 
+test "a comment doesn't hide what follows a carriage return" with scenarios {
+  address = "expected a hexadecimal address of up to 64 bits"
+  range = "expected a hexadecimal address, or FIRST-LAST with the lower first"
+  with_tool(() => {
+    log = each("# pass 1\r1000\r5000\r", "1000 # a\r5000 # b\r", "# 10%\r# 20%\r5000\n9000\n")
+    expect run_command("", input: log) == refusal(2, "line 1: {address}")
+
+    scenarios.write_file("bad", "# tables\r1000-1fff\r")
+    expect run_command("failures -n 1 --essential-file bad") == refusal(2, "line 1 of bad: {range}")
+  })
+}
+
 // The model knows only the README. Its pages are below 256, so it can try each one.
 test "what's printed keeps every rule, or the refusal is the one that's due" (seed: u16)
     with scenarios {
