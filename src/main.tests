@@ -110,6 +110,36 @@ test "a comment doesn't hide what follows a carriage return" with scenarios {
   })
 }
 
+test "however its lines end, a file is refused or means what it does with line feeds" (seed: u16)
+    with scenarios {
+  var rng = random.new(seed), text = "", addresses = List<Text>()
+  for _ in 0..rng.between(1, 4) {
+    comment = ["", "#", " # pass 2 "][rng.below(3)]
+    ending = ["\n", "\r\n", "\r", "\n\r", "\r\r\n"][rng.below(5)]
+    has_address = rng.chance(0.7)
+
+    // A long run of like lines takes the fast path.
+    for _ in 0..[1, 2, 30][rng.below(3)] {
+      address = if has_address { rng.below(1 << 20).hex(5) } else { "" }
+      text.add("{address}{comment}{ending}")
+      addresses.push(address)
+    }
+  }
+
+  command = each("given -n 256", "one --essential-file given")
+  with_tool(() => {
+    scenarios.write_file("one", addresses[rng.below(addresses.size)])
+    scenarios.write_file("given", text.replace("\r", "\n"))
+    expected = run_command(command)
+    scenarios.write_file("given", text)
+    ran = run_command(command)
+    if ran != expected {
+      expect ran.exit_code == 2 and ran.stdout == ""
+      expect text.lines().any(line => line.trim().has('\r'))
+    }
+  })
+}
+
 // The model knows only the README. Its pages are below 256, so it can try each one.
 test "what's printed keeps every rule, or the refusal is the one that's due" (seed: u16)
     with scenarios {
