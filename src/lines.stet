@@ -2,7 +2,7 @@
 // are read several at a time, and any other line is read by itself.
 import masks
 import ./bit_tricks { has_bit }
-import ./parsing { address_in, entry_of, has_prefix }
+import ./parsing { address_in, entry_of, has_prefix, is_space }
 
 part proofs/layout, proofs/lines
 
@@ -30,6 +30,13 @@ pub spec fn address_on(line: [u8]) -> u64? { address_in(entry_of(line)) }
 
 pub spec fn is_bad(line: [u8]) -> Bool {
   not entry_of(line).is_empty() and address_on(line) is none
+}
+
+// No comment, in the log or in an essential file, hides a digit that's after a carriage return.
+pub proof fn no_line_is_hidden(line: [u8], at: Int, later: Int) {
+  require line.find_or_end('#') < at < later < line.size
+  require line[at] == '\r', digit_of(line[later]) < 16
+  claim is_bad(line) and parsing.range_in(entry_of(line)) is none
 }
 
 // Working out a layout costs about as much as reading this many lines one by one.

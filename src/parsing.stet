@@ -3,7 +3,20 @@ import ./essential { PageRange }
 import ./pattern { page_of }
 
 // What's left of a line without its comment and the spaces at its ends.
-pub spec fn entry_of(line: [u8]) -> [u8] { line[..line.find_or_end('#')].trim() }
+pub spec fn entry_of(line: [u8]) -> [u8] {
+  start = line.find_or_end('#')
+  if hides_a_line(line[start..]) { line } else { line[..start].trim() }
+}
+
+// What follows a carriage return looks like a line of its own, and may be an address. So such a
+// comment is left in, which makes its line unreadable.
+pub spec fn hides_a_line(comment: [u8]) -> Bool {
+  any at in 0..comment.size {
+    comment[at] == '\r' and any later in at..comment.size { not is_space(comment[later]) }
+  }
+}
+
+pub spec fn is_space(byte: u8) -> Bool { byte is ' ' | '\t' | '\n' | '\r' | 12 }
 
 pub spec fn has_prefix(text: [u8]) -> Bool {
   text.size >= 2 and text[0] == '0' and text[1] is 'x' | 'X'
@@ -20,7 +33,8 @@ pub spec fn address_in(text: [u8]) -> u64? {
 pub fn without_comment(line: [u8]) -> [u8] {
   claim result == entry_of(line)
 
-  line.cut('#').0.trim()
+  start = line.find_or_end('#')
+  if line[start..].trim_end().has('\r') { line } else { line[..start].trim() }
 }
 
 pub fn address(text: [u8]) -> u64? {
