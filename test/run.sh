@@ -34,6 +34,11 @@ expect_exit 1 "$PROGRAM" in -n 1 --essential-file pipe
 expect_text err 'found no set'
 wait
 
+# Reading the essential ranges mustn't use up the log.
+expect_exit 2 sh -c 'cat in | "$PROGRAM" --essential-file /dev/stdin'
+expect_text err 'is also the log'
+test ! -s out
+
 expect_exit 2 "$PROGRAM" missing
 expect_text err 'no such file or folder'
 
