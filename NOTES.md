@@ -20,6 +20,7 @@ SPEC.md is silent on these. Each has the answer that the program gives today.
 ## Other rules
 - The same failures and options give the same patterns, in whatever order the failures come and on any number of cores.
 - A byte-order mark is skipped at the start of the log or an essential file.
+- One file or pipe can't be both the log and an essential file, by any name. That's bad input.
 - An address that's listed twice counts once.
 - With no failures, it says so, prints no boot setting and exits with 0.
 - A failure past `--last-address` is bad input. An essential range past it is still kept clear.

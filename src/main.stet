@@ -98,11 +98,22 @@ fn read_input(options: Options) -> (Request, List<StuckBit>) {
     last_address = parsing.address(text) else fail not_an_address("--last-address")
   }
 
+  check_inputs_differ(options)
   essential = read_essential(options)
   end = last_address else u64.max_value()
   log = reading.read_log(options.file?.path(), end, Essential(essential))
   request = Request(log, essential, options.patterns, end, options.effort)
   (request, stuck.likely_bits(log.failures, last_address))
+}
+
+// A pipe can only be read once, so one that gave the essential ranges would look like an empty log.
+fn check_inputs_differ(options: Options) {
+  log: Path = options.file?.path() else "/dev/stdin"
+  for file in options.essential_file {
+    if io.is_same_file(file.path(), log) {
+      fail BadInput { message: "--essential-file {file} is also the log of failures" }
+    }
+  }
 }
 
 fn read_essential(options: Options) -> List<PageRange> {
