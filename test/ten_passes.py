@@ -3,6 +3,7 @@
 import hashlib
 import os
 import pathlib
+import re
 import subprocess
 import sys
 
@@ -26,11 +27,18 @@ def run(limit, is_piped=False, cores=4):
     return subprocess.run(command, input=piped, env=environment, capture_output=True, timeout=60)
 
 
+def pages_lost(limit):
+    return int(re.search(rb"Memory lost: ([\d,]+)", run(limit).stdout)[1].replace(b",", b""))
+
+
 for limit, (lost, digest) in EXPECTED.items():
     for result in run(limit), run(limit, is_piped=True), run(limit, cores=1):
         assert result.returncode == 0, result.stderr
         assert f"Memory lost: {lost} pages".encode() in result.stdout, result.stdout
         assert hashlib.sha256(result.stdout).hexdigest().startswith(digest), result.stdout
+
+# Allowing many more patterns doesn't lose more memory.
+assert max(pages_lost(limit) for limit in (25, 30, 38)) < pages_lost(16)
 
 # Of two bad lines that different cores read, the first is named.
 first, second = (log.index(b"\n", start) + 1 for start in (50_000_000, 50_070_000))
