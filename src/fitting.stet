@@ -80,25 +80,35 @@ pub simd fn missed_pages(pages: PageSet, patterns: [Pattern]) -> PageSet {
   missed
 }
 
-// Grows the patterns over the pages that they miss. Returns none if essential pages prevent that.
+pub data Growth {
+  patterns: List<Pattern>?,  // This is none if essential pages stopped it.
+  outliers: PageSet,         // Each of these made a pattern grow, or is where it stopped.
+}
+
+// Grows the patterns over the pages that they miss.
 pub simd fn grown(
   patterns: [Pattern],
   missed: PageSet,
   limit: Int,
   essential: Essential,
-) -> List<Pattern>? {
+) -> Growth {
   var larger = copy patterns, stencils = patterns.map(pattern => Stencil(pattern))
+  var outliers = PageSet([])
   for k, group in missed.groups {
     var left = missed.members[k] & ~covered(stencils, group)
     while left != 0 {
-      at = try merging.absorb(edit larger, page_at(group, left.trailing_zeros()), limit, essential)
+      place = left.trailing_zeros()
+      outliers.add(group, u64(1) << place)
+      at = merging.absorb(edit larger, page_at(group, place), limit, essential)
+        else return Growth { patterns: none, outliers }
+
       stencil = Stencil(larger[at])
       if at == stencils.size { stencils.push(stencil) } else { stencils[at] = stencil }
       left &= ~stencil.covered(group)
     }
   }
 
-  larger
+  Growth { patterns: larger, outliers }
 }
 
 inline fn covered(stencils: [Stencil], group: u64) -> u64 {

@@ -1,6 +1,8 @@
 // The plain version of fitting.stet, which visits each page of a sorted list.
 import ./essential { Essential }
+import ./fitting { Growth }
 import ./merging
+import ./page_set { PageSet }
 import ./pattern { Page, Pattern, all_pages }
 
 pub fn missed_pages(pages: [Page], patterns: [Pattern]) -> List<Page> {
@@ -12,16 +14,17 @@ pub fn missed_pages(pages: [Page], patterns: [Pattern]) -> List<Page> {
   missed
 }
 
-// Grows the patterns over the pages that they miss. Returns none if essential pages prevent that.
-pub fn grown(
-  patterns: [Pattern],
-  missed: [Page],
-  limit: Int,
-  essential: Essential,
-) -> List<Pattern>? {
-  var larger = copy patterns
-  for page in missed { _ = try merging.absorb(edit larger, page, limit, essential) }
-  larger
+// Grows the patterns over the pages that they miss.
+pub fn grown(patterns: [Pattern], missed: [Page], limit: Int, essential: Essential) -> Growth {
+  var larger = copy patterns, outliers = List<Page>()
+  for page in missed {
+    if not larger.any(pattern => pattern.has(page)) { outliers.push(page) }
+    if merging.absorb(edit larger, page, limit, essential) is none {
+      return Growth { patterns: none, outliers: PageSet(outliers) }
+    }
+  }
+
+  Growth { patterns: larger, outliers: PageSet(outliers) }
 }
 
 // Shrinks each pattern around the pages that no other covers, and drops it if it has none. The

@@ -14,7 +14,7 @@ import ./narrow/fence { Fence }
 import ./narrow/rows { narrow_pages }
 import ./narrow/search as narrow_search
 import ./page_set { PageSet, page_at }
-import ./pattern { Pattern }
+import ./pattern { Page, Pattern }
 import ./sample { Sample, capacity }
 
 // The number of independent searches is fixed, so that every computer gives the same answer.
@@ -100,17 +100,27 @@ fn Goal.run_chain(self, chain: Size, start: Solution?, effort: u32) -> Solution?
 
     work += @pages.size * patterns.size
     missed = fitting.missed_pages(@pages, patterns)
-    if fitting.grown(patterns, missed, @limit, @essential) is some(complete) {
+    growth = fitting.grown(patterns, missed, @limit, @essential)
+    if growth.patterns is some(complete) {
       found = @solution(fitting.tightened(@pages, complete))
       if found.lost < (best?.lost else Int.max_value()) { best = found }
     }
 
     if is_sampled {
-      for page in missed.sample(added_per_round, edit rng) { sample.add(page) }
+      for page in pages_to_add(missed, growth.outliers, edit rng) { sample.add(page) }
     }
   }
 
   best
+}
+
+// The outliers go first. Patterns that fit the sample too closely miss thousands of a wide fault's
+// pages, and a lone failure would seldom be drawn from among those.
+fn pages_to_add(missed: PageSet, outliers: PageSet, edit rng: Rng) -> List<Page> {
+  var pages = outliers.sample(added_per_round, edit rng)
+  for page in missed.sample(added_per_round, edit rng) { pages.push_unique(page) }
+  pages.truncate(added_per_round)
+  pages
 }
 
 // Covering the sample comes first, so the fields' order matters.
