@@ -35,6 +35,7 @@ pub fn Essential.new(marked: [PageRange]) -> Essential {
   var ranges = List<PageRange>()
   in_order = marked.sorted_by(range => range.first)
   for at, range in in_order {
+    // The ranges so far are apart, so the next can only join the last of them.
     invariant are_apart(ranges) and ranges.size <= at
     invariant ranges.is_empty() or ranges[ranges.size - 1].first <= in_order[at - 1].first
     invariant every page: u64 { is_marked(ranges, page) == is_marked(in_order[..at], page) }

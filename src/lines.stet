@@ -59,7 +59,6 @@ pub fn Lines.new(text: [u8]) -> Lines {
     // A layout only ever comes from a good line.
     invariant if layout is some(usual) { usual.is_sound() }
 
-    proof read_next_line(text, at, lines.count, lines.addresses)
     line = text[at..at + lines.add_first(text[at..])]
     if lines.has_bad_line { break }
     at += line.size
@@ -150,7 +149,6 @@ fn Layout.of(line: [u8]) -> Layout? {
     for at, byte in line {
       invariant layout.has_places(offset + at) and layout.has_digits(number)
 
-      prove (offset + at) % line.size == at
       layout.model[offset + at] = byte
       flag = u64(1) << (offset + at)
       if start <= at < end { layout.digit_places |= flag } else { layout.other_places |= flag }

@@ -301,7 +301,6 @@ fn insert(edit known: List<u16>, unknown: [u16]) {
   // Merging from the back moves each known word at most once.
   var left = unknown.size
   while left > 0 and end > 0 {
-    invariant end + left <= count <= known.size
     invariant every word: u16 {
       (known[..end].has(word) or unknown[..left].has(word) or known[end + left..count].has(word))
         == ((old known).has(word) or unknown.has(word))

@@ -99,7 +99,6 @@ proof fn last_digits_are_the_address(shape: Shape) {
   stop = body.find_or_end('#')
   prove line.find_or_end('#') == if stop == body.size { line.size } else { stop }
   prove not parsing.hides_a_line(body[stop..])
-  prove every k in shape.end..stop { is_space(body[k]) }
   from = spaces_from(body[..stop], 0)
   prove from <= shape.start
   entry = body[from..shape.end]
@@ -127,7 +126,6 @@ proof fn fitting_line_reads(shape: Shape, other: [u8], from: Int, first: Int, st
 
   claim shape.gives_address(other)
 
-  prove other.find_or_end('\n') == other.size - 1
   body = other[..other.size - 1]
   entry_is_at(body, from, shape.end, stop)
   digits_join(line[first..shape.start], other[shape.start..shape.end])

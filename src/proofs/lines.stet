@@ -23,16 +23,6 @@ proof fn reads_join(
   claim is_read(text, at + size, count + more_lines, addresses + more)
 }
 
-proof fn read_next_line(text: [u8], at: Int, count: Int, addresses: [u64]) {
-  require is_read(text, at, count, addresses), at < text.size
-
-  spec line = text[at..][..text[at..].find_or_end('\n')]
-  claim count < lines_of(text).size and lines_of(text)[count] == line
-  claim if not is_bad(line) {
-    is_read(text, min(at + line.size + 1, text.size), count + 1, addresses + addresses_on([line]))
-  }
-}
-
 spec fn Layout.has_decoded(self, window: Window, digits: Window, bytes: Window) -> Bool {
   (every k in 0..window_size { digits[k] == min(digit_of(window[k]), not_a_digit) })
     and every k in 0..window_size {
@@ -122,11 +112,5 @@ proof fn bytes_hold_digits(
 
   if byte < 8 {
     bytes_hold_digits(layout, window, digits, bytes, number, line, byte + 1)
-    (k, last) = (8 * number + byte, end - 2 * byte - 1)
-    (high, low) = (
-      digits[Int(layout.high_digits[k] % window_size)],
-      digits[Int(layout.low_digits[k] % window_size)],
-    )
-    prove bytes[k] == 16 * (high % 16) + low % 16
   }
 }
