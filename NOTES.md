@@ -8,6 +8,7 @@ SPEC.md is silent on these. Each has the answer that the program gives today.
 - **What if an essential page fails?** No set can keep both rule 1 and rule 3, so the command names the address and prints no patterns.
 - **When is an address bit "likely stuck"?** When at least 16 blocks of memory have failures, and the bit has the same value in 95% of them. A block is a run of addresses over which the bit doesn't change, of at most 16 MiB. So one bad row names no bits, and nor do several large faults that disagree. Bits 0 to 2 are never named, since testers report whole words. A tester that only reports cache lines would make bits 3 to 5 look stuck.
 - **Can a line end with a carriage return alone?** No, only a line feed ends one. A line with text on both sides of a carriage return stops the run, even if that's in a comment, in the log or in an essential file. `tr '\r' '\n'` converts such a file.
+- **Should a log that may have been cut short be refused?** No. An empty log means that nothing failed, and the last line needs no line feed.
 
 ## Rules that must always hold
 1. Every failing address is covered by one of the printed patterns.

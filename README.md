@@ -48,13 +48,13 @@ These are rough times on four cores with AVX-512. With only AVX2, the first thre
 | The same | 1,000 | 8 s | 32 MB |
 | A million strewn across all 64 address bits | 5 | 3 s | 150 MB |
 
-`bench/run.sh PROGRAM...` times the first three. Counting overlaps exactly is exponential at worst: hundreds of patterns over failures that are strewn across all 64 address bits can take minutes or more.
+`bench/run.sh PROGRAM...` times the first three. Merging slows down in proportion to the number of patterns, so many thousands aren't practical. Counting overlaps exactly is exponential at worst: over failures that are strewn across all 64 address bits, a hundred patterns can take half a minute, and more can take far longer.
 
 ## What's proved, checked and tested
 The claims at the top of src/main.stet are about the text that's printed, and those on `plan.make` are about the counts and the refusals.
 
 **Proved**
-- **Reading.** If the log is read to its end, each of its lines was blank, a comment or an address, and the failures are exactly those addresses. That holds for a file or a pipe, on the fast path too, and however the log is cut into pieces. Each essential range that's read, from an option or a file, is kept.
+- **Reading.** If the log is read to its end, each of its lines was blank, a comment or an address, and the failures are exactly those addresses. That holds for a file or a pipe, on the fast path too, and however the log is cut into pieces. Each essential range that's read, from an option or a file, is kept. A comment never hides an address that follows a carriage return.
 - **Gathering.** The failing pages are exactly the pages of those addresses.
 - **Counting.** The counts of lost, failing and good pages are exact, however the patterns overlap.
 - **Refusing.** A log that can be read is refused for a failure past `--last-address`, or else for one in an essential page, just when it has one, and the reason holds the first. The search never gives up if no page is essential, or if each failing page can have a pattern of its own.
@@ -64,13 +64,14 @@ The claims at the top of src/main.stet are about the text that's printed, and th
 
 **Where the proofs stop**
 - They're about runs that end without a panic. That the search ends, and that its set passes the check, is only tested.
-- They assume that the log doesn't change while it's read. A pipe whose writer died looks like a whole log.
+- They assume that the log doesn't change while it's read. A log that was cut short, even partway through an address, looks like a whole one, and so does a pipe whose writer died.
 - They take the standard library on trust, including its parsing of the command line, and that work on several cores gives a plain loop's result.
 
 **Only tested**
-- That the files opened are the ones named, that a good log or range is accepted, and each message's wording, line number and exit code.
+- That the files opened are the ones named, that the log isn't also an essential file, and that no page counts as essential unless it was marked.
+- That a good log or range is accepted, and each message's wording, line number and exit code.
 - The table below the setting, the rounded sizes and the stuck bits.
 - That the search finds a good set, or any set when essential pages are in the way, and that the order of the failures doesn't change it. It's compared with trying every set on small cases, and with planted faults on large ones.
 - That src/narrow/ makes the same moves as the general code, on generated inputs.
 
-src/main.tests compares whole runs with a model, test/million.py checks the printed setting page by page for a million failures, and test/ten_passes.py holds the program to the answers that it gave before it was tuned.
+src/main.tests compares whole runs with a model, test/million.py checks the printed setting page by page for a million failures, test/lone_failures.py compares the loss with that of planted faults, and test/ten_passes.py holds the program to its recorded answers for the benchmark.
