@@ -88,6 +88,45 @@ test "input that can't be read stops the run" with scenarios {
   })
 }
 
+fn cut_short(line_number: Int) -> CommandResult {
+  reason = "no line feed ends it, so the log may have been cut short"
+  refusal(2, "line {line_number}: {reason}; if the log is whole, add one")
+}
+
+test "a log that stops partway through a line is refused" with scenarios {
+  with_tool(() => {
+    options = each("", "-e 0-fffff", "--last-address fffff")
+    expect run_command(options, input: "0x0731e2c8\n0x2a5c") == cut_short(2)
+    expect run_command(options, input: "# pass 1 of") == cut_short(1)
+    expect run_command(options, input: "1000\n12 34\n2a5c")
+      == refusal(2, "line 2: expected a hexadecimal address of up to 64 bits")
+
+    scenarios.write_file("log", "0x00002000\r\n0x0731e2c8\r\n0x")
+    expect run_command("log {options}") == cut_short(3)
+  })
+}
+
+test "an essential file needs no last line feed" with scenarios {
+  stdout = """
+    badmem=0x731a000,0xfffffffffff7b000
+
+    Address             Mask
+    0x000000000731a000  0xfffffffffff7b000
+
+    Memory lost: 4 pages (16 KiB)
+      failing:   2 pages (8 KiB)
+      good:      2 pages (8 KiB)
+
+    Likely stuck address bits: none
+
+    """
+  with_tool(() => {
+    scenarios.write_file("keep", "# firmware\n0-fffff")
+    expect run_command("-n 1 --essential-file keep", input: "0x0731e2c8\r\n0x0739a150\r\n")
+      == CommandResult { stdout }
+  })
+}
+
 test "every line of every essential file counts, however it begins and ends" with scenarios {
   line = each("\u{feff}3000", "# tables\r\n\r\n 2fff - 3000 # last\r\n", "9000\n3fff")
   with_tool(() => {
