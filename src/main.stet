@@ -63,6 +63,9 @@ claim before io.write_stdout(printed) {
 // Rules 5 and 6: nothing else is printed on standard output, but for --help.
 claim never uses Stdout except [io.write_stdout, cli.read, cli.report]
 
+// Rule 7: like a setting, a verdict on the computer needs a log that was accepted.
+claim before refuse(_, _) { last reading.read_log returned _ }
+
 fn main() -> u8 {
   claim io.write_stdout.calls.size <= 1
   claim before io.write_stdout(_) { read_input never failed and plan.make never failed }

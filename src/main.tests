@@ -106,6 +106,38 @@ test "a log that stops partway through a line is refused" with scenarios {
   })
 }
 
+test "wherever a log is cut, it's refused or gives only failures that the tester found" (seed: u16)
+    with scenarios {
+  var rng = random.new(seed), log = List<u8>(), pages = List<u64>()
+  if rng.chance(0.3) { log.extend(tester_log.byte_order_mark) }
+  start = log.size
+  for _ in 0..rng.between(1, 4) {
+    before = ["", "0x", "  ", "# pass "][rng.below(4)]
+    after = ["\n", "\r\n", "  \n", " # é\n", "\n \n"][rng.below(5)]
+
+    // A long run of like lines takes the fast path.
+    for _ in 0..[1, 2, 30][rng.below(3)] {
+      address = u64(rng.between(0x10_0000, 0xfff_ffff))
+      log.extend("{before}{address.hex(7)}{after}")
+      pages.push(address / 4096)
+    }
+  }
+
+  kept = log[..rng.between(0, log.size)]
+  with_tool(() => {
+    scenarios.write_file("log", kept)
+    ran = run_command("log -n 100 -e 0-fffff")
+    if kept.is_empty() or kept.size == start or kept.ends_with("\n") {
+      expect ran.exit_code == 0
+      if ran.stdout.starts_with("badmem=") {
+        expect printed_pairs(ran.stdout).all(((address, _)) => pages.has(address / 4096))
+      }
+    } else {
+      expect ran == cut_short(kept.count(byte => byte == '\n') + 1)
+    }
+  })
+}
+
 test "an essential file needs no last line feed" with scenarios {
   stdout = """
     badmem=0x731a000,0xfffffffffff7b000

@@ -4,7 +4,7 @@ import io
 import system
 import ./essential { Essential }
 import ./lines
-import ./tester_log { Piece, TesterLog, lines_in }
+import ./tester_log { Piece, TesterLog, is_whole, lines_in }
 
 part proofs/reading
 
@@ -40,6 +40,11 @@ pub fn read_log(
   claim never uses files except [files.read]
   claim every contents: List<u8> {
     if succeeds and input_holds(path, contents) { result.lines == lines_in(contents, true) }
+  }
+
+  // A log that stops partway through a line is never accepted.
+  claim every contents: List<u8> {
+    if succeeds and input_holds(path, contents) { is_whole(contents, true) }
   }
 
   opened = if path is some(named) { some(io.open(named)) } else { io.open_stdin() }

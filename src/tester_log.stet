@@ -11,6 +11,11 @@ pub spec fn lines_in(text: [u8], is_first: Bool) -> List<List<u8>> {
   lines_of(if is_first and byte_order_mark.is_prefix_of(text) { text[3..] } else { text })
 }
 
+// After any byte-order mark, the text is empty or ends with a line feed.
+pub spec fn is_whole(text: [u8], is_first: Bool) -> Bool {
+  text.is_empty() or text[text.size - 1] == '\n' or (is_first and text == byte_order_mark)
+}
+
 // What some whole lines hold. If one is bad, the count ends with it.
 pub type Piece {
   failures: Batch,
