@@ -8,7 +8,6 @@ SPEC.md is silent on these. Each has the answer that the program gives today.
 - **What if an essential page fails?** No set can keep both rule 1 and rule 3, so the command names the address and prints no patterns.
 - **When is an address bit "likely stuck"?** When at least 16 blocks of memory have failures, and the bit has the same value in 95% of them. A block is a run of addresses over which the bit doesn't change, of at most 16 MiB. So one bad row names no bits, and nor do several large faults that disagree. Bits 0 to 2 are never named, since testers report whole words. A tester that only reports cache lines would make bits 3 to 5 look stuck.
 - **Can a line end with a carriage return alone?** No, only a line feed ends one. A line with text on both sides of a carriage return stops the run, even if that's in a comment, in the log or in an essential file. `tr '\r' '\n'` converts such a file.
-- **Should a log that may have been cut short be refused?** No. An empty log means that nothing failed, and the last line needs no line feed.
 
 ## Rules that must always hold
 1. Every failing address is covered by one of the printed patterns.
@@ -17,13 +16,15 @@ SPEC.md is silent on these. Each has the answer that the program gives today.
 4. The count of lost pages is exact, even when patterns overlap.
 5. If it finds no such set, it says so, and prints no patterns that I might boot with.
 6. A line that it can't read stops the run, so no failure is silently left out.
+7. A log whose last line has no line feed never gives a boot setting, or a verdict on the computer.
 
 ## Other rules
 - The same failures and options give the same patterns, in whatever order the failures come and on any number of cores.
 - A byte-order mark is skipped at the start of the log or an essential file.
+- After any byte-order mark, a log must be empty or end with a line feed. Otherwise its last line is unreadable, even if it's a comment or spaces, and the message says that the log may have been cut short, whatever else is wrong with that line. An essential file needs no last line feed.
 - One file or pipe can't be both the log and an essential file, by any name. That's bad input.
 - An address that's listed twice counts once.
-- With no failures, it says so, prints no boot setting and exits with 0.
+- With no failures, as in an empty log, it says so, prints no boot setting and exits with 0.
 - A failure past `--last-address` is bad input. An essential range past it is still kept clear.
 - If the log has several problems, the one that's reported is its first unreadable line, or else its first failure past `--last-address`, or else its first in an essential page.
 - A block has no say on a stuck bit if flipping that bit would lead out of memory. For this, memory ends at the highest failure unless `--last-address` is given.

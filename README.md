@@ -5,6 +5,8 @@ Condenses failing memory addresses into a few address and mask pairs, giving up 
 ## Running it
 `stet build` writes the program to tmp/main. Give it a file, or standard input, with one failing address on each line. Every address is hexadecimal, with or without `0x`, and `#` starts a comment.
 
+Faulty computers crash under test, so a log whose last line has no line feed is refused: it may have been cut short. If you know that it's whole, add one. A cut just after a line feed can't be seen, and an empty log means that nothing failed, so make sure that the tester finished.
+
     $ tmp/main example.txt --patterns 3 --essential 0-fffff
     badmem=0x731a000,0xfffffffffff7b000,0x2a5c4000,0xffffffffffffc000,0x40103000,0xfffffffffc3ff000
 
@@ -55,6 +57,7 @@ The claims at the top of src/main.stet are about the text that's printed, and th
 
 **Proved**
 - **Reading.** If the log is read to its end, each of its lines was blank, a comment or an address, and the failures are exactly those addresses. That holds for a file or a pipe, on the fast path too, and however the log is cut into pieces. Each essential range that's read, from an option or a file, is kept. A comment never hides an address that follows a carriage return.
+- **Cut logs.** A log that stops partway through a line, in a file or a pipe, never gives a boot setting or a verdict on the computer.
 - **Gathering.** The failing pages are exactly the pages of those addresses.
 - **Counting.** The counts of lost, failing and good pages are exact, however the patterns overlap.
 - **Refusing.** A log that can be read is refused for a failure past `--last-address`, or else for one in an essential page, just when it has one, and the reason holds the first. The search never gives up if no page is essential, or if each failing page can have a pattern of its own.
@@ -64,7 +67,7 @@ The claims at the top of src/main.stet are about the text that's printed, and th
 
 **Where the proofs stop**
 - They're about runs that end without a panic. That the search ends, and that its set passes the check, is only tested.
-- They assume that the log doesn't change while it's read. A log that was cut short, even partway through an address, looks like a whole one, and so does a pipe whose writer died.
+- They assume that the log doesn't change while it's read. A log that was cut just after a line feed looks like a whole one, and so does a pipe whose writer died there.
 - They take the standard library on trust, including its parsing of the command line, and that work on several cores gives a plain loop's result.
 
 **Only tested**

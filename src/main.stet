@@ -76,7 +76,7 @@ fn main() -> u8 {
   (request, stuck_bits) = read_input(options) catch e {
     return match e {
       BadInput(bad) => stop(2, bad.message)
-      tester_log.BadLine(line) => stop(2, not_an_address("line {line.number}").message)
+      tester_log.BadLine(line) => stop(2, unreadable(line).message)
       io.Error(error) => stop(2, "{error}")
     }
   }
@@ -170,6 +170,17 @@ fn read_essential_file(file: cli.File) -> List<PageRange> {
   }
 
   ranges
+}
+
+fn unreadable(line: tester_log.BadLine) -> BadInput {
+  place = "line {line.number}"
+  match line.problem {
+    :not_an_address => not_an_address(place)
+    :no_line_feed => {
+      reason = "no line feed ends it, so the log may have been cut short"
+      BadInput { message: "{place}: {reason}; if the log is whole, add one" }
+    }
+  }
 }
 
 fn not_an_address(place: Str) -> BadInput {

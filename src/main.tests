@@ -7,7 +7,7 @@ fn with_tool(scene: fn()) {
     main,
     autostart: false,
     files: [
-      ("failures", "# pass 1\r\n0x0008\r\n\r\n  3ff0  # again\n3ff0"),
+      ("failures", "# pass 1\r\n0x0008\r\n\r\n  3ff0  # again\n3ff0\n"),
       ("firmware", "# tables\n1000-1fff\n"),
     ],
     scene,
@@ -41,7 +41,7 @@ test "it prints the setting, the patterns and the memory lost" with scenarios {
 test "stuck bits are named, and one pattern covers their failures" with scenarios {
   input = List.filled_by(64, i => (0x4000 * i + 0x2000 + 8 * (i * 73 % 512)).hex(1)).join("\n")
   with_tool(() => {
-    printed = run_command("--effort 1", input: input).stdout
+    printed = run_command("--effort 1", input: "{input}\n").stdout
     expect printed.starts_with("badmem=0x2000,0xfffffffffff03000\n")
     expect printed.ends_with("address bits: bit 12 (fails when 0), bit 13 (fails when 1)\n")
   })
@@ -49,7 +49,7 @@ test "stuck bits are named, and one pattern covers their failures" with scenario
 
 test "no failures print no setting" with scenarios {
   with_tool(() => {
-    expect run_command("", input: "# all passed\n")
+    expect run_command("", input: each("# all passed\n", "", "\u{feff}"))
       == CommandResult { stdout: "No failing addresses were given, so no memory is lost.\n" }
   })
 }
@@ -174,7 +174,8 @@ test "a comment doesn't hide what follows a carriage return" with scenarios {
   range = "expected a hexadecimal address, or FIRST-LAST with the lower first"
   with_tool(() => {
     log = each("# pass 1\r1000\r5000\r", "1000 # a\r5000 # b\r", "# 10%\r# 20%\r5000\n9000\n")
-    expect run_command("", input: log) == refusal(2, "line 1: {address}")
+    expect run_command("", input: "{log}\n") == refusal(2, "line 1: {address}")
+    expect run_command("", input: "# pass 1\r1000\r5000\r") == cut_short(1)
 
     scenarios.write_file("bad", "# tables\r1000-1fff\r")
     expect run_command("failures -n 1 --essential-file bad") == refusal(2, "line 1 of bad: {range}")
@@ -197,9 +198,11 @@ test "however its lines end, a file is refused or means what it does with line f
     }
   }
 
+  // Only a log needs a last line feed.
   command = each("given -n 256", "one --essential-file given")
+  if command.starts_with("given") and not text.ends_with("\n") { text.add("\n") }
   with_tool(() => {
-    scenarios.write_file("one", addresses[rng.below(addresses.size)])
+    scenarios.write_file("one", "{addresses[rng.below(addresses.size)]}\n")
     scenarios.write_file("given", text.replace("\r", "\n"))
     expected = run_command(command)
     scenarios.write_file("given", text)
@@ -227,11 +230,16 @@ test "what's printed keeps every rule, or the refusal is the one that's due" (se
     log.add(if at == bad_line { "0x0001g\n" } else { "0x{address.hex(5)}\n" })
   }
 
+  is_cut = rng.chance(0.15)
+  if is_cut { log.truncate(log.size - rng.between(1, 7)) }
+
   with_tool(() => {
     ran = run_command(command, input: log)
     failing = Set.of(addresses.map(address => address / 4096))
-    if bad_line is some(at) {
+    if bad_line is some(at) and not (is_cut and at == addresses.size - 1) {
       expect ran == refusal(2, "line {at + 1}: expected a hexadecimal address of up to 64 bits")
+    } else if is_cut {
+      expect ran == cut_short(addresses.size)
     } else if addresses.first_where(address => address >= end * 4096) is some(past) {
       expect ran == refusal(2, "the failure at 0x{past.hex(1)} is past --last-address")
     } else if addresses.first_where(address => essential.has(address / 4096)) is some(clash) {

@@ -14,7 +14,7 @@ data Case {
 
 fn Case.as_read(self) -> Request {
   last_address = @last_address else u64.max_value()
-  text = @failures.map(address => address.hex(1)).join("\n")
+  text = @failures.map(address => "{address.hex(1)}\n").join("")
   var log = TesterLog()
   log.add(Piece(text, true, last_address, Essential(@essential))) catch _ { panic("a line is bad") }
   Request(log, @essential, @max_patterns, last_address, @effort)

@@ -68,7 +68,9 @@ fn read_file(
   }
 
   claim every contents: List<u8> {
-    if succeeds and io.holds(file.name, contents) { result.lines == lines_in(contents, true) }
+    if succeeds and io.holds(file.name, contents) {
+      result.lines == lines_in(contents, true) and is_whole(contents, true)
+    }
   }
 
   size = file.size()
@@ -77,6 +79,9 @@ fn read_file(
   prove every contents: List<u8> {
     if contents.size == size {
       starts.flat_map(start => piece_lines(contents, start, piece_size)) == lines_in(contents, true)
+        and if every start in starts { is_whole_piece(contents, start, piece_size) } {
+          is_whole(contents, true)
+        }
     }
   } by {
     pieces_join(contents, starts, piece_size)
@@ -100,6 +105,7 @@ fn read_pieces(
   claim every contents: List<u8> {
     if succeeds and contents.size == size and io.holds(file.name, contents) {
       result.lines == starts.flat_map(start => piece_lines(contents, start, piece_size))
+        and every start in starts { is_whole_piece(contents, start, piece_size) }
     }
   }
 
@@ -127,6 +133,7 @@ fn read_piece(
   claim every contents: List<u8> {
     if succeeds and contents.size == size and io.holds(file.name, contents) {
       result.lines == piece_lines(contents, start, piece_size)
+        and (result.problem is not none or is_whole_piece(contents, start, piece_size))
     }
   }
 
@@ -244,7 +251,9 @@ fn read_stream(
   }
 
   claim every contents: List<u8> {
-    if succeeds and io.holds(old input.name, contents) { result.lines == lines_in(contents, true) }
+    if succeeds and io.holds(old input.name, contents) {
+      result.lines == lines_in(contents, true) and is_whole(contents, true)
+    }
   }
 
   // A short log isn't worth starting the other cores for.

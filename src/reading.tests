@@ -18,11 +18,18 @@ fn kept(log: TesterLog) -> Kept {
 // The plain version takes one line at a time.
 fn plain_log(last_address: u64, essential: Essential) -> Kept {
   var addresses = List<u64>(), number = 0
+  text = io.read("log")
+  body = text.strip_prefix(byte_order_mark) else text
+  ended_lines = body.count(byte => byte == '\n')
   io.reader("log").each_line(line => {
     number += 1
+    if number > ended_lines and not body.is_empty() {
+      fail BadLine { number, problem: :no_line_feed }
+    }
+
     entry = parsing.without_comment(line)
     if not entry.is_empty() {
-      addresses.push(parsing.address(entry) else fail BadLine { number })
+      addresses.push(parsing.address(entry) else fail BadLine { number, problem: :not_an_address })
     }
   })
 
@@ -30,10 +37,10 @@ fn plain_log(last_address: u64, essential: Essential) -> Kept {
   Kept { failures: WordSet(addresses), misplaced, line_count: number }
 }
 
-type Outcome = good(Kept) | bad(line_number: Int)
+type Outcome = good(Kept) | bad(BadLine)
 
 fn outcome(read_all: fn() -> Kept fails BadLine | io.Error) -> Outcome {
-  Outcome.good(read_all()) catch BadLine(line) { :bad(line.number) }
+  Outcome.good(read_all()) catch BadLine(line) { :bad(line) }
 }
 
 test "a file and a stream read as they do by lines, wherever the pieces end" (seed: u16) {
@@ -46,7 +53,7 @@ test "a file and a stream read as they do by lines, wherever the pieces end" (se
     text.extend(if rng.chance(0.2) { "\r\n" } else { "\n" })
   }
 
-  if rng.chance(0.5) { text.pop() }
+  if rng.chance(0.3) { text.truncate(max(text.size - rng.between(1, 6), 0)) }
   io.save("log", text)
   (last, essential) = (u64(0xf000), Essential([PageRange { first: 3, last: 4 }]))
   piece_size = rng.between(1, 40)
@@ -65,12 +72,26 @@ test "a byte-order mark by itself is one blank line" {
   expect kept(read_log("log", 0, Essential([]), each(1, 40))) == plain_log(0, Essential([]))
 }
 
+test "part of a byte-order mark, or a second one, is a line that was cut short" {
+  (text, number) = each(
+    (copy byte_order_mark[..1], 1),
+    (copy byte_order_mark[..2], 1),
+    (concat([byte_order_mark, byte_order_mark]), 1),
+    (concat(["1\n", byte_order_mark]), 2),
+  )
+  io.save("log", text)
+  piece_size = each(1, 2, 40)
+  expect outcome(() => kept(read_log("log", 0, Essential([]), piece_size)))
+    == :bad(BadLine { number, problem: :no_line_feed })
+}
+
 test "a line that arrives in parts is one line" with Stdin = FakeStdin.new([]) {
-  text = byte_order_mark + "1000\r\n# 2000\n\n3008".bytes
+  text = byte_order_mark + "1000\r\n# 2000\n\n3008{each("\n", "")}".bytes
   io.save("log", text)
   for at, part in text.chunks(each(1, 2, 5)).list() { Stdin.after(1s * at, part) }
-  expect kept(read_log(none, 0xffff, Essential([]), each(1, 40)))
-    == plain_log(0xffff, Essential([]))
+  piece_size = each(1, 40)
+  expect outcome(() => kept(read_log(none, 0xffff, Essential([]), piece_size)))
+    == outcome(() => plain_log(0xffff, Essential([])))
 }
 
 test "a read that fails is never taken for the end of the log" {

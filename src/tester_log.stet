@@ -16,29 +16,41 @@ pub spec fn is_whole(text: [u8], is_first: Bool) -> Bool {
   text.is_empty() or text[text.size - 1] == '\n' or (is_first and text == byte_order_mark)
 }
 
-// What some whole lines hold. If one is bad, the count ends with it.
+pub type LineProblem = not_an_address | no_line_feed
+
+// What some lines hold. If one has a problem, the count ends with it.
 pub type Piece {
   failures: Batch,
   pub readonly misplaced: Misplaced,
   line_count: Int,
-  has_bad_line: Bool,
+  pub readonly problem: LineProblem?,
   pub readonly lines: ProofOnly<List<List<u8>>>,
   pub readonly addresses: ProofOnly<List<u64>>,
 }
   claim every address: u64 { @failures.has(address) == lists_word(@addresses, address) }
-  claim @has_bad_line == not are_good(@lines)
-  claim @has_bad_line or @addresses == addresses_on(@lines)
+  claim if @problem is none { are_good(@lines) and @addresses == addresses_on(@lines) }
 
 pub fn Piece.new(text: [u8], is_first: Bool, last_address: u64, essential: Essential) -> Piece {
   claim result.misplaced.describes(result.addresses, last_address, essential.ranges)
   claim result.lines == lines_in(text, is_first)
+  claim (result.problem is none) == (are_good(result.lines) and is_whole(text, is_first))
 
-  lines = Lines(if is_first { text.strip_prefix(byte_order_mark) else text } else { text })
+  body = if is_first { text.strip_prefix(byte_order_mark) else text } else { text }
+  end = if body.find_last('\n') is some(at) { at + 1 } else { 0 }
+  lines = Lines(body[..end])
+  (line_count, problem): (Int, LineProblem?) = if lines.has_bad_line {
+    (lines.count, :not_an_address)
+  } else if end < body.size {
+    (lines.count + 1, :no_line_feed)
+  } else {
+    (max(lines.count, Int(not text.is_empty())), none)  // A lone byte-order mark is a line.
+  }
+
   Piece {
     failures: Batch(lines.addresses),
     misplaced: Misplaced(lines.addresses, last_address, essential),
-    line_count: max(lines.count, Int(not text.is_empty())),  // A lone byte-order mark is a line.
-    has_bad_line: lines.has_bad_line,
+    line_count,
+    problem,
     lines: proof_only(lines_in(text, is_first)),
     addresses: proof_only(lines.addresses),
   }
@@ -55,7 +67,7 @@ pub type TesterLog {
   claim every address: u64 { @failures.has(address) == lists_word(@addresses, address) }
   claim are_good(@lines) and @addresses == addresses_on(@lines)
 
-pub data BadLine { number: Int }
+pub data BadLine { number: Int, problem: LineProblem }
 
 pub fn TesterLog.new() -> TesterLog {
   claim result.lines.is_empty() and result.addresses.is_empty() and result.misplaced == Misplaced {}
@@ -70,13 +82,13 @@ pub fn TesterLog.new() -> TesterLog {
 }
 
 pub fn TesterLog.add(edit self, piece: Piece) {
-  claim succeeds == are_good(piece.lines)
+  claim succeeds == (piece.problem is none)
   claim if succeeds { @lines == old @lines + piece.lines }
   claim if succeeds { @addresses == old @addresses + piece.addresses }
   claim if succeeds { @misplaced == (old @misplaced).followed_by(piece.misplaced) }
 
   @line_count += piece.line_count
-  if piece.has_bad_line { fail BadLine { number: @line_count } }
+  if piece.problem is some(problem) { fail BadLine { number: @line_count, problem } }
   @failures.add(piece.failures)
   @misplaced = @misplaced.followed_by(piece.misplaced)
   @lines = proof_only(@lines + piece.lines)
