@@ -47,6 +47,41 @@ test "stuck bits are named, and one pattern covers their failures" with scenario
   })
 }
 
+test "bits below a page or a cache line aren't named if the tester never sets them" with scenarios {
+  cache_lines = """
+    000 640 d00 440 b00 140 800 f40 600 c40 300 a40 100 740 e00 540
+    c00 240 900 040 700 d40 400 b40 200 840 f00 640 d00 340 a00 140
+    """
+  words = """
+    000 5a0 b50 0f0 6a0 c40 1f0 790 d40 2e0 890 e30 3e0 980 f30 4d0
+    a80 020 5d0 b70 120 6c0 c70 210 7c0 d60 310 8b0 e60 400 9b0 f50
+    """
+  (offsets, named) = each(
+    ("000 ".repeat(32), "none"),
+    (cache_lines, "bit 7 (fails when 0)"),
+    (words, "bit 3 (fails when 0)"),
+  )
+
+  var input = ""
+  for at, offset in offsets.words().list() { input.add("{(0x100 + at).hex(1)}{offset}\n") }
+  stdout = """
+    badmem=0x100000,0xfffffffffffe0000
+
+    Address             Mask
+    0x0000000000100000  0xfffffffffffe0000
+
+    Memory lost: 32 pages (128 KiB)
+      failing:   32 pages (128 KiB)
+      good:      0 pages (0 KiB)
+
+    Likely stuck address bits: {named}
+
+    """
+  with_tool(() => {
+    expect run_command("-n 1", input: input) == CommandResult { stdout }
+  })
+}
+
 test "no failures print no setting" with scenarios {
   with_tool(() => {
     expect run_command("", input: each("# all passed\n", "", "\u{feff}"))
