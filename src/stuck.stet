@@ -28,6 +28,12 @@ const batch_size = 2048
 
 // Memory is taken to end at the highest failure, unless `last_address` is known.
 pub fn likely_bits(failures: WordSet, last_address: u64?) -> List<StuckBit> {
+  // If the tester may only report cache lines or pages, no bit within one is blamed.
+  claim every named in result {
+    (named.bit >= 6 or any address: u64 { failures.has(address) and address % 64 >= 8 })
+      and (named.bit >= 12 or any address: u64 { failures.has(address) and address % 4096 >= 8 })
+  }
+
   last = last_address else failures.highest
   votes = all_votes(failures, last)
 

@@ -38,6 +38,31 @@ test "it takes 16 blocks, of which 95% agree" {
   expect likely_in(odd_words + [0], none) == [StuckBit { bit: 3, value: 1 }]
 }
 
+test "a tester that reports words, cache lines or pages gets just the stuck bits that it can see" (
+  seed: u16,
+) {
+  var rng = random.new(seed), faulty = List<StuckBit>()
+  for _ in 0..rng.below(3) {
+    bit = rng.between(3, 16)
+    if not faulty.any(other => other.bit == bit) {
+      faulty.push(StuckBit { bit, value: u64(rng.below(2)) })
+    }
+  }
+
+  unit_bits = each(3, 6, 12)
+  reported = List.filled_by(rng.between(100, 300), _ => {
+    var address = rng.next() >> 32
+    for fault in faulty {
+      address = (address & ~(u64(1) << fault.bit)) | (fault.value << fault.bit)
+    }
+
+    (address >> unit_bits) << unit_bits
+  })
+
+  expect likely_in(reported, 0xffff_ffff)
+    == faulty.filter(fault => fault.bit >= unit_bits).sorted_by(fault => fault.bit)
+}
+
 // Counts the failing blocks in which the bit is 0, and those in which it's 1.
 fn plain_votes(sorted: [u64], bit: Int, last_address: u64) -> [Int; 2] {
   block_size = u64(1) << min(bit, max_block_bits)
