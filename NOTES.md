@@ -6,7 +6,7 @@ SPEC.md is silent on these. Each has the answer that the program gives today.
 - **How many patterns are "a few"?** Five, unless the user gives another number.
 - **How large is a page?** 4 KiB. A page is given up whole, so the low 12 bits of every pattern are wildcards.
 - **What if an essential page fails?** No set can keep both rule 1 and rule 3, so the command names the address and prints no patterns.
-- **When is an address bit "likely stuck"?** When at least 16 blocks of memory have failures, and the bit has the same value in 95% of them. A block is a run of addresses over which the bit doesn't change, of at most 16 MiB. So one bad row names no bits, and nor do several large faults that disagree. Bits 0 to 2 are never named, since testers report whole words. A tester that only reports cache lines would make bits 3 to 5 look stuck.
+- **When is an address bit "likely stuck"?** When at least 16 blocks of memory have failures, and the bit has the same value in 95% of them. A block is a run of addresses over which the bit doesn't change, of at most 16 MiB. So one bad row names no bits, and nor do several large faults that disagree. Bits 0 to 2 are never named, since testers report whole words.
 - **Can a line end with a carriage return alone?** No, only a line feed ends one. A line with text on both sides of a carriage return stops the run, even if that's in a comment, in the log or in an essential file. `tr '\r' '\n'` converts such a file.
 
 ## Rules that must always hold
@@ -27,5 +27,6 @@ SPEC.md is silent on these. Each has the answer that the program gives today.
 - With no failures, as in an empty log, it says so, prints no boot setting and exits with 0.
 - A failure past `--last-address` is bad input. An essential range past it is still kept clear.
 - If the log has several problems, the one that's reported is its first unreadable line, or else its first failure past `--last-address`, or else its first in an essential page.
+- If bits 3 to 5 are all 0 in every failing address, none of them is named as stuck, since the tester may only report cache lines. The same goes for bits 3 to 11, and pages.
 - A block has no say on a stuck bit if flipping that bit would lead out of memory. For this, memory ends at the highest failure unless `--last-address` is given.
 - Patterns are printed in order of address. Counts of pages are exact, and the sizes beside them are rounded.

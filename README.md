@@ -23,6 +23,8 @@ Faulty computers crash under test, so a log whose last line has no line feed is 
 
 The first line is the boot setting. An address is avoided if `address & MASK == ADDRESS` for any of its pairs.
 
+The stuck bits are a hint, and don't affect the patterns. Some testers only report cache lines or pages, so if bits 3 to 5, or 3 to 11, are all 0 in every failing address, none of them is named. Bits that really are all stuck in that way are missed. And one large fault can get healthy bits named, since its addresses agree on them.
+
 | Option | Meaning |
 |-|-|
 | `-n`, `--patterns N` | The most patterns to use. The default is 5. |
@@ -61,6 +63,7 @@ The claims at the top of src/main.stet are about the text that's printed, and th
 - **Gathering.** The failing pages are exactly the pages of those addresses.
 - **Counting.** The counts of lost, failing and good pages are exact, however the patterns overlap.
 - **Refusing.** A log that can be read is refused for a failure past `--last-address`, or else for one in an essential page, just when it has one, and the reason holds the first. The search never gives up if no page is essential, or if each failing page can have a pattern of its own.
+- **Stuck bits.** The vote never names bits 3 to 5, or 3 to 11, if they're all 0 in every failing address.
 - **Printing.** The boot setting reads back as exactly the pairs that were checked, in order of address, and the report has those three counts. After a line or a range that it can't read, or a refusal, nothing is printed on standard output and the exit code isn't 0.
 
 **Checked on every run:** the patterns cover every failing address, there are no more than allowed, and they cover no address in an essential page. It's proved that a set that passes the check keeps these three rules, from the log's lines to the printed setting. One that didn't pass would stop the program before it printed anything.
@@ -73,7 +76,7 @@ The claims at the top of src/main.stet are about the text that's printed, and th
 **Only tested**
 - That the files opened are the ones named, that the log isn't also an essential file, and that no page counts as essential unless it was marked.
 - That a good log or range is accepted, and each message's wording, line number and exit code.
-- The table below the setting, the rounded sizes and the stuck bits.
+- The table below the setting, the rounded sizes, which other bits the vote names, and that those are the ones printed.
 - That the search finds a good set, or any set when essential pages are in the way, and that the order of the failures doesn't change it. It's compared with trying every set on small cases, and with planted faults on large ones.
 - That src/narrow/ makes the same moves as the general code, on generated inputs.
 

@@ -3,12 +3,16 @@
 // The failures in one bad row agree on all their high bits too, so it isn't failures that vote.
 // Each block of memory that has any gets one vote.
 import masks
+import ./pattern { offset_bits }
 import ./word_set { WordSet, address_of, byte_bits, region_bits }
 
 pub data StuckBit { bit: Int, value: u64 }
 
 // Testers report whole 8-byte words, so the bits below this one say nothing.
 const lowest_bit = 3
+
+// Some only report 64-byte cache lines, or pages.
+const cache_line_bits = 6
 
 // A bit's blocks are the runs of addresses over which it doesn't change. Those are cut to 16 MiB,
 // so that even the highest bits have enough voters.
@@ -38,7 +42,7 @@ pub fn likely_bits(failures: WordSet, last_address: u64?) -> List<StuckBit> {
   votes = all_votes(failures, last)
 
   var found = List<StuckBit>()
-  for bit in lowest_bit..last.bit_width() {
+  for bit in lowest_reported_bit(failures)..last.bit_width() {
     total = votes[bit][0] + votes[bit][1]
     for value, count in votes[bit] {
       if total >= min_votes and 100 * count >= min_percent * total {
@@ -48,6 +52,11 @@ pub fn likely_bits(failures: WordSet, last_address: u64?) -> List<StuckBit> {
   }
 
   found
+}
+
+fn lowest_reported_bit(failures: WordSet) -> Int {
+  if failures.is_aligned(offset_bits) { return offset_bits }
+  if failures.is_aligned(cache_line_bits) { cache_line_bits } else { lowest_bit }
 }
 
 simd fn all_votes(failures: WordSet, last_address: u64) -> [Votes; 64] {

@@ -38,6 +38,14 @@ test "it takes 16 blocks, of which 95% agree" {
   expect likely_in(odd_words + [0], none) == [StuckBit { bit: 3, value: 1 }]
 }
 
+test "one failure inside a cache line or a page puts its bits back in the vote" {
+  pages = scattered(200, 1 << 32).map(address => address & ~0xfff)
+  (offset, lowest) = each((0, 12), (7, 12), (0x40, 6), (0x800, 6), (8, 3), (0x20, 3))
+  other = u64(each(0, 0x7654_3000, 0xffff_f000) + offset)
+  expect likely_in(pages + [other], 0xffff_ffff)
+    == List.filled_by(12 - lowest, k => StuckBit { bit: lowest + k, value: 0 })
+}
+
 test "a tester that reports words, cache lines or pages gets just the stuck bits that it can see" (
   seed: u16,
 ) {

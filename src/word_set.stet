@@ -321,6 +321,24 @@ fn insert(edit known: List<u16>, unknown: [u16]) {
   known[count..].fill(known[count - 1])
 }
 
+// Says whether each word is the first of a block of 2^`bits` bytes.
+pub fn WordSet.is_aligned(self, bits: Int) -> Bool {
+  require byte_bits <= bits <= offset_bits
+  claim result or any address: u64 { @has(address) and address % (1 << bits) >= 8 }
+
+  low_bits = (u16(1) << (bits - byte_bits)) - 1
+  for region, words in @regions {
+    if words.first_where(word => word & low_bits != 0) is some(word) {
+      spec address = address_of(region, word)
+      prove region_of(address) == region and word_of(address) == word
+      prove @has(address) and address % (1 << bits) >= 8
+      return false
+    }
+  }
+
+  true
+}
+
 // Returns the pages that have any of the words.
 pub simd fn WordSet.pages(self) -> PageSet {
   claim every page: u64 { result.has(page) == @has_page(page) }
