@@ -1,13 +1,7 @@
 # Notes
 
 ## Open questions
-SPEC.md is silent on these. Each has the answer that the program gives today.
-- **How is the boot setting written?** As `badmem=ADDRESS,MASK,...`, in hexadecimal. A 1 in a mask is a bit that has to match, and a 0 is a wildcard. Startup code that read the masks the other way round would avoid the wrong memory.
-- **How many patterns are "a few"?** Five, unless the user gives another number.
-- **How large is a page?** 4 KiB. A page is given up whole, so the low 12 bits of every pattern are wildcards.
-- **What if an essential page fails?** No set can keep both rule 1 and rule 3, so the command names the address and prints no patterns.
-- **When is an address bit "likely stuck"?** When at least 16 blocks of memory have failures, and the bit has the same value in 95% of them. A block is a run of addresses over which the bit doesn't change, of at most 16 MiB. So one bad row names no bits, and nor do several large faults that disagree. Bits 0 to 2 are never named, since testers report whole words.
-- **Can a line end with a carriage return alone?** No, only a line feed ends one. A line with text on both sides of a carriage return stops the run, even if that's in a comment, in the log or in an essential file. `tr '\r' '\n'` converts such a file.
+None.
 
 ## Rules that must always hold
 1. Every failing address is covered by one of the printed patterns.
@@ -19,14 +13,21 @@ SPEC.md is silent on these. Each has the answer that the program gives today.
 7. A log whose last line has no line feed never gives a boot setting, or a verdict on the computer.
 
 ## Other rules
+- The boot setting is `badmem=ADDRESS,MASK,...`, in hexadecimal. A 1 in a mask is a bit that has to match, and a 0 is a wildcard.
+- Five patterns are allowed unless the user gives another number, and `--patterns` has no upper limit.
+- A page is 4 KiB. It's given up whole, so the low 12 bits of every pattern are wildcards.
+- If an essential page fails, no set can keep both rule 1 and rule 3, so the command names the address and prints no patterns.
+- The search needn't find the best set, and allowing more patterns can lose slightly more memory.
 - The same failures and options give the same patterns, in whatever order the failures come and on any number of cores.
 - A byte-order mark is skipped at the start of the log or an essential file.
+- Only a line feed ends a line. A line with text on both sides of a carriage return stops the run, even if that's in a comment, in the log or in an essential file. `tr '\r' '\n'` converts such a file.
 - After any byte-order mark, a log must be empty or end with a line feed. Otherwise its last line is unreadable, even if it's a comment or spaces, and the message says that the log may have been cut short, whatever else is wrong with that line. An essential file needs no last line feed.
 - One file or pipe can't be both the log and an essential file, by any name. That's bad input.
 - An address that's listed twice counts once.
 - With no failures, as in an empty log, it says so, prints no boot setting and exits with 0.
 - A failure past `--last-address` is bad input. An essential range past it is still kept clear.
 - If the log has several problems, the one that's reported is its first unreadable line, or else its first failure past `--last-address`, or else its first in an essential page.
+- An address bit is "likely stuck" when at least 16 blocks of memory have failures, and the bit has the same value in 95% of them. A block is a run of addresses over which the bit doesn't change, of at most 16 MiB. So one bad row names no bits, and nor do several large faults that disagree. Bits 0 to 2 are never named, since testers report whole words.
 - If bits 3 to 5 are all 0 in every failing address, none of them is named as stuck, since the tester may only report cache lines. The same goes for bits 3 to 11, and pages.
 - A block has no say on a stuck bit if flipping that bit would lead out of memory. For this, memory ends at the highest failure unless `--last-address` is given.
 - Patterns are printed in order of address. Counts of pages are exact, and the sizes beside them are rounded.

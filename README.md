@@ -36,7 +36,7 @@ The stuck bits are a hint, and don't affect the patterns. Some testers only repo
 It exits with 0 for success, 1 if it finds no set that avoids the essential pages, 2 for bad input, and 3 if the output couldn't be written. If it finds no set, try more effort, more patterns or fewer essential pages.
 
 ## How it works
-It merges patterns greedily by their differing bits (src/merging.stet), improves them by simulated annealing on a sample of the failures (src/search.stet), and checks the answer (src/plan.stet). The search can miss a better set, or the only one.
+It merges patterns greedily by their differing bits (src/merging.stet), improves them by simulated annealing on a sample of the failures (src/search.stet), and checks the answer (src/plan.stet). The search can miss a better set, or the only one, so allowing more patterns can lose slightly more memory.
 
 The log is read in pieces on all cores (src/reading.stet), and only its distinct words are kept. src/narrow/ has vector versions of the merging and the annealing, for failures in the first 128 GiB and up to 30 patterns. They make the same moves as the general code, which handles everything else, so a change to the search has to be made in both.
 
@@ -80,4 +80,4 @@ The claims at the top of src/main.stet are about the text that's printed, and th
 - That the search finds a good set, or any set when essential pages are in the way, and that the order of the failures doesn't change it. It's compared with trying every set on small cases, and with planted faults on large ones.
 - That src/narrow/ makes the same moves as the general code, on generated inputs.
 
-src/main.tests compares whole runs with a model, test/million.py checks the printed setting page by page for a million failures, test/lone_failures.py compares the loss with that of planted faults, and test/ten_passes.py holds the program to its recorded answers for the benchmark.
+src/main.tests compares whole runs with a model, test/cut_log.py cuts a log of a million lines, test/million.py checks the printed setting page by page for a million failures, test/lone_failures.py compares the loss with that of planted faults, and test/ten_passes.py holds the program to its recorded answers for the benchmark.

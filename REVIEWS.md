@@ -8,7 +8,9 @@ I read the code against SPEC.md, with its claims and guards. I ran the built pro
 2. **One pipe could be both inputs.** `cat example.txt | badmask --essential-file /dev/stdin` gave "no memory is lost". It's now refused.
 3. **The search overlooked lone failures among wide faults.** On the benchmark's log, 16 patterns lost 478,096 pages, and 30 lost 629,464. They now lose 477,512 and 438,216. It also said "found no set" for 9 of 40 generated logs that had one, and now finds all 40.
 
-### For the owner to decide
+### Questions that were put to the owner
+All of these are now settled, and the answers are among the rules in NOTES.md.
+
 - **Should an empty log be an error?** If the tester dies before it prints, as in `false | badmask`, the answer is "no memory is lost", with exit code 0. Refusing it would also refuse a healthy computer's empty log.
 - **Should the last line need a line feed?** A log that's cut short at `0x2a5c` gives a pattern for that address, and none for the real `0x2a5c4008`. Requiring one would catch most cuts, and refuse some handwritten files.
 - **Should there be a most for `--patterns`?** 10,000 patterns over 50,000 failures take more than 25 s. So do 100 over 5,000 failures that are strewn across all 64 address bits. I took both to be well past "a few".
