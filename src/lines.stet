@@ -143,8 +143,6 @@ fn Layout.of(line: [u8]) -> Layout? {
   }
 
   for number in 0..layout.line_count {
-    invariant layout.has_places(number * line.size) and layout.has_digits(number)
-
     offset = number * line.size
     for at, byte in line {
       invariant layout.has_places(offset + at) and layout.has_digits(number)
