@@ -11,6 +11,8 @@ None.
 5. If it finds no such set, it says so, and prints no patterns that I might boot with.
 6. A line that it can't read stops the run, so no failure is silently left out.
 7. A log whose last line has no line feed never gives a boot setting, or a verdict on the computer.
+8. With a memory map, the pages lost and the pages left are exact, and add up to the usable pages, however ranges or patterns overlap.
+9. A printed setting never leaves less memory than I said I need.
 
 ## Other rules
 - The boot setting is `badmem=ADDRESS,MASK,...`, in hexadecimal. A 1 in a mask is a bit that has to match, and a 0 is a wildcard.
@@ -19,15 +21,26 @@ None.
 - If an essential page fails, no set can keep both rule 1 and rule 3, so the command names the address and prints no patterns.
 - The search needn't find the best set, and allowing more patterns can lose slightly more memory.
 - The same failures and options give the same patterns, in whatever order the failures come and on any number of cores.
-- A byte-order mark is skipped at the start of the log or an essential file.
-- Only a line feed ends a line. A line with text on both sides of a carriage return stops the run, even if that's in a comment, in the log or in an essential file. `tr '\r' '\n'` converts such a file.
-- After any byte-order mark, a log must be empty or end with a line feed. Otherwise its last line is unreadable, even if it's a comment or spaces, and the message says that the log may have been cut short, whatever else is wrong with that line. An essential file needs no last line feed.
-- One file or pipe can't be both the log and an essential file, by any name. That's bad input.
+- A byte-order mark is skipped at the start of the log, an essential file or the map.
+- Only a line feed ends a line. A line with text on both sides of a carriage return stops the run, even if that's in a comment, in the log, an essential file or the map. `tr '\r' '\n'` converts such a file.
+- After any byte-order mark, a log must be empty or end with a line feed. Otherwise its last line is unreadable, even if it's a comment or spaces, and the message says that the log may have been cut short, whatever else is wrong with that line. An essential file or a map needs no last line feed.
+- One file or pipe can't be both the log and an essential file, or both the map and either of those, by any name. That's bad input.
 - An address that's listed twice counts once.
 - With no failures, as in an empty log, it says so, prints no boot setting and exits with 0.
 - A failure past `--last-address` is bad input. An essential range past it is still kept clear.
-- If the log has several problems, the one that's reported is its first unreadable line, or else its first failure past `--last-address`, or else its first in an essential page.
+- If the log has several problems, the one that's reported is its first unreadable line, or else its first failure past `--last-address` or outside the map, or else its first in an essential page.
 - An address bit is "likely stuck" when at least 16 blocks of memory have failures, and the bit has the same value in 95% of them. A block is a run of addresses over which the bit doesn't change, of at most 16 MiB. So one bad row names no bits, and nor do several large faults that disagree. Bits 0 to 2 are never named, since testers report whole words.
 - If bits 3 to 5 are all 0 in every failing address, none of them is named as stuck, since the tester may only report cache lines. The same goes for bits 3 to 11, and pages.
-- A block has no say on a stuck bit if flipping that bit would lead out of memory. For this, memory ends at the highest failure unless `--last-address` is given.
+- A block has no say on a stuck bit if flipping that bit would lead out of memory. With a map, that means to a block with no address in a usable page. Without one, memory ends at the highest failure unless `--last-address` is given.
 - Patterns are printed in order of address. Counts of pages are exact, and the sizes beside them are rounded.
+
+### With a memory map
+- A line of the map is `RANGE KIND` or `[TIME] BIOS-e820: [mem RANGE] KIND`, and any other is bad input. The time is optional, and is seconds with a fraction, as plain `dmesg` prints it. Spaces or tabs separate the parts, and a kind is spelled exactly.
+- Ranges may overlap, and their order changes nothing. `essential`, `ACPI data` and `ACPI NVS` mark essential pages.
+- A page is usable if the `usable` ranges together hold all of it, and no range of another kind touches it. `--essential` and essential files don't change that.
+- A map with no usable page, or one that comes with `--last-address`, is bad input.
+- A failure in a page that no range touches is bad input. One in any other page that's neither usable nor essential is still covered.
+- The lost, failing, good and left counts are of usable pages alone. The search aims to lose the fewest of those, so it joins two patterns across a hole if that loses no more. Each pattern is the smallest one around the failing pages that it covers.
+- `Memory left:` follows the `good:` line, or with no failures, the sentence that says so.
+- `--need` takes a whole decimal number of any size and then `M` or `G`. Any other form, or `--need` without a map, is bad input. It never changes which patterns are found.
+- If less is left than is needed, it prints nothing on standard output and exits with 1, even with no failures. The log's problems come first, then that too few usable pages are free of failures, then that no set avoids the essential pages, and then that its set leaves too few.
