@@ -1,5 +1,6 @@
 import random { Rng }
 import ./essential { Essential, PageRange }
+import ./memory_map { AddressRange, Entry, Kind }
 import ./pattern { Page, Pattern }
 
 // Reads a pattern that's drawn in binary, with an x for each wildcard, as in "10x1".
@@ -67,4 +68,34 @@ pub fn around(pages: [Page]) -> Pattern? {
   var smallest = Pattern.only(try pages.first())
   for page in pages { smallest = smallest.merged(Pattern.only(page)) }
   smallest
+}
+
+pub fn entry(first: u64, last: u64, kind: Kind) -> Entry {
+  Entry { range: AddressRange { first, last }, kind }
+}
+
+// Draws long usable ranges and short ones of any kind. Each is some quarters of the first pages.
+pub fn random_entries(page_count: Int, edit rng: Rng) -> List<Entry> {
+  List.filled_by(rng.between(1, 12), _ => {
+    is_long = rng.chance(0.6)
+    first = rng.below(4 * page_count)
+    last = min(first + rng.below(if is_long { 2 * page_count } else { 12 }), 4 * page_count - 1)
+    kind: Kind = if is_long { :usable } else { Kind.all[rng.below(Kind.all.size)] }
+    entry(u64(first * 1024), u64(last * 1024 + 1023), kind)
+  })
+}
+
+// Lists the kinds of the ranges that touch a page.
+pub fn kinds_in(entries: [Entry], page: u64) -> List<Kind> {
+  entries
+    .filter(given => given.range.first < (page + 1) * 4096 and given.range.last >= page * 4096)
+    .map(given => given.kind)
+}
+
+// Tries each quarter of the page, which is enough for the ranges of `random_entries`.
+pub fn is_plainly_usable(entries: [Entry], page: u64) -> Bool {
+  kinds_in(entries, page).all(kind => kind is :usable)
+    and [u64(0), 1024, 2048, 3072].all(offset => {
+      entries.any(given => given.range.first <= page * 4096 + offset <= given.range.last)
+    })
 }

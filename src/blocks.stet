@@ -1,0 +1,58 @@
+// A set of pages that lie in long runs. The runs are cut into aligned blocks, since a block is a
+// pattern, and it's quick to count the pages that two patterns share.
+import ./counting { PageCount }
+import ./essential { PageRange, is_marked }
+import ./pattern { Page, Pattern, all_pages }
+
+pub type Blocks { pub readonly list: List<Pattern> }
+  claim are_blocks(@list)
+
+// Each has no page missing between its first and its last, and ends before the next one begins.
+pub spec fn are_blocks(list: [Pattern]) -> Bool {
+  every j, block in list {
+    block.wildcards() & (block.wildcards() + 1) == 0
+      and every i in 0..j { list[i].last < block.first }
+  }
+}
+
+pub spec fn is_among(list: [Pattern], page: u64) -> Bool {
+  any block in list { block.first <= page <= block.last }
+}
+
+// Returns the pages that are in none of the ranges.
+pub fn Blocks.outside(ranges: [PageRange]) -> Blocks {
+  claim every page: Page { is_among(result.list, page) == not is_marked(ranges, page) }
+
+  var list = List<Pattern>(), next: PageCount = 0
+  for range in ranges.sorted_by(range => range.first) {
+    add_run(edit list, next, Int(range.first))
+    next = max(next, Int(range.last) + 1)
+  }
+
+  add_run(edit list, next, all_pages)
+  Blocks { list }
+}
+
+// Adds any pages in `start..end`.
+fn add_run(edit list: List<Pattern>, start: PageCount, end: PageCount) {
+  var next = start
+  while next < end {
+    block = largest_block(Page(next), Page(end - 1))
+    list.push(block)
+    next = Int(block.last) + 1
+  }
+}
+
+// Returns the largest block that begins at `first` and doesn't go past `last`.
+fn largest_block(first: Page, last: Page) -> Pattern {
+  require first <= last
+
+  size = u64(1) << min(first.trailing_zeros(), (last - first + 1).bit_width() - 1)
+  Pattern { first, last: first | (size - 1) }
+}
+
+pub fn Blocks.has(self, page: u64) -> Bool {
+  claim result == is_among(@list, page)
+
+  @list.get(@list.partition_point(block => block.last < page)) is some(next) and next.first <= page
+}

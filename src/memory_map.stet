@@ -1,0 +1,92 @@
+// What a computer's memory map says of each page.
+import ./blocks { Blocks, is_among }
+import ./essential { PageRange, is_marked }
+import ./pattern { Page, page_of }
+
+// A run of addresses, which includes both of its ends.
+pub data AddressRange { first: u64, last: u64 } where first <= last
+
+pub spec fn AddressRange.has(self, address: u64) -> Bool { @first <= address <= @last }
+
+pub spec fn AddressRange.touches(self, page: u64) -> Bool { @first / 4096 <= page <= @last / 4096 }
+
+// Returns every page that the range touches.
+pub fn AddressRange.pages(self) -> PageRange {
+  PageRange { first: page_of(@first), last: page_of(@last) }
+}
+
+pub table Kind | label: Str  | is_essential: Bool {
+  usable       | "usable"    | false
+  reserved     | "reserved"  | false
+  unusable     | "unusable"  | false
+  essential    | "essential" | true
+  acpi_data    | "ACPI data" | true
+  acpi_nvs     | "ACPI NVS"  | true
+}
+
+pub data Entry { range: AddressRange, kind: Kind }
+
+pub spec fn is_mapped(entries: [Entry], page: u64) -> Bool {
+  any entry in entries { entry.range.touches(page) }
+}
+
+// The usable ranges together hold all of the page, and no range of another kind touches it.
+pub spec fn is_usable(entries: [Entry], page: u64) -> Bool {
+  (every address: u64 {
+    if address / 4096 == page {
+      any entry in entries { entry.kind is :usable and entry.range.has(address) }
+    }
+  }) and not any entry in entries { entry.kind is not :usable and entry.range.touches(page) }
+}
+
+pub type MemoryMap {
+  pub readonly entries: List<Entry>,
+  pub readonly usable: Blocks,
+  pub readonly unmapped: Blocks,
+}
+  claim every page: Page { is_among(@usable.list, page) == is_usable(@entries, page) }
+  claim every page: Page {
+    is_among(@unmapped.list, page) == not is_mapped(@entries, page)
+  }
+
+pub fn MemoryMap.new(entries: [Entry]) -> MemoryMap {
+  claim result.entries == entries
+
+  offered = entries.filter(entry => entry.kind is :usable).map(entry => entry.range)
+  withheld = entries.filter(entry => entry.kind is not :usable).map(entry => entry.range)
+  MemoryMap {
+    entries,
+    usable: untouched_by(gaps(offered) + withheld),
+    unmapped: untouched_by(entries.map(entry => entry.range)),
+  }
+}
+
+pub fn MemoryMap.essential(self) -> List<PageRange> {
+  claim every page: u64 {
+    is_marked(result, page) == any entry in @entries {
+      entry.kind is :essential | :acpi_data | :acpi_nvs and entry.range.touches(page)
+    }
+  }
+
+  @entries.filter(entry => entry.kind.is_essential).map(entry => entry.range.pages())
+}
+
+fn untouched_by(ranges: [AddressRange]) -> Blocks {
+  Blocks.outside(ranges.map(range => range.pages()))
+}
+
+// Returns the addresses that are in none of the ranges.
+fn gaps(ranges: [AddressRange]) -> List<AddressRange> {
+  var found = List<AddressRange>(), next: u64 = 0
+  for range in ranges.sorted_by(range => range.first) {
+    if next < range.first {
+      found.push(AddressRange { first: next, last: range.first - 1 })
+    }
+
+    if range.last == u64.max_value() { return found }
+    next = max(next, range.last + 1)
+  }
+
+  found.push(AddressRange { first: next, last: u64.max_value() })
+  found
+}
