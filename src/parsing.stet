@@ -1,6 +1,6 @@
 // Reads addresses and ranges, which are always in hexadecimal, as memory testers print them.
 import ./essential { PageRange }
-import ./pattern { page_of }
+import ./memory_map { AddressRange, Entry, Kind }
 
 // What's left of a line without its comment and the spaces at its ends.
 pub spec fn entry_of(line: [u8]) -> [u8] {
@@ -71,9 +71,51 @@ pub spec fn range_in(text: [u8]) -> PageRange? {
 pub fn page_range(text: [u8]) -> PageRange? {
   claim result == range_in(text)
 
+  address_range(text)?.pages()
+}
+
+fn address_range(text: [u8]) -> AddressRange? {
   (before, after) = text.cut('-')
   first = try address(before.trim())
   last = try address((after else before).trim())
   if first > last { return none }
-  PageRange { first: page_of(first), last: page_of(last) }
+  AddressRange { first, last }
+}
+
+// Reads `RANGE KIND`, or the kernel's `[TIME] BIOS-e820: [mem RANGE] KIND`.
+pub fn map_entry(text: [u8]) -> Entry? {
+  if text.has('\r') { return none }  // It would pass for a space, but it looks like two lines.
+  for kind in Kind.all {
+    rest = before_word(text, kind.label) else continue
+    return Entry { range: try address_range(kernel_range(rest) else rest), kind }
+  }
+
+  none
+}
+
+// Returns the RANGE of `[TIME] BIOS-e820: [mem RANGE]`, where the time is optional.
+fn kernel_range(text: [u8]) -> [u8]? {
+  bracketed = try after_word(after_time(text) else text, "BIOS-e820:")
+  (try after_word(bracketed, "[mem")).strip_suffix("]")
+}
+
+// A time looks like `[    0.000000]`.
+fn after_time(text: [u8]) -> [u8]? {
+  (time, rest) = (try text.strip_prefix("[")).cut(']')
+  (seconds, fraction) = time.trim_start().cut('.')
+  if not is_decimal(seconds) or not is_decimal(try fraction) { return none }
+  after_spaces(try rest)
+}
+
+fn is_decimal(text: [u8]) -> Bool { not text.is_empty() and text.all(byte => byte.is_digit()) }
+
+fn before_word(text: [u8], word: [u8]) -> [u8]? {
+  rest = try text.strip_suffix(word)
+  if (try rest.last()).is_space() { rest.trim_end() } else { none }
+}
+
+fn after_word(text: [u8], word: [u8]) -> [u8]? { after_spaces(try text.strip_prefix(word)) }
+
+fn after_spaces(text: [u8]) -> [u8]? {
+  if (try text.first()).is_space() { text.trim_start() } else { none }
 }

@@ -1,3 +1,5 @@
+import ./helpers { entry }
+
 test "an address reads back, however it's written" (value: u64) {
   expect address(value.hex(1)) == value
   expect address("0x{value.hex(20)}") == value
@@ -21,3 +23,50 @@ test "a range needs both ends, in order" {
 }
 
 expect without_comment(" 1a\t# pass 2") == "1a".bytes
+
+test "a line of a map reads back, in either form" (a: u64, b: u64) {
+  (first, last, kind) = (min(a, b), max(a, b), each(Kind.all))
+  kernel = "BIOS-e820: [mem 0x{first.hex(16)}-0x{last.hex(16)}]"
+  ranges: List<Text> = [
+    "{first.hex(1)}-{last.hex(1)}",
+    "0X{first.hex(1)} - {last.hex(1)}\t",
+    kernel,
+    "[    0.000000] {kernel}",
+    "[12345.678901]\t {kernel}",
+  ]
+  for range in ranges {
+    expect map_entry("{range} {kind.label}") == entry(first, last, kind)
+  }
+}
+
+expect map_entry("ac ACPI data") == entry(0xac, 0xac, :acpi_data)
+
+test "anything else isn't a line of a map" {
+  line = each(
+    "0-fff",
+    "usable",
+    "0-fffusable",
+    "0-fffessential",
+    "0-fff Usable",
+    "0-fff ACPI",
+    "0-fff persistent",
+    "0-fff soft reserved",
+    "0-fff usable reserved",
+    "0-fff un usable",
+    "fff-0 usable",
+    "0-10000000000000000 usable",
+    "0-fff\rusable",
+    "0\r-fff usable",
+    "[0.0] 0-fff usable",
+    "[mem 0-fff] usable",
+    "BIOS-e820: 0-fff usable",
+    "BIOS-e820: [mem 0-fff usable",
+    "BIOS-e820: [mem0-fff] usable",
+    "user: [mem 0-fff] usable",
+    "[] BIOS-e820: [mem 0-fff] usable",
+    "[soon] BIOS-e820: [mem 0-fff] usable",
+    "[0.0] [0.0] BIOS-e820: [mem 0-fff] usable",
+    "[0.0] e820: update [mem 0x0-0xfff] usable ==> reserved",
+  )
+  expect map_entry(line) is none
+}
