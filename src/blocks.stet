@@ -56,3 +56,9 @@ pub fn Blocks.has(self, page: u64) -> Bool {
 
   @list.get(@list.partition_point(block => block.last < page)) is some(next) and next.first <= page
 }
+
+// Returns the blocks that have any pages from the pattern's first to its last.
+pub inline fn Blocks.reached_by(self, pattern: Pattern) -> [Pattern] {
+  later = @list[@list.partition_point(block => block.last < pattern.first)..]
+  later[..later.partition_point(block => block.first <= pattern.last)]
+}

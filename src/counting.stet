@@ -1,5 +1,7 @@
 // Counts the pages that overlapping patterns cover, without visiting the pages.
-import ./pattern { Page, Pattern, all_pages }
+import ./blocks { Blocks }
+import ./memory { Memory }
+import ./pattern { Page, Pattern, all_pages, page_of }
 
 part proofs/counting
 
@@ -12,40 +14,62 @@ pub const max_bits_to_halve = 2
 // Visiting a region takes about as long as this many comparisons.
 pub const work_per_region = 16
 
-// The meaning of the count: try every page below `end`, and add one if any pattern has it.
-pub spec fn covered_below(patterns: [Pattern], end: PageCount) -> Int {
+// The meaning of the count: try every page below `end`, and add one if it's usable and covered.
+pub spec fn covered_below(patterns: [Pattern], memory: Memory, end: PageCount) -> Int {
   if end == 0 { return 0 }
-  covered_below(patterns, end - 1) + Int(is_covered(patterns, u64(end - 1)))
+  page = u64(end - 1)
+  covered_below(patterns, memory, end - 1)
+    + Int(memory.is_usable(page) and is_covered(patterns, page))
 }
 
 pub spec fn is_covered(patterns: [Pattern], page: u64) -> Bool {
   any pattern in patterns { pattern.has(page) }
 }
 
-// Counts the pages below `end` that any of the patterns covers.
-pub fn lost_pages(patterns: [Pattern], end: PageCount) -> PageCount {
-  claim result == covered_below(patterns, end)
+// Counts the usable pages that any of the patterns covers.
+pub fn lost_pages(patterns: [Pattern], memory: Memory) -> PageCount {
+  claim result == covered_below(patterns, memory, all_pages)
 
   var work = 0
-  metered_lost_pages(patterns, end, edit work)
+  metered_lost_pages(patterns, memory, edit work)
 }
 
 // Counts the same pages, and adds to `work` about how many pairs of patterns it compared.
-pub fn metered_lost_pages(patterns: [Pattern], end: PageCount, edit work: Int) -> PageCount {
-  claim result == covered_below(patterns, end)
+pub fn metered_lost_pages(patterns: [Pattern], memory: Memory, edit work: Int) -> PageCount {
+  claim result == covered_below(patterns, memory, all_pages)
 
   var total: PageCount = 0
   for i, pattern in patterns {
-    invariant total == covered_below(patterns[..i], end)
+    invariant total == covered_below(patterns[..i], memory, all_pages)
 
-    total += pages_outside(pattern, patterns[..i], end, edit work)
+    total += pages_outside(pattern, patterns[..i], memory, edit work)
+  }
+
+  total
+}
+
+// Counts the pattern's pages that are usable.
+pub inline fn usable_pages(pattern: Pattern, memory: Memory) -> PageCount {
+  claim result == outside(pattern, [], memory, all_pages)
+
+  match memory {
+    :up_to(last_address) => pages_below(pattern, Int(page_of(last_address)) + 1)
+    :mapped(map) => pages_among(pattern, map.usable)
+  }
+}
+
+simd fn pages_among(pattern: Pattern, blocks: Blocks) -> PageCount {
+  var total = 0
+  for block in blocks.reached_by(pattern) {
+    shared = 1 << (pattern.wildcards() & block.wildcards()).count_ones()
+    total += if pattern.overlaps(block) { shared } else { 0 }
   }
 
   total
 }
 
 // Counts the pattern's pages that are below `end`.
-pub fn pages_below(pattern: Pattern, end: PageCount) -> PageCount {
+fn pages_below(pattern: Pattern, end: PageCount) -> PageCount {
   claim result == inside(pattern, end)
 
   proof all_are_inside(pattern, end)
@@ -58,37 +82,38 @@ pub fn pages_below(pattern: Pattern, end: PageCount) -> PageCount {
   pages_below(low, end) + pages_below(high, end)
 }
 
-// Counts the region's pages below `end` that none of the others covers.
+// Counts the region's usable pages that none of the others covers.
 //
 // No method is quick on every input, so this chooses between two. Halving the region suits a few
 // wide patterns, and inclusion and exclusion suits narrow ones, which seldom overlap each other.
-fn pages_outside(region: Pattern, others: [Pattern], end: PageCount, edit work: Int) -> PageCount {
-  claim result == outside(region, others, end)
+fn pages_outside(region: Pattern, others: [Pattern], memory: Memory, edit work: Int) -> PageCount {
+  claim result == outside(region, others, memory, all_pages)
 
   work += work_per_region + others.size
   near = others.filter(other => other.overlaps(region))
-  proof only_near_matter(region, others, near, end)
+  proof only_near_matter(region, others, near, memory, all_pages)
   widest = near.min_by(other => cutting_bits(region, other).count_ones())
-    else return pages_below(region, end)
+    else return usable_pages(region, memory)
 
   cuts = cutting_bits(region, widest)
   if cuts == 0 {
-    proof none_is_outside(region, near, widest, end)
+    proof none_is_outside(region, near, widest, memory, all_pages)
     return 0
   }
 
   if cuts.count_ones() <= max_bits_to_halve {
     (low, high) = region.halves(cuts.trailing_zeros())
-    proof outside_splits(region, low, high, near, end)
-    return pages_outside(low, near, end, edit work) + pages_outside(high, near, end, edit work)
+    proof outside_splits(region, low, high, near, memory, all_pages)
+    return pages_outside(low, near, memory, edit work)
+      + pages_outside(high, near, memory, edit work)
   }
 
-  var total = pages_below(region, end)
+  var total = usable_pages(region, memory)
   for i, other in near {
-    invariant total == outside(region, near[..i], end)
+    invariant total == outside(region, near[..i], memory, all_pages)
 
-    proof one_more_removes(region, near, i, region.intersection(other), end)
-    total -= pages_outside(region.intersection(other), near[..i], end, edit work)
+    proof one_more_removes(region, near, i, region.intersection(other), memory, all_pages)
+    total -= pages_outside(region.intersection(other), near[..i], memory, edit work)
   }
 
   total

@@ -3,6 +3,7 @@
 import random { Rng }
 import ./bit_tricks { each_bit }
 import ./essential { Essential }
+import ./memory { Memory }
 import ./merging
 import ./pattern { Page, Pattern }
 import ./sample { Sample, Subset }
@@ -13,7 +14,7 @@ pub const max_dropped = 3
 // A repair is abandoned once it has met this many pages that no pattern may grow over.
 pub const max_refusals = 8
 
-pub data Problem { sample: read Sample, essential: read Essential, limit: Int }
+pub data Problem { sample: read Sample, essential: read Essential, memory: read Memory, limit: Int }
 
 // Estimates a move's time, in comparisons of two patterns. The numbers come from measurements.
 pub fn Problem.work_per_move(self) -> Int { @limit * (300 + 50 * @essential.range_count().isqrt()) }

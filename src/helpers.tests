@@ -1,5 +1,6 @@
 import random { Rng }
 import ./essential { Essential, PageRange }
+import ./memory { Memory }
 import ./memory_map { AddressRange, Entry, Kind }
 import ./pattern { Page, Pattern }
 
@@ -99,3 +100,5 @@ pub fn is_plainly_usable(entries: [Entry], page: u64) -> Bool {
       entries.any(given => given.range.first <= page * 4096 + offset <= given.range.last)
     })
 }
+
+pub fn first_pages(count: Int) -> Memory { :up_to(u64(count * 4096 - 1)) }

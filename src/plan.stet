@@ -1,6 +1,7 @@
 // Turns a request into a set of patterns. The heuristics only propose a set, which is checked here.
 import ./counting { PageCount }
 import ./essential { Essential, PageRange }
+import ./memory { Memory }
 import ./misplaced { Misplaced }
 import ./page_set { PageSet }
 import ./pattern { Pattern, all_pages, page_of }
@@ -104,7 +105,7 @@ pub fn make(request: Request) -> Plan {
 
   claim if succeeds {
     result.lost_pages
-      == counting.covered_below(result.patterns, Int(request.last_address / 4096) + 1)
+      == counting.covered_below(result.patterns, :up_to(request.last_address), all_pages)
   }
 
   claim if succeeds {
@@ -154,7 +155,8 @@ pub fn make(request: Request) -> Plan {
 
   essential = Essential(request.essential)
   end = Int(page_of(request.last_address)) + 1
-  goal = Goal { pages: request.failing, essential, limit: request.max_patterns, end }
+  memory = Memory.up_to(request.last_address)
+  goal = Goal { pages: request.failing, essential, memory, limit: request.max_patterns }
   var patterns = search.find(goal, request.effort) else fail NoPlan.not_found
   patterns.sort_by(pattern => (pattern.first, pattern.last))
   if not is_safe(request, patterns) { panic("the patterns that were found break a rule") }
@@ -165,7 +167,7 @@ pub fn make(request: Request) -> Plan {
   Plan {
     patterns,
     failing_pages: request.failing.size,
-    lost_pages: counting.lost_pages(patterns, end),
+    lost_pages: counting.lost_pages(patterns, memory),
   }
 }
 

@@ -9,6 +9,7 @@ import ./counting { PageCount }
 import ./cover { Cover, Move, Problem }
 import ./essential { Essential }
 import ./fitting
+import ./memory { Memory }
 import ./merging
 import ./narrow/fence { Fence }
 import ./narrow/rows { narrow_pages }
@@ -39,7 +40,7 @@ const annealing_work_per_effort = 100_000  // This is for each round.
 const max_rounds_of_work = 4 * round_count
 
 // None of the pages is essential.
-pub data Goal { pages: read PageSet, essential: read Essential, limit: Int, end: PageCount }
+pub data Goal { pages: read PageSet, essential: read Essential, memory: read Memory, limit: Int }
 
 // These patterns cover every failing page.
 data Solution { patterns: List<Pattern>, lost: PageCount }
@@ -64,11 +65,13 @@ pub fn find(goal: Goal, effort: u32) -> List<Pattern>? {
 }
 
 fn Goal.solution(self, take patterns: List<Pattern>) -> Solution {
-  Solution { lost: counting.lost_pages(patterns, @end), patterns }
+  Solution { lost: counting.lost_pages(patterns, @memory), patterns }
 }
 
 fn Goal.is_narrow(self) -> Bool {
-  @limit <= narrow_search.max_patterns and page_at(@pages.groups.last() else 0, 0) < narrow_pages
+  @memory is :up_to(_)
+    and @limit <= narrow_search.max_patterns
+    and page_at(@pages.groups.last() else 0, 0) < narrow_pages
 }
 
 fn Goal.run_chain(self, chain: Size, start: Solution?, effort: u32) -> Solution? {
@@ -89,9 +92,9 @@ fn Goal.run_chain(self, chain: Size, start: Solution?, effort: u32) -> Solution?
   for number in 0..round_count {
     if work > max_rounds_of_work * budget { break }
     if chain % 2 == 1 and number % rounds_per_restart == 0 { patterns.clear() }
-    problem = Problem { sample, essential: @essential, limit: @limit }
+    problem = Problem { sample, essential: @essential, memory: @memory, limit: @limit }
     temperature = temperatures[number % temperatures.size] / F64(@limit)
-    round = Round { problem, start: patterns, end: @end, temperature, budget }
+    round = Round { problem, start: patterns, temperature, budget }
     patterns = if fence is some(tables) {
       narrow_search.anneal(round, tables, edit work, edit rng)
     } else {
@@ -129,7 +132,7 @@ pub data Score { uncovered: Size, lost: PageCount }
 Score is Ordered
 
 // The temperature is the one that it starts at, and the budget is in units of work.
-pub data Round { problem: Problem, start: [Pattern], end: PageCount, temperature: F64, budget: Int }
+pub data Round { problem: Problem, start: [Pattern], temperature: F64, budget: Int }
 
 pub inline fn Round.temperature_at(self, work_left: Int) -> F64 {
   @temperature * F64(work_left) / F64(@budget)
@@ -159,7 +162,7 @@ pub fn Round.anneal(self, edit work: Int, edit rng: Rng) -> List<Pattern> {
 fn Round.score(self, cover: Cover, edit work: Int) -> Score {
   Score {
     uncovered: cover.uncovered(@problem.sample).count(),
-    lost: counting.metered_lost_pages(cover.patterns(), @end, edit work),
+    lost: counting.metered_lost_pages(cover.patterns(), @problem.memory, edit work),
   }
 }
 

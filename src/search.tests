@@ -1,5 +1,6 @@
 import ./essential { PageRange }
 import ./helpers { drawn, masked_pages }
+import ./memory { unbounded }
 import ./pattern { Page, all_pages }
 
 // The plain version tries every way to share out the pages, which are below 64, among 3 patterns.
@@ -38,7 +39,7 @@ test "on small cases it finds the least loss, or that there's no set" {
   (pages, essential_pages) = (chosen[..8].sorted(), chosen[8..])
   essential = Essential(essential_pages.map(page => PageRange { first: page, last: page }))
   failing = PageSet(pages)
-  found = find(Goal { pages: failing, essential, limit: 3, end: all_pages }, 1)
+  found = find(Goal { pages: failing, essential, memory: unbounded, limit: 3 }, 1)
   expect found.map(patterns => masked_pages(patterns).size) == least_loss(pages, essential_pages)
 }
 
@@ -52,7 +53,7 @@ test "it finds three thin faults and a stray page, among more pages than the sam
   }
 
   (pages, essential) = (PageSet(failing.keys().sorted()), Essential([]))
-  goal = Goal { pages, essential, limit: 4, end: all_pages }
+  goal = Goal { pages, essential, memory: unbounded, limit: 4 }
   expect pages.size > capacity
   expect Set.of(find(goal, 0) else []) != Set.of(faults)
   expect Set.of(find(goal, 1) else []) == Set.of(faults)
@@ -63,6 +64,6 @@ test "the search ends soon even if its patterns are slow to count" {
   var rng = random.new(1)
   pages = PageSet(List.filled_by(600, _ => Page(rng.below(all_pages))).sorted())
   essential = Essential([])
-  expect find(Goal { pages, essential, limit: 56, end: all_pages }, 1) is some(patterns)
+  expect find(Goal { pages, essential, memory: unbounded, limit: 56 }, 1) is some(patterns)
     and fitting.missed_pages(pages, patterns).size == 0
 }

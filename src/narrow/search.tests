@@ -1,5 +1,5 @@
-import /src/helpers { random_essential, random_failures }
-import /src/pattern { all_pages }
+import /src/helpers { first_pages, random_essential, random_failures }
+import /src/memory { unbounded }
 import /src/sample as general_sample
 
 fn check_against_general(bits: Int, count: Int, limit: Int, edit rng: Rng) {
@@ -8,12 +8,12 @@ fn check_against_general(bits: Int, count: Int, limit: Int, edit rng: Rng) {
   if pages.is_empty() { return }
 
   sampled = general_sample.Sample(pages.first_items(sample.capacity))
-  problem = general.Problem { sample: sampled, essential, limit }
-  end = if rng.chance(0.5) { all_pages } else { Int(pages.max() else 0) + 1 }
+  memory = if rng.chance(0.5) { unbounded } else { first_pages(Int(pages.max() else 0) + 1) }
+  problem = general.Problem { sample: sampled, essential, memory, limit }
   budget = 10 * problem.work_per_move()
   var general_rng = copy rng, work = 0, general_work = 0, start = List<Pattern>()
   for temperature in [0.3, 0.01] {
-    round = Round { problem, start, end, temperature, budget }
+    round = Round { problem, start, temperature, budget }
     found = anneal(round, Fence(essential), edit work, edit rng)
     expect found == round.anneal(edit general_work, edit general_rng)
     expect work == general_work and rng.next() == general_rng.next()

@@ -6,11 +6,12 @@ spec fn inside(region: Pattern, end: PageCount) -> Int {
   inside(region, end - 1) + Int(region.has(u64(end - 1)))
 }
 
-// Counts those of them that none of the others covers.
-spec fn outside(region: Pattern, others: [Pattern], end: PageCount) -> Int {
+// Counts those of them that are usable, and that none of the others covers.
+spec fn outside(region: Pattern, others: [Pattern], memory: Memory, end: PageCount) -> Int {
   if end == 0 { return 0 }
   page = u64(end - 1)
-  outside(region, others, end - 1) + Int(region.has(page) and not is_covered(others, page))
+  outside(region, others, memory, end - 1)
+    + Int(region.has(page) and memory.is_usable(page) and not is_covered(others, page))
 }
 
 spec fn is_split(whole: Pattern, low: Pattern, high: Pattern) -> Bool {
@@ -61,31 +62,45 @@ proof fn outside_splits(
   low: Pattern,
   high: Pattern,
   others: [Pattern],
+  memory: Memory,
   end: PageCount,
 ) {
   require is_split(whole, low, high)
-  claim outside(whole, others, end) == outside(low, others, end) + outside(high, others, end)
+  claim outside(whole, others, memory, end)
+    == outside(low, others, memory, end) + outside(high, others, memory, end)
 
-  if end > 0 { outside_splits(whole, low, high, others, end - 1) }
+  if end > 0 { outside_splits(whole, low, high, others, memory, end - 1) }
 }
 
-proof fn only_near_matter(region: Pattern, others: [Pattern], near: [Pattern], end: PageCount) {
+proof fn only_near_matter(
+  region: Pattern,
+  others: [Pattern],
+  near: [Pattern],
+  memory: Memory,
+  end: PageCount,
+) {
   require every other in near { others.has(other) }
   require every other in others {
     if other.overlaps(region) { near.has(other) }
   }
 
-  claim outside(region, others, end) == outside(region, near, end)
+  claim outside(region, others, memory, end) == outside(region, near, memory, end)
 
-  if end > 0 { only_near_matter(region, others, near, end - 1) }
+  if end > 0 { only_near_matter(region, others, near, memory, end - 1) }
 }
 
-proof fn none_is_outside(region: Pattern, others: [Pattern], wider: Pattern, end: PageCount) {
+proof fn none_is_outside(
+  region: Pattern,
+  others: [Pattern],
+  wider: Pattern,
+  memory: Memory,
+  end: PageCount,
+) {
   require others.has(wider), wider.overlaps(region), cutting_bits(region, wider) == 0
-  claim outside(region, others, end) == 0
+  claim outside(region, others, memory, end) == 0
 
   if end > 0 {
-    none_is_outside(region, others, wider, end - 1)
+    none_is_outside(region, others, wider, memory, end - 1)
     prove if region.has(u64(end - 1)) { wider.has(u64(end - 1)) }
   }
 }
@@ -95,12 +110,13 @@ proof fn one_more_removes(
   others: [Pattern],
   i: Size,
   both: Pattern,
+  memory: Memory,
   end: PageCount,
 ) {
   require i < others.size
   require every page: u64 { both.has(page) == (region.has(page) and others[i].has(page)) }
-  claim outside(region, others[..i + 1], end)
-    == outside(region, others[..i], end) - outside(both, others[..i], end)
+  claim outside(region, others[..i + 1], memory, end)
+    == outside(region, others[..i], memory, end) - outside(both, others[..i], memory, end)
 
-  if end > 0 { one_more_removes(region, others, i, both, end - 1) }
+  if end > 0 { one_more_removes(region, others, i, both, memory, end - 1) }
 }

@@ -16,7 +16,7 @@ proof fn none_fails_past(addresses: [u64], end: PageCount, later: PageCount) {
 
 proof fn loss_splits(patterns: [Pattern], addresses: [u64], end: PageCount) {
   require every address in addresses { counting.is_covered(patterns, address / 4096) }
-  claim counting.covered_below(patterns, end)
+  claim counting.covered_below(patterns, memory.unbounded, end)
     == failing_below(addresses, end) + good_below(patterns, addresses, end)
 
   if end > 0 { loss_splits(patterns, addresses, end - 1) }
