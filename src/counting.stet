@@ -26,6 +26,17 @@ pub spec fn is_covered(patterns: [Pattern], page: u64) -> Bool {
   any pattern in patterns { pattern.has(page) }
 }
 
+pub spec fn usable_below(memory: Memory, end: PageCount) -> Int {
+  if end == 0 { return 0 }
+  usable_below(memory, end - 1) + Int(memory.is_usable(u64(end - 1)))
+}
+
+pub fn all_usable_pages(memory: Memory) -> PageCount {
+  claim result == usable_below(memory, all_pages)
+
+  usable_pages(Pattern { first: 0, last: all_pages - 1 }, memory)
+}
+
 // Counts the usable pages that any of the patterns covers.
 pub fn lost_pages(patterns: [Pattern], memory: Memory) -> PageCount {
   claim result == covered_below(patterns, memory, all_pages)

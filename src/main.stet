@@ -7,6 +7,7 @@ import io
 import system
 import ./essential { Essential, PageRange, is_marked }
 import ./lines
+import ./memory { Memory }
 import ./parsing { entry_of }
 import ./plan { NoPlan, PatternLimit, Request }
 import ./reading
@@ -92,8 +93,13 @@ fn main() -> u8 {
 // The stuck bits are found here, so that the failing words can be freed before the search.
 fn read_input(options: Options) -> (Request, List<StuckBit>) {
   claim if succeeds {
-    result.0.last_address
-      == if options.last_address is some(text) { parsing.address_in(text) } else { u64.max_value() }
+    result.0.memory is :up_to(last)
+      and last
+        == if options.last_address is some(text) {
+          parsing.address_in(text)
+        } else {
+          u64.max_value()
+        }
   }
 
   var last_address: u64? = none
@@ -103,9 +109,9 @@ fn read_input(options: Options) -> (Request, List<StuckBit>) {
 
   check_inputs_differ(options)
   essential = read_essential(options)
-  end = last_address else u64.max_value()
-  log = reading.read_log(options.file?.path(), end, Essential(essential))
-  request = Request(log, essential, options.patterns, end, options.effort)
+  memory = Memory.up_to(last_address else u64.max_value())
+  log = reading.read_log(options.file?.path(), memory, Essential(essential))
+  request = Request(log, essential, options.patterns, memory, options.effort)
   (request, stuck.likely_bits(log.failures, last_address))
 }
 
@@ -195,7 +201,7 @@ fn not_a_range(place: Str) -> BadInput {
 
 fn refuse(reason: NoPlan, max_patterns: PatternLimit) -> u8 {
   match reason {
-    :past_the_end(address) => stop(2, "the failure at 0x{address.hex(1)} is past --last-address")
+    :outside_memory(address) => stop(2, "the failure at 0x{address.hex(1)} is past --last-address")
     :essential_page_fails(address) => {
       stop(
         1,

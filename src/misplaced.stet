@@ -1,21 +1,22 @@
 // Finds the failures that rule out any plan. The first in the log is the one that's reported.
 import ./essential { Essential, PageRange, is_marked }
+import ./memory { Memory }
 import ./pattern { page_of }
 
-pub data Misplaced { past_the_end: u64? = none, in_essential_page: u64? = none }
+pub data Misplaced { outside_memory: u64? = none, in_essential_page: u64? = none }
 
 pub spec fn Misplaced.describes(
   self,
   addresses: [u64],
-  last_address: u64,
+  memory: Memory,
   essential: [PageRange],
 ) -> Bool {
-  @past_the_end == addresses.first_where(address => address > last_address)
+  @outside_memory == addresses.first_where(address => not memory.includes(address))
     and @in_essential_page == addresses.first_where(address => is_marked(essential, address / 4096))
 }
 
-pub simd fn Misplaced.new(addresses: [u64], last_address: u64, essential: Essential) -> Misplaced {
-  claim result.describes(addresses, last_address, essential.ranges)
+pub simd fn Misplaced.new(addresses: [u64], memory: Memory, essential: Essential) -> Misplaced {
+  claim result.describes(addresses, memory, essential.ranges)
 
   var lowest = u64.max_value(), highest: u64 = 0, found = Misplaced {}
   for at, address in addresses {
@@ -24,8 +25,8 @@ pub simd fn Misplaced.new(addresses: [u64], last_address: u64, essential: Essent
     (lowest, highest) = (min(lowest, address), max(highest, address))
   }
 
-  if highest > last_address {
-    found.past_the_end = addresses.first_where(address => address > last_address)
+  if memory is :mapped(_) or not memory.has(highest) {
+    found.outside_memory = addresses.first_where(address => not memory.has(address))
   }
 
   if essential.has_any(page_of(lowest), page_of(highest)) {
@@ -38,7 +39,7 @@ pub simd fn Misplaced.new(addresses: [u64], last_address: u64, essential: Essent
 
 pub fn Misplaced.followed_by(self, later: Misplaced) -> Misplaced {
   Misplaced {
-    past_the_end: @past_the_end else later.past_the_end,
+    outside_memory: @outside_memory else later.outside_memory,
     in_essential_page: @in_essential_page else later.in_essential_page,
   }
 }

@@ -2,7 +2,9 @@
 import masks
 import random { Rng }
 import ./bit_tricks { each_bit, select_bit }
+import ./blocks { Blocks, is_among }
 import ./counting { PageCount }
+import ./memory { Memory }
 import ./pattern { Page, Pattern, all_pages }
 
 part proofs/page_set
@@ -84,6 +86,44 @@ pub proof fn size_is_exact(set: PageSet) {
   claim set.size == set.count_below(all_pages)
 
   count_up_to_group(set, set.groups.size, all_pages)
+}
+
+pub spec fn PageSet.usable_below(self, memory: Memory, end: PageCount) -> Int {
+  if end == 0 { return 0 }
+  page = u64(end - 1)
+  @usable_below(memory, end - 1) + Int(memory.is_usable(page) and @has(page))
+}
+
+// Counts the pages that are usable. Without a map, they all have to be.
+pub fn PageSet.usable_size(self, memory: Memory) -> Size {
+  claim if memory is :mapped(_) or every page: u64 {
+    if @has(page) { memory.is_usable(page) }
+  } {
+    result == @usable_below(memory, all_pages)
+  }
+
+  match memory {
+    :up_to(_) => @size
+    :mapped(map) => @among(map.usable).size
+  }
+}
+
+fn PageSet.among(self, blocks: Blocks) -> PageSet {
+  claim every page: u64 {
+    result.has(page) == (@has(page) and is_among(blocks.list, page))
+  }
+
+  var kept = PageSet([])
+  for at, group in @groups {
+    members = places_among(group, @members[at], blocks)
+    if members != 0 { kept.add(group, members) }
+  }
+
+  kept
+}
+
+fn places_among(group: u64, members: u64, blocks: Blocks) -> u64 {
+  masks.bitmask_x64(place => (members >> place) & 1 == 1 and blocks.has(page_at(group, place)))
 }
 
 pub fn PageSet.is_covered_by(self, patterns: [Pattern]) -> Bool {

@@ -1,10 +1,10 @@
 // Turns a request into a set of patterns. The heuristics only propose a set, which is checked here.
-import ./counting { PageCount }
+import ./counting { PageCount, is_covered }
 import ./essential { Essential, PageRange }
-import ./memory { Memory }
+import ./memory { Memory, unbounded }
 import ./misplaced { Misplaced }
 import ./page_set { PageSet }
-import ./pattern { Pattern, all_pages, page_of }
+import ./pattern { Pattern, all_pages }
 import ./search { Goal }
 import ./tester_log { TesterLog }
 import ./word_set
@@ -19,22 +19,22 @@ pub type Request {
   misplaced: Misplaced,
   pub readonly essential: List<PageRange>,
   pub readonly max_patterns: PatternLimit,
-  pub readonly last_address: u64,
+  pub readonly memory: Memory,
   effort: u32,
 }
   claim every page: u64 { @failing.has(page) == is_failing(@addresses, page) }
-  claim @misplaced.describes(@addresses, @last_address, @essential)
+  claim @misplaced.describes(@addresses, @memory, @essential)
 
 pub fn Request.new(
   log: TesterLog,
   essential: [PageRange],
   max_patterns: PatternLimit,
-  last_address: u64,
+  memory: Memory,
   effort: u32,
 ) -> Request {
-  proved require log.misplaced.describes(log.addresses, last_address, essential)
+  proved require log.misplaced.describes(log.addresses, memory, essential)
   claim result.addresses == log.addresses and result.essential == essential
-  claim result.max_patterns == max_patterns and result.last_address == last_address
+  claim result.max_patterns == max_patterns and result.memory == memory
 
   proof word_set.same_pages(log.failures, log.addresses)
   Request {
@@ -43,15 +43,21 @@ pub fn Request.new(
     misplaced: log.misplaced,
     essential,
     max_patterns,
-    last_address,
+    memory,
     effort,
   }
 }
 
-pub data Plan { patterns: List<Pattern>, failing_pages: Size, lost_pages: PageCount }
+// The counts are of usable pages.
+pub data Plan {
+  patterns: List<Pattern>,
+  failing_pages: Size,
+  lost_pages: PageCount,
+  left_pages: PageCount? = none,  // This is only known with a map.
+}
 
 pub type NoPlan =
-  | past_the_end(address: u64)
+  | outside_memory(address: u64)
   | essential_page_fails(address: u64)
   | not_found  // A set may still exist.
 
@@ -68,20 +74,30 @@ spec fn is_failing(addresses: [u64], page: u64) -> Bool {
   any address in addresses { address / 4096 == page }
 }
 
-// The meaning of the failing count: try every page below `end`, and add one if it has a failure.
-spec fn failing_below(addresses: [u64], end: PageCount) -> Int {
+// The meaning of the failing count: try every usable page below `end`, and add one if it fails.
+spec fn failing_below(addresses: [u64], memory: Memory, end: PageCount) -> Int {
   if end == 0 { return 0 }
-  failing_below(addresses, end - 1) + Int(is_failing(addresses, u64(end - 1)))
+  page = u64(end - 1)
+  failing_below(addresses, memory, end - 1)
+    + Int(memory.is_usable(page) and is_failing(addresses, page))
 }
 
-// This counts the pages that are covered though they have no failure.
-spec fn good_below(patterns: [Pattern], addresses: [u64], end: PageCount) -> Int {
+// This counts the usable pages that are covered though they have no failure.
+spec fn good_below(patterns: [Pattern], addresses: [u64], memory: Memory, end: PageCount) -> Int {
   claim result >= 0
 
   if end == 0 { return 0 }
   page = u64(end - 1)
-  good_below(patterns, addresses, end - 1)
-    + Int(counting.is_covered(patterns, page) and not is_failing(addresses, page))
+  good_below(patterns, addresses, memory, end - 1)
+    + Int(memory.is_usable(page) and is_covered(patterns, page) and not is_failing(addresses, page))
+}
+
+// This counts the usable pages that aren't covered.
+spec fn left_below(patterns: [Pattern], memory: Memory, end: PageCount) -> Int {
+  if end == 0 { return 0 }
+  page = u64(end - 1)
+  left_below(patterns, memory, end - 1)
+    + Int(memory.is_usable(page) and not is_covered(patterns, page))
 }
 
 pub fn make(request: Request) -> Plan {
@@ -104,18 +120,28 @@ pub fn make(request: Request) -> Plan {
   }
 
   claim if succeeds {
-    result.lost_pages
-      == counting.covered_below(result.patterns, :up_to(request.last_address), all_pages)
+    result.lost_pages == counting.covered_below(result.patterns, request.memory, all_pages)
   }
 
   claim if succeeds {
-    result.failing_pages == failing_below(request.addresses, all_pages)
+    result.failing_pages == failing_below(request.addresses, request.memory, all_pages)
   }
 
   // The rest of the loss is good memory.
   claim if succeeds {
     result.lost_pages - result.failing_pages
-      == good_below(result.patterns, request.addresses, Int(request.last_address / 4096) + 1)
+      == good_below(result.patterns, request.addresses, request.memory, all_pages)
+  }
+
+  // With a map, the pages left are exact too, and every usable page is either lost or left.
+  claim if succeeds {
+    if request.memory is :mapped(_) {
+      result.left_pages is some(left)
+        and left == left_below(result.patterns, request.memory, all_pages)
+        and result.lost_pages + left == counting.usable_below(request.memory, all_pages)
+    } else {
+      result.left_pages is none
+    }
   }
 
   claim if succeeds {
@@ -125,15 +151,15 @@ pub fn make(request: Request) -> Plan {
   }
 
   // It refuses a misplaced failure just when there is one, and names the first.
-  spec past = request.addresses.first_where(address => address > request.last_address)
+  spec outside = request.addresses.first_where(address => not request.memory.includes(address))
   spec in_essential = request.addresses.first_where(address => is_essential(request, address))
-  claim if past is some(address) {
-    fails :past_the_end(named) and named == address
+  claim if outside is some(address) {
+    fails :outside_memory(named) and named == address
   } else {
-    never fails :past_the_end(_)
+    never fails :outside_memory(_)
   }
 
-  claim if past is none and in_essential is some(address) {
+  claim if outside is none and in_essential is some(address) {
     fails :essential_page_fails(named) and named == address
   } else {
     never fails :essential_page_fails(_)
@@ -142,32 +168,33 @@ pub fn make(request: Request) -> Plan {
   // It only gives up if some pages are essential, and too many fail for each to have a pattern.
   claim if fails :not_found {
     not request.essential.is_empty()
-      and failing_below(request.addresses, all_pages) > request.max_patterns
+      and failing_below(request.addresses, unbounded, all_pages) > request.max_patterns
   }
 
-  claim if request.essential.is_empty() and past is none { succeeds }
+  claim if request.essential.is_empty() and outside is none { succeeds }
 
   proof size_counts_failing(request)
-  if request.misplaced.past_the_end is some(address) { fail NoPlan.past_the_end(address) }
+  if request.misplaced.outside_memory is some(address) { fail NoPlan.outside_memory(address) }
   if request.misplaced.in_essential_page is some(address) {
     fail NoPlan.essential_page_fails(address)
   }
 
   essential = Essential(request.essential)
-  end = Int(page_of(request.last_address)) + 1
-  memory = Memory.up_to(request.last_address)
+  memory = request.memory
   goal = Goal { pages: request.failing, essential, memory, limit: request.max_patterns }
   var patterns = search.find(goal, request.effort) else fail NoPlan.not_found
   patterns.sort_by(pattern => (pattern.first, pattern.last))
   if not is_safe(request, patterns) { panic("the patterns that were found break a rule") }
   prove every address in request.addresses { request.failing.has(address / 4096) }
-  proof none_fails_past(request.addresses, end, all_pages)
-  proof loss_splits(patterns, request.addresses, end)
+  proof memory_splits(patterns, request.addresses, memory, all_pages)
 
+  lost_pages = counting.lost_pages(patterns, memory)
+  left = counting.all_usable_pages(memory) - lost_pages
   Plan {
     patterns,
-    failing_pages: request.failing.size,
-    lost_pages: counting.lost_pages(patterns, memory),
+    failing_pages: request.failing.usable_size(memory),
+    lost_pages,
+    left_pages: if memory is :mapped(_) { some(left) } else { none },
   }
 }
 

@@ -1,4 +1,6 @@
-import ./helpers { drawn, is_masked, masked_pages, small_range }
+import ./helpers { drawn, entry, is_masked, masked_pages, small_range }
+import ./memory_map { MemoryMap }
+import ./pattern { page_of }
 import ./tester_log { Piece }
 
 const second_page = PageRange { first: 1, last: 1 }
@@ -8,16 +10,15 @@ data Case {
   failures: List<u64>,
   essential: List<PageRange> = [],
   max_patterns: PatternLimit,
-  last_address: u64? = none,
+  memory: Memory = unbounded,
   effort: u32 = 0,
 }
 
 fn Case.as_read(self) -> Request {
-  last_address = @last_address else u64.max_value()
   text = @failures.map(address => "{address.hex(1)}\n").join("")
   var log = TesterLog()
-  log.add(Piece(text, true, last_address, Essential(@essential))) catch _ { panic("a line is bad") }
-  Request(log, @essential, @max_patterns, last_address, @effort)
+  log.add(Piece(text, true, @memory, Essential(@essential))) catch _ { panic("a line is bad") }
+  Request(log, @essential, @max_patterns, @memory, @effort)
 }
 
 fn plan_for(case: Case) -> Plan { make(case.as_read()) }
@@ -41,7 +42,7 @@ test "each kind of refusal has its own reason" {
   expect plan_for(request) fails :not_found
   expect plan_for(Case { ..request, max_patterns: 2 }).lost_pages == 2
   expect plan_for(Case { ..request, failures: [0x1fff] }) fails :essential_page_fails(0x1fff)
-  expect plan_for(Case { ..request, last_address: 0x2fff }) fails :past_the_end(0x3000)
+  expect plan_for(Case { ..request, memory: :up_to(0x2fff) }) fails :outside_memory(0x3000)
 }
 
 test "the check rejects a set that breaks any one rule" {
@@ -64,7 +65,14 @@ test "a plan keeps the rules, and one is found if each failing page can have a p
     .map(((page, offset)) => u64(page) * 4096 + u64(offset) * 16)
   max_patterns = Int(limit) % 8 + 1
   last_address = failures.max() else 0
-  request = Case { failures, essential, max_patterns, last_address, effort: u32(Int(searches)) }
+  request = Case {
+    failures,
+    essential,
+    max_patterns,
+    memory: :up_to(last_address),
+    effort: u32(Int(searches)),
+  }
+
   plan = plan_for(request) catch :not_found {
     expect not essential.is_empty() and Set.of(failures.map(page_of)).size > max_patterns
     return
@@ -80,4 +88,17 @@ test "the order of the failures doesn't change what the search finds" {
   failures = List.filled_by(40, i => u64(i * i * 7_654_321 % (1 << 32)))
   request = Case { failures, max_patterns: 5, effort: 1 }
   expect plan_for(request) == plan_for(Case { ..request, failures: failures.reversed() + failures })
+}
+
+test "a failure in a page that isn't usable is covered, and isn't counted" {
+  map = MemoryMap([
+    entry(0, 7, each(:usable, :reserved, :unusable)),
+    entry(0x2000, 0x8fff, :usable),
+  ])
+  request = Case { failures: [0x0ff8, 0x3000], max_patterns: 1, memory: :mapped(map) }
+  expect plan_for(request)
+    == Plan { patterns: [drawn("xx")], failing_pages: 1, lost_pages: 2, left_pages: 5 }
+  expect plan_for(Case { ..request, failures: [0x0ff8] })
+    == Plan { patterns: [drawn("0")], failing_pages: 0, lost_pages: 0, left_pages: 7 }
+  expect plan_for(Case { ..request, failures: [0x3000, 0x1000] }) fails :outside_memory(0x1000)
 }

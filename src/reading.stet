@@ -4,6 +4,7 @@ import io
 import system
 import ./essential { Essential }
 import ./lines
+import ./memory { Memory }
 import ./tester_log { Piece, TesterLog, is_whole, lines_in }
 
 part proofs/reading
@@ -28,12 +29,12 @@ spec fn input_holds(path: Path?, contents: [u8]) -> Bool {
 // Reads standard input if there's no path.
 pub fn read_log(
   path: Path?,
-  last_address: u64,
+  memory: Memory,
   essential: Essential,
   piece_size: Size = usual_piece_size,
 ) -> TesterLog {
   claim if succeeds {
-    result.misplaced.describes(result.addresses, last_address, essential.ranges)
+    result.misplaced.describes(result.addresses, memory, essential.ranges)
   }
 
   // No line is left out, and a TesterLog has no bad one.
@@ -48,23 +49,18 @@ pub fn read_log(
   }
 
   opened = if path is some(named) { some(io.open(named)) } else { io.open_stdin() }
-  file = take opened else return read_stream(io.stdin(), last_address, essential, piece_size)
+  file = take opened else return read_stream(io.stdin(), memory, essential, piece_size)
   if file.stat().kind is not :file or file.size() <= piece_size {
-    return read_stream(file.into_reader(), last_address, essential, piece_size)
+    return read_stream(file.into_reader(), memory, essential, piece_size)
   }
 
-  read_file(file, last_address, essential, piece_size)
+  read_file(file, memory, essential, piece_size)
 }
 
-fn read_file(
-  file: io.File,
-  last_address: u64,
-  essential: Essential,
-  piece_size: Size,
-) -> TesterLog {
+fn read_file(file: io.File, memory: Memory, essential: Essential, piece_size: Size) -> TesterLog {
   require piece_size > 0
   claim if succeeds {
-    result.misplaced.describes(result.addresses, last_address, essential.ranges)
+    result.misplaced.describes(result.addresses, memory, essential.ranges)
   }
 
   claim every contents: List<u8> {
@@ -75,7 +71,7 @@ fn read_file(
 
   size = file.size()
   starts: List<Size> = List.filled_by(size.ceil_div(piece_size), k => k * piece_size)
-  log = read_pieces(file, size, starts, last_address, essential, piece_size)
+  log = read_pieces(file, size, starts, memory, essential, piece_size)
   prove every contents: List<u8> {
     if contents.size == size {
       starts.flat_map(start => piece_lines(contents, start, piece_size)) == lines_in(contents, true)
@@ -94,12 +90,12 @@ fn read_pieces(
   file: io.File,
   size: Size,
   starts: [Size],
-  last_address: u64,
+  memory: Memory,
   essential: Essential,
   piece_size: Size,
 ) -> TesterLog {
   claim if succeeds {
-    result.misplaced.describes(result.addresses, last_address, essential.ranges)
+    result.misplaced.describes(result.addresses, memory, essential.ranges)
   }
 
   claim every contents: List<u8> {
@@ -113,7 +109,7 @@ fn read_pieces(
     starts,
     :in_order,
     TesterLog(),
-    start => read_piece(file, size, start, last_address, essential, piece_size),
+    start => read_piece(file, size, start, memory, essential, piece_size),
     (edit log, take piece) => log.add(piece),
   )
 }
@@ -122,12 +118,12 @@ fn read_piece(
   file: io.File,
   size: Size,
   start: Size,
-  last_address: u64,
+  memory: Memory,
   essential: Essential,
   piece_size: Size,
 ) -> Piece {
   claim if succeeds {
-    result.misplaced.describes(result.addresses, last_address, essential.ranges)
+    result.misplaced.describes(result.addresses, memory, essential.ranges)
   }
 
   claim every contents: List<u8> {
@@ -138,7 +134,7 @@ fn read_piece(
   }
 
   (bytes, from) = lines_starting_in(file, size, start, min(start + piece_size, size))
-  Piece(bytes[from..], start == 0, last_address, essential)
+  Piece(bytes[from..], start == 0, memory, essential)
 }
 
 // Reads the whole lines that start in `start..end`, and says where in the bytes the first is.
@@ -240,14 +236,14 @@ fn Stream.next(edit self) -> List<u8>? {
 
 fn read_stream(
   take input: io.Reader,
-  last_address: u64,
+  memory: Memory,
   essential: Essential,
   piece_size: Size,
 ) -> TesterLog {
   require piece_size > 0
   proved require input.position() == 0 and input.end == system.no_limit
   claim if succeeds {
-    result.misplaced.describes(result.addresses, last_address, essential.ranges)
+    result.misplaced.describes(result.addresses, memory, essential.ranges)
   }
 
   claim every contents: List<u8> {
@@ -267,10 +263,10 @@ fn read_stream(
 
     is_first = stream.input.position() == 0
     text = stream.next() else return beginning
-    beginning.add(Piece(text, is_first, last_address, essential))
+    beginning.add(Piece(text, is_first, memory, essential))
   }
 
-  (whole, _) = read_rest(stream, beginning, last_address, essential)
+  (whole, _) = read_rest(stream, beginning, memory, essential)
   whole
 }
 
@@ -278,14 +274,14 @@ fn read_stream(
 fn read_rest(
   take stream: Stream,
   take beginning: TesterLog,
-  last_address: u64,
+  memory: Memory,
   essential: Essential,
 ) -> (TesterLog, Stream) {
   spec start = (old stream).input.position()
   proved require stream.input.position() > 0 and stream.input.end == system.no_limit
-  proved require beginning.misplaced.describes(beginning.addresses, last_address, essential.ranges)
+  proved require beginning.misplaced.describes(beginning.addresses, memory, essential.ranges)
   claim if succeeds {
-    result.0.misplaced.describes(result.0.addresses, last_address, essential.ranges)
+    result.0.misplaced.describes(result.0.addresses, memory, essential.ranges)
   }
 
   claim if succeeds {
@@ -315,7 +311,7 @@ fn read_rest(
     Stream.next,
     :in_order,
     beginning,
-    text => Piece(text, false, last_address, essential),
+    text => Piece(text, false, memory, essential),
     (edit log, take piece) => log.add(piece),
   )
 }

@@ -16,7 +16,7 @@ fn kept(log: TesterLog) -> Kept {
 }
 
 // The plain version takes one line at a time.
-fn plain_log(last_address: u64, essential: Essential) -> Kept {
+fn plain_log(memory: Memory, essential: Essential) -> Kept {
   var addresses = List<u64>(), number = 0
   text = io.read("log")
   body = text.strip_prefix(byte_order_mark) else text
@@ -33,7 +33,7 @@ fn plain_log(last_address: u64, essential: Essential) -> Kept {
     }
   })
 
-  misplaced = Misplaced(addresses, last_address, essential)
+  misplaced = Misplaced(addresses, memory, essential)
   Kept { failures: WordSet(addresses), misplaced, line_count: number }
 }
 
@@ -55,11 +55,12 @@ test "a file and a stream read as they do by lines, wherever the pieces end" (se
 
   if rng.chance(0.3) { text.truncate(max(text.size - rng.between(1, 6), 0)) }
   io.save("log", text)
-  (last, essential) = (u64(0xf000), Essential([PageRange { first: 3, last: 4 }]))
+  (memory, essential) = (Memory.up_to(0xf000), Essential([PageRange { first: 3, last: 4 }]))
   piece_size = rng.between(1, 40)
-  expected = outcome(() => plain_log(last, essential))
-  expect outcome(() => kept(read_log("log", last, essential, piece_size))) == expected
-  expect outcome(() => kept(read_stream(io.reader("log"), last, essential, piece_size))) == expected
+  expected = outcome(() => plain_log(memory, essential))
+  expect outcome(() => kept(read_log("log", memory, essential, piece_size))) == expected
+  expect outcome(() => kept(read_stream(io.reader("log"), memory, essential, piece_size)))
+    == expected
 }
 
 test "a file that has become shorter isn't taken for a whole one" {
@@ -69,7 +70,8 @@ test "a file that has become shorter isn't taken for a whole one" {
 
 test "a byte-order mark by itself is one blank line" {
   io.save("log", byte_order_mark)
-  expect kept(read_log("log", 0, Essential([]), each(1, 40))) == plain_log(0, Essential([]))
+  expect kept(read_log("log", :up_to(0), Essential([]), each(1, 40)))
+    == plain_log(:up_to(0), Essential([]))
 }
 
 test "part of a byte-order mark, or a second one, is a line that was cut short" {
@@ -81,7 +83,7 @@ test "part of a byte-order mark, or a second one, is a line that was cut short" 
   )
   io.save("log", text)
   piece_size = each(1, 2, 40)
-  expect outcome(() => kept(read_log("log", 0, Essential([]), piece_size)))
+  expect outcome(() => kept(read_log("log", :up_to(0), Essential([]), piece_size)))
     == :bad(BadLine { number, problem: :no_line_feed })
 }
 
@@ -90,16 +92,16 @@ test "a line that arrives in parts is one line" with Stdin = FakeStdin.new([]) {
   io.save("log", text)
   for at, part in text.chunks(each(1, 2, 5)).list() { Stdin.after(1s * at, part) }
   piece_size = each(1, 40)
-  expect outcome(() => kept(read_log(none, 0xffff, Essential([]), piece_size)))
-    == outcome(() => plain_log(0xffff, Essential([])))
+  expect outcome(() => kept(read_log(none, :up_to(0xffff), Essential([]), piece_size)))
+    == outcome(() => plain_log(:up_to(0xffff), Essential([])))
 }
 
 test "a read that fails is never taken for the end of the log" {
   io.save("log", "1000\n2000\n3000\n4000\n")
-  expected = plain_log(0xffff, Essential([]))
+  expected = plain_log(:up_to(0xffff), Essential([]))
   piece_size = each(7, 40)
   simulate(() => {
-    log = read_log("log", 0xffff, Essential([]), piece_size) catch io.Error(_) { return }
+    log = read_log("log", :up_to(0xffff), Essential([]), piece_size) catch io.Error(_) { return }
     expect kept(log) == expected
   })
 }

@@ -54,7 +54,7 @@ pub fn find(goal: Goal, effort: u32) -> List<Pattern>? {
 
   merged = merging.condense(goal.pages, goal.limit, goal.essential)
   start = merged.map(patterns => goal.solution(patterns))
-  is_best_possible = goal.limit == 1 or start?.lost == goal.pages.size
+  is_best_possible = goal.limit == 1 or start?.lost == goal.pages.usable_size(goal.memory)
   if effort == 0 or is_best_possible { return merged }
 
   results = parallel.filled_by(chain_count, chain => goal.run_chain(chain, start, effort))

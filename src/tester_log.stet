@@ -1,6 +1,7 @@
 // What's kept of a tester's log, which is put together from pieces.
 import ./essential { Essential }
 import ./lines { Lines, addresses_on, are_good, lines_of }
+import ./memory { Memory }
 import ./misplaced { Misplaced }
 import ./word_set { Batch, WordSet, lists_word }
 
@@ -30,8 +31,8 @@ pub type Piece {
   claim every address: u64 { @failures.has(address) == lists_word(@addresses, address) }
   claim if @problem is none { are_good(@lines) and @addresses == addresses_on(@lines) }
 
-pub fn Piece.new(text: [u8], is_first: Bool, last_address: u64, essential: Essential) -> Piece {
-  claim result.misplaced.describes(result.addresses, last_address, essential.ranges)
+pub fn Piece.new(text: [u8], is_first: Bool, memory: Memory, essential: Essential) -> Piece {
+  claim result.misplaced.describes(result.addresses, memory, essential.ranges)
   claim result.lines == lines_in(text, is_first)
   claim (result.problem is none) == (are_good(result.lines) and is_whole(text, is_first))
 
@@ -48,7 +49,7 @@ pub fn Piece.new(text: [u8], is_first: Bool, last_address: u64, essential: Essen
 
   Piece {
     failures: Batch(lines.addresses),
-    misplaced: Misplaced(lines.addresses, last_address, essential),
+    misplaced: Misplaced(lines.addresses, memory, essential),
     line_count,
     problem,
     lines: proof_only(lines_in(text, is_first)),
