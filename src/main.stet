@@ -7,7 +7,8 @@ import io
 import system
 import ./essential { Essential, PageRange, is_marked }
 import ./lines
-import ./memory { Memory }
+import ./memory { Memory, unbounded }
+import ./memory_map { Entry, Kind, MemoryMap }
 import ./parsing { entry_of }
 import ./plan { NoPlan, PatternLimit, Request }
 import ./reading
@@ -23,6 +24,7 @@ data Options {
   essential: List<Text>,  // an address, or FIRST-LAST, whose pages no pattern may cover
   essential_file: List<cli.File>,  // a file of essential addresses or ranges, one to a line
   last_address: Text?,  // the last address in memory, so that no page past it counts as lost
+  memory_map: cli.File?,  // a file of FIRST-LAST KIND lines, or the kernel's BIOS-e820 lines
   effort: u32 = 100,  // how long to search for a better set; 0 only merges
 }
 
@@ -59,6 +61,7 @@ claim before io.write_stdout(printed) {
   last plan.make returned found
     and report.are_pairs(report.setting_in(printed), found.patterns)
     and (found.patterns.is_empty() or report.has_counts(printed, found))
+    and report.has_pages_left(printed, found)
 }
 
 // Rules 5 and 6: nothing else is printed on standard output, but for --help.
@@ -82,7 +85,7 @@ fn main() -> u8 {
     }
   }
 
-  found = plan.make(request) catch reason { return refuse(reason, request.max_patterns) }
+  found = plan.make(request) catch reason { return refuse(reason, request) }
   text = report.text(found, stuck_bits)
   proof report.setting_avoids_the_same(text, found.patterns)
   io.write_stdout(text) catch e { return stop(3, "the output is incomplete: {e}") }
@@ -93,39 +96,104 @@ fn main() -> u8 {
 // The stuck bits are found here, so that the failing words can be freed before the search.
 fn read_input(options: Options) -> (Request, List<StuckBit>) {
   claim if succeeds {
-    result.0.memory is :up_to(last)
-      and last
-        == if options.last_address is some(text) {
-          parsing.address_in(text)
-        } else {
-          u64.max_value()
-        }
+    last read_memory returned known and result.0.memory == (known else unbounded)
   }
 
-  var last_address: u64? = none
-  if options.last_address is some(text) {
-    last_address = parsing.address(text) else fail not_an_address("--last-address")
-  }
-
+  known = read_memory(options)
+  memory = known else unbounded
   check_inputs_differ(options)
-  essential = read_essential(options)
-  memory = Memory.up_to(last_address else u64.max_value())
+  essential = read_essential(options, memory)
   log = reading.read_log(options.file?.path(), memory, Essential(essential))
   request = Request(log, essential, options.patterns, memory, options.effort)
+  last_address = if known is some(:up_to(last)) { some(last) } else { none }
   (request, stuck.likely_bits(log.failures, last_address))
 }
 
+// Returns none if the options say nothing of the memory.
+fn read_memory(options: Options) -> Memory? {
+  claim if succeeds {
+    if options.last_address is some(text) {
+      result is some(:up_to(last)) and last == parsing.address_in(text)
+    } else if options.memory_map is none {
+      result is none
+    } else {
+      last read_map returned map and result == Memory.mapped(map)
+    }
+  }
+
+  if options.last_address is some(text) {
+    if options.memory_map is not none {
+      fail BadInput { message: "--memory-map and --last-address can't be used together" }
+    }
+
+    return Memory.up_to(parsing.address(text) else fail not_an_address("--last-address"))
+  }
+
+  file = try options.memory_map
+  check_map_differs(file, options)
+  Memory.mapped(read_map(file))
+}
+
+fn read_map(file: cli.File) -> MemoryMap {
+  claim if succeeds {
+    last io.Reader.read_all returned contents
+      and are_map_lines(tester_log.lines_in(contents, true), result.entries)
+  }
+
+  contents = io.reader(file.path()).read_all()
+  var entries = List<Entry>()
+  for at, text in without_comments(contents) {
+    if text.is_empty() { continue }
+    entries.push(parsing.map_entry(text) else fail not_a_map_entry("line {at + 1} of {file}"))
+  }
+
+  map = MemoryMap(entries)
+  if map.usable.list.is_empty() {
+    fail BadInput { message: "--memory-map {file} has no usable page" }
+  }
+
+  map
+}
+
+// Each line is blank or gives one of the entries, and each entry is from a line.
+spec fn are_map_lines(all: [List<u8>], entries: [Entry]) -> Bool {
+  (every line in all {
+    entry_of(line).is_empty()
+      or (parsing.map_entry(entry_of(line)) is some(entry) and entries.has(entry))
+  })
+    and every entry in entries {
+      any line in all { parsing.map_entry(entry_of(line)) == entry }
+    }
+}
+
+fn Options.log_path(self) -> Path { @file?.path() else "/dev/stdin" }
+
 // A pipe can only be read once, so one that gave the essential ranges would look like an empty log.
 fn check_inputs_differ(options: Options) {
-  log: Path = options.file?.path() else "/dev/stdin"
   for file in options.essential_file {
-    if io.is_same_file(file.path(), log) {
+    if io.is_same_file(file.path(), options.log_path()) {
       fail BadInput { message: "--essential-file {file} is also the log of failures" }
     }
   }
 }
 
-fn read_essential(options: Options) -> List<PageRange> {
+fn check_map_differs(map: cli.File, options: Options) {
+  if io.is_same_file(map.path(), options.log_path()) {
+    fail BadInput { message: "--memory-map {map} is also the log of failures" }
+  }
+
+  for file in options.essential_file {
+    if io.is_same_file(map.path(), file.path()) {
+      fail BadInput { message: "--memory-map {map} is also an essential file" }
+    }
+  }
+}
+
+fn read_essential(options: Options, memory: Memory) -> List<PageRange> {
+  claim if succeeds and memory is :mapped(map) {
+    every range in map.essential() { result.has(range) }
+  }
+
   claim if succeeds {
     every text in options.essential { lists_range(result, text) }
   }
@@ -137,7 +205,7 @@ fn read_essential(options: Options) -> List<PageRange> {
       }
   }
 
-  var ranges = List<PageRange>()
+  var ranges: List<PageRange> = if memory is :mapped(map) { map.essential() } else { [] }
   for text in options.essential {
     ranges.push(parsing.page_range(text) else fail not_a_range("--essential {text}"))
   }
@@ -159,23 +227,31 @@ fn read_essential_file(file: cli.File) -> List<PageRange> {
   }
 
   contents = io.reader(file.path()).read_all()
-  var ranges = List<PageRange>(), number = 0
-  var rest = contents.strip_prefix(tester_log.byte_order_mark) else contents
-  spec all = lines.lines_of(rest)
-  while not rest.is_empty() {
-    invariant 0 <= number <= all.size and all[number..] == lines.lines_of(rest)
-    invariant every line in all[..number] {
-      entry_of(line).is_empty() or lists_range(ranges, entry_of(line))
-    }
-
-    end = rest.find_or_end('\n')
-    entry = parsing.without_comment(rest[..end])
-    (rest, number) = (rest[min(end + 1, rest.size)..], number + 1)
-    if entry.is_empty() { continue }
-    ranges.push(parsing.page_range(entry) else fail not_a_range("line {number} of {file}"))
+  var ranges = List<PageRange>()
+  for at, text in without_comments(contents) {
+    if text.is_empty() { continue }
+    ranges.push(parsing.page_range(text) else fail not_a_range("line {at + 1} of {file}"))
   }
 
   ranges
+}
+
+// Returns what's left of each line of an essential file or a map.
+fn without_comments(contents: [u8]) -> List<[u8]> {
+  spec all = tester_log.lines_in(contents, true)
+  claim result.size == all.size and every at, line in all { result[at] == entry_of(line) }
+
+  var found = List<[u8]>(), rest = contents.strip_prefix(tester_log.byte_order_mark) else contents
+  while not rest.is_empty() {
+    invariant found.size <= all.size and all[found.size..] == lines.lines_of(rest)
+    invariant every at, text in found { text == entry_of(all[at]) }
+
+    end = rest.find_or_end('\n')
+    found.push(parsing.without_comment(rest[..end]))
+    rest = rest[min(end + 1, rest.size)..]
+  }
+
+  found
 }
 
 fn unreadable(line: tester_log.BadLine) -> BadInput {
@@ -199,9 +275,22 @@ fn not_a_range(place: Str) -> BadInput {
   }
 }
 
-fn refuse(reason: NoPlan, max_patterns: PatternLimit) -> u8 {
+fn not_a_map_entry(place: Str) -> BadInput {
+  forms = "FIRST-LAST or BIOS-e820: [mem FIRST-LAST]"
+  kinds = Kind.all.map(kind => kind.label).join(", ")
+  BadInput { message: "{place}: expected {forms}, and then one of {kinds}" }
+}
+
+fn refuse(reason: NoPlan, request: Request) -> u8 {
   match reason {
-    :outside_memory(address) => stop(2, "the failure at 0x{address.hex(1)} is past --last-address")
+    :outside_memory(address) => {
+      place = match request.memory {
+        :up_to(_) => "past --last-address"
+        :mapped(_) => "outside the memory map"
+      }
+
+      stop(2, "the failure at 0x{address.hex(1)} is {place}")
+    }
     :essential_page_fails(address) => {
       stop(
         1,
@@ -209,7 +298,7 @@ fn refuse(reason: NoPlan, max_patterns: PatternLimit) -> u8 {
       )
     }
     :not_found => {
-      limit = max_patterns.with_noun("pattern", "patterns")
+      limit = request.max_patterns.with_noun("pattern", "patterns")
       stop(1, "found no set of at most {limit} that covers every failure and no essential page")
     }
   }

@@ -1,6 +1,7 @@
 // These tests run the real main on a simulated machine.
 import random
 import server/scenarios { CommandResult, run_command }
+import ./helpers { is_plainly_usable, kinds_in, random_entries }
 
 fn with_tool(scene: fn()) {
   scenarios.run(
@@ -310,4 +311,165 @@ fn printed_pairs(stdout: Str) -> List<(u64, u64)> {
   expect rows[3..=3 + pairs.size].join("\n")
     == pairs.map(((address, mask)) => "0x{address.hex(16)}  0x{mask.hex(16)}\n").join("")
   pairs
+}
+
+fn run_with_map(map: Str, options: Str, log: Str) -> CommandResult {
+  scenarios.write_file("map", map)
+  run_command("--memory-map map {options}", input: log)
+}
+
+const handwritten_map =
+  "# by hand\r\n1800-103bff usable\r\nBIOS-e820: [mem 0x3ff0-0x3fff] reserved\r\n"
+    + "\r\n400-17ff usable # joins the first\r\n2000-4fff usable\r\n200000-200fff usable"
+
+test "with a map, it counts the usable pages alone, and says how many are left" with scenarios {
+  stdout = """
+    badmem=0x0,0xffffffffffffc000
+
+    Address             Mask
+    0x0000000000000000  0xffffffffffffc000
+
+    Memory lost: 2 pages (8 KiB)
+      failing:   1 page (4 KiB)
+      good:      1 page (4 KiB)
+    Memory left: 256 pages (1 MiB)
+
+    Likely stuck address bits: none
+
+    """
+  healthy =
+    "No failing addresses were given, so no memory is lost.\nMemory left: 258 pages (1 MiB)\n"
+  map = "{each("", "\u{feff}")}{handwritten_map}"
+  with_tool(() => {
+    options = each("-n 1", "-n 1 -e 200000")
+    expect run_with_map(map, options, "0x8\n0x1010\n0x3018\n") == CommandResult { stdout }
+    expect run_with_map(map, options, "") == CommandResult { stdout: healthy }
+  })
+}
+
+test "a failure outside the map ranks after a bad line, and before an essential page"
+    with scenarios {
+  map = """
+    0-9fbff usable
+    9fc00-9ffff reserved
+    f0000-fffff reserved
+    100000-7fefffff usable
+    7ff00000-7fffffff ACPI NVS
+    fec00000-ffffffff reserved
+    100000000-17fffffff usable
+    """
+  log = "0x7ff00010\n0x80000008\n0x180000000\n"
+  with_tool(() => {
+    expect run_with_map(map, "", "{log}1") == cut_short(4)
+    expect run_with_map(map, "", log)
+      == refusal(2, "the failure at 0x80000008 is outside the memory map")
+    expect run_with_map(map, "", "0x7ff00010\n")
+      == refusal(1, "no set of patterns exists: the failure at 0x7ff00010 is in an essential page")
+  })
+}
+
+test "three of a map's kinds mark essential pages" with scenarios {
+  not_found = "found no set of at most 1 pattern that covers every failure and no essential page"
+  (start, log) = ("0-fffff usable\n3ff0-3fff", "0x1008\n0x2010\n")
+  with_tool(() => {
+    for kind in ["essential", "ACPI data", "ACPI NVS"] {
+      expect run_with_map("{start} {kind}\n", "-n 1", log) == refusal(1, not_found)
+    }
+
+    for kind in ["usable", "reserved", "unusable"] {
+      expect run_with_map("{start} {kind}\n", "-n 1", log).exit_code == 0
+    }
+  })
+}
+
+test "a map that can't be used stops the run" with scenarios {
+  expected = "expected FIRST-LAST or BIOS-e820: [mem FIRST-LAST], and then one of "
+    + "usable, reserved, unusable, essential, ACPI data, ACPI NVS"
+  good = "0-ffff usable\n"
+  with_tool(() => {
+    for line in [
+      "1000-1fff",
+      "1000 free",
+      "# tables\r1000 essential",
+      "0 usable #\r1000 essential",
+    ] {
+      expect run_with_map("{good}\n{line}", "", "") == refusal(2, "line 3 of map: {expected}")
+    }
+
+    for map in ["", "0-ffe usable", "0-fff usable\n5 reserved"] {
+      expect run_with_map(map, "", "") == refusal(2, "--memory-map map has no usable page")
+    }
+
+    expect run_with_map(good, "--last-address ffff", "")
+      == refusal(2, "--memory-map and --last-address can't be used together")
+    expect run_with_map(good, "./map", "")
+      == refusal(2, "--memory-map map is also the log of failures")
+    expect run_with_map(good, "--essential-file firmware --essential-file ./map", "")
+      == refusal(2, "--memory-map map is also an essential file")
+    expect run_command("--memory-map missing") == refusal(2, "\"missing\": no such file or folder")
+  })
+}
+
+// The model tries each of the map's 64 pages.
+test "with a map, what's printed keeps every rule, or the refusal is the one that's due" (seed: u16)
+    with scenarios {
+  var rng = random.new(seed)
+  entries = random_entries(64, edit rng)
+  pages = List.filled_by(64, page => u64(page))
+  usable = pages.filter(page => is_plainly_usable(entries, page))
+  mapped = pages.filter(page => not kinds_in(entries, page).is_empty())
+  marked = pages[rng.below(pages.size)]
+  essential = pages.filter(page => {
+    page == marked
+      or kinds_in(entries, page).any(kind => kind is :essential | :acpi_data | :acpi_nvs)
+  })
+
+  may_fail = if rng.chance(0.2) { pages } else { mapped.filter(page => not essential.has(page)) }
+  failing = rng.sample(may_fail, rng.below(12))
+  limit = rng.between(1, 5)
+  options = "-n {limit} --effort 0 -e {(marked * 4096).hex(1)}"
+  log = failing.map(page => "{(page * 4096).hex(1)}\n").join("")
+  map = entries.map(
+    entry => "{entry.range.first.hex(1)}-{entry.range.last.hex(1)} {entry.kind.label}"
+  )
+
+  with_tool(() => {
+    ran = run_with_map(map.join("\n"), options, log)
+    if usable.is_empty() {
+      expect ran == refusal(2, "--memory-map map has no usable page")
+    } else if failing.first_where(page => not mapped.has(page)) is some(outside) {
+      expect ran
+        == refusal(2, "the failure at 0x{(outside * 4096).hex(1)} is outside the memory map")
+    } else if failing.first_where(page => essential.has(page)) is some(clash) {
+      reason = "the failure at 0x{(clash * 4096).hex(1)} is in an essential page"
+      expect ran == refusal(1, "no set of patterns exists: {reason}")
+    } else if ran.exit_code != 0 {
+      expect failing.size > limit
+      expect ran.exit_code == 1
+        and ran.stdout == ""
+        and ran.stderr.contains("found no set of at most")
+    } else {
+      pairs: List<(u64, u64)> = if failing.is_empty() { [] } else { printed_pairs(ran.stdout) }
+      avoided =
+        pages.filter(page => pairs.any(((address, mask)) => (page * 4096) & mask == address))
+      (lost, bad) =
+        (usable.count(page => avoided.has(page)), usable.count(page => failing.has(page)))
+      expect pairs.size <= limit and pairs.all(pair => is_smallest(pair, failing))
+      expect failing.all(page => avoided.has(page)) and not essential.any(page => avoided.has(page))
+      expect ran.stdout.contains("\nMemory left: {usable.size - lost} page")
+      if not failing.is_empty() {
+        expect ran.stdout.contains("Memory lost: {lost} page")
+        expect ran.stdout.contains("failing:   {bad} page")
+        expect ran.stdout.contains("good:      {lost - bad} page")
+      }
+    }
+  })
+}
+
+// Says whether the failing pages that a pair covers differ in each of its wildcards.
+fn is_smallest(pair: (u64, u64), failing: [u64]) -> Bool {
+  covered = failing.map(page => page * 4096).filter(address => address & pair.1 == pair.0)
+  var differing: u64 = 0xfff
+  for address in covered { differing |= address ^ covered[0] }
+  not covered.is_empty() and differing == ~pair.1
 }

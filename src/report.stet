@@ -35,6 +35,10 @@ pub spec fn has_counts(report: [u8], plan: Plan) -> Bool {
     and has_count(report, "  good:      ", plan.lost_pages - plan.failing_pages)
 }
 
+pub spec fn has_pages_left(report: [u8], plan: Plan) -> Bool {
+  if plan.left_pages is some(left) { has_count(report, "Memory left: ", left) } else { true }
+}
+
 // The report has a line that starts with the label, and goes on with this number of pages.
 spec fn has_count(report: [u8], label: [u8], pages: Int) -> Bool {
   report.contains("\n" + label + decimal_with_commas(pages) + " page")
@@ -50,9 +54,12 @@ pub proof fn setting_avoids_the_same(report: [u8], patterns: [Pattern]) {
 pub fn text(plan: Plan, stuck_bits: [StuckBit]) -> Text {
   claim are_pairs(setting_in(result), plan.patterns)
   claim plan.patterns.is_empty() or has_counts(result, plan)
+  claim has_pages_left(result, plan)
 
   if plan.patterns.is_empty() {
-    return "No failing addresses were given, so no memory is lost.\n"
+    var out = "No failing addresses were given, so no memory is lost."
+    add_pages_left(edit out, plan)
+    return "{out}\n"
   }
 
   setting = boot_setting(plan.patterns)
@@ -64,9 +71,16 @@ pub fn text(plan: Plan, stuck_bits: [StuckBit]) -> Text {
   add_count(edit out, "Memory lost: ", plan.lost_pages)
   add_count(edit out, "  failing:   ", plan.failing_pages)
   add_count(edit out, "  good:      ", plan.lost_pages - plan.failing_pages)
+  add_pages_left(edit out, plan)
   out.add("\n\nLikely stuck address bits: {stuck_list(stuck_bits)}\n")
   prove out.starts_with(setting + "\n") and out.find_or_end('\n') == setting.size
   out
+}
+
+fn add_pages_left(edit out: Text, plan: Plan) {
+  claim out.starts_with(old out) and has_pages_left(out, plan)
+
+  if plan.left_pages is some(left) { add_count(edit out, "Memory left: ", left) }
 }
 
 fn add_count(edit out: Text, label: Str, pages: PageCount) {

@@ -1,5 +1,5 @@
 #!/usr/bin/env python3
-"""Gives one pipe as both the log and an essential file, by every pair of its names."""
+"""Gives one pipe as two of the log, an essential file and the map, by every pair of its names."""
 import os
 import pathlib
 import subprocess
@@ -9,8 +9,8 @@ pathlib.Path("other").write_text("9000\n")
 NAMES = ["/dev/stdin", "/dev/fd/0", "/dev/fd/3", "link"]
 
 
-def run(arguments):
-    command = f'echo 1000 | "$PROGRAM" {arguments} 3<&0'
+def run(arguments, piped="1000"):
+    command = f'echo {piped} | "$PROGRAM" {arguments} 3<&0'
     return subprocess.run(command, shell=True, capture_output=True, text=True, timeout=60)
 
 
@@ -28,3 +28,12 @@ for log in ["", "-"] + NAMES:
 for essential in NAMES:
     result = run(f"other --essential-file {essential}")
     assert result.stdout.startswith("badmem=0x9000,"), result
+
+for memory_map in NAMES:
+    for others in ["", "-"] + NAMES + [f"other --essential-file {name}" for name in NAMES]:
+        result = run(f"{others} --memory-map {memory_map}", "0-ffff usable")
+        assert (result.returncode, result.stdout) == (2, ""), result
+        assert f"--memory-map {memory_map} is also" in result.stderr, result
+
+    result = run(f"other --memory-map {memory_map}", "0-ffff usable")
+    assert "Memory left: 15 pages" in result.stdout, result
