@@ -105,8 +105,7 @@ fn read_input(options: Options) -> (Request, List<StuckBit>) {
   essential = read_essential(options, memory)
   log = reading.read_log(options.file?.path(), memory, Essential(essential))
   request = Request(log, essential, options.patterns, memory, options.effort)
-  last_address = if known is some(:up_to(last)) { some(last) } else { none }
-  (request, stuck.likely_bits(log.failures, last_address))
+  (request, stuck.likely_bits(log.failures, known))
 }
 
 // Returns none if the options say nothing of the memory.

@@ -473,3 +473,32 @@ fn is_smallest(pair: (u64, u64), failing: [u64]) -> Bool {
   for address in covered { differing |= address ^ covered[0] }
   not covered.is_empty() and differing == ~pair.1
 }
+
+test "a hole from 2 to 4 GiB doesn't get bit 31 named" with scenarios {
+  addresses = """
+    a9e07b0 e1b9030 e7a2698 e97bbd0 f06a040 f7d9b78 1b1f2828 1b575bd0 1dba2bd8 3c729578 49066930
+    4b4c7698 4bf87540 4ee207f8 5a91c898 5b3c9130 5de34120 6948a868 6cc11ab0 7b0b94f8 7e3f23d0
+    109325620 10b4f2fc0 11cc9c950 1288bc780 1294365b0 12afe99a0 12b737388 12caab398 12e8d4b88
+    1391751d8 13c01bfc8 13c688778 13f142108 14a2ce6b8 14cab6cc8 15986ee30 168168560 16c4c5050
+    16cbe8048 16e405d90 179e1f6d0 17aa4d278 17b2147d8 17cbea970 17eac7eb0 17f0348a0 17fa9b9f0
+    """
+  stdout = """
+    badmem=0x8000000,0xfffffffe88000000
+
+    Address             Mask
+    0x0000000008000000  0xfffffffe88000000
+
+    Memory lost: 524,288 pages (2 GiB)
+      failing:   48 pages (192 KiB)
+      good:      524,240 pages (2 GiB)
+    Memory left: 524,288 pages (2 GiB)
+
+    Likely stuck address bits: bit 27 (fails when 1)
+
+    """
+  log = addresses.words().map(address => "0x{address}\n").join("")
+  with_tool(() => {
+    expect run_with_map("0-7fffffff usable\n100000000-17fffffff usable\n", "-n 1", log)
+      == CommandResult { stdout }
+  })
+}

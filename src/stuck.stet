@@ -3,7 +3,9 @@
 // The failures in one bad row agree on all their high bits too, so it isn't failures that vote.
 // Each block of memory that has any gets one vote.
 import masks
-import ./pattern { offset_bits }
+import ./counting
+import ./memory { Memory }
+import ./pattern { Pattern, offset_bits, page_of }
 import ./word_set { WordSet, address_of, byte_bits, region_bits }
 
 pub data StuckBit { bit: Int, value: u64 }
@@ -30,19 +32,19 @@ const word_bits = region_bits - byte_bits
 // Words are counted about this many at a time.
 const batch_size = 2048
 
-// Memory is taken to end at the highest failure, unless `last_address` is known.
-pub fn likely_bits(failures: WordSet, last_address: u64?) -> List<StuckBit> {
+// Memory is taken to end at the highest failure, unless more is known.
+pub fn likely_bits(failures: WordSet, known: Memory?) -> List<StuckBit> {
   // If the tester may only report cache lines or pages, no bit within one is blamed.
   claim every named in result {
     (named.bit >= 6 or any address: u64 { failures.has(address) and address % 64 >= 8 })
       and (named.bit >= 12 or any address: u64 { failures.has(address) and address % 4096 >= 8 })
   }
 
-  last = last_address else failures.highest
-  votes = all_votes(failures, last)
+  memory = known else Memory.up_to(failures.highest)
+  votes = all_votes(failures, memory)
 
   var found = List<StuckBit>()
-  for bit in lowest_reported_bit(failures)..last.bit_width() {
+  for bit in lowest_reported_bit(failures)..address_bits(memory) {
     total = votes[bit][0] + votes[bit][1]
     for value, count in votes[bit] {
       if total >= min_votes and 100 * count >= min_percent * total {
@@ -54,20 +56,26 @@ pub fn likely_bits(failures: WordSet, last_address: u64?) -> List<StuckBit> {
   found
 }
 
+// No block has a say on any higher bit.
+fn address_bits(memory: Memory) -> Int {
+  match memory {
+    :up_to(last_address) => last_address.bit_width()
+    :mapped(_) => 64
+  }
+}
+
 fn lowest_reported_bit(failures: WordSet) -> Int {
   if failures.is_aligned(offset_bits) { return offset_bits }
   if failures.is_aligned(cache_line_bits) { cache_line_bits } else { lowest_bit }
 }
 
-simd fn all_votes(failures: WordSet, last_address: u64) -> [Votes; 64] {
+simd fn all_votes(failures: WordSet, memory: Memory) -> [Votes; 64] {
   var votes = [[0, 0]; 64], words = List<u16>(), previous = List<u16>()
   for region, own in failures.regions {
     // Only here can flipping one of a word's bits lead out of memory.
-    if region >= last_address >> region_bits {
+    if not is_well_inside(region, memory) {
       addresses = own.map(word => address_of(region, word))
-      for bit in lowest_bit..region_bits {
-        add_votes(edit votes[bit], addresses, bit, last_address)
-      }
+      for bit in lowest_bit..region_bits { add_votes(edit votes[bit], addresses, bit, memory) }
 
       continue
     }
@@ -84,9 +92,7 @@ simd fn all_votes(failures: WordSet, last_address: u64) -> [Votes; 64] {
 
   add_word_votes(edit votes, words, previous)
   starts = failures.regions.map((region, _) => address_of(region, 0)).sorted()
-  for bit in region_bits..last_address.bit_width() {
-    add_votes(edit votes[bit], starts, bit, last_address)
-  }
+  for bit in region_bits..address_bits(memory) { add_votes(edit votes[bit], starts, bit, memory) }
 
   votes
 }
@@ -110,7 +116,7 @@ simd fn add_word_votes(edit votes: [Votes; 64], words: [u16], previous: [u16]) {
   }
 }
 
-fn add_votes(edit votes: Votes, sorted: [u64], bit: Int, last_address: u64) {
+fn add_votes(edit votes: Votes, sorted: [u64], bit: Int, memory: Memory) {
   block_size = u64(1) << min(bit, max_block_bits)
   var previous: u64? = none
   for address in sorted {
@@ -119,6 +125,31 @@ fn add_votes(edit votes: Votes, sorted: [u64], bit: Int, last_address: u64) {
     previous = block
 
     // If flipping the bit would lead out of memory, it had no choice.
-    if block ^ (u64(1) << bit) <= last_address { votes[Int((block >> bit) & 1)] += 1 }
+    if is_in_memory(block ^ (u64(1) << bit), block_size, memory) {
+      votes[Int((block >> bit) & 1)] += 1
+    }
   }
+}
+
+// Says whether any of a block's addresses is in memory. With a map, that's in a usable page.
+inline fn is_in_memory(block: u64, size: u64, memory: Memory) -> Bool {
+  match memory {
+    :up_to(last_address) => block <= last_address
+    :mapped(map) => not map.usable.reached_by(pages_of(block, size)).is_empty()
+  }
+}
+
+// If this is true, each of the region's addresses is in memory.
+inline fn is_well_inside(region: u64, memory: Memory) -> Bool {
+  match memory {
+    :up_to(last_address) => region < last_address >> region_bits
+    :mapped(_) => {
+      pages = pages_of(address_of(region, 0), 1 << region_bits)
+      counting.usable_pages(pages, memory) == pages.page_count()
+    }
+  }
+}
+
+fn pages_of(block: u64, size: u64) -> Pattern {
+  Pattern { first: page_of(block), last: page_of(block | (size - 1)) }
 }

@@ -1,7 +1,9 @@
 import random
+import ./helpers { entry }
+import ./memory_map { Entry, MemoryMap }
 
 fn likely_in(failures: [u64], last_address: u64?) -> List<StuckBit> {
-  likely_bits(WordSet(failures), last_address)
+  likely_bits(WordSet(failures), last_address.map(last => Memory.up_to(last)))
 }
 
 fn scattered(count: Size, end: Int) -> List<u64> {
@@ -72,7 +74,7 @@ test "a tester that reports words, cache lines or pages gets just the stuck bits
 }
 
 // Counts the failing blocks in which the bit is 0, and those in which it's 1.
-fn plain_votes(sorted: [u64], bit: Int, last_address: u64) -> [Int; 2] {
+fn plain_votes(sorted: [u64], bit: Int, has_memory: fn(u64, u64) -> Bool) -> [Int; 2] {
   block_size = u64(1) << min(bit, max_block_bits)
   var votes = [0, 0], previous: u64? = none
   for address in sorted {
@@ -81,7 +83,8 @@ fn plain_votes(sorted: [u64], bit: Int, last_address: u64) -> [Int; 2] {
     previous = block
 
     // If flipping the bit would lead out of memory, it had no choice.
-    if block ^ (u64(1) << bit) <= last_address { votes[Int((block >> bit) & 1)] += 1 }
+    flipped = block ^ (u64(1) << bit)
+    if has_memory(flipped, flipped + (block_size - 1)) { votes[Int((block >> bit) & 1)] += 1 }
   }
 
   votes
@@ -93,6 +96,40 @@ test "the votes are those of a plain count over the addresses" (seed: u16) {
   base = rng.next() >> rng.below(64)
   failures = List.filled_by(rng.below(300), _ => base ^ (rng.next() & wildcards)).sorted()
   last = (failures.last() else 0) | (rng.next() >> rng.between(32, 63))
-  votes = all_votes(WordSet(failures), last)
-  for bit in lowest_bit..last.bit_width() { expect votes[bit] == plain_votes(failures, bit, last) }
+  votes = all_votes(WordSet(failures), :up_to(last))
+  for bit in lowest_bit..last.bit_width() {
+    expect votes[bit] == plain_votes(failures, bit, (first, _) => first <= last)
+  }
+}
+
+fn likely_with(failures: [u64], entries: [Entry]) -> List<StuckBit> {
+  likely_bits(WordSet(failures), Memory.mapped(MemoryMap(entries)))
+}
+
+test "a hole gets no healthy bit named, and hides no stuck one" {
+  failures = scattered(200, 1 << 32).map(address => address + (address & (1 << 31)))
+  ram = [entry(0, 0x7fff_ffff, :usable), entry(0x1_0000_0000, 0x1_7fff_ffff, :usable)]
+  expect likely_in(failures, 0x1_7fff_ffff) == [StuckBit { bit: 31, value: 0 }]
+  expect likely_with(failures, ram) == []
+  expect likely_with(failures, ram + [entry(0x8000_0000, 0xffff_ffff, :reserved)]) == []
+  expect likely_with(failures.map(address => address | (1 << 32)), ram)
+    == [StuckBit { bit: 32, value: 1 }]
+}
+
+test "with a map, the votes are those of a plain count too" (seed: u16) {
+  var rng = random.new(seed)
+  shift = rng.between(30, 50)
+  base = rng.next() >> rng.below(64)
+  entries = List.filled_by(rng.between(1, 5), _ => {
+    first = (base ^ (rng.next() >> shift)) & ~0xfff
+    entry(first, first | (rng.next() >> (shift + rng.below(8))) | 0xfff, :usable)
+  })
+
+  failures = List.filled_by(rng.below(60), _ => base ^ (rng.next() >> shift)).sorted()
+  votes = all_votes(WordSet(failures), :mapped(MemoryMap(entries)))
+  for bit in lowest_bit..64 {
+    expect votes[bit] == plain_votes(failures, bit, (first, last) => {
+      entries.any(given => given.range.first <= last and first <= given.range.last)
+    })
+  }
 }
