@@ -9,6 +9,7 @@ import ./essential { Essential, PageRange, is_marked }
 import ./lines
 import ./memory { Memory, unbounded }
 import ./memory_map { Entry, Kind, MemoryMap }
+import ./need { Need, no_need }
 import ./parsing { entry_of }
 import ./plan { NoPlan, PatternLimit, Request }
 import ./reading
@@ -25,6 +26,7 @@ data Options {
   essential_file: List<cli.File>,  // a file of essential addresses or ranges, one to a line
   last_address: Text?,  // the last address in memory, so that no page past it counts as lost
   memory_map: cli.File?,  // a file of FIRST-LAST KIND lines, or the kernel's BIOS-e820 lines
+  need: Text?,  // the least memory that has to be left, such as 3500M or 3G; only with a map
   effort: u32 = 100,  // how long to search for a better set; 0 only merges
 }
 
@@ -32,7 +34,8 @@ Options is cli.Cli {
   file as "FILE",
   patterns as "-n --patterns N",
   essential as "-e --essential RANGE",
-  last_address as "--last-address ADDRESS"
+  last_address as "--last-address ADDRESS",
+  need as "--need SIZE"
 }
 
 type BadInput { message: Text }
@@ -56,7 +59,7 @@ claim before io.write_stdout(printed) {
   }
 }
 
-// Rule 4: its counts are those of the plan whose pairs it holds.
+// Rules 4 and 8: its counts are those of the plan whose pairs it holds.
 claim before io.write_stdout(printed) {
   last plan.make returned found
     and report.are_pairs(report.setting_in(printed), found.patterns)
@@ -69,6 +72,15 @@ claim never uses Stdout except [io.write_stdout, cli.read, cli.report]
 
 // Rule 7: like a setting, a verdict on the computer needs a log that was accepted.
 claim before refuse(_, _) { last reading.read_log returned _ }
+
+// Rule 9: its plan leaves as many bytes as were asked for.
+claim before io.write_stdout(_) {
+  last cli.read<Options> returned options
+    and last plan.make returned found
+    and if options.need is some(size) {
+      found.left_pages is some(left) and need.bytes_in(size) is some(bytes) and 4096 * left >= bytes
+    }
+}
 
 fn main() -> u8 {
   claim io.write_stdout.calls.size <= 1
@@ -99,13 +111,24 @@ fn read_input(options: Options) -> (Request, List<StuckBit>) {
     last read_memory returned known and result.0.memory == (known else unbounded)
   }
 
+  needed = read_need(options)
   known = read_memory(options)
   memory = known else unbounded
   check_inputs_differ(options)
   essential = read_essential(options, memory)
   log = reading.read_log(options.file?.path(), memory, Essential(essential))
-  request = Request(log, essential, options.patterns, memory, options.effort)
+  request = Request(log, essential, options.patterns, memory, needed, options.effort)
   (request, stuck.likely_bits(log.failures, known))
+}
+
+fn read_need(options: Options) -> Need {
+  size = options.need else return no_need
+  if options.memory_map is none {
+    fail BadInput { message: "--need can't be used without --memory-map" }
+  }
+
+  Need.parse(size)
+    else fail BadInput { message: "--need {size}: expected a whole number and then M or G" }
 }
 
 // Returns none if the options say nothing of the memory.
@@ -296,11 +319,21 @@ fn refuse(reason: NoPlan, request: Request) -> u8 {
         "no set of patterns exists: the failure at 0x{address.hex(1)} is in an essential page",
       )
     }
+    :too_few_healthy(pages) => {
+      stop(1, "no set of patterns exists: at most {share_of(request.need, pages)} can be left")
+    }
     :not_found => {
       limit = request.max_patterns.with_noun("pattern", "patterns")
       stop(1, "found no set of at most {limit} that covers every failure and no essential page")
     }
+    :too_few_left(pages) => {
+      stop(1, "found no set that leaves enough: the best leaves {share_of(request.need, pages)}")
+    }
   }
+}
+
+fn share_of(needed: Need, pages: Int) -> Text {
+  "{pages.with_commas()} of the {needed.with_commas()} pages needed"
 }
 
 // Prints the message on standard error, with any control characters escaped, and returns the code.

@@ -341,7 +341,7 @@ test "with a map, it counts the usable pages alone, and says how many are left" 
     "No failing addresses were given, so no memory is lost.\nMemory left: 258 pages (1 MiB)\n"
   map = "{each("", "\u{feff}")}{handwritten_map}"
   with_tool(() => {
-    options = each("-n 1", "-n 1 -e 200000")
+    options = each("-n 1", "-n 1 -e 200000", "-n 1 --need 1M")
     expect run_with_map(map, options, "0x8\n0x1010\n0x3018\n") == CommandResult { stdout }
     expect run_with_map(map, options, "") == CommandResult { stdout: healthy }
   })
@@ -500,5 +500,58 @@ test "a hole from 2 to 4 GiB doesn't get bit 31 named" with scenarios {
   with_tool(() => {
     expect run_with_map("0-7fffffff usable\n100000000-17fffffff usable\n", "-n 1", log)
       == CommandResult { stdout }
+  })
+}
+
+fn too_few_healthy(counts: Str) -> CommandResult {
+  refusal(1, "no set of patterns exists: at most {counts} pages needed can be left")
+}
+
+fn too_few_left(counts: Str) -> CommandResult {
+  refusal(1, "found no set that leaves enough: the best leaves {counts} pages needed")
+}
+
+test "it says why too little is left, even with no failures" with scenarios {
+  with_tool(() => {
+    expect run_with_map("0-3fffff usable\n", "--need 4M", "0x5008\n0x5ff0\n")
+      == too_few_healthy("1,023 of the 1,024")
+    expect run_with_map("0-401fff usable\n", "-n 1 --need 4M", "0x5008\n0x6010\n")
+      == too_few_left("1,022 of the 1,024")
+    expect run_with_map("0-3fffff usable\n", "--need 1G", "")
+      == too_few_healthy("1,024 of the 262,144")
+  })
+}
+
+test "--need takes a size and a map" with scenarios {
+  with_tool(() => {
+    expect run_command("--need 0M {each("", "--last-address ffff")}")
+      == refusal(2, "--need can't be used without --memory-map")
+    expect run_with_map("0-fff usable", "--need 1.5G", "")
+      == refusal(2, "--need 1.5G: expected a whole number and then M or G")
+  })
+}
+
+test "--need changes nothing if enough is left, and otherwise gives the first reason" (seed: u16)
+    with scenarios {
+  var rng = random.new(seed)
+  usable = rng.between(255, 268)
+  map = "0-3fff reserved\n4000-{((4 + usable) * 4096 - 1).hex(1)} usable"
+  failing = rng.sample(List.filled_by(16, page => page) + [300], rng.below(6))
+  log = failing.map(page => "{(page * 4096).hex(1)}\n").join("")
+  options = "-n {rng.between(1, 2)} --effort 0 -e {(rng.below(32) * 4096).hex(1)}"
+  healthy = usable - failing.count(page => page >= 4)
+  with_tool(() => {
+    (without, ran) =
+      (run_with_map(map, options, log), run_with_map(map, "{options} --need 1M", log))
+    left = without.stdout.cut_text("Memory left: ").1?.cut(' ').0.to_int()
+    if without.stderr.contains("the failure at") {
+      expect ran == without
+    } else if healthy < 256 {
+      expect ran == too_few_healthy("{healthy} of the 256")
+    } else if left is some(pages) and pages < 256 {
+      expect ran == too_few_left("{pages} of the 256")
+    } else {
+      expect ran == without
+    }
   })
 }

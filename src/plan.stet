@@ -3,6 +3,7 @@ import ./counting { PageCount, is_covered }
 import ./essential { Essential, PageRange }
 import ./memory { Memory, unbounded }
 import ./misplaced { Misplaced }
+import ./need { Need }
 import ./page_set { PageSet }
 import ./pattern { Pattern, all_pages }
 import ./search { Goal }
@@ -20,6 +21,7 @@ pub type Request {
   pub readonly essential: List<PageRange>,
   pub readonly max_patterns: PatternLimit,
   pub readonly memory: Memory,
+  pub readonly need: Need,
   effort: u32,
 }
   claim every page: u64 { @failing.has(page) == is_failing(@addresses, page) }
@@ -30,11 +32,12 @@ pub fn Request.new(
   essential: [PageRange],
   max_patterns: PatternLimit,
   memory: Memory,
+  need: Need,
   effort: u32,
 ) -> Request {
   proved require log.misplaced.describes(log.addresses, memory, essential)
   claim result.addresses == log.addresses and result.essential == essential
-  claim result.max_patterns == max_patterns and result.memory == memory
+  claim result.max_patterns == max_patterns and result.memory == memory and result.need == need
 
   proof word_set.same_pages(log.failures, log.addresses)
   Request {
@@ -44,6 +47,7 @@ pub fn Request.new(
     essential,
     max_patterns,
     memory,
+    need,
     effort,
   }
 }
@@ -59,7 +63,9 @@ pub data Plan {
 pub type NoPlan =
   | outside_memory(address: u64)
   | essential_page_fails(address: u64)
-  | not_found  // A set may still exist.
+  | too_few_healthy(pages: PageCount)  // Only this many usable pages are free of failures.
+  | not_found                          // A set may still exist.
+  | too_few_left(pages: PageCount)     // Another set may leave more.
 
 // This is the startup code's test, on the two numbers that are printed for each pattern.
 pub spec fn is_avoided(patterns: [Pattern], address: u64) -> Bool {
@@ -171,7 +177,22 @@ pub fn make(request: Request) -> Plan {
       and failing_below(request.addresses, unbounded, all_pages) > request.max_patterns
   }
 
-  claim if request.essential.is_empty() and outside is none { succeeds }
+  // A plan leaves what's needed. It only says that none could if too few pages are healthy.
+  spec needed = request.need.pages.value()
+  spec healthy = counting.usable_below(request.memory, all_pages)
+    - failing_below(request.addresses, request.memory, all_pages)
+  claim if succeeds {
+    left_below(result.patterns, request.memory, all_pages) >= needed
+  }
+
+  claim if outside is none and in_essential is none and healthy < needed {
+    fails :too_few_healthy(pages) and pages == healthy
+  } else {
+    never fails :too_few_healthy(_)
+  }
+
+  claim if fails :too_few_left(pages) { pages < needed <= healthy }
+  claim if request.essential.is_empty() and outside is none and needed == 0 { succeeds }
 
   proof size_counts_failing(request)
   if request.misplaced.outside_memory is some(address) { fail NoPlan.outside_memory(address) }
@@ -179,8 +200,13 @@ pub fn make(request: Request) -> Plan {
     fail NoPlan.essential_page_fails(address)
   }
 
-  essential = Essential(request.essential)
   memory = request.memory
+  usable_pages = counting.all_usable_pages(memory)
+  failing_pages = request.failing.usable_size(memory)
+  healthy_pages = usable_pages - failing_pages
+  if not request.need.is_met_by(healthy_pages) { fail NoPlan.too_few_healthy(healthy_pages) }
+
+  essential = Essential(request.essential)
   goal = Goal { pages: request.failing, essential, memory, limit: request.max_patterns }
   var patterns = search.find(goal, request.effort) else fail NoPlan.not_found
   patterns.sort_by(pattern => (pattern.first, pattern.last))
@@ -189,10 +215,11 @@ pub fn make(request: Request) -> Plan {
   proof memory_splits(patterns, request.addresses, memory, all_pages)
 
   lost_pages = counting.lost_pages(patterns, memory)
-  left = counting.all_usable_pages(memory) - lost_pages
+  left = usable_pages - lost_pages
+  if not request.need.is_met_by(left) { fail NoPlan.too_few_left(left) }
   Plan {
     patterns,
-    failing_pages: request.failing.usable_size(memory),
+    failing_pages,
     lost_pages,
     left_pages: if memory is :mapped(_) { some(left) } else { none },
   }

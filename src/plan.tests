@@ -18,7 +18,7 @@ fn Case.as_read(self) -> Request {
   text = @failures.map(address => "{address.hex(1)}\n").join("")
   var log = TesterLog()
   log.add(Piece(text, true, @memory, Essential(@essential))) catch _ { panic("a line is bad") }
-  Request(log, @essential, @max_patterns, @memory, @effort)
+  Request(log, @essential, @max_patterns, @memory, need.no_need, @effort)
 }
 
 fn plan_for(case: Case) -> Plan { make(case.as_read()) }
