@@ -14,6 +14,9 @@ pub const max_bits_to_halve = 2
 // Visiting a region takes about as long as this many comparisons.
 pub const work_per_region = 16
 
+// A map's index is much quicker, but it's only tested. So it's for the search, and not the report.
+pub type Method = plain | indexed
+
 // The meaning of the count: try every page below `end`, and add one if it's usable and covered.
 pub spec fn covered_below(patterns: [Pattern], memory: Memory, end: PageCount) -> Int {
   if end == 0 { return 0 }
@@ -42,38 +45,43 @@ pub fn lost_pages(patterns: [Pattern], memory: Memory) -> PageCount {
   claim result == covered_below(patterns, memory, all_pages)
 
   var work = 0
-  metered_lost_pages(patterns, memory, edit work)
+  metered_lost_pages(patterns, memory, :plain, edit work)
 }
 
 // Counts the same pages, and adds to `work` about how many pairs of patterns it compared.
-pub fn metered_lost_pages(patterns: [Pattern], memory: Memory, edit work: Int) -> PageCount {
-  claim result == covered_below(patterns, memory, all_pages)
+pub fn metered_lost_pages(
+  patterns: [Pattern],
+  memory: Memory,
+  method: Method,
+  edit work: Int,
+) -> PageCount {
+  claim method is :indexed or result == covered_below(patterns, memory, all_pages)
 
   var total: PageCount = 0
   for i, pattern in patterns {
-    invariant total == covered_below(patterns[..i], memory, all_pages)
+    invariant method is :indexed or total == covered_below(patterns[..i], memory, all_pages)
 
-    total += pages_outside(pattern, patterns[..i], memory, edit work)
+    total += pages_outside(pattern, patterns[..i], memory, method, edit work)
   }
 
   total
 }
 
 // Counts the pattern's pages that are usable.
-pub inline fn usable_pages(pattern: Pattern, memory: Memory) -> PageCount {
-  claim result == outside(pattern, [], memory, all_pages)
+pub inline fn usable_pages(pattern: Pattern, memory: Memory, method: Method = :plain) -> PageCount {
+  claim method is :indexed or result == outside(pattern, [], memory, all_pages)
 
   match memory {
     :up_to(last_address) => pages_below(pattern, Int(page_of(last_address)) + 1)
+    :mapped(map) if method is :indexed => map.usable_index.pages_in(pattern)
     :mapped(map) => pages_among(pattern, map.usable)
   }
 }
 
-simd fn pages_among(pattern: Pattern, blocks: Blocks) -> PageCount {
+fn pages_among(pattern: Pattern, blocks: Blocks) -> PageCount {
   var total = 0
   for block in blocks.reached_by(pattern) {
-    shared = 1 << (pattern.wildcards() & block.wildcards()).count_ones()
-    total += if pattern.overlaps(block) { shared } else { 0 }
+    if pattern.overlaps(block) { total += pattern.intersection(block).page_count() }
   }
 
   total
@@ -97,14 +105,20 @@ fn pages_below(pattern: Pattern, end: PageCount) -> PageCount {
 //
 // No method is quick on every input, so this chooses between two. Halving the region suits a few
 // wide patterns, and inclusion and exclusion suits narrow ones, which seldom overlap each other.
-fn pages_outside(region: Pattern, others: [Pattern], memory: Memory, edit work: Int) -> PageCount {
-  claim result == outside(region, others, memory, all_pages)
+fn pages_outside(
+  region: Pattern,
+  others: [Pattern],
+  memory: Memory,
+  method: Method,
+  edit work: Int,
+) -> PageCount {
+  claim method is :indexed or result == outside(region, others, memory, all_pages)
 
   work += work_per_region + others.size
   near = others.filter(other => other.overlaps(region))
   proof only_near_matter(region, others, near, memory, all_pages)
   widest = near.min_by(other => cutting_bits(region, other).count_ones())
-    else return usable_pages(region, memory)
+    else return usable_pages(region, memory, method)
 
   cuts = cutting_bits(region, widest)
   if cuts == 0 {
@@ -115,16 +129,16 @@ fn pages_outside(region: Pattern, others: [Pattern], memory: Memory, edit work: 
   if cuts.count_ones() <= max_bits_to_halve {
     (low, high) = region.halves(cuts.trailing_zeros())
     proof outside_splits(region, low, high, near, memory, all_pages)
-    return pages_outside(low, near, memory, edit work)
-      + pages_outside(high, near, memory, edit work)
+    return pages_outside(low, near, memory, method, edit work)
+      + pages_outside(high, near, memory, method, edit work)
   }
 
-  var total = usable_pages(region, memory)
+  var total = usable_pages(region, memory, method)
   for i, other in near {
-    invariant total == outside(region, near[..i], memory, all_pages)
+    invariant method is :indexed or total == outside(region, near[..i], memory, all_pages)
 
     proof one_more_removes(region, near, i, region.intersection(other), memory, all_pages)
-    total -= pages_outside(region.intersection(other), near[..i], memory, edit work)
+    total -= pages_outside(region.intersection(other), near[..i], memory, method, edit work)
   }
 
   total

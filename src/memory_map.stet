@@ -1,4 +1,5 @@
 // What a computer's memory map says of each page.
+import ./block_index { BlockIndex }
 import ./blocks { Blocks, is_among }
 import ./essential { PageRange, is_marked }
 import ./pattern { Page, page_of }
@@ -42,6 +43,7 @@ pub spec fn is_usable(entries: [Entry], page: u64) -> Bool {
 pub type MemoryMap {
   pub readonly entries: List<Entry>,
   pub readonly usable: Blocks,
+  pub readonly usable_index: BlockIndex,
   pub readonly unmapped: Blocks,
 }
   claim every page: Page { is_among(@usable.list, page) == is_usable(@entries, page) }
@@ -54,9 +56,11 @@ pub fn MemoryMap.new(entries: [Entry]) -> MemoryMap {
 
   offered = entries.filter(entry => entry.kind is :usable).map(entry => entry.range)
   withheld = entries.filter(entry => entry.kind is not :usable).map(entry => entry.range)
+  usable = untouched_by(gaps(offered) + withheld)
   MemoryMap {
     entries,
-    usable: untouched_by(gaps(offered) + withheld),
+    usable,
+    usable_index: BlockIndex(usable),
     unmapped: untouched_by(entries.map(entry => entry.range)),
   }
 }

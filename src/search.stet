@@ -65,7 +65,8 @@ pub fn find(goal: Goal, effort: u32) -> List<Pattern>? {
 }
 
 fn Goal.solution(self, take patterns: List<Pattern>) -> Solution {
-  Solution { lost: counting.lost_pages(patterns, @memory), patterns }
+  var work = 0
+  Solution { lost: counting.metered_lost_pages(patterns, @memory, :indexed, edit work), patterns }
 }
 
 fn Goal.is_narrow(self) -> Bool {
@@ -162,7 +163,7 @@ pub fn Round.anneal(self, edit work: Int, edit rng: Rng) -> List<Pattern> {
 fn Round.score(self, cover: Cover, edit work: Int) -> Score {
   Score {
     uncovered: cover.uncovered(@problem.sample).count(),
-    lost: counting.metered_lost_pages(cover.patterns(), @problem.memory, edit work),
+    lost: counting.metered_lost_pages(cover.patterns(), @problem.memory, :indexed, edit work),
   }
 }
 
