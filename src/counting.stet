@@ -78,6 +78,15 @@ pub inline fn usable_pages(pattern: Pattern, memory: Memory, method: Method = :p
   }
 }
 
+// What the merging and the moves take a pattern to cost. A map's holes are free, but they take no
+// notice of a last address.
+pub inline fn price(pattern: Pattern, memory: Memory) -> PageCount {
+  match memory {
+    :up_to(_) => pattern.page_count()
+    :mapped(map) => map.usable_index.pages_in(pattern)
+  }
+}
+
 fn pages_among(pattern: Pattern, blocks: Blocks) -> PageCount {
   var total = 0
   for block in blocks.reached_by(pattern) {

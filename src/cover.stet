@@ -2,6 +2,7 @@
 // pattern that covers an essential page, so one may have to leave some of the sample uncovered.
 import random { Rng }
 import ./bit_tricks { each_bit }
+import ./counting { price }
 import ./essential { Essential }
 import ./memory { Memory }
 import ./merging
@@ -60,7 +61,7 @@ pub fn Cover.apply(edit self, move: Move, problem: Problem, edit rng: Rng) {
     }
     :remerge => {
       for _ in 0..rng.between(1, 2) { @split_one(problem, edit rng) }
-      var merged = merging.merge_down(@patterns(), problem.limit, problem.essential)
+      var merged = merging.merge_down(@patterns(), problem.limit, problem.essential, problem.memory)
       while merged.size > problem.limit { _ = merged.swap_remove(rng.below(merged.size)) }
       @slots = merged.map(pattern => problem.slot(pattern))
     }
@@ -80,7 +81,13 @@ fn Cover.repair(edit self, problem: Problem, edit rng: Rng) {
   var orphans = @uncovered(problem.sample), patterns = @patterns(), refusals = 0
   while refusals < max_refusals {
     page = take_random(edit orphans, problem.sample, edit rng) else break
-    at = merging.absorb(edit patterns, page, problem.limit, problem.essential) else {
+    at = merging.absorb(
+      edit patterns,
+      page,
+      problem.limit,
+      problem.essential,
+      problem.memory,
+    ) else {
       refusals += 1
       continue
     }
@@ -121,7 +128,8 @@ fn Cover.split_one(edit self, problem: Problem, edit rng: Rng) {
   var best: (Pattern, Pattern)? = none, best_rank = (Int.max_value(), u64(0))
   each_bit(slot.pattern.wildcards(), bit => {
     if problem.sample.enclose_halves(own, slot.pattern, bit) is some((low, high)) {
-      rank = (low.page_count() + high.page_count(), rng.next())  // Ties are broken at random.
+      // Ties are broken at random.
+      rank = (price(low, problem.memory) + price(high, problem.memory), rng.next())
       if rank < best_rank { (best, best_rank) = (some((low, high)), rank) }
     }
   })

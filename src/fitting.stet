@@ -2,6 +2,7 @@
 import masks
 import ./bit_tricks { each_bit }
 import ./essential { Essential }
+import ./memory { Memory }
 import ./merging
 import ./page_set { PageSet, Stencil, page_at }
 import ./pattern { Pattern, all_pages }
@@ -91,6 +92,7 @@ pub simd fn grown(
   missed: PageSet,
   limit: Int,
   essential: Essential,
+  memory: Memory,
 ) -> Growth {
   var larger = copy patterns, stencils = patterns.map(pattern => Stencil(pattern))
   var outliers = PageSet([])
@@ -99,7 +101,7 @@ pub simd fn grown(
     while left != 0 {
       place = left.trailing_zeros()
       outliers.add(group, u64(1) << place)
-      at = merging.absorb(edit larger, page_at(group, place), limit, essential)
+      at = merging.absorb(edit larger, page_at(group, place), limit, essential, memory)
         else return Growth { patterns: none, outliers }
 
       stencil = Stencil(larger[at])

@@ -555,3 +555,26 @@ test "--need changes nothing if enough is left, and otherwise gives the first re
     }
   })
 }
+
+test "a hole is free to cover" with scenarios {
+  stdout = """
+    badmem=0x0,0xffffffffffff0000,0x30000,0xfffffffffffff000
+
+    Address             Mask
+    0x0000000000000000  0xffffffffffff0000
+    0x0000000000030000  0xfffffffffffff000
+
+    Memory lost: 3 pages (12 KiB)
+      failing:   3 pages (12 KiB)
+      good:      0 pages (0 KiB)
+    Memory left: 47 pages (188 KiB)
+
+    Likely stuck address bits: none
+
+    """
+  options = each("-n 2", "-n 2 --effort 0")
+  with_tool(() => {
+    expect run_with_map("0-fff usable\nf000-3ffff usable\n", options, "0x8\n0xf010\n0x30018\n")
+      == CommandResult { stdout }
+  })
+}

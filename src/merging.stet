@@ -1,6 +1,8 @@
 // Greedy merging: always join the two patterns whose merge adds the fewest pages.
 import parallel
+import ./counting { price }
 import ./essential { Essential }
+import ./memory { Memory, unbounded }
 import ./narrow/fence { Fence }
 import ./narrow/merging as narrow_merging
 import ./narrow/rows
@@ -16,7 +18,12 @@ const min_parallel_pages = 4096
 
 // Covers the pages with at most `limit` patterns. Returns none if essential pages stop it from
 // merging that far.
-pub fn condense(pages: PageSet, limit: Int, essential: Essential) -> List<Pattern>? {
+pub fn condense(
+  pages: PageSet,
+  limit: Int,
+  essential: Essential,
+  memory: Memory,
+) -> List<Pattern>? {
   claim if limit >= 1 and (essential.ranges.is_empty() or pages.size <= limit) {
     result is not none
   }
@@ -28,12 +35,14 @@ pub fn condense(pages: PageSet, limit: Int, essential: Essential) -> List<Patter
     essential,
     Fence(essential),
   )
-  patterns = merge_down(kept, limit, essential)
+  patterns = merge_down(kept, limit, essential, memory)
   if patterns.size <= limit { patterns } else { none }
 }
 
 // Comparing every pair of a million pages would take too long, so this condenses each half of an
 // aligned block of memory, and then merges the two results. The block is a part of a PageSet.
+//
+// These merges take no notice of holes, which would make them twenty times slower.
 simd fn condense_block(
   groups: [u64],
   members: [u64],
@@ -79,7 +88,7 @@ simd fn condense_block(
     narrow_merging.merge_down(edit row, limit, fence)
     row.list()
   } else {
-    merge_down(unmerged, limit, essential)
+    merge_down(unmerged, limit, essential, unbounded)
   }
 
   if patterns.size <= limit { patterns } else { none }
@@ -113,6 +122,7 @@ pub simd fn merge_down(
   take patterns: List<Pattern>,
   limit: Int,
   essential: Essential,
+  memory: Memory,
 ) -> List<Pattern> {
   claim result.size <= (old patterns).size
   claim if essential.ranges.is_empty() and limit >= 1 { result.size <= limit }
@@ -127,7 +137,7 @@ pub simd fn merge_down(
     cost = offers[at].cost
     if cost == impossible or (cost > 0 and patterns.size <= limit) { break }
     partner = offers[at].partner else {
-      offers[at] = best_offer(patterns, at, essential)
+      offers[at] = best_offer(patterns, at, essential, memory)
       continue
     }
 
@@ -153,7 +163,7 @@ data Offer { cost: Int = 0, partner: Size? = none }
 
 const impossible = Int.max_value()
 
-inline fn best_offer(patterns: [Pattern], at: Size, essential: Essential) -> Offer {
+inline fn best_offer(patterns: [Pattern], at: Size, essential: Essential, memory: Memory) -> Offer {
   claim if essential.ranges.is_empty() and patterns.size >= 2 { result.cost < impossible }
 
   own = patterns[at]
@@ -161,7 +171,7 @@ inline fn best_offer(patterns: [Pattern], at: Size, essential: Essential) -> Off
   for partner, other in patterns {
     invariant if essential.ranges.is_empty() and partner > Int(at == 0) { best.cost < impossible }
 
-    cost = added_pages(own, other)
+    cost = added_pages(own, other, memory)
     if cost < best.cost and partner != at and essential.allows(own.merged(other)) {
       best = Offer { cost, partner }
     }
@@ -170,12 +180,13 @@ inline fn best_offer(patterns: [Pattern], at: Size, essential: Essential) -> Off
   best
 }
 
-// Counts the pages that the merge of two patterns covers, and neither does alone.
-inline fn added_pages(a: Pattern, b: Pattern) -> Int {
+// Counts the pages that the merge of two patterns covers, and neither does alone. With a map, only
+// usable ones count.
+inline fn added_pages(a: Pattern, b: Pattern, memory: Memory) -> Int {
   claim result < impossible
 
-  in_both = if a.overlaps(b) { a.intersection(b).page_count() } else { 0 }
-  a.merged(b).page_count() - a.page_count() - b.page_count() + in_both
+  in_both = if a.overlaps(b) { price(a.intersection(b), memory) } else { 0 }
+  price(a.merged(b), memory) - price(a, memory) - price(b, memory) + in_both
 }
 
 // Covers one more page, with a new pattern if the limit has room, or else by growing the one that
@@ -186,6 +197,7 @@ pub simd fn absorb(
   page: Page,
   limit: Int,
   essential: Essential,
+  memory: Memory,
 ) -> Size? {
   if patterns.find_where(pattern => pattern.has(page)) is some(at) { return at }
 
@@ -198,7 +210,7 @@ pub simd fn absorb(
   var best = Offer { cost: impossible }
   for partner, pattern in patterns {
     grown = pattern.merged(single)
-    cost = grown.page_count() - pattern.page_count()
+    cost = price(grown, memory) - price(pattern, memory)
     if cost < best.cost and essential.allows(grown) { best = Offer { cost, partner } }
   }
 

@@ -1,6 +1,7 @@
 // The plain version of fitting.stet, which visits each page of a sorted list.
 import ./essential { Essential }
 import ./fitting { Growth }
+import ./memory { Memory }
 import ./merging
 import ./page_set { PageSet }
 import ./pattern { Page, Pattern, all_pages }
@@ -15,11 +16,17 @@ pub fn missed_pages(pages: [Page], patterns: [Pattern]) -> List<Page> {
 }
 
 // Grows the patterns over the pages that they miss.
-pub fn grown(patterns: [Pattern], missed: [Page], limit: Int, essential: Essential) -> Growth {
+pub fn grown(
+  patterns: [Pattern],
+  missed: [Page],
+  limit: Int,
+  essential: Essential,
+  memory: Memory,
+) -> Growth {
   var larger = copy patterns, outliers = List<Page>()
   for page in missed {
     if not larger.any(pattern => pattern.has(page)) { outliers.push(page) }
-    if merging.absorb(edit larger, page, limit, essential) is none {
+    if merging.absorb(edit larger, page, limit, essential, memory) is none {
       return Growth { patterns: none, outliers: PageSet(outliers) }
     }
   }

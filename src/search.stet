@@ -52,7 +52,7 @@ pub fn find(goal: Goal, effort: u32) -> List<Pattern>? {
     result is not none
   }
 
-  merged = merging.condense(goal.pages, goal.limit, goal.essential)
+  merged = merging.condense(goal.pages, goal.limit, goal.essential, goal.memory)
   start = merged.map(patterns => goal.solution(patterns))
   is_best_possible = goal.limit == 1 or start?.lost == goal.pages.usable_size(goal.memory)
   if effort == 0 or is_best_possible { return merged }
@@ -61,7 +61,7 @@ pub fn find(goal: Goal, effort: u32) -> List<Pattern>? {
   best = try results.filter_map(found => found).min_by(found => (found.lost, found.patterns.size))
 
   // The moves use every pattern that they may, so join those that gain nothing by being apart.
-  merging.merge_down(best.patterns, goal.limit, goal.essential)
+  merging.merge_down(best.patterns, goal.limit, goal.essential, goal.memory)
 }
 
 fn Goal.solution(self, take patterns: List<Pattern>) -> Solution {
@@ -69,10 +69,16 @@ fn Goal.solution(self, take patterns: List<Pattern>) -> Solution {
   Solution { lost: counting.metered_lost_pages(patterns, @memory, :indexed, edit work), patterns }
 }
 
+// The vector code knows nothing of holes.
 fn Goal.is_narrow(self) -> Bool {
   @memory is :up_to(_)
     and @limit <= narrow_search.max_patterns
     and page_at(@pages.groups.last() else 0, 0) < narrow_pages
+}
+
+// With a large map, a unit of work takes up to this many times as long.
+fn Goal.slowdown(self) -> Int {
+  if @memory is :mapped(map) { max(map.usable_index.panel_count(), 1) } else { 1 }
 }
 
 fn Goal.run_chain(self, chain: Size, start: Solution?, effort: u32) -> Solution? {
@@ -95,7 +101,7 @@ fn Goal.run_chain(self, chain: Size, start: Solution?, effort: u32) -> Solution?
     if chain % 2 == 1 and number % rounds_per_restart == 0 { patterns.clear() }
     problem = Problem { sample, essential: @essential, memory: @memory, limit: @limit }
     temperature = temperatures[number % temperatures.size] / F64(@limit)
-    round = Round { problem, start: patterns, temperature, budget }
+    round = Round { problem, start: patterns, temperature, budget: budget / @slowdown() }
     patterns = if fence is some(tables) {
       narrow_search.anneal(round, tables, edit work, edit rng)
     } else {
@@ -104,7 +110,7 @@ fn Goal.run_chain(self, chain: Size, start: Solution?, effort: u32) -> Solution?
 
     work += @pages.size * patterns.size
     missed = fitting.missed_pages(@pages, patterns)
-    growth = fitting.grown(patterns, missed, @limit, @essential)
+    growth = fitting.grown(patterns, missed, @limit, @essential, @memory)
     if growth.patterns is some(complete) {
       found = @solution(fitting.tightened(@pages, complete))
       if found.lost < (best?.lost else Int.max_value()) { best = found }

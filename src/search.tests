@@ -1,10 +1,12 @@
 import ./essential { PageRange }
-import ./helpers { drawn, masked_pages }
+import ./helpers { around, drawn, entry, masked_pages }
 import ./memory { unbounded }
+import ./memory_map { MemoryMap }
 import ./pattern { Page, all_pages }
 
 // The plain version tries every way to share out the pages, which are below 64, among 3 patterns.
-fn least_loss(pages: [Page], essential_pages: [Page]) -> Int? {
+// `usable` has a bit for each page that counts.
+fn least_loss(pages: [Page], essential_pages: [Page], usable: u64 = u64.max_value()) -> Int? {
   covered_by_group = List.filled_by(1 << pages.size, group => {
     var ones: u64 = 0, zeros: u64 = 0, covered: u64 = 0
     for i, page in pages {
@@ -25,7 +27,7 @@ fn least_loss(pages: [Page], essential_pages: [Page]) -> Int? {
       if a & b != 0 { continue }
       covered = covered_by_group[a] | covered_by_group[b] | covered_by_group[everyone - a - b]
       if essential_pages.all(page => (covered >> page) & 1 == 0) {
-        losses.push(covered.count_ones())
+        losses.push((covered & usable).count_ones())
       }
     }
   }
@@ -41,6 +43,20 @@ test "on small cases it finds the least loss, or that there's no set" {
   failing = PageSet(pages)
   found = find(Goal { pages: failing, essential, memory: unbounded, limit: 3 }, 1)
   expect found.map(patterns => masked_pages(patterns).size) == least_loss(pages, essential_pages)
+}
+
+test "with holes, it loses the fewest usable pages, and no pattern is larger than it has to be" {
+  var rng = random.new(each(0..10)), usable: u64 = 0
+  all = List.filled_by(64, page => Page(page))
+  runs = rng.sample(all, 6).sorted().chunks(2).map(ends => (ends[0], ends[1]))
+  for (start, end) in runs { usable |= (u64(1) << Int(end)) - (u64(1) << Int(start)) }
+  map = MemoryMap(runs.map(((start, end)) => entry(start * 4096, end * 4096 - 1, :usable)))
+  pages = rng.sample(all, 8).sorted()
+  (failing, essential, memory) = (PageSet(pages), Essential([]), Memory.mapped(map))
+  found = find(Goal { pages: failing, essential, memory, limit: 3 }, 1) else []
+  expect masked_pages(found).count(page => (usable >> page) & 1 == 1)
+    == least_loss(pages, [], usable)
+  expect found.all(pattern => around(pages.filter(page => pattern.has(page))) == pattern)
 }
 
 test "it finds three thin faults and a stray page, among more pages than the sample holds" {
