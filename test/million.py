@@ -1,5 +1,6 @@
 #!/usr/bin/env python3
 """Runs the built program on a million failures, and checks what it prints page by page."""
+import itertools
 import os
 import random
 import re
@@ -11,9 +12,10 @@ PAGE_BITS = 24  # 64 GiB
 rng = random.Random(1)
 
 
-def run(pages, limit, essential, end):
+def run(pages, limit, essential, end, has_map=False):
     """Each essential range is a first and a last page, and `end` is the number of pages."""
-    command = [os.environ["PROGRAM"], "-n", str(limit), "--last-address", f"{end * 4096 - 1:x}"]
+    command = [os.environ["PROGRAM"], "-n", str(limit)]
+    command += ["--memory-map", "map"] if has_map else ["--last-address", f"{end * 4096 - 1:x}"]
     for first, last in essential:
         command += ["-e", f"{first * 4096:x}-{last * 4096 + 4095:x}"]
     text = "".join(f"{page * 4096 + rng.getrandbits(12):x}\n" for page in pages)
@@ -23,9 +25,12 @@ def run(pages, limit, essential, end):
     return result
 
 
-def check(pages, limit, essential=(), end=1 << PAGE_BITS):
-    """Checks the printed setting against every rule, and returns the number of lost pages."""
-    result = run(pages, limit, essential, end)
+def check(pages, limit, essential=(), end=1 << PAGE_BITS, usable=None):
+    """Checks the printed setting against every rule, and returns the number of lost pages.
+
+    If there's a map, `usable` has a byte for each page, which is 1 if it counts.
+    """
+    result = run(pages, limit, essential, end, has_map=usable is not None)
     assert result.returncode == 0, result.stderr
     numbers = [int(n, 16) for n in re.match(r"badmem=(.*)\n", result.stdout)[1].split(",")]
     assert len(numbers) <= 2 * limit
@@ -42,9 +47,13 @@ def check(pages, limit, essential=(), end=1 << PAGE_BITS):
 
     assert all(masked[page] for page in pages)
     assert not any(1 in masked[first : last + 1] for first, last in essential)
-    lost = masked[:end].count(1)
+    lost, failing = masked[:end].count(1), set(pages)
+    if usable is not None:
+        lost = sum(itertools.compress(masked, usable))
+        failing = [page for page in failing if usable[page]]
+        assert f"Memory left: {usable.count(1) - lost:,} pages" in result.stdout
     assert f"Memory lost: {lost:,} pages" in result.stdout
-    assert f"failing:   {len(set(pages)):,} pages" in result.stdout
+    assert f"failing:   {len(failing):,} pages" in result.stdout
     return lost
 
 
@@ -66,3 +75,17 @@ scattered += rng.sample(range(256, end), FAILURES - len(scattered))
 check(scattered, 16, [(0, 255)], end)
 refused = run(scattered, 15, [(0, 255)], end)
 assert (refused.returncode, refused.stdout) == (1, "") and "found no set" in refused.stderr
+
+# A map of 100 lines, whose holes have all sizes, may overlap, and begin and end inside pages.
+usable = bytearray([1]) * (1 << PAGE_BITS)
+with open("map", "w") as memory_map:
+    print(f"0-{len(usable) * 4096 - 1:x} usable", file=memory_map)
+    for _ in range(99):
+        size = rng.randrange(1, 1 << rng.randint(12, 32))
+        first = rng.randrange(len(usable) * 4096 - size)
+        print(f"{first:x}-{first + size:x} reserved", file=memory_map)
+        low, high = first // 4096, (first + size) // 4096 + 1
+        usable[low:high] = bytes(high - low)
+
+assert check(planted, 10, usable=usable) <= 5 * 2**18 + 5
+check(scattered, 16, [(0, 255)], usable=usable)
