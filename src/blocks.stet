@@ -7,11 +7,15 @@ import ./pattern { Page, Pattern, all_pages }
 pub type Blocks { pub readonly list: List<Pattern> }
   claim are_blocks(@list)
 
-// Each has no page missing between its first and its last, and ends before the next one begins.
+// Its wildcards are its lowest bits, so it has every page from its first to its last.
+pub spec fn is_block(pattern: Pattern) -> Bool {
+  pattern.first <= pattern.last and pattern.wildcards() & (pattern.wildcards() + 1) == 0
+}
+
+// Each ends before the next one begins.
 pub spec fn are_blocks(list: [Pattern]) -> Bool {
   every j, block in list {
-    block.wildcards() & (block.wildcards() + 1) == 0
-      and every i in 0..j { list[i].last < block.first }
+    is_block(block) and every i in 0..j { list[i].last < block.first }
   }
 }
 
@@ -24,7 +28,15 @@ pub fn Blocks.outside(ranges: [PageRange]) -> Blocks {
   claim every page: Page { is_among(result.list, page) == not is_marked(ranges, page) }
 
   var list = List<Pattern>(), next: PageCount = 0
-  for range in ranges.sorted_by(range => range.first) {
+  in_order = ranges.sorted_by(range => range.first)
+  for at, range in in_order {
+    // The pages below `next` are settled, and no range so far has any of the others.
+    invariant are_blocks(list) and every block in list { block.last < next }
+    invariant every earlier in in_order[..at] { earlier.last < next }
+    invariant every page: Page {
+      is_among(list, page) == (page < next and not is_marked(in_order, page))
+    }
+
     add_run(edit list, next, Int(range.first))
     next = max(next, Int(range.last) + 1)
   }
@@ -35,8 +47,20 @@ pub fn Blocks.outside(ranges: [PageRange]) -> Blocks {
 
 // Adds any pages in `start..end`.
 fn add_run(edit list: List<Pattern>, start: PageCount, end: PageCount) {
+  proved require are_blocks(list) and every block in list { block.last < start }
+  claim are_blocks(list) and every block in list { block.last < max(start, end) }
+  claim every page: Page {
+    is_among(list, page) == (is_among(old list, page) or start <= page < end)
+  }
+
   var next = start
   while next < end {
+    invariant start <= next <= max(start, end)
+    invariant are_blocks(list) and every earlier in list { earlier.last < next }
+    invariant every page: Page {
+      is_among(list, page) == (is_among(old list, page) or start <= page < next)
+    }
+
     block = largest_block(Page(next), Page(end - 1))
     list.push(block)
     next = Int(block.last) + 1
@@ -46,6 +70,7 @@ fn add_run(edit list: List<Pattern>, start: PageCount, end: PageCount) {
 // Returns the largest block that begins at `first` and doesn't go past `last`.
 fn largest_block(first: Page, last: Page) -> Pattern {
   require first <= last
+  claim is_block(result) and result.first == first and first <= result.last <= last
 
   size = u64(1) << min(first.trailing_zeros(), (last - first + 1).bit_width() - 1)
   Pattern { first, last: first | (size - 1) }
@@ -59,6 +84,11 @@ pub fn Blocks.has(self, page: u64) -> Bool {
 
 // Returns the blocks that have any pages from the pattern's first to its last.
 pub inline fn Blocks.reached_by(self, pattern: Pattern) -> [Pattern] {
+  claim are_blocks(result)
+  claim every page in pattern.first..=pattern.last {
+    is_among(result, page) == is_among(@list, page)
+  }
+
   later = @list[@list.partition_point(block => block.last < pattern.first)..]
   later[..later.partition_point(block => block.first <= pattern.last)]
 }

@@ -1,5 +1,5 @@
 // Counts the pages that overlapping patterns cover, without visiting the pages.
-import ./blocks { Blocks }
+import ./blocks { Blocks, are_blocks, is_among }
 import ./memory { Memory }
 import ./pattern { Page, Pattern, all_pages, page_of }
 
@@ -71,6 +71,7 @@ pub fn metered_lost_pages(
 pub inline fn usable_pages(pattern: Pattern, memory: Memory, method: Method = :plain) -> PageCount {
   claim method is :indexed or result == outside(pattern, [], memory, all_pages)
 
+  proof usable_by_kind(pattern, memory, all_pages)
   match memory {
     :up_to(last_address) => pages_below(pattern, Int(page_of(last_address)) + 1)
     :mapped(map) if method is :indexed => map.usable_index.pages_in(pattern)
@@ -88,8 +89,16 @@ pub inline fn price(pattern: Pattern, memory: Memory) -> PageCount {
 }
 
 fn pages_among(pattern: Pattern, blocks: Blocks) -> PageCount {
+  claim result == among(pattern, blocks.list, all_pages)
+
+  near = blocks.reached_by(pattern)
+  proof only_near_blocks_matter(pattern, blocks.list, near, all_pages)
   var total = 0
-  for block in blocks.reached_by(pattern) {
+  for at, block in near {
+    invariant total == among(pattern, near[..at], all_pages)
+
+    proof one_more_block(pattern, near, at, all_pages)
+    proof if pattern.overlaps(block) { all_are_inside(pattern.intersection(block), all_pages) }
     if pattern.overlaps(block) { total += pattern.intersection(block).page_count() }
   }
 

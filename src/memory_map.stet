@@ -56,7 +56,7 @@ pub fn MemoryMap.new(entries: [Entry]) -> MemoryMap {
 
   offered = entries.filter(entry => entry.kind is :usable).map(entry => entry.range)
   withheld = entries.filter(entry => entry.kind is not :usable).map(entry => entry.range)
-  usable = untouched_by(gaps(offered) + withheld)
+  usable = whole_pages(offered, withheld)
   MemoryMap {
     entries,
     usable,
@@ -75,14 +75,53 @@ pub fn MemoryMap.essential(self) -> List<PageRange> {
   @entries.filter(entry => entry.kind.is_essential).map(entry => entry.range.pages())
 }
 
+fn whole_pages(offered: [AddressRange], withheld: [AddressRange]) -> Blocks {
+  claim every page: Page {
+    is_among(result.list, page) == (holds_page(offered, page) and not is_touched(withheld, page))
+  }
+
+  missing = gaps(offered)
+  prove every page: Page { is_touched(missing, page) == not holds_page(offered, page) } by {
+    prove every gap in missing {
+      if gap.touches(page) { is_held(missing, max(gap.first, u64(page * 4096))) }
+    }
+  }
+
+  untouched_by(missing + withheld)
+}
+
+spec fn holds_page(ranges: [AddressRange], page: u64) -> Bool {
+  every address: u64 {
+    if address / 4096 == page { is_held(ranges, address) }
+  }
+}
+
+spec fn is_touched(ranges: [AddressRange], page: u64) -> Bool {
+  any range in ranges { range.touches(page) }
+}
+
 fn untouched_by(ranges: [AddressRange]) -> Blocks {
+  claim every page: Page { is_among(result.list, page) == not is_touched(ranges, page) }
+
   Blocks.outside(ranges.map(range => range.pages()))
+}
+
+spec fn is_held(ranges: [AddressRange], address: u64) -> Bool {
+  any range in ranges { range.has(address) }
 }
 
 // Returns the addresses that are in none of the ranges.
 fn gaps(ranges: [AddressRange]) -> List<AddressRange> {
+  claim every address: u64 { is_held(result, address) == not is_held(ranges, address) }
+
   var found = List<AddressRange>(), next: u64 = 0
-  for range in ranges.sorted_by(range => range.first) {
+  in_order = ranges.sorted_by(range => range.first)
+  for at, range in in_order {
+    invariant every earlier in in_order[..at] { earlier.last < next }
+    invariant every address: u64 {
+      is_held(found, address) == (address < next and not is_held(in_order, address))
+    }
+
     if next < range.first {
       found.push(AddressRange { first: next, last: range.first - 1 })
     }

@@ -102,10 +102,14 @@ pub fn PageSet.usable_size(self, memory: Memory) -> Size {
     result == @usable_below(memory, all_pages)
   }
 
-  match memory {
-    :up_to(_) => @size
-    :mapped(map) => @among(map.usable).size
+  :mapped(map) = memory else {
+    proof size_counts_usable(self, self, memory, all_pages)
+    return @size
   }
+
+  usable = @among(map.usable)
+  proof size_counts_usable(usable, self, memory, all_pages)
+  usable.size
 }
 
 fn PageSet.among(self, blocks: Blocks) -> PageSet {
@@ -115,6 +119,15 @@ fn PageSet.among(self, blocks: Blocks) -> PageSet {
 
   var kept = PageSet([])
   for at, group in @groups {
+    invariant every earlier in kept.groups { at > 0 and earlier <= @groups[at - 1] }
+    invariant every page: u64 {
+      kept.has(page)
+        == (at > 0
+          and page >> place_bits <= @groups[at - 1]
+          and @has(page)
+          and is_among(blocks.list, page))
+    }
+
     members = places_among(group, @members[at], blocks)
     if members != 0 { kept.add(group, members) }
   }
@@ -123,6 +136,12 @@ fn PageSet.among(self, blocks: Blocks) -> PageSet {
 }
 
 fn places_among(group: u64, members: u64, blocks: Blocks) -> u64 {
+  claim every page: u64 {
+    if page >> place_bits == group {
+      has_place(result, page) == (has_place(members, page) and is_among(blocks.list, page))
+    }
+  }
+
   masks.bitmask_x64(place => (members >> place) & 1 == 1 and blocks.has(page_at(group, place)))
 }
 

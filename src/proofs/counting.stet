@@ -120,3 +120,49 @@ proof fn one_more_removes(
 
   if end > 0 { one_more_removes(region, others, i, both, memory, end - 1) }
 }
+
+// Counts the region's pages below `end` that are in any of the blocks.
+spec fn among(region: Pattern, list: [Pattern], end: PageCount) -> Int {
+  claim if list.is_empty() { result == 0 }
+
+  if end == 0 { return 0 }
+  page = u64(end - 1)
+  among(region, list, end - 1) + Int(region.has(page) and is_among(list, page))
+}
+
+proof fn only_near_blocks_matter(
+  region: Pattern,
+  list: [Pattern],
+  near: [Pattern],
+  end: PageCount,
+) {
+  require every page in region.first..=region.last { is_among(near, page) == is_among(list, page) }
+  claim among(region, list, end) == among(region, near, end)
+
+  if end > 0 { only_near_blocks_matter(region, list, near, end - 1) }
+}
+
+proof fn one_more_block(region: Pattern, list: [Pattern], at: Size, end: PageCount) {
+  require at < list.size, are_blocks(list)
+  claim among(region, list[..at + 1], end) - among(region, list[..at], end)
+    == if region.overlaps(list[at]) { inside(region.intersection(list[at]), end) } else { 0 }
+
+  if end > 0 {
+    block_has_no_gap(list[at], u64(end - 1))
+    one_more_block(region, list, at, end - 1)
+  }
+}
+
+proof fn block_has_no_gap(block: Pattern, page: u64) {
+  require blocks.is_block(block)
+  claim block.has(page) == (block.first <= page <= block.last)
+}
+
+proof fn usable_by_kind(region: Pattern, memory: Memory, end: PageCount) {
+  claim outside(region, [], memory, end) == match memory {
+    :up_to(last_address) => inside(region, min(end, Int(page_of(last_address)) + 1))
+    :mapped(map) => among(region, map.usable.list, end)
+  }
+
+  if end > 0 { usable_by_kind(region, memory, end - 1) }
+}

@@ -36,3 +36,16 @@ proof fn one_more_place(places: u64, place: Size) {
   claim low_places(places, place + 1).count_ones()
     == low_places(places, place).count_ones() + Int((places >> place) & 1 == 1)
 }
+
+proof fn size_counts_usable(usable: PageSet, set: PageSet, memory: Memory, end: PageCount) {
+  claim if every page: Page {
+    usable.has(page) == (memory.is_usable(page) and set.has(page))
+  } {
+    usable.count_below(end) == set.usable_below(memory, end)
+  }
+
+  claim usable.size == usable.count_below(all_pages)
+
+  size_is_exact(usable)
+  if end > 0 { size_counts_usable(usable, set, memory, end - 1) }
+}
