@@ -5,12 +5,14 @@
 import cli
 import io
 import system
+import ./counting
 import ./essential { Essential, PageRange, is_marked }
 import ./lines
 import ./memory { Memory, unbounded }
 import ./memory_map { Entry, Kind, MemoryMap }
 import ./need { Need, no_need }
 import ./parsing { entry_of }
+import ./pattern { all_pages }
 import ./plan { NoPlan, PatternLimit, Request }
 import ./reading
 import ./report
@@ -59,6 +61,17 @@ claim before io.write_stdout(printed) {
   }
 }
 
+// So it never takes away the firmware's tables, whatever else the map says of them.
+claim before io.write_stdout(printed) {
+  every read_map(_) returned map {
+    every address: u64 {
+      if memory_map.is_essential(map.entries, address / 4096) {
+        not report.avoids(printed, address)
+      }
+    }
+  }
+}
+
 // Rules 4 and 8: its counts are those of the plan whose pairs it holds.
 claim before io.write_stdout(printed) {
   last plan.make returned found
@@ -72,6 +85,15 @@ claim never uses Stdout except [io.write_stdout, cli.read, cli.report]
 
 // Rule 7: like a setting, a verdict on the computer needs a log that was accepted.
 claim before refuse(_, _) { last reading.read_log returned _ }
+
+// Rule 8: the pages lost and left are those of the map that was read.
+claim before io.write_stdout(_) {
+  last plan.make returned found and every read_map(_) returned map {
+    found.lost_pages == counting.covered_below(found.patterns, :mapped(map), all_pages)
+      and found.left_pages is some(left)
+      and left == plan.left_below(found.patterns, :mapped(map), all_pages)
+  }
+}
 
 // Rule 9: its plan leaves as many bytes as were asked for.
 claim before io.write_stdout(_) {
@@ -213,7 +235,9 @@ fn check_map_differs(map: cli.File, options: Options) {
 
 fn read_essential(options: Options, memory: Memory) -> List<PageRange> {
   claim if succeeds and memory is :mapped(map) {
-    every range in map.essential() { result.has(range) }
+    every page: u64 {
+      if memory_map.is_essential(map.entries, page) { is_marked(result, page) }
+    }
   }
 
   claim if succeeds {

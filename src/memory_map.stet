@@ -40,6 +40,12 @@ pub spec fn is_usable(entries: [Entry], page: u64) -> Bool {
   }) and not any entry in entries { entry.kind is not :usable and entry.range.touches(page) }
 }
 
+pub spec fn is_essential(entries: [Entry], page: u64) -> Bool {
+  any entry in entries {
+    entry.kind is :essential | :acpi_data | :acpi_nvs and entry.range.touches(page)
+  }
+}
+
 pub type MemoryMap {
   pub readonly entries: List<Entry>,
   pub readonly usable: Blocks,
@@ -66,11 +72,7 @@ pub fn MemoryMap.new(entries: [Entry]) -> MemoryMap {
 }
 
 pub fn MemoryMap.essential(self) -> List<PageRange> {
-  claim every page: u64 {
-    is_marked(result, page) == any entry in @entries {
-      entry.kind is :essential | :acpi_data | :acpi_nvs and entry.range.touches(page)
-    }
-  }
+  claim every page: u64 { is_marked(result, page) == is_essential(@entries, page) }
 
   @entries.filter(entry => entry.kind.is_essential).map(entry => entry.range.pages())
 }

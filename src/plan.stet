@@ -99,7 +99,7 @@ spec fn good_below(patterns: [Pattern], addresses: [u64], memory: Memory, end: P
 }
 
 // This counts the usable pages that aren't covered.
-spec fn left_below(patterns: [Pattern], memory: Memory, end: PageCount) -> Int {
+pub spec fn left_below(patterns: [Pattern], memory: Memory, end: PageCount) -> Int {
   if end == 0 { return 0 }
   page = u64(end - 1)
   left_below(patterns, memory, end - 1)
