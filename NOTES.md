@@ -38,6 +38,7 @@ None.
 - A line of the map is `RANGE KIND` or `[TIME] BIOS-e820: [mem RANGE] KIND`, and any other is bad input. The time is optional, and is seconds with a fraction, as plain `dmesg` prints it. Spaces or tabs separate the parts, and a kind is spelled exactly.
 - Ranges may overlap, and their order changes nothing. `essential`, `ACPI data` and `ACPI NVS` mark essential pages.
 - A page is usable if the `usable` ranges together hold all of it, and no range of another kind touches it. `--essential` and essential files don't change that.
+- If `--memory-map` or `--need` is given twice, the last one counts, as for `--patterns`.
 - A map with no usable page, or one that comes with `--last-address`, is bad input.
 - A failure in a page that no range touches is bad input. One in any other page that's neither usable nor essential is still covered.
 - The lost, failing, good and left counts are of usable pages alone. The search aims to lose the fewest of those, so it joins two patterns across a hole if that loses no more. Each pattern is the smallest one around the failing pages that it covers.
