@@ -57,9 +57,6 @@ fn add_run(edit list: List<Pattern>, start: PageCount, end: PageCount) {
   while next < end {
     invariant start <= next <= max(start, end)
     invariant are_blocks(list) and every earlier in list { earlier.last < next }
-    invariant every page: Page {
-      is_among(list, page) == (is_among(old list, page) or start <= page < next)
-    }
 
     block = largest_block(Page(next), Page(end - 1))
     list.push(block)

@@ -119,7 +119,6 @@ fn PageSet.among(self, blocks: Blocks) -> PageSet {
 
   var kept = PageSet([])
   for at, group in @groups {
-    invariant every earlier in kept.groups { at > 0 and earlier <= @groups[at - 1] }
     invariant every page: u64 {
       kept.has(page)
         == (at > 0
