@@ -17,6 +17,11 @@ pub const work_per_region = 16
 // A map's index is much quicker, but it's only tested. So it's for the search, and not the report.
 pub type Method = plain | indexed
 
+// Without a map there's no index, so both methods are proved.
+pub spec fn Method.is_proved_for(self, memory: Memory) -> Bool {
+  self is :plain or memory is :up_to(_)
+}
+
 // The meaning of the count: try every page below `end`, and add one if it's usable and covered.
 pub spec fn covered_below(patterns: [Pattern], memory: Memory, end: PageCount) -> Int {
   if end == 0 { return 0 }
@@ -55,11 +60,13 @@ pub fn metered_lost_pages(
   method: Method,
   edit work: Int,
 ) -> PageCount {
-  claim method is :indexed or result == covered_below(patterns, memory, all_pages)
+  claim if method.is_proved_for(memory) { result == covered_below(patterns, memory, all_pages) }
 
   var total: PageCount = 0
   for i, pattern in patterns {
-    invariant method is :indexed or total == covered_below(patterns[..i], memory, all_pages)
+    invariant if method.is_proved_for(memory) {
+      total == covered_below(patterns[..i], memory, all_pages)
+    }
 
     total += pages_outside(pattern, patterns[..i], memory, method, edit work)
   }
@@ -69,7 +76,7 @@ pub fn metered_lost_pages(
 
 // Counts the pattern's pages that are usable.
 pub inline fn usable_pages(pattern: Pattern, memory: Memory, method: Method = :plain) -> PageCount {
-  claim method is :indexed or result == outside(pattern, [], memory, all_pages)
+  claim if method.is_proved_for(memory) { result == outside(pattern, [], memory, all_pages) }
 
   proof usable_by_kind(pattern, memory, all_pages)
   match memory {
@@ -130,7 +137,7 @@ fn pages_outside(
   method: Method,
   edit work: Int,
 ) -> PageCount {
-  claim method is :indexed or result == outside(region, others, memory, all_pages)
+  claim if method.is_proved_for(memory) { result == outside(region, others, memory, all_pages) }
 
   work += work_per_region + others.size
   near = others.filter(other => other.overlaps(region))
@@ -153,7 +160,9 @@ fn pages_outside(
 
   var total = usable_pages(region, memory, method)
   for i, other in near {
-    invariant method is :indexed or total == outside(region, near[..i], memory, all_pages)
+    invariant if method.is_proved_for(memory) {
+      total == outside(region, near[..i], memory, all_pages)
+    }
 
     proof one_more_removes(region, near, i, region.intersection(other), memory, all_pages)
     total -= pages_outside(region.intersection(other), near[..i], memory, method, edit work)

@@ -15,7 +15,7 @@ import ./narrow/fence { Fence }
 import ./narrow/rows { narrow_pages }
 import ./narrow/search as narrow_search
 import ./page_set { PageSet, page_at }
-import ./pattern { Page, Pattern }
+import ./pattern { Page, Pattern, all_pages }
 import ./sample { Sample, capacity }
 
 // The number of independent searches is fixed, so that every computer gives the same answer.
@@ -65,6 +65,10 @@ pub fn find(goal: Goal, effort: u32) -> List<Pattern>? {
 }
 
 fn Goal.solution(self, take patterns: List<Pattern>) -> Solution {
+  claim if @memory is :up_to(_) {
+    result.lost == counting.covered_below(result.patterns, @memory, all_pages)
+  }
+
   var work = 0
   Solution { lost: counting.metered_lost_pages(patterns, @memory, :indexed, edit work), patterns }
 }
@@ -167,6 +171,10 @@ pub fn Round.anneal(self, edit work: Int, edit rng: Rng) -> List<Pattern> {
 }
 
 fn Round.score(self, cover: Cover, edit work: Int) -> Score {
+  claim if @problem.memory is :up_to(_) {
+    result.lost == counting.covered_below(cover.patterns(), @problem.memory, all_pages)
+  }
+
   Score {
     uncovered: cover.uncovered(@problem.sample).count(),
     lost: counting.metered_lost_pages(cover.patterns(), @problem.memory, :indexed, edit work),
