@@ -75,7 +75,7 @@ claim before io.write_stdout(printed) {
 // Rules 4 and 8: its counts are those of the plan whose pairs it holds.
 claim before io.write_stdout(printed) {
   last plan.make returned found
-    and report.are_pairs(report.setting_in(printed), found.patterns)
+    and parsing.are_pairs(report.setting_in(printed), found.patterns)
     and (found.patterns.is_empty() or report.has_counts(printed, found))
     and report.has_pages_left(printed, found)
 }

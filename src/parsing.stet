@@ -1,6 +1,7 @@
-// Reads addresses and ranges, which are always in hexadecimal, as memory testers print them.
+// Reads addresses, ranges and pairs, which are always in hexadecimal, as memory testers print them.
 import ./essential { PageRange }
 import ./memory_map { AddressRange, Entry, Kind }
+import ./pattern { Pattern }
 
 // What's left of a line without its comment and the spaces at its ends.
 pub spec fn entry_of(line: [u8]) -> [u8] {
@@ -80,6 +81,33 @@ fn address_range(text: [u8]) -> AddressRange? {
   last = try address((after else before).trim())
   if first > last { return none }
   AddressRange { first, last }
+}
+
+pub spec fn numbers_in(setting: [u8]) -> List<List<u8>> {
+  (if setting.starts_with("badmem=") { setting[7..] } else { setting }).parts(',')
+}
+
+pub spec fn are_pairs(numbers: [List<u8>], patterns: [Pattern]) -> Bool {
+  numbers.size == 2 * patterns.size and every k, pattern in patterns {
+    address_in(numbers[2 * k]) == pattern.address()
+      and address_in(numbers[2 * k + 1]) == pattern.mask()
+  }
+}
+
+// Reads ADDRESS,MASK,... as the boot setting writes them, with or without `badmem=`.
+pub fn pairs(setting: [u8]) -> List<Pattern>? {
+  claim if result is some(patterns) { are_pairs(numbers_in(setting), patterns) }
+
+  numbers = (setting.strip_prefix("badmem=") else setting).split(',').list()
+  if numbers.size % 2 != 0 { return none }
+
+  var patterns = List<Pattern>()
+  for k in 0..numbers.size / 2 {
+    (first, mask) = (try address(numbers[2 * k]), try address(numbers[2 * k + 1]))
+    patterns.push(try Pattern.from_pair(first, mask))
+  }
+
+  patterns
 }
 
 // Reads `RANGE KIND`, or the kernel's `[TIME] BIOS-e820: [mem RANGE] KIND`.

@@ -22,6 +22,43 @@ test "a range needs both ends, in order" {
   expect page_range(each("", "-", "1-", "-1", "2-1", "1-2-3")) is none
 }
 
+test "pairs read back, however they're written" (a: u64, b: u64) {
+  wide = Pattern.only(a >> 12).merged(Pattern.only(b >> 12))
+  everything = Pattern { first: 0, last: (1 << 52) - 1 }
+  (name, prefix, width) = (each("", "badmem="), each("", "0x", "0X"), each(1, 20))
+  pair = "{prefix}{wide.address().hex(width)},{prefix}{wide.mask().hex(width)}"
+  expect pairs("{name}{pair}") == [wide]
+  expect pairs("{name}{pair},0,0,{pair}") == [wide, everything, wide]
+}
+
+test "anything else isn't a list of pairs" {
+  text = each(
+    "",
+    ",",
+    "badmem=",
+    "1000",
+    "1000,",
+    "1000,f000,",
+    ",1000,f000",
+    "1000,f000,2000",
+    "1000,f000,,",
+    "1000, f000",
+    "1000,f000\n",
+    "1000,g000",
+    "1000,1fffffffffffff000",
+    "BADMEM=1000,f000",
+    "badmem=badmem=1000,f000",
+    "1000,f000,badmem=2000,f000",
+    "1000,f800",
+    "1000,f001",
+    "1000,e000",
+    "1001,f000",
+    "11000,f000",
+    "1000,f000,1000,e000",
+  )
+  expect pairs(text) is none
+}
+
 expect without_comment(" 1a\t# pass 2") == "1a".bytes
 
 test "a line of a map reads back, in either form" (a: u64, b: u64) {

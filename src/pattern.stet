@@ -37,6 +37,15 @@ pub fn Pattern.mask(self) -> u64 {
   ~@wildcards() <<% offset_bits
 }
 
+// Returns none if no pattern has this address and mask.
+pub fn Pattern.from_pair(address: u64, mask: u64) -> Pattern? {
+  claim (result is none) == (mask % 4096 != 0 or address & mask != address)
+  claim if result is some(pattern) { pattern.address() == address and pattern.mask() == mask }
+
+  if mask.trailing_zeros() < offset_bits or address & ~mask != 0 { return none }
+  Pattern.only(page_of(address)).widened(page_of(~mask))
+}
+
 // Returns the smallest pattern that covers both. Each bit in which they differ becomes a wildcard.
 pub fn Pattern.merged(self, other: Pattern) -> Pattern {
   claim every page: u64 {

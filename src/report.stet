@@ -1,6 +1,6 @@
 // Writes a plan out for the person who will set up the computer.
 import ./counting { PageCount }
-import ./parsing { address_in }
+import ./parsing { address_in, are_pairs }
 import ./pattern { Pattern }
 import ./plan { Plan }
 import ./stuck { StuckBit }
@@ -19,13 +19,6 @@ pub spec fn avoids(report: [u8], address: u64) -> Bool {
     address_in(numbers[2 * k]) is some(first)
       and address_in(numbers[2 * k + 1]) is some(mask)
       and address & mask == first
-  }
-}
-
-pub spec fn are_pairs(numbers: [List<u8>], patterns: [Pattern]) -> Bool {
-  numbers.size == 2 * patterns.size and every k, pattern in patterns {
-    address_in(numbers[2 * k]) == pattern.address()
-      and address_in(numbers[2 * k + 1]) == pattern.mask()
   }
 }
 
