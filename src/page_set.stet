@@ -3,7 +3,7 @@ import masks
 import random { Rng }
 import ./bit_tricks { each_bit, select_bit }
 import ./blocks { Blocks, is_among }
-import ./counting { PageCount }
+import ./counting { PageCount, is_covered }
 import ./memory { Memory }
 import ./pattern { Page, Pattern, all_pages }
 
@@ -151,12 +151,39 @@ pub fn PageSet.is_covered_by(self, patterns: [Pattern]) -> Bool {
     }
   }
 
+  @places_outside(patterns).all(places => places == 0)
+}
+
+// Returns the pages that none of the patterns covers.
+pub fn PageSet.without(self, patterns: [Pattern]) -> PageSet {
+  claim every page: u64 {
+    result.has(page) == (@has(page) and not is_covered(patterns, page))
+  }
+
+  var rest = PageSet([])
+  for at, places in @places_outside(patterns) {
+    invariant every page: u64 {
+      rest.has(page)
+        == (at > 0
+          and page >> place_bits <= @groups[at - 1]
+          and @has(page)
+          and not is_covered(patterns, page))
+    }
+
+    if places != 0 { rest.add(@groups[at], places) }
+  }
+
+  rest
+}
+
+fn PageSet.places_outside(self, patterns: [Pattern]) -> List<u64> {
   var left = copy @members
   for i, pattern in patterns {
     invariant every at in 0..left.size {
       every page: u64 {
-        if @groups[at] == page >> place_bits and has_place(@members[at], page) {
-          has_place(left[at], page) or any earlier in patterns[..i] { earlier.has(page) }
+        if @groups[at] == page >> place_bits {
+          has_place(left[at], page)
+            == (has_place(@members[at], page) and not is_covered(patterns[..i], page))
         }
       }
     }
@@ -164,15 +191,15 @@ pub fn PageSet.is_covered_by(self, patterns: [Pattern]) -> Bool {
     remove_covered(edit left, @groups, pattern)
   }
 
-  left.all(places => places == 0)
+  left
 }
 
 simd fn remove_covered(edit left: [u64], groups: [u64], pattern: Pattern) {
   require left.size == groups.size
   claim every at in 0..left.size {
     every page: u64 {
-      if groups[at] == page >> place_bits and has_place((old left)[at], page) {
-        has_place(left[at], page) or pattern.has(page)
+      if groups[at] == page >> place_bits {
+        has_place(left[at], page) == (has_place((old left)[at], page) and not pattern.has(page))
       }
     }
   }
@@ -229,9 +256,7 @@ spec fn Stencil.has(self, page: u64) -> Bool {
 }
 
 pub inline fn Stencil.new(pattern: Pattern) -> Stencil {
-  claim every page: u64 {
-    if result.has(page) { pattern.has(page) }
-  }
+  claim every page: u64 { result.has(page) == pattern.has(page) }
 
   (first, fixed) = (u8(pattern.first & place_mask), u8(~pattern.wildcards() & place_mask))
   Stencil {
@@ -255,8 +280,8 @@ pub inline fn Stencil.covered(self, group: u64) -> u64 {
 
 inline fn Stencil.removed_from(self, members: u64, group: u64) -> u64 {
   claim every page: u64 {
-    if group == page >> place_bits and has_place(members, page) {
-      has_place(result, page) or @has(page)
+    if group == page >> place_bits {
+      has_place(result, page) == (has_place(members, page) and not @has(page))
     }
   }
 

@@ -1,5 +1,5 @@
 import random
-import ./helpers { masked_pages, small_pattern }
+import ./helpers { is_masked, masked_pages, small_pattern }
 import ./pattern { all_pages }
 
 test "it holds the pages that it was given, once each" (numbers: List<u16>) {
@@ -7,6 +7,17 @@ test "it holds the pages that it was given, once each" (numbers: List<u16>) {
   distinct = Set.of(pages).keys()
   expect PageSet(pages).list() == distinct
   expect PageSet(pages).size == distinct.size
+}
+
+test "taking patterns out leaves the pages that they don't mask" (
+  numbers: List<u8>,
+  ends: List<(u8, u8)>,
+) {
+  set = PageSet(numbers.map(number => Page(number)).sorted())
+  patterns = ends.map(small_pattern)
+  rest = set.list().filter(page => not is_masked(patterns, page * 4096))
+  expect set.without(patterns) == PageSet(rest)
+  expect set.is_covered_by(patterns) == rest.is_empty()
 }
 
 test "a sample is the one that a list gives" (numbers: List<u8>, count: u8, seed: u8) {
