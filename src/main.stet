@@ -12,7 +12,7 @@ import ./memory { Memory, unbounded }
 import ./memory_map { Entry, Kind, MemoryMap }
 import ./need { Need, no_need }
 import ./parsing { entry_of }
-import ./pattern { all_pages }
+import ./pattern { Pattern, all_pages }
 import ./plan { NoPlan, PatternLimit, Request }
 import ./reading
 import ./report
@@ -24,6 +24,7 @@ import ./tester_log
 data Options {
   file: cli.FileOrDash?,  // the failing addresses, one to a line; standard input if left out
   patterns: PatternLimit = 5,  // the most patterns that the boot setting accepts
+  keep: List<Text>,  // ADDRESS,MASK,... of an old setting to keep; they count toward --patterns
   essential: List<Text>,  // an address, or FIRST-LAST, whose pages no pattern may cover
   essential_file: List<cli.File>,  // a file of essential addresses or ranges, one to a line
   last_address: Text?,  // the last address in memory, so that no page past it counts as lost
@@ -35,6 +36,7 @@ data Options {
 Options is cli.Cli {
   file as "FILE",
   patterns as "-n --patterns N",
+  keep as "--keep PAIRS",
   essential as "-e --essential RANGE",
   last_address as "--last-address ADDRESS",
   need as "--need SIZE"
@@ -133,14 +135,24 @@ fn read_input(options: Options) -> (Request, List<StuckBit>) {
     last read_memory returned known and result.0.memory == (known else unbounded)
   }
 
+  kept = read_kept(options)
   needed = read_need(options)
   known = read_memory(options)
   memory = known else unbounded
   check_inputs_differ(options)
   essential = read_essential(options, memory)
   log = reading.read_log(options.file?.path(), memory, Essential(essential))
-  request = Request(log, essential, options.patterns, memory, needed, options.effort)
+  request = Request(log, essential, kept, options.patterns, memory, needed, options.effort)
   (request, stuck.likely_bits(log.failures, known))
+}
+
+fn read_kept(options: Options) -> List<Pattern> {
+  var kept = List<Pattern>()
+  for text in options.keep {
+    kept.append(parsing.pairs(text) else fail not_pairs("--keep {text}"))
+  }
+
+  kept
 }
 
 fn read_need(options: Options) -> Need {
@@ -321,6 +333,11 @@ fn not_a_range(place: Str) -> BadInput {
   }
 }
 
+fn not_pairs(place: Str) -> BadInput {
+  rules = "each mask ending in 000, and each address 0 wherever its mask is"
+  BadInput { message: "{place}: expected hexadecimal ADDRESS,MASK pairs, with {rules}" }
+}
+
 fn not_a_map_entry(place: Str) -> BadInput {
   forms = "FIRST-LAST or BIOS-e820: [mem FIRST-LAST]"
   kinds = Kind.all.map(kind => kind.label).join(", ")
@@ -346,6 +363,13 @@ fn refuse(reason: NoPlan, request: Request) -> u8 {
     :too_few_healthy(pages) => {
       stop(1, "no set of patterns exists: at most {share_of(request.need, pages)} can be left")
     }
+    :kept_covers_essential(pair) => {
+      stop(1, "no set of patterns exists: --keep {report.pair(pair)} covers an essential page")
+    }
+    :too_many_kept => stop(1, "no set of patterns exists: {room_in(request)}")
+    :no_room => {
+      stop(1, "no set of patterns exists: {room_in(request)}, but a failure needs one more")
+    }
     :not_found => {
       limit = request.max_patterns.with_noun("pattern", "patterns")
       stop(1, "found no set of at most {limit} that covers every failure and no essential page")
@@ -354,6 +378,11 @@ fn refuse(reason: NoPlan, request: Request) -> u8 {
       stop(1, "found no set that leaves enough: the best leaves {share_of(request.need, pages)}")
     }
   }
+}
+
+fn room_in(request: Request) -> Text {
+  pairs = request.kept.size.with_noun("pair", "pairs")
+  "--patterns allows {request.max_patterns} and --keep gives {pairs}"
 }
 
 fn share_of(needed: Need, pages: Int) -> Text {

@@ -16,6 +16,9 @@ pub fn page_of(address: u64) -> Page { address >> offset_bits }
 // makes a merge or an intersection one AND and one OR.
 pub data Pattern { first: Page, last: Page } where first & ~last == 0
 
+// Patterns go in order of address. Of two with the same address, the larger mask comes first.
+pub Pattern is Ordered
+
 pub fn Pattern.only(page: Page) -> Pattern { Pattern { first: page, last: page } }
 
 pub fn Pattern.wildcards(self) -> Page { @first ^ @last }

@@ -19,17 +19,20 @@ pub type Request {
   failing: PageSet,
   misplaced: Misplaced,
   pub readonly essential: List<PageRange>,
-  pub readonly max_patterns: PatternLimit,
+  pub readonly kept: List<Pattern>,
+  pub readonly max_patterns: PatternLimit,  // This includes the kept ones.
   pub readonly memory: Memory,
   pub readonly need: Need,
   effort: u32,
 }
   claim every page: u64 { @failing.has(page) == is_failing(@addresses, page) }
   claim @misplaced.describes(@addresses, @memory, @essential)
+  claim @kept.strictly_sorted((a, b) => a < b)
 
 pub fn Request.new(
   log: TesterLog,
   essential: [PageRange],
+  kept: [Pattern],
   max_patterns: PatternLimit,
   memory: Memory,
   need: Need,
@@ -38,13 +41,17 @@ pub fn Request.new(
   proved require log.misplaced.describes(log.addresses, memory, essential)
   claim result.addresses == log.addresses and result.essential == essential
   claim result.max_patterns == max_patterns and result.memory == memory and result.need == need
+  claim every pair: Pattern { result.kept.has(pair) == kept.has(pair) }
 
+  var distinct = kept.sorted()
+  distinct.dedup()
   proof word_set.same_pages(log.failures, log.addresses)
   Request {
     addresses: proof_only(log.addresses),
     failing: log.failures.pages(),
     misplaced: log.misplaced,
     essential,
+    kept: distinct,
     max_patterns,
     memory,
     need,
@@ -64,8 +71,11 @@ pub type NoPlan =
   | outside_memory(address: u64)
   | essential_page_fails(address: u64)
   | too_few_healthy(pages: PageCount)  // Only this many usable pages are free of failures.
-  | not_found                          // A set may still exist.
-  | too_few_left(pages: PageCount)     // Another set may leave more.
+  | kept_covers_essential(pair: Pattern)
+  | too_many_kept
+  | no_room  // The kept pairs miss a failure, and no more patterns are allowed.
+  | not_found  // A set may still exist.
+  | too_few_left(pages: PageCount)  // Another set may leave more.
 
 // This is the startup code's test, on the two numbers that are printed for each pattern.
 pub spec fn is_avoided(patterns: [Pattern], address: u64) -> Bool {
@@ -206,10 +216,11 @@ pub fn make(request: Request) -> Plan {
   healthy_pages = usable_pages - failing_pages
   if not request.need.is_met_by(healthy_pages) { fail NoPlan.too_few_healthy(healthy_pages) }
 
-  essential = Essential(request.essential)
-  goal = Goal { pages: request.failing, essential, memory, limit: request.max_patterns }
-  var patterns = search.find(goal, request.effort) else fail NoPlan.not_found
-  patterns.sort_by(pattern => (pattern.first, pattern.last))
+  if request.kept.first_where(pair => request.covers_essential(pair)) is some(pair) {
+    fail NoPlan.kept_covers_essential(pair)
+  }
+
+  patterns = (request.kept + new_patterns(request)).sorted()
   if not is_safe(request, patterns) { panic("the patterns that were found break a rule") }
   prove every address in request.addresses { request.failing.has(address / 4096) }
   proof memory_splits(patterns, request.addresses, memory, all_pages)
@@ -225,9 +236,29 @@ pub fn make(request: Request) -> Plan {
   }
 }
 
-// This reads the essential ranges as they were given, and not the copies that the heuristics use.
+// Covers the failing pages that no kept pair does.
+fn new_patterns(request: Request) -> List<Pattern> {
+  kept = request.kept
+  limit = request.max_patterns - kept.size
+  if limit < 0 { fail NoPlan.too_many_kept }
+
+  // Without kept pairs, this saves a copy of all the failing pages.
+  pages = if kept.is_empty() { request.failing } else { request.failing.without(kept) }
+  if pages.size == 0 { return [] }
+  if limit == 0 { fail NoPlan.no_room }
+
+  essential = Essential(request.essential)
+  goal = Goal { pages, essential, memory: request.memory, limit }
+  search.find(goal, request.effort) else fail NoPlan.not_found
+}
+
 fn is_safe(request: Request, patterns: [Pattern]) -> Bool {
   patterns.size <= request.max_patterns
     and request.failing.is_covered_by(patterns)
-    and patterns.all(pattern => not request.essential.any(range => range.overlaps(pattern)))
+    and patterns.all(pattern => not request.covers_essential(pattern))
+}
+
+// This reads the essential ranges as they were given, and not the copies that the heuristics use.
+fn Request.covers_essential(self, pattern: Pattern) -> Bool {
+  @essential.any(range => range.overlaps(pattern))
 }

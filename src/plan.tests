@@ -9,6 +9,7 @@ const second_page = PageRange { first: 1, last: 1 }
 data Case {
   failures: List<u64>,
   essential: List<PageRange> = [],
+  kept: List<Pattern> = [],
   max_patterns: PatternLimit,
   memory: Memory = unbounded,
   effort: u32 = 0,
@@ -18,7 +19,7 @@ fn Case.as_read(self) -> Request {
   text = @failures.map(address => "{address.hex(1)}\n").join("")
   var log = TesterLog()
   log.add(Piece(text, true, @memory, Essential(@essential))) catch _ { panic("a line is bad") }
-  Request(log, @essential, @max_patterns, @memory, need.no_need, @effort)
+  Request(log, @essential, @kept, @max_patterns, @memory, need.no_need, @effort)
 }
 
 fn plan_for(case: Case) -> Plan { make(case.as_read()) }

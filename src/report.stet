@@ -99,7 +99,7 @@ fn boot_setting(patterns: [Pattern]) -> Text {
   "badmem={pairs.join(",")}"
 }
 
-fn pair(pattern: Pattern) -> Text {
+pub fn pair(pattern: Pattern) -> Text {
   claim not result.has('\n') and are_pairs(result.parts(','), [pattern])
 
   (address, mask) = (number(pattern.address()), number(pattern.mask()))
