@@ -751,3 +751,62 @@ test "failures that a kept pair covers still have a say on stuck bits" with scen
     expect ran.stdout.ends_with("address bits: bit 12 (fails when 0), bit 13 (fails when 1)\n")
   })
 }
+
+// Draws a pair within the first 64 pages.
+fn random_pair(edit rng: random.Rng) -> (u64, u64) {
+  wildcards = rng.next() & rng.next() & 0x3f000
+  (rng.next() & 0x3f000 & ~wildcards, ~(wildcards | 0xfff))
+}
+
+fn is_avoided(pairs: [(u64, u64)], page: u64) -> Bool {
+  pairs.any(((address, mask)) => (page * 4096) & mask == address)
+}
+
+// The model tries each of 64 pages.
+test "with kept pairs, what's printed keeps every rule, or the refusal is the one that's due" (
+  seed: u16,
+) with scenarios {
+  var rng = random.new(seed)
+  pages = List.filled_by(64, page => u64(page))
+  (end, limit) = (rng.between(32, 64), rng.between(1, 6))
+  (failing, essential) = (rng.sample(pages[..end], rng.below(12)), rng.sample(pages, rng.below(3)))
+  given = List.filled_by(rng.between(1, 3), _ => random_pair(edit rng))
+  kept = Set.of(given).keys().sorted_by(((address, mask)) => (address, ~mask))
+  missed = failing.filter(page => not is_avoided(kept, page))
+
+  var command = "-n {limit} --effort 0 --last-address {(end * 4096 - 1).hex(1)}"
+  for page in essential { command.add(" -e {(page * 4096).hex(1)}") }
+  for (address, mask) in given + given[..1] {
+    command.add(" --keep {address.hex(1)},{mask.hex(1)}")
+  }
+
+  room = "--patterns allows {limit} and --keep gives {kept.size.with_noun("pair", "pairs")}"
+
+  with_tool(() => {
+    ran = run_command(command, input: failing.map(page => "{(page * 4096).hex(1)}\n").join(""))
+    if failing.first_where(page => essential.has(page)) is some(clash) {
+      expect ran == no_set("the failure at 0x{(clash * 4096).hex(1)} is in an essential page")
+    } else if kept.first_where(pair => essential.any(page => is_avoided([pair], page)))
+        is some(bad) {
+      expect ran == no_set("--keep 0x{bad.0.hex(1)},0x{bad.1.hex(1)} covers an essential page")
+    } else if kept.size > limit {
+      expect ran == no_set(room)
+    } else if kept.size == limit and not missed.is_empty() {
+      expect ran == no_set("{room}, but a failure needs one more")
+    } else if ran.exit_code != 0 {
+      expect not essential.is_empty() and kept.size + missed.size > limit
+      expect ran.exit_code == 1 and ran.stdout == "" and ran.stderr.contains("found no set")
+    } else {
+      pairs = printed_pairs(ran.stdout)
+      lost = pages[..end].count(page => is_avoided(pairs, page))
+      expect pairs.size <= limit and pairs == pairs.sorted_by(((address, mask)) => (address, ~mask))
+      expect pairs.filter(pair => kept.has(pair)) == kept
+      expect pairs.all(pair => kept.has(pair) or is_smallest(pair, missed))
+      expect failing.all(page => is_avoided(pairs, page))
+      expect not essential.any(page => is_avoided(pairs, page))
+      expect ran.stdout.contains("Memory lost: {lost} page")
+      expect ran.stdout.contains("failing:   {failing.size} page")
+      expect ran.stdout.contains("good:      {lost - failing.size} page")
+    }
+  })
+}
