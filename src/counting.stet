@@ -24,10 +24,17 @@ pub spec fn Method.is_proved_for(self, memory: Memory) -> Bool {
 
 // The meaning of the count: try every page below `end`, and add one if it's usable and covered.
 pub spec fn covered_below(patterns: [Pattern], memory: Memory, end: PageCount) -> Int {
+  claim if patterns.is_empty() { result == 0 }
+
   if end == 0 { return 0 }
   page = u64(end - 1)
   covered_below(patterns, memory, end - 1)
     + Int(memory.is_usable(page) and is_covered(patterns, page))
+}
+
+// This counts the pages that the patterns lose on top of the kept ones' pages.
+pub spec fn added_loss(kept: [Pattern], patterns: [Pattern], memory: Memory) -> Int {
+  covered_below(kept + patterns, memory, all_pages) - covered_below(kept, memory, all_pages)
 }
 
 pub spec fn is_covered(patterns: [Pattern], page: u64) -> Bool {
@@ -50,25 +57,31 @@ pub fn lost_pages(patterns: [Pattern], memory: Memory) -> PageCount {
   claim result == covered_below(patterns, memory, all_pages)
 
   var work = 0
-  metered_lost_pages(patterns, memory, :plain, edit work)
+  metered_lost_pages(patterns, 0, memory, :plain, edit work)
 }
 
-// Counts the same pages, and adds to `work` about how many pairs of patterns it compared.
+// Counts the same pages, less those of the first `kept_count` patterns. It adds to `work` about how
+// many pairs of patterns it compared.
 pub fn metered_lost_pages(
   patterns: [Pattern],
+  kept_count: Size,
   memory: Memory,
   method: Method,
   edit work: Int,
 ) -> PageCount {
-  claim if method.is_proved_for(memory) { result == covered_below(patterns, memory, all_pages) }
+  require kept_count <= patterns.size
+  spec kept_pages = covered_below(patterns[..kept_count], memory, all_pages)
+  claim if method.is_proved_for(memory) {
+    kept_pages + result == covered_below(patterns, memory, all_pages)
+  }
 
   var total: PageCount = 0
-  for i, pattern in patterns {
+  for i in kept_count..patterns.size {
     invariant if method.is_proved_for(memory) {
-      total == covered_below(patterns[..i], memory, all_pages)
+      kept_pages + total == covered_below(patterns[..i], memory, all_pages)
     }
 
-    total += pages_outside(pattern, patterns[..i], memory, method, edit work)
+    total += pages_outside(patterns[i], patterns[..i], memory, method, edit work)
   }
 
   total

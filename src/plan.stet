@@ -248,7 +248,7 @@ fn new_patterns(request: Request) -> List<Pattern> {
   if limit == 0 { fail NoPlan.no_room }
 
   essential = Essential(request.essential)
-  goal = Goal { pages, essential, memory: request.memory, limit }
+  goal = Goal { pages, essential, memory: request.memory, limit, kept }
   search.find(goal, request.effort) else fail NoPlan.not_found
 }
 

@@ -39,10 +39,16 @@ const annealing_work_per_effort = 100_000  // This is for each round.
 // many patterns that counting or fitting them costs far more than the annealing does.
 const max_rounds_of_work = 4 * round_count
 
-// None of the pages is essential.
-pub data Goal { pages: read PageSet, essential: read Essential, memory: read Memory, limit: Int }
+// None of the pages is essential, or covered by a kept pair. The limit is on the new patterns.
+pub data Goal {
+  pages: read PageSet,
+  essential: read Essential,
+  memory: read Memory,
+  limit: Int,
+  kept: [Pattern] = [],
+}
 
-// These patterns cover every failing page.
+// These patterns cover all the goal's pages. A kept pair's pages are lost anyway, so they're free.
 data Solution { patterns: List<Pattern>, lost: PageCount }
 
 // Returns the best set that it finds. The time is proportional to `effort`, and at 0 it only
@@ -66,16 +72,18 @@ pub fn find(goal: Goal, effort: u32) -> List<Pattern>? {
 
 fn Goal.solution(self, take patterns: List<Pattern>) -> Solution {
   claim if @memory is :up_to(_) {
-    result.lost == counting.covered_below(result.patterns, @memory, all_pages)
+    result.lost == counting.added_loss(@kept, result.patterns, @memory)
   }
 
   var work = 0
-  Solution { lost: counting.metered_lost_pages(patterns, @memory, :indexed, edit work), patterns }
+  lost = counting.metered_lost_pages(@kept + patterns, @kept.size, @memory, :indexed, edit work)
+  Solution { patterns, lost }
 }
 
-// The vector code knows nothing of holes.
+// The vector code knows nothing of holes or kept pairs.
 fn Goal.is_narrow(self) -> Bool {
   @memory is :up_to(_)
+    and @kept.is_empty()
     and @limit <= narrow_search.max_patterns
     and page_at(@pages.groups.last() else 0, 0) < narrow_pages
 }
@@ -105,7 +113,14 @@ fn Goal.run_chain(self, chain: Size, start: Solution?, effort: u32) -> Solution?
     if chain % 2 == 1 and number % rounds_per_restart == 0 { patterns.clear() }
     problem = Problem { sample, essential: @essential, memory: @memory, limit: @limit }
     temperature = temperatures[number % temperatures.size] / F64(@limit)
-    round = Round { problem, start: patterns, temperature, budget: budget / @slowdown() }
+    round = Round {
+      problem,
+      start: patterns,
+      temperature,
+      budget: budget / @slowdown(),
+      kept: @kept,
+    }
+
     patterns = if fence is some(tables) {
       narrow_search.anneal(round, tables, edit work, edit rng)
     } else {
@@ -143,7 +158,13 @@ pub data Score { uncovered: Size, lost: PageCount }
 Score is Ordered
 
 // The temperature is the one that it starts at, and the budget is in units of work.
-pub data Round { problem: Problem, start: [Pattern], temperature: F64, budget: Int }
+pub data Round {
+  problem: Problem,
+  start: [Pattern],
+  temperature: F64,
+  budget: Int,
+  kept: [Pattern] = [],
+}
 
 pub inline fn Round.temperature_at(self, work_left: Int) -> F64 {
   @temperature * F64(work_left) / F64(@budget)
@@ -172,12 +193,13 @@ pub fn Round.anneal(self, edit work: Int, edit rng: Rng) -> List<Pattern> {
 
 fn Round.score(self, cover: Cover, edit work: Int) -> Score {
   claim if @problem.memory is :up_to(_) {
-    result.lost == counting.covered_below(cover.patterns(), @problem.memory, all_pages)
+    result.lost == counting.added_loss(@kept, cover.patterns(), @problem.memory)
   }
 
+  all = @kept + cover.patterns()
   Score {
     uncovered: cover.uncovered(@problem.sample).count(),
-    lost: counting.metered_lost_pages(cover.patterns(), @problem.memory, :indexed, edit work),
+    lost: counting.metered_lost_pages(all, @kept.size, @problem.memory, :indexed, edit work),
   }
 }
 

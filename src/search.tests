@@ -1,5 +1,5 @@
 import ./essential { PageRange }
-import ./helpers { around, drawn, entry, masked_pages }
+import ./helpers { around, drawn, entry, is_masked, masked_pages }
 import ./memory { unbounded }
 import ./memory_map { MemoryMap }
 import ./pattern { Page, all_pages }
@@ -56,6 +56,18 @@ test "with holes, it loses the fewest usable pages, and no pattern is larger tha
   found = find(Goal { pages: failing, essential, memory, limit: 3 }, 1) else []
   expect masked_pages(found).count(page => (usable >> page) & 1 == 1)
     == least_loss(pages, [], usable)
+  expect found.all(pattern => around(pages.filter(page => pattern.has(page))) == pattern)
+}
+
+test "with kept pairs, it loses the fewest other pages" {
+  var rng = random.new(each(0..10)), usable: u64 = 0
+  kept = [drawn("1xx0xx"), drawn("x1xxx1")]
+  others = List.filled_by(64, page => Page(page)).filter(page => not is_masked(kept, page * 4096))
+  for page in others { usable |= u64(1) << page }
+  pages = rng.sample(others, 8).sorted()
+  (failing, essential) = (PageSet(pages), Essential([]))
+  found = find(Goal { pages: failing, essential, memory: unbounded, limit: 3, kept }, 1) else []
+  expect others.count(page => is_masked(found, page * 4096)) == least_loss(pages, [], usable)
   expect found.all(pattern => around(pages.filter(page => pattern.has(page))) == pattern)
 }
 
