@@ -12,12 +12,14 @@ PAGE_BITS = 24  # 64 GiB
 rng = random.Random(1)
 
 
-def run(pages, limit, essential, end, has_map=False):
+def run(pages, limit, essential, end, has_map=False, kept=()):
     """Each essential range is a first and a last page, and `end` is the number of pages."""
     command = [os.environ["PROGRAM"], "-n", str(limit)]
     command += ["--memory-map", "map"] if has_map else ["--last-address", f"{end * 4096 - 1:x}"]
     for first, last in essential:
         command += ["-e", f"{first * 4096:x}-{last * 4096 + 4095:x}"]
+    for address, mask in kept:
+        command += ["--keep", f"{address:x},{mask:x}"]
     text = "".join(f"{page * 4096 + rng.getrandbits(12):x}\n" for page in pages)
     start = time.monotonic()
     result = subprocess.run(command, input=text, capture_output=True, text=True, timeout=60)
@@ -25,18 +27,20 @@ def run(pages, limit, essential, end, has_map=False):
     return result
 
 
-def check(pages, limit, essential=(), end=1 << PAGE_BITS, usable=None):
+def check(pages, limit, essential=(), end=1 << PAGE_BITS, usable=None, kept=()):
     """Checks the printed setting against every rule, and returns the number of lost pages.
 
     If there's a map, `usable` has a byte for each page, which is 1 if it counts.
     """
-    result = run(pages, limit, essential, end, has_map=usable is not None)
+    result = run(pages, limit, essential, end, has_map=usable is not None, kept=kept)
     assert result.returncode == 0, result.stderr
     numbers = [int(n, 16) for n in re.match(r"badmem=(.*)\n", result.stdout)[1].split(",")]
     assert len(numbers) <= 2 * limit
+    pairs = list(zip(numbers[::2], numbers[1::2]))
+    assert all(pairs.count(pair) == 1 for pair in kept)
 
     masked = bytearray(1 << PAGE_BITS)
-    for address, mask in zip(numbers[::2], numbers[1::2]):
+    for address, mask in pairs:
         assert mask % 4096 == 0 and address & mask == address
         wildcards = rest = (mask ^ (2**64 - 1)) // 4096
         while True:
@@ -61,6 +65,13 @@ def fault(wildcard_count, failure_count):
     wildcards = sum(1 << bit for bit in rng.sample(range(PAGE_BITS), wildcard_count))
     first = rng.getrandbits(PAGE_BITS) & ~wildcards
     return [first | rng.getrandbits(PAGE_BITS) & wildcards for _ in range(failure_count)]
+
+
+def pair_around(pages):
+    wildcards = 0
+    for page in pages:
+        wildcards |= page ^ pages[0]
+    return (pages[0] & ~wildcards) * 4096, ~wildcards * 4096 % 2**64
 
 
 # It does at least as well as the ten patterns that made the failures, even with ten to spare.
@@ -89,3 +100,8 @@ with open("map", "w") as memory_map:
 
 assert check(planted, 10, usable=usable) <= 5 * 2**18 + 5
 check(scattered, 16, [(0, 255)], usable=usable)
+
+# One kept pair covers the first of the faults, and two are for faults that this log doesn't show.
+kept = [pair_around(pages) for pages in (planted[:1000], fault(18, 1000), fault(0, 1))]
+assert check(planted, 12, kept=kept) <= 6 * 2**18 + 6
+assert check(planted, 12, usable=usable, kept=kept) <= 6 * 2**18 + 6
