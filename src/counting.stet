@@ -57,31 +57,29 @@ pub fn lost_pages(patterns: [Pattern], memory: Memory) -> PageCount {
   claim result == covered_below(patterns, memory, all_pages)
 
   var work = 0
-  metered_lost_pages(patterns, 0, memory, :plain, edit work)
+  metered_lost_pages(patterns, [], memory, :plain, edit work)
 }
 
-// Counts the same pages, less those of the first `kept_count` patterns. It adds to `work` about how
-// many pairs of patterns it compared.
+// Counts the same pages, less those that the kept patterns cover. It adds to `work` about how many
+// pairs of patterns it compared.
 pub fn metered_lost_pages(
   patterns: [Pattern],
-  kept_count: Size,
+  kept: [Pattern],
   memory: Memory,
   method: Method,
   edit work: Int,
 ) -> PageCount {
-  require kept_count <= patterns.size
-  spec kept_pages = covered_below(patterns[..kept_count], memory, all_pages)
-  claim if method.is_proved_for(memory) {
-    kept_pages + result == covered_below(patterns, memory, all_pages)
-  }
+  claim if method.is_proved_for(memory) { result == added_loss(kept, patterns, memory) }
 
+  // This runs for each of the search's moves, so it only makes a list if it has to.
+  all: [Pattern] = if kept.is_empty() { patterns } else { kept + patterns }
   var total: PageCount = 0
-  for i in kept_count..patterns.size {
+  for i in kept.size..all.size {
     invariant if method.is_proved_for(memory) {
-      kept_pages + total == covered_below(patterns[..i], memory, all_pages)
+      total == covered_below(all[..i], memory, all_pages) - covered_below(kept, memory, all_pages)
     }
 
-    total += pages_outside(patterns[i], patterns[..i], memory, method, edit work)
+    total += pages_outside(all[i], all[..i], memory, method, edit work)
   }
 
   total

@@ -76,7 +76,7 @@ fn Goal.solution(self, take patterns: List<Pattern>) -> Solution {
   }
 
   var work = 0
-  lost = counting.metered_lost_pages(@kept + patterns, @kept.size, @memory, :indexed, edit work)
+  lost = counting.metered_lost_pages(patterns, @kept, @memory, :indexed, edit work)
   Solution { patterns, lost }
 }
 
@@ -196,10 +196,15 @@ fn Round.score(self, cover: Cover, edit work: Int) -> Score {
     result.lost == counting.added_loss(@kept, cover.patterns(), @problem.memory)
   }
 
-  all = @kept + cover.patterns()
   Score {
     uncovered: cover.uncovered(@problem.sample).count(),
-    lost: counting.metered_lost_pages(all, @kept.size, @problem.memory, :indexed, edit work),
+    lost: counting.metered_lost_pages(
+      cover.patterns(),
+      @kept,
+      @problem.memory,
+      :indexed,
+      edit work,
+    ),
   }
 }
 

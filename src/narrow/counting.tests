@@ -12,7 +12,7 @@ fn check_against_general<n>(seed: u16) {
   memory = if end == all_pages { unbounded } else { first_pages(end) }
   var counter = Counter(end)
   expect counter.lost_pages(rows.narrowed<n>(patterns), edit work)
-    == general.metered_lost_pages(patterns, 0, memory, :indexed, edit general_work)
+    == general.metered_lost_pages(patterns, [], memory, :indexed, edit general_work)
   expect work == general_work
 }
 
