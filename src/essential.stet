@@ -11,6 +11,16 @@ pub fn PageRange.overlaps(self, pattern: Pattern) -> Bool {
     if @has(page) and pattern.has(page) { result }
   }
 
+  claim if result {
+    any address: u64 {
+      @has(address / 4096) and address & pattern.mask() == pattern.address()
+    }
+  }
+
+  prove if pattern.first_from(@first) is some(page) {
+    (page * 4096) & pattern.mask() == pattern.address() and page * 4096 / 4096 == page
+  }
+
   pattern.first_from(@first) is some(next) and next <= @last
 }
 

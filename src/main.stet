@@ -106,6 +106,21 @@ claim before io.write_stdout(_) {
     }
 }
 
+// Rule 10: it has every pair that was given to --keep, unchanged.
+claim before io.write_stdout(printed) {
+  last cli.read<Options> returned options
+    and every text in options.keep { report.has_pairs(printed, parsing.numbers_in(text)) }
+}
+
+// So no address that the old setting avoided is put back in use.
+claim before io.write_stdout(printed) {
+  last cli.read<Options> returned options and every text in options.keep {
+    every address: u64 {
+      if report.pairs_avoid(parsing.numbers_in(text), address) { report.avoids(printed, address) }
+    }
+  }
+}
+
 fn main() -> u8 {
   claim io.write_stdout.calls.size <= 1
   claim before io.write_stdout(_) { read_input never failed and plan.make never failed }
@@ -124,6 +139,10 @@ fn main() -> u8 {
   found = plan.make(request) catch reason { return refuse(reason, request) }
   text = report.text(found, stuck_bits)
   proof report.setting_avoids_the_same(text, found.patterns)
+  prove every given in options.keep { report.has_pairs(text, parsing.numbers_in(given)) } by {
+    kept_pairs_are_printed(given, request.kept, found.patterns, text)
+  }
+
   io.write_stdout(text) catch e { return stop(3, "the output is incomplete: {e}") }
 
   0
@@ -133,6 +152,10 @@ fn main() -> u8 {
 fn read_input(options: Options) -> (Request, List<StuckBit>) {
   claim if succeeds {
     last read_memory returned known and result.0.memory == (known else unbounded)
+  }
+
+  claim if succeeds {
+    every text in options.keep { lists_pairs(result.0.kept, text) }
   }
 
   kept = read_kept(options)
@@ -147,12 +170,35 @@ fn read_input(options: Options) -> (Request, List<StuckBit>) {
 }
 
 fn read_kept(options: Options) -> List<Pattern> {
+  claim if succeeds {
+    every text in options.keep { lists_pairs(result, text) }
+  }
+
   var kept = List<Pattern>()
   for text in options.keep {
     kept.append(parsing.pairs(text) else fail not_pairs("--keep {text}"))
   }
 
   kept
+}
+
+spec fn lists_pairs(patterns: [Pattern], text: [u8]) -> Bool {
+  numbers = parsing.numbers_in(text)
+  every k in 0..numbers.size / 2 {
+    any pattern in patterns {
+      parsing.address_in(numbers[2 * k]) == pattern.address()
+        and parsing.address_in(numbers[2 * k + 1]) == pattern.mask()
+    }
+  }
+}
+
+proof fn kept_pairs_are_printed(given: [u8], kept: [Pattern], patterns: [Pattern], printed: [u8]) {
+  require lists_pairs(kept, given), parsing.are_pairs(report.setting_in(printed), patterns)
+  require every pair in kept { patterns.has(pair) }
+  claim report.has_pairs(printed, parsing.numbers_in(given))
+  claim every address: u64 {
+    if report.pairs_avoid(parsing.numbers_in(given), address) { report.avoids(printed, address) }
+  }
 }
 
 fn read_need(options: Options) -> Need {

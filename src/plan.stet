@@ -86,6 +86,12 @@ spec fn is_essential(request: Request, address: u64) -> Bool {
   any range in request.essential { range.first <= address / 4096 <= range.last }
 }
 
+spec fn takes_essential(request: Request, pair: Pattern) -> Bool {
+  any address: u64 {
+    is_essential(request, address) and address & pair.mask() == pair.address()
+  }
+}
+
 spec fn is_failing(addresses: [u64], page: u64) -> Bool {
   any address in addresses { address / 4096 == page }
 }
@@ -108,6 +114,17 @@ spec fn good_below(patterns: [Pattern], addresses: [u64], memory: Memory, end: P
     + Int(memory.is_usable(page) and is_covered(patterns, page) and not is_failing(addresses, page))
 }
 
+// This counts the failing pages that no kept pair covers, whether or not they're usable.
+spec fn missed_below(request: Request, end: PageCount) -> Int {
+  claim result == 0
+    or any address in request.addresses { not is_covered(request.kept, address / 4096) }
+
+  if end == 0 { return 0 }
+  page = u64(end - 1)
+  missed_below(request, end - 1)
+    + Int(is_failing(request.addresses, page) and not is_covered(request.kept, page))
+}
+
 // This counts the usable pages that aren't covered.
 pub spec fn left_below(patterns: [Pattern], memory: Memory, end: PageCount) -> Int {
   if end == 0 { return 0 }
@@ -120,6 +137,10 @@ pub fn make(request: Request) -> Plan {
   claim if succeeds { result.patterns.size <= request.max_patterns }
   claim if succeeds {
     every address in request.addresses { is_avoided(result.patterns, address) }
+  }
+
+  claim if succeeds {
+    every pair in request.kept { result.patterns.has(pair) }
   }
 
   // The rest of each failing page is avoided too.
@@ -166,6 +187,13 @@ pub fn make(request: Request) -> Plan {
     }
   }
 
+  claim if succeeds {
+    every k in 1..result.patterns.size {
+      result.patterns[k - 1].address() < result.patterns[k].address()
+        or result.patterns[k - 1].mask() >= result.patterns[k].mask()
+    }
+  }
+
   // It refuses a misplaced failure just when there is one, and names the first.
   spec outside = request.addresses.first_where(address => not request.memory.includes(address))
   spec in_essential = request.addresses.first_where(address => is_essential(request, address))
@@ -184,7 +212,7 @@ pub fn make(request: Request) -> Plan {
   // It only gives up if some pages are essential, and too many fail for each to have a pattern.
   claim if fails :not_found {
     not request.essential.is_empty()
-      and failing_below(request.addresses, unbounded, all_pages) > request.max_patterns
+      and request.kept.size + missed_below(request, all_pages) > request.max_patterns
   }
 
   // A plan leaves what's needed. It only says that none could if too few pages are healthy.
@@ -202,7 +230,21 @@ pub fn make(request: Request) -> Plan {
   }
 
   claim if fails :too_few_left(pages) { pages < needed <= healthy }
-  claim if request.essential.is_empty() and outside is none and needed == 0 { succeeds }
+
+  // Kept pairs are only refused if no set that has them could keep the other rules.
+  spec room = request.max_patterns - request.kept.size
+  spec is_all_kept = every address in request.addresses { is_avoided(request.kept, address) }
+  claim if fails :kept_covers_essential(pair) {
+    request.kept.has(pair) and takes_essential(request, pair)
+  }
+
+  claim if fails :too_many_kept { room < 0 }
+  claim if fails :no_room { room == 0 and not is_all_kept }
+
+  spec has_room = room > 0 or (room == 0 and is_all_kept)
+  claim if request.essential.is_empty() and outside is none and needed == 0 and has_room {
+    succeeds
+  }
 
   proof size_counts_failing(request)
   if request.misplaced.outside_memory is some(address) { fail NoPlan.outside_memory(address) }
@@ -221,6 +263,7 @@ pub fn make(request: Request) -> Plan {
   }
 
   patterns = (request.kept + new_patterns(request)).sorted()
+  proof larger_masks_come_first(patterns)
   if not is_safe(request, patterns) { panic("the patterns that were found break a rule") }
   prove every address in request.addresses { request.failing.has(address / 4096) }
   proof memory_splits(patterns, request.addresses, memory, all_pages)
@@ -238,6 +281,15 @@ pub fn make(request: Request) -> Plan {
 
 // Covers the failing pages that no kept pair does.
 fn new_patterns(request: Request) -> List<Pattern> {
+  claim if fails :not_found {
+    not request.essential.is_empty()
+      and request.kept.size + missed_below(request, all_pages) > request.max_patterns
+  }
+
+  claim if fails :no_room {
+    any address in request.addresses { not is_avoided(request.kept, address) }
+  }
+
   kept = request.kept
   limit = request.max_patterns - kept.size
   if limit < 0 { fail NoPlan.too_many_kept }
@@ -245,6 +297,7 @@ fn new_patterns(request: Request) -> List<Pattern> {
   // Without kept pairs, this saves a copy of all the failing pages.
   pages = if kept.is_empty() { request.failing } else { request.failing.without(kept) }
   if pages.size == 0 { return [] }
+  proof size_counts_missed(request, pages, all_pages)
   if limit == 0 { fail NoPlan.no_room }
 
   essential = Essential(request.essential)
@@ -260,5 +313,7 @@ fn is_safe(request: Request, patterns: [Pattern]) -> Bool {
 
 // This reads the essential ranges as they were given, and not the copies that the heuristics use.
 fn Request.covers_essential(self, pattern: Pattern) -> Bool {
+  claim if result { takes_essential(self, pattern) }
+
   @essential.any(range => range.overlaps(pattern))
 }

@@ -13,12 +13,23 @@ pub spec fn setting_in(report: [u8]) -> List<List<u8>> {
 }
 
 // This is the startup code's test, on the text that's printed.
-pub spec fn avoids(report: [u8], address: u64) -> Bool {
-  numbers = setting_in(report)
+pub spec fn avoids(report: [u8], address: u64) -> Bool { pairs_avoid(setting_in(report), address) }
+
+pub spec fn pairs_avoid(numbers: [List<u8>], address: u64) -> Bool {
   any k in 0..numbers.size / 2 {
     address_in(numbers[2 * k]) is some(first)
       and address_in(numbers[2 * k + 1]) is some(mask)
       and address & mask == first
+  }
+}
+
+pub spec fn has_pairs(report: [u8], wanted: [List<u8>]) -> Bool {
+  numbers = setting_in(report)
+  every j in 0..wanted.size / 2 {
+    any k in 0..numbers.size / 2 {
+      address_in(numbers[2 * k]) == address_in(wanted[2 * j])
+        and address_in(numbers[2 * k + 1]) == address_in(wanted[2 * j + 1])
+    }
   }
 }
 

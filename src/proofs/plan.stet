@@ -15,3 +15,30 @@ proof fn memory_splits(patterns: [Pattern], addresses: [u64], memory: Memory, en
 
   if end > 0 { memory_splits(patterns, addresses, memory, end - 1) }
 }
+
+proof fn size_counts_missed(request: Request, missed: PageSet, end: PageCount) {
+  require every page: u64 {
+    missed.has(page) == (request.failing.has(page) and not is_covered(request.kept, page))
+  }
+
+  claim missed.count_below(end) == missed_below(request, end)
+  claim missed.size == missed.count_below(all_pages)
+
+  page_set.size_is_exact(missed)
+  if end > 0 { size_counts_missed(request, missed, end - 1) }
+}
+
+proof fn larger_masks_come_first(patterns: [Pattern]) {
+  require every k in 1..patterns.size { patterns[k - 1] <= patterns[k] }
+  claim every k in 1..patterns.size {
+    patterns[k - 1].address() < patterns[k].address()
+      or patterns[k - 1].mask() >= patterns[k].mask()
+  } by {
+    larger_mask_is_first(patterns[k - 1], patterns[k])
+  }
+}
+
+proof fn larger_mask_is_first(a: Pattern, b: Pattern) {
+  require a <= b
+  claim a.address() < b.address() or a.mask() >= b.mask()
+}
