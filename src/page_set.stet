@@ -119,6 +119,7 @@ fn PageSet.among(self, blocks: Blocks) -> PageSet {
 
   var kept = PageSet([])
   for at, group in @groups {
+    // The pages of the earlier groups are settled.
     invariant every page: u64 {
       kept.has(page)
         == (at > 0

@@ -33,12 +33,5 @@ proof fn larger_masks_come_first(patterns: [Pattern]) {
   claim every k in 1..patterns.size {
     patterns[k - 1].address() < patterns[k].address()
       or patterns[k - 1].mask() >= patterns[k].mask()
-  } by {
-    larger_mask_is_first(patterns[k - 1], patterns[k])
   }
-}
-
-proof fn larger_mask_is_first(a: Pattern, b: Pattern) {
-  require a <= b
-  claim a.address() < b.address() or a.mask() >= b.mask()
 }
