@@ -28,6 +28,7 @@ The stuck bits are a hint, and don't affect the patterns. Some testers only repo
 | Option | Meaning |
 |-|-|
 | `-n`, `--patterns N` | The most patterns to use. The default is 5. |
+| `--keep PAIRS` | Pairs from an old setting, to print unchanged. They count toward `--patterns`. It can be repeated. |
 | `-e`, `--essential RANGE` | An address, or `FIRST-LAST` with both ends included, whose pages no pattern may cover. It can be repeated. |
 | `--essential-file PATH` | A file of those, one to a line. |
 | `--last-address ADDRESS` | The last address in memory. Without it, covered pages count as lost even if the computer doesn't have them. |
@@ -35,7 +36,7 @@ The stuck bits are a hint, and don't affect the patterns. Some testers only repo
 | `--need SIZE` | The least memory that must be left, such as `3500M` or `3G`, in MiB or GiB. It needs a map. |
 | `--effort N` | How long to search. The default is 100, and 0 only merges. |
 
-It exits with 0 for success, 1 if it finds no set that avoids the essential pages and leaves enough, 2 for bad input, and 3 if the output couldn't be written. If it finds no set, try more effort, more patterns or fewer essential pages.
+It exits with 0 for success, 1 if it finds no set within the limit that has the kept pairs, avoids the essential pages and leaves enough, 2 for bad input, and 3 if the output couldn't be written. If it finds no set, try more effort, more patterns or fewer essential pages.
 
 ## With a memory map
 Real memory has holes. Given a map, it counts only the usable pages, covers holes for free, and says how much is left.
@@ -64,10 +65,35 @@ The kinds are `usable`, `reserved`, `unusable`, `essential`, `ACPI data` and `AC
 
 If less is left than `--need` asks for, it prints no setting. "No set of patterns exists" means that too few pages are free of failures, and "found no set that leaves enough" means that more patterns might help. It goes by the exact count and not the rounded size, so the run above would fail with `--need 4G`.
 
+## Keeping an old setting
+Some faults come and go, so a new log may miss one. Give `--keep` the setting that the computer boots with now, with or without `badmem=`. Here the log no longer shows the fault at 0x15c40000.
+
+    $ tmp/main example.txt -n 4 --keep badmem=0x731a000,0xfffffffffff7b000,0x15c40000,0xffffffffffffe000
+    badmem=0x731a000,0xfffffffffff7b000,0x15c40000,0xffffffffffffe000,0x2a5c4000,0xffffffffffffc000,0x40103000,0xfffffffffc3ff000
+
+    Address             Mask
+    0x000000000731a000  0xfffffffffff7b000
+    0x0000000015c40000  0xffffffffffffe000
+    0x000000002a5c4000  0xffffffffffffc000
+    0x0000000040103000  0xfffffffffc3ff000
+
+    Memory lost: 26 pages (104 KiB)
+      failing:   10 pages (40 KiB)
+      good:      16 pages (64 KiB)
+
+    Likely stuck address bits: none
+
+Kept pairs are never changed or dropped, and the new patterns are for the failing pages that they miss. A kept pair's pages count as lost, but only those that fail in this log count as failing.
+
+The other rules still hold, so it prints no setting and exits with 1 if:
+- there are more kept pairs than `--patterns` allows, or just as many and they miss a failure
+- a kept pair covers an essential page
+- less is left than `--need` asks for. More patterns can't help if the kept pairs alone take too much.
+
 ## How it works
 It merges patterns greedily by their differing bits (src/merging.stet), improves them by simulated annealing on a sample of the failures (src/search.stet), and checks the answer (src/plan.stet). The search can miss a better set, or the only one, so allowing more patterns can lose slightly more memory.
 
-The log is read in pieces on all cores (src/reading.stet), and only its distinct words are kept. src/narrow/ has vector versions of the merging and the annealing, for failures in the first 128 GiB, up to 30 patterns and no map. They make the same moves as the general code, which handles everything else, so a change to the search has to be made in both.
+The log is read in pieces on all cores (src/reading.stet), and only its distinct words are kept. src/narrow/ has vector versions of the merging and the annealing, for failures in the first 128 GiB, up to 30 patterns, no map and no kept pairs. They make the same moves as the general code, which handles everything else, so a change to the search has to be made in both.
 
 A map's usable pages are kept as aligned blocks (src/blocks.stet). The search counts them by an index (src/block_index.stet), and the report by visiting them.
 
@@ -83,6 +109,7 @@ These are rough times on four cores with AVX-512. With only AVX2, the first thre
 | The same | 1,000 | 8 s | 32 MB |
 | A million strewn across all 64 address bits | 5 | 3 s | 150 MB |
 | The ten passes, or a million at random in 64 GiB, with a 100-line map | 20 | 2 s | 20 MB |
+| A million at random in 64 GiB, with ten kept pairs | 20 | 1.5 s | 30 MB |
 
 `bench/run.sh PROGRAM...` times the first three. Merging slows down in proportion to the number of patterns, so many thousands aren't practical. Counting overlaps exactly is exponential at worst: over failures that are strewn across all 64 address bits, a hundred patterns can take half a minute, and more can take far longer.
 
@@ -95,10 +122,12 @@ The claims at the top of src/main.stet are about the text that's printed, and th
 - **Gathering.** The failing pages are exactly the pages of those addresses.
 - **The map.** Its usable and essential pages are exactly those described above, however its ranges overlap and in whatever order they come.
 - **Counting.** The counts of lost, failing and good pages are exact, however the patterns overlap. With a map they're of usable pages alone, the count of pages left is exact too, and lost and left add up to the usable pages.
+- **The search's count.** Without a map, the count by which the search compares its sets is exact too. It leaves out the kept pairs' pages, which every set loses. src/narrow/ has its own count for the moves within a round, which is only tested against the proved one.
+- **Kept pairs.** A printed setting has every pair that was given to `--keep`, unchanged, so it avoids every address that they do. It only says that a kept pair covers an essential page, or that the kept pairs are too many or leave no room for a failure, if that's so.
 - **Enough memory.** A printed setting never leaves less than `--need`. It says that no set could leave enough just when the log has no problem and too few usable pages are free of failures.
-- **Refusing.** A log that can be read is refused for a failure past `--last-address` or outside the map, or else for one in an essential page, just when it has one, and the reason holds the first. The search never gives up if no page is essential, or if each failing page can have a pattern of its own.
+- **Refusing.** A log that can be read is refused for a failure past `--last-address` or outside the map, or else for one in an essential page, just when it has one, and the reason holds the first. The search never gives up if no page is essential, or if each failing page that no kept pair covers can have a pattern of its own.
 - **Stuck bits.** The vote never names bits 3 to 5, or 3 to 11, if they're all 0 in every failing address.
-- **Printing.** The boot setting reads back as exactly the pairs that were checked, in order of address, and the report has those counts. After a line or a range that it can't read, or a refusal, nothing is printed on standard output and the exit code isn't 0.
+- **Printing.** The boot setting reads back as exactly the pairs that were checked, in order of address and then larger mask first, and the report has those counts. After a line or a range that it can't read, or a refusal, nothing is printed on standard output and the exit code isn't 0.
 
 **Checked on every run:** the patterns cover every failing address, there are no more than allowed, and they cover no address in an essential page. It's proved that a set that passes the check keeps these three rules, from the log's lines to the printed setting. One that didn't pass would stop the program before it printed anything.
 
@@ -110,10 +139,10 @@ The claims at the top of src/main.stet are about the text that's printed, and th
 **Only tested**
 - That the files opened are the ones named, that the log isn't also an essential file, that the map is neither, and that no page counts as essential unless it was marked.
 - Which range and kind a line of the map gives, that a map with no usable page is refused, and that `--need` changes nothing when enough is left.
-- That a good log, range or map is accepted, and each message's wording, line number and exit code.
+- That a good log, range, map or list of pairs is accepted, and each message's wording, line number and exit code.
 - The table below the setting, the rounded sizes, which other bits the vote names, and that those are the ones printed.
 - That the search finds a good set, or any set when essential pages are in the way, and that the order of the failures doesn't change it. It's compared with trying every set on small cases, and with planted faults on large ones.
-- That each pattern is the smallest one around the failing pages that it covers, and that the map's index counts as the proved code does.
+- That a kept pair is printed just once, that each new pattern is the smallest one around the failing pages that it covers and no kept pair does, and that the map's index counts as the proved code does.
 - That src/narrow/ makes the same moves as the general code, on generated inputs.
 
-src/main.tests compares whole runs with a model, test/cut_log.py cuts a log of a million lines, test/million.py checks the printed setting page by page for a million failures, with a map and without, test/lone_failures.py compares the loss with that of planted faults, and test/ten_passes.py holds the program to its recorded answers for the benchmark.
+src/main.tests compares whole runs with a model, test/cut_log.py cuts a log of a million lines, test/million.py checks the printed setting page by page for a million failures, with and without a map or kept pairs, test/lone_failures.py compares the loss with that of planted faults, and test/ten_passes.py holds the program to its recorded answers for the benchmark.
