@@ -142,7 +142,7 @@ The claims at the top of src/main.stet are about the text that's printed, and th
 - That a good log, range, map or list of pairs is accepted, and each message's wording, line number and exit code.
 - The table below the setting, the rounded sizes, which other bits the vote names, and that those are the ones printed.
 - That the search finds a good set, or any set when essential pages are in the way, and that the order of the failures doesn't change it. It's compared with trying every set on small cases, and with planted faults on large ones.
-- That a kept pair is printed just once, that each new pattern is the smallest one around the failing pages that it covers and no kept pair does, and that the map's index counts as the proved code does.
+- That no pair counts as kept unless it was given, that a kept pair is printed just once, that each new pattern is the smallest one around the failing pages that it covers and no kept pair does, and that the map's index counts as the proved code does.
 - That src/narrow/ makes the same moves as the general code, on generated inputs.
 
 src/main.tests compares whole runs with a model, test/cut_log.py cuts a log of a million lines, test/million.py checks the printed setting page by page for a million failures, with and without a map or kept pairs, test/lone_failures.py compares the loss with that of planted faults, and test/ten_passes.py holds the program to its recorded answers for the benchmark.
