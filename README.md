@@ -117,32 +117,35 @@ These are rough times on four cores with AVX-512. With only AVX2, the first thre
 The claims at the top of src/main.stet are about the text that's printed, and those on `plan.make` are about the counts and the refusals.
 
 **Proved**
-- **Reading.** If the log is read to its end, each of its lines was blank, a comment or an address, and the failures are exactly those addresses. That holds for a file or a pipe, on the fast path too, and however the log is cut into pieces. Each essential range that's read, from an option, a file or the map, is kept. Each of the map's lines was blank, a comment or a range, and the map has exactly the ranges that were read. A comment never hides an address that follows a carriage return.
+- **Reading.** If the log is accepted, each of its lines was blank, a comment or an address, and the failures are exactly those addresses. That holds for a file or a pipe of any size. No range from `--essential` or an essential file is left out. A comment in the log or an essential file never hides an address that follows a carriage return.
 - **Cut logs.** A log that stops partway through a line, in a file or a pipe, never gives a boot setting or a verdict on the computer.
 - **Gathering.** The failing pages are exactly the pages of those addresses.
-- **The map.** Its usable and essential pages are exactly those described above, however its ranges overlap and in whatever order they come.
+- **The map.** Only blank lines and comments are skipped. Given the ranges that were read, the usable and essential pages are exactly those described above, however the ranges overlap and in whatever order they come. Reading a line's range and kind, and refusing a line of the wrong form, are only tested. Everything that's proved of a run with a map relies on that.
 - **Counting.** The counts of lost, failing and good pages are exact, however the patterns overlap. With a map they're of usable pages alone, the count of pages left is exact too, and lost and left add up to the usable pages.
-- **The search's count.** Without a map, the count by which the search compares its sets is exact too. It leaves out the kept pairs' pages, which every set loses. src/narrow/ has its own count for the moves within a round, which is only tested against the proved one.
+- **The search's count.** Without a map, the count by which the search chooses among its finished sets is exact too. It leaves out the kept pairs' pages, which every set loses. On most runs, the trial steps that lead to those sets use a faster count, which is only tested against the proved one.
 - **Kept pairs.** A printed setting has every pair that was given to `--keep`, unchanged, so it avoids every address that they do. It only says that a kept pair covers an essential page, or that the kept pairs are too many or leave no room for a failure, if that's so.
-- **Enough memory.** A printed setting never leaves less than `--need`. It says that no set could leave enough just when the log has no problem and too few usable pages are free of failures.
-- **Refusing.** A log that can be read is refused for a failure past `--last-address` or outside the map, or else for one in an essential page, just when it has one, and the reason holds the first. The search never gives up if no page is essential, or if each failing page that no kept pair covers can have a pattern of its own.
-- **Stuck bits.** The vote never names bits 3 to 5, or 3 to 11, if they're all 0 in every failing address.
+- **Enough memory.** A printed setting never leaves less than `--need`. If the log has no problem and too few usable pages are free of failures, it says that no set could leave enough. It never says so otherwise.
+- **Misplaced failures.** A failure past `--last-address` or outside the map stops the run, and if there's none, so does one in an essential page. The first such failure is the one that's named, and no other is ever blamed.
+- **Finding a set.** The search always finds one if no page is essential, or if there are enough patterns for each kept pair and each other failing page to have its own. That set may still leave too little for `--need`, even when another would leave enough.
+- **Stuck bits.** Bits 3 to 5, or 3 to 11, are never taken to be stuck if they're all 0 in every failing address.
 - **Printing.** The boot setting reads back as exactly the pairs that were checked, in order of address and then larger mask first, and the report has those counts. After a line or a range that it can't read, or a refusal, nothing is printed on standard output and the exit code isn't 0.
 
 **Checked on every run:** the patterns cover every failing address, there are no more than allowed, and they cover no address in an essential page. It's proved that a set that passes the check keeps these three rules, from the log's lines to the printed setting. One that didn't pass would stop the program before it printed anything.
 
 **Where the proofs stop**
 - They're about runs that end without a panic. That the search ends, and that its set passes the check, is only tested.
-- They assume that the log doesn't change while it's read. A log that was cut just after a line feed looks like a whole one, and so does a pipe whose writer died there.
+- What's proved of a refusal is the reason that's chosen. It's only tested that the message gives that reason, and that the run was held to no more than was asked: no smaller `--patterns`, no larger `--need`, and no extra essential page or kept pair.
+- They assume that the log doesn't change while it's read. A log that was cut just after a line feed looks like a whole one, and so does a pipe whose writer died there. A map or an essential file that was cut anywhere is taken as whole if what's left can be read, and the pages that it no longer marks aren't protected.
 - They take the standard library on trust, including its parsing of the command line, and that work on several cores gives a plain loop's result.
 
 **Only tested**
-- That the files opened are the ones named, that the log isn't also an essential file, that the map is neither, and that no page counts as essential unless it was marked.
-- Which range and kind a line of the map gives, that a map with no usable page is refused, and that `--need` changes nothing when enough is left.
+- That the files opened are the ones named, that the log isn't also an essential file, and that the map is neither.
+- That a map with no usable page is refused, and that `--need` changes nothing when enough is left.
 - That a good log, range, map or list of pairs is accepted, and each message's wording, line number and exit code.
-- The table below the setting, the rounded sizes, which other bits the vote names, and that those are the ones printed.
+- The table below the setting, the rounded sizes, which other bits are taken to be stuck, and that those are the ones printed.
 - That the search finds a good set, or any set when essential pages are in the way, and that the order of the failures doesn't change it. It's compared with trying every set on small cases, and with planted faults on large ones.
-- That no pair counts as kept unless it was given, that a kept pair is printed just once, that each new pattern is the smallest one around the failing pages that it covers and no kept pair does, and that the map's index counts as the proved code does.
+- That a kept pair is printed just once, and that each new pattern is the smallest one around the failing pages that it covers and no kept pair does.
+- That the search's count is exact with a map. The printed counts don't depend on it.
 - That src/narrow/ makes the same moves as the general code, on generated inputs.
 
 src/main.tests compares whole runs with a model, test/cut_log.py cuts a log of a million lines, test/million.py checks the printed setting page by page for a million failures, with and without a map or kept pairs, test/lone_failures.py compares the loss with that of planted faults, and test/ten_passes.py holds the program to its recorded answers for the benchmark.
