@@ -38,3 +38,42 @@ I saw each of these. None breaks a rule, but each could hurt a user.
 - **Should kept pairs count toward `--patterns`?** This is the open question in NOTES.md. A setting usually has all five pairs, so keeping it and adding one new fault gives "no set of patterns exists". example.txt's setting does, with the new failure `15c40000`.
 - **Should it say so when the kept pairs alone break `--need`?** An empty log with example_map.txt, `--keep 100000000,ffffffff80000000` and `--need 3G` gets the message that means more patterns might help. None can.
 - **Should a short mask be refused?** `--keep 5000,fffff000` covers one page in every 4 GiB. Without a map or a last address, it reports 16 TiB lost.
+
+## 2027-01-08, on the search among essential pages
+I looked where the last review didn't: faults that aren't one pattern (unaligned runs, strides, bits that must agree, stuck bits with lone cells), up to 50,000 essential pages, and one argument changed at a time, over some 7,000 runs. I also tried mistyped options, UTF-16, and standard input that was partly read. Nothing panicked.
+
+What held: all 150 logs of planted faults got a set within 5% of the planted one. On 194 mixed logs with up to 20 patterns, a map without holes, keeping part of the program's own setting, or ten times the effort changed the loss by more than 10% just once. A million failures at each of twelve strides took about 2 s at most.
+
+### Bug, not yet fixed
+1. **Among twenty essential ranges, allowing a few more patterns loses gigabytes more, or loses the setting altogether.** The last review's bug needed hundreds of patterns, and is still there. This one shows from about 30. The input is a 16 GiB computer with the benchmark's essential ranges, one stuck bit and 60 weak cells:
+
+   ```
+   python3 bench/make_log.py /dev/null ess 1
+   python3 - 3 12 60 > log <<'END'
+   import random, sys
+   seed, bit, cells = map(int, sys.argv[1:])
+   rng = random.Random(seed)
+   ranges = [[int(end, 16) for end in line.split("-")] for line in open("ess")]
+   for k in range(100_000 + cells):
+       address = rng.getrandbits(22) << 12 | (k < 100_000) << bit
+       if not any(first <= address <= last for first, last in ranges):
+           print(f"{address:x}")
+   END
+   ```
+
+   | `tmp/main log --essential-file ess -n N` | 28 | 30, 31 | 32 | 33 to 50 | 53 | 64 |
+   |-|-|-|-|-|-|-|
+   | Pages lost | 3,274,601 | no set | 2,587,773 | no set | 4,028,926 | 2,816,192 |
+
+   - **The right answer** is about 2,587,773 pages or fewer from 32 up. I checked separately that the set of 32 covers every failure and no essential page. Every larger limit allows it, and README.md and NOTES.md only let more patterns lose "slightly more".
+   - **With 53 it loses 56% more,** without warning, and leaves 0.6 GiB where 32 leave 6.1 GiB. So with the map `0-3ffffffff usable`, `--need 4G` passes with 32 and is refused with 53.
+   - **With each limit from 33 to 50 it exits with 1,** saying that it "found no set". The search may miss a set, but README.md says to try more effort or more patterns, and here fewer are what help. `-n 40 --effort 3000` still finds none.
+   - **Other logs do it too.** With `2 24 60` in place of `3 12 60`, 26 patterns lose 2,750,260 pages, 27 to 31 get no set, and 37 lose 4,061,012. Six of 309 mixed logs, each tried at ten limits up to 100, lost their setting or over 15% more memory at a larger limit. All six had essential ranges. None of 48 logs like the one above did, with three essential ranges and 5 to 30 patterns.
+
+### Questions for the owner
+I saw each of these. None breaks a rule, but each could hurt a user.
+
+- **Should a setting that leaves no memory be refused?** 5,000 failures at random in 4 GiB, with `--last-address ffffffff`, get `badmem=0x0,0xffffffff00000000` and exit code 0. The report says that 4 GiB is lost, but not that this is all of it.
+- **Should a few weak cells hide a stuck bit?** A million failures in 4 GiB that all have bit 28 set name that bit. Add the seven cells `1000008`, `2000008` and so on to `7000008`, and the answer is "none", since a block with one failure has the same vote as one with thousands.
+- **Should a failure in an `unusable` or `reserved` page have to be covered?** The computer doesn't use that page anyway. With the map `0-ffffffff usable` and `1000-1fff unusable`, the failures `1008` and `ffffe008` and `-n 1`, all 4 GiB are lost for one usable page that fails.
+- **Should it use up its patterns on one long run of bad pages?** If every page from `8996c000` to `17dbab000` fails, 23 patterns cover just those. With `-n 23` it prints five, and loses 62 MiB of good memory, which is 1.6% more.
