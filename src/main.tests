@@ -410,6 +410,34 @@ test "a map that can't be used stops the run" with scenarios {
   })
 }
 
+test "a second map is refused, even if it's the same file" with scenarios {
+  with_tool(() => {
+    scenarios.write_file("firmware", "0-7fefffff usable\n7ff00000-7fffffff ACPI NVS\n")
+    scenarios.write_file("plain", "0-3ffffffff usable\n")
+    log = "3ff01000\n40001000\n"
+    expect run_command("-n 1 --memory-map firmware", input: log).exit_code == 1
+
+    (first, second) = (each("firmware", "plain"), each("plain", "firmware"))
+    expect run_command("-n 1 --memory-map {first} --memory-map {second}", input: log)
+      == refusal(2, "--memory-map can only be given once")
+  })
+}
+
+test "of two limits, last addresses, needs or efforts, the last counts" with scenarios {
+  (first, last) = each(
+    ("-n 1", "-n 2"),
+    ("--last-address fff", "--last-address ffff"),
+    ("--need 1G", "--need 1M --memory-map map"),
+    ("--effort 1", "--effort 0"),
+  )
+
+  with_tool(() => {
+    scenarios.write_file("map", "0-1fffff usable\n")
+    ran = run_command("failures {first} {last}")
+    expect ran.exit_code == 0 and ran == run_command("failures {last}")
+  })
+}
+
 // The model tries each of the map's 64 pages.
 test "with a map, what's printed keeps every rule, or the refusal is the one that's due" (seed: u16)
     with scenarios {
