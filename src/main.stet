@@ -28,7 +28,7 @@ data Options {
   essential: List<Text>,  // an address, or FIRST-LAST, whose pages no pattern may cover
   essential_file: List<cli.File>,  // a file of essential addresses or ranges, one to a line
   last_address: Text?,  // the last address in memory, so that no page past it counts as lost
-  memory_map: cli.File?,  // a file of FIRST-LAST KIND lines, or the kernel's BIOS-e820 lines
+  memory_map: List<cli.File>,  // a file of FIRST-LAST KIND lines, or the kernel's BIOS-e820 lines
   need: Text?,  // the least memory that has to be left, such as 3500M or 3G; only with a map
   effort: u32 = 100,  // how long to search for a better set; 0 only merges
 }
@@ -121,6 +121,11 @@ claim before io.write_stdout(printed) {
   }
 }
 
+// Rule 11: every map that was given is read, so the claims above hold for each.
+claim before io.write_stdout(_) {
+  last cli.read<Options> returned options and read_map.calls.size == options.memory_map.size
+}
+
 fn main() -> u8 {
   claim io.write_stdout.calls.size <= 1
   claim before io.write_stdout(_) { read_input never failed and plan.make never failed }
@@ -203,7 +208,7 @@ proof fn kept_pairs_are_printed(given: [u8], kept: [Pattern], patterns: [Pattern
 
 fn read_need(options: Options) -> Need {
   size = options.need else return no_need
-  if options.memory_map is none {
+  if options.memory_map.is_empty() {
     fail BadInput { message: "--need can't be used without --memory-map" }
   }
 
@@ -216,7 +221,7 @@ fn read_memory(options: Options) -> Memory? {
   claim if succeeds {
     if options.last_address is some(text) {
       result is some(:up_to(last)) and last == parsing.address_in(text)
-    } else if options.memory_map is none {
+    } else if options.memory_map.is_empty() {
       result is none
     } else {
       last read_map returned map and result == Memory.mapped(map)
@@ -224,14 +229,14 @@ fn read_memory(options: Options) -> Memory? {
   }
 
   if options.last_address is some(text) {
-    if options.memory_map is not none {
+    if not options.memory_map.is_empty() {
       fail BadInput { message: "--memory-map and --last-address can't be used together" }
     }
 
     return Memory.up_to(parsing.address(text) else fail not_an_address("--last-address"))
   }
 
-  file = try options.memory_map
+  file = try options.memory_map.last()
   check_map_differs(file, options)
   Memory.mapped(read_map(file))
 }
