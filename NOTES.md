@@ -1,7 +1,7 @@
 # Notes
 
 ## Open questions
-- Should `--keep` ever outrank rule 2 or 3? Its ticket names neither, so both stand: kept pairs count toward `--patterns`, and one that covers an essential page stops the run.
+None.
 
 ## Rules that must always hold
 1. Every failing address is covered by one of the printed patterns.
@@ -14,6 +14,7 @@
 8. With a memory map, the pages lost and the pages left are exact, and add up to the usable pages, however ranges or patterns overlap.
 9. A printed setting never leaves less memory than I said I need.
 10. Any setting that's printed has every pair that I asked to keep, unchanged.
+11. No map that I give is silently ignored.
 
 ## Other rules
 - The boot setting is `badmem=ADDRESS,MASK,...`, in hexadecimal. A 1 in a mask is a bit that has to match, and a 0 is a wildcard.
@@ -39,7 +40,7 @@
 - A line of the map is `RANGE KIND` or `[TIME] BIOS-e820: [mem RANGE] KIND`, and any other is bad input. The time is optional, and is seconds with a fraction, as plain `dmesg` prints it. Spaces or tabs separate the parts, and a kind is spelled exactly.
 - Ranges may overlap, and their order changes nothing. `essential`, `ACPI data` and `ACPI NVS` mark essential pages.
 - A page is usable if the `usable` ranges together hold all of it, and no range of another kind touches it. `--essential` and essential files don't change that.
-- If `--memory-map` or `--need` is given twice, the last one counts, as for `--patterns`.
+- Giving `--memory-map` twice is bad input, even for the same file. If `--need` is given twice, the last one counts, as for `--patterns`.
 - A map with no usable page, or one that comes with `--last-address`, is bad input.
 - A failure in a page that no range touches is bad input. One in any other page that's neither usable nor essential is still covered.
 - The lost, failing, good and left counts are of usable pages alone. The search aims to lose the fewest of those, so it joins two patterns across a hole if that loses no more. Each pattern is the smallest one around the failing pages that it covers, apart from kept pairs and their pages.
@@ -50,6 +51,7 @@
 ### With kept pairs
 - `--keep` takes `ADDRESS,MASK,...` with no spaces, with or without `badmem=`. Any other form, a mask with a 1 in its low 12 bits, or an address with a 1 where its mask has a 0, is bad input. A mask has 64 bits, so the top 32 of `fffff000` are wildcards.
 - `--keep` can be repeated, and a pair that's given twice counts once, however it's spelled.
+- `--keep` never outranks rule 2 or 3.
 - A kept pair is never widened, narrowed, joined or dropped, even if it covers no failure, lies inside another pair or reaches outside memory.
 - The new patterns are for the failing pages that no kept pair covers, and each is the smallest one around those of them that it covers. A kept pair's pages are already lost, so the search doesn't count them against a set.
 - A kept pair's pages are counted like any other pattern's, for `--need` too. Only those that fail in this log count as failing, and the rest are still "free of failures".

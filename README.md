@@ -32,7 +32,7 @@ The stuck bits are a hint, and don't affect the patterns. Some testers only repo
 | `-e`, `--essential RANGE` | An address, or `FIRST-LAST` with both ends included, whose pages no pattern may cover. It can be repeated. |
 | `--essential-file PATH` | A file of those, one to a line. |
 | `--last-address ADDRESS` | The last address in memory. Without it, covered pages count as lost even if the computer doesn't have them. |
-| `--memory-map PATH` | The computer's memory map, in place of `--last-address`. |
+| `--memory-map PATH` | The computer's memory map, in place of `--last-address`. A second one is bad input. |
 | `--need SIZE` | The least memory that must be left, such as `3500M` or `3G`, in MiB or GiB. It needs a map. |
 | `--effort N` | How long to search. The default is 100, and 0 only merges. |
 
@@ -120,7 +120,7 @@ The claims at the top of src/main.stet are about the text that's printed, and th
 - **Reading.** If the log is accepted, each of its lines was blank, a comment or an address, and the failures are exactly those addresses. That holds for a file or a pipe of any size. No range from `--essential` or an essential file is left out. A comment in the log or an essential file never hides an address that follows a carriage return.
 - **Cut logs.** A log that stops partway through a line, in a file or a pipe, never gives a boot setting or a verdict on the computer.
 - **Gathering.** The failing pages are exactly the pages of those addresses.
-- **The map.** Only blank lines and comments are skipped. Given the ranges that were read, the usable and essential pages are exactly those described above, however the ranges overlap and in whatever order they come. Reading a line's range and kind, and refusing a line of the wrong form, are only tested. Everything that's proved of a run with a map relies on that.
+- **The map.** A report is only printed if as many maps were read as were given. Only blank lines and comments are skipped. Given the ranges that were read, the usable and essential pages are exactly those described above, however the ranges overlap and in whatever order they come. Reading a line's range and kind, and refusing a line of the wrong form, are only tested. Everything that's proved of a run with a map relies on that.
 - **Counting.** The counts of lost, failing and good pages are exact, however the patterns overlap. With a map they're of usable pages alone, the count of pages left is exact too, and lost and left add up to the usable pages.
 - **The search's count.** Without a map, the count by which the search chooses among its finished sets is exact too. It leaves out the kept pairs' pages, which every set loses. On most runs, the trial steps that lead to those sets use a faster count, which is only tested against the proved one.
 - **Kept pairs.** A printed setting has every pair that was given to `--keep`, unchanged, so it avoids every address that they do. It only says that a kept pair covers an essential page, or that the kept pairs are too many or leave no room for a failure, if that's so.

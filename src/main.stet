@@ -83,7 +83,8 @@ claim before io.write_stdout(printed) {
 }
 
 // Rules 5 and 6: nothing else is printed on standard output, but for --help.
-claim never uses Stdout except [io.write_stdout, cli.read, cli.report]
+claim never uses Stdout except [io.write_stdout, cli.read, cli.report, print_help]
+claim before print_help(_) { cli.read<Options> failed _ }
 
 // Rule 7: like a setting, a verdict on the computer needs a log that was accepted.
 claim before refuse(_, _) { last reading.read_log returned _ }
@@ -129,10 +130,13 @@ claim before io.write_stdout(_) {
 fn main() -> u8 {
   claim io.write_stdout.calls.size <= 1
   claim before io.write_stdout(_) { read_input never failed and plan.make never failed }
-  claim io.write_stdout returned _ or io.report called or cli.report called
+  claim io.write_stdout returned _ or io.report called or cli.report called or print_help called
   claim if result == 0 { io.write_stdout returned _ or cli.read<Options> failed _ }
 
-  options = cli.read<Options>("badmask") catch e { return cli.report(e) }
+  options = cli.read<Options>("badmask", prints_help: false) catch e {
+    return if e.reason is :help { print_help(e.help) } else { cli.report(e) }
+  }
+
   (request, stuck_bits) = read_input(options) catch e {
     return match e {
       BadInput(bad) => stop(2, bad.message)
@@ -149,6 +153,17 @@ fn main() -> u8 {
   }
 
   io.write_stdout(text) catch e { return stop(3, "the output is incomplete: {e}") }
+
+  0
+}
+
+// The maps are only a list so that a second one can be refused.
+fn print_help(help: [LogLine]) -> u8 {
+  for line in help {
+    text = line.unquoted()
+    is_about_maps = text.trim_start().starts_with("--memory-map")
+    Console.print(if is_about_maps { text.trim_suffix(" (can be repeated)") } else { text })
+  }
 
   0
 }
@@ -236,7 +251,11 @@ fn read_memory(options: Options) -> Memory? {
     return Memory.up_to(parsing.address(text) else fail not_an_address("--last-address"))
   }
 
-  file = try options.memory_map.last()
+  if options.memory_map.size > 1 {
+    fail BadInput { message: "--memory-map can only be given once" }
+  }
+
+  file = try options.memory_map.first()
   check_map_differs(file, options)
   Memory.mapped(read_map(file))
 }

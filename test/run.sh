@@ -50,3 +50,4 @@ fi
 
 expect_exit 0 "$PROGRAM" --help
 expect_text out usage
+grep -q -- '--memory-map PATH .* lines$' out  # It isn't said to be repeatable.
