@@ -838,3 +838,45 @@ test "with kept pairs, what's printed keeps every rule, or the refusal is the on
     }
   })
 }
+
+fn nothing_left() -> CommandResult { refusal(1, "found no set that leaves any memory") }
+
+test "a set that leaves no memory is refused, however the memory's end is known" with scenarios {
+  with_tool(() => {
+    expect run_command("-n 1 --last-address 3fff", input: "0x8\n0x3008\n") == nothing_left()
+    expect run_command("-n 1", input: "0x0\n0xfffffffffffff000\n") == nothing_left()
+    expect run_command("--keep 0,0", input: each("", "8\n")) == nothing_left()
+
+    map = "0-2fff usable\n3000-ffff reserved\n"
+    options = "--keep 0x0,0xffffffffffffe000 {each("", "--need 0M")}"
+    expect run_with_map(map, options, "0x2008\n") == nothing_left()
+  })
+}
+
+test "one page left is enough" with scenarios {
+  stdout = """
+    badmem=0x0,0xffffffffffffc000
+
+    Address             Mask
+    0x0000000000000000  0xffffffffffffc000
+
+    Memory lost: 4 pages (16 KiB)
+      failing:   2 pages (8 KiB)
+      good:      2 pages (8 KiB)
+
+    Likely stuck address bits: none
+
+    """
+  with_tool(() => {
+    expect run_command("-n 1 --last-address 4fff", input: "0x8\n0x3008\n")
+      == CommandResult { stdout }
+  })
+}
+
+test "--need's refusals come before that no memory is left" with scenarios {
+  with_tool(() => {
+    expect run_with_map("0-1fffff usable\n", "-n 1 --need 1M", "0x8\n0x1ff008\n")
+      == too_few_left("0 of the 256")
+    expect run_with_map("0-fff usable\n", "--need 1M", "0x8\n") == too_few_healthy("0 of the 256")
+  })
+}
