@@ -127,6 +127,13 @@ claim before io.write_stdout(_) {
   last cli.read<Options> returned options and read_map.calls.size == options.memory_map.size
 }
 
+// Rule 12: the printed setting leaves a usable page.
+claim before io.write_stdout(printed) {
+  last read_memory returned known and any address: u64 {
+    (known else unbounded).is_usable(address / 4096) and not report.avoids(printed, address)
+  }
+}
+
 fn main() -> u8 {
   claim io.write_stdout.calls.size <= 1
   claim before io.write_stdout(_) { read_input never failed and plan.make never failed }

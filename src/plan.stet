@@ -231,6 +231,13 @@ pub fn make(request: Request) -> Plan {
 
   claim if fails :too_few_left(pages) { pages < needed <= healthy }
 
+  // Even if nothing is needed, a computer can't start without memory.
+  claim if succeeds {
+    any address: u64 {
+      request.memory.is_usable(address / 4096) and not is_avoided(result.patterns, address)
+    }
+  }
+
   // Kept pairs are only refused if no set that has them could keep the other rules.
   spec room = request.max_patterns - request.kept.size
   spec is_all_kept = every address in request.addresses { is_avoided(request.kept, address) }
