@@ -15,6 +15,7 @@ None.
 9. A printed setting never leaves less memory than I said I need.
 10. Any setting that's printed has every pair that I asked to keep, unchanged.
 11. No map that I give is silently ignored.
+12. A printed setting always leaves some memory.
 
 ## Other rules
 - The boot setting is `badmem=ADDRESS,MASK,...`, in hexadecimal. A 1 in a mask is a bit that has to match, and a 0 is a wildcard.
@@ -22,6 +23,7 @@ None.
 - A page is 4 KiB. It's given up whole, so the low 12 bits of every pattern are wildcards.
 - If an essential page fails, no set can keep both rule 1 and rule 3, so the command names the address and prints no patterns.
 - The search needn't find the best set, and allowing more patterns can lose slightly more memory.
+- If the set that it finds, with any kept pairs, leaves no page, it prints nothing on standard output and exits with 1. With a map, only usable pages count. Every other refusal comes first, including those of `--need`.
 - The same failures and options give the same patterns, in whatever order the failures come and on any number of cores.
 - A byte-order mark is skipped at the start of the log, an essential file or the map.
 - Only a line feed ends a line. A line with text on both sides of a carriage return stops the run, even if that's in a comment, in the log, an essential file or the map. `tr '\r' '\n'` converts such a file.

@@ -31,12 +31,14 @@ The stuck bits are a hint, and don't affect the patterns. Some testers only repo
 | `--keep PAIRS` | Pairs from an old setting, to print unchanged. They count toward `--patterns`. It can be repeated. |
 | `-e`, `--essential RANGE` | An address, or `FIRST-LAST` with both ends included, whose pages no pattern may cover. It can be repeated. |
 | `--essential-file PATH` | A file of those, one to a line. |
-| `--last-address ADDRESS` | The last address in memory. Without it, covered pages count as lost even if the computer doesn't have them. |
+| `--last-address ADDRESS` | The last address in memory. Without it or a map, memory ends at the last 64-bit address, so pages count as lost or left even if the computer doesn't have them. |
 | `--memory-map PATH` | The computer's memory map, in place of `--last-address`. A second one is bad input. |
 | `--need SIZE` | The least memory that must be left, such as `3500M` or `3G`, in MiB or GiB. It needs a map. |
 | `--effort N` | How long to search. The default is 100, and 0 only merges. |
 
 It exits with 0 for success, 1 if it finds no set within the limit that has the kept pairs, avoids the essential pages and leaves enough, 2 for bad input, and 3 if the output couldn't be written. If it finds no set, try more effort, more patterns or fewer essential pages.
+
+It never prints a setting that leaves no page, and says "found no set that leaves any memory" instead. Give `--last-address` or a map for that to protect a real computer.
 
 ## With a memory map
 Real memory has holes. Given a map, it counts only the usable pages, covers holes for free, and says how much is left.
@@ -124,9 +126,9 @@ The claims at the top of src/main.stet are about the text that's printed, and th
 - **Counting.** The counts of lost, failing and good pages are exact, however the patterns overlap. With a map they're of usable pages alone, the count of pages left is exact too, and lost and left add up to the usable pages.
 - **The search's count.** Without a map, the count by which the search chooses among its finished sets is exact too. It leaves out the kept pairs' pages, which every set loses. On most runs, the trial steps that lead to those sets use a faster count, which is only tested against the proved one.
 - **Kept pairs.** A printed setting has every pair that was given to `--keep`, unchanged, so it avoids every address that they do. It only says that a kept pair covers an essential page, or that the kept pairs are too many or leave no room for a failure, if that's so.
-- **Enough memory.** A printed setting never leaves less than `--need`. If the log has no problem and too few usable pages are free of failures, it says that no set could leave enough. It never says so otherwise.
+- **Enough memory.** A printed setting always leaves a usable page, and never leaves less than `--need`. It only says that its set leaves no memory if that's so. If the log has no problem and too few usable pages are free of failures, it says that no set could leave enough. It never says so otherwise.
 - **Misplaced failures.** A failure past `--last-address` or outside the map stops the run, and if there's none, so does one in an essential page. The first such failure is the one that's named, and no other is ever blamed.
-- **Finding a set.** The search always finds one if no page is essential, or if there are enough patterns for each kept pair and each other failing page to have its own. That set may still leave too little for `--need`, even when another would leave enough.
+- **Finding a set.** The search always finds one if no page is essential, or if there are enough patterns for each kept pair and each other failing page to have its own. That set may still leave no memory, or too little for `--need`, even when another would leave enough.
 - **Stuck bits.** Bits 3 to 5, or 3 to 11, are never taken to be stuck if they're all 0 in every failing address.
 - **Printing.** The boot setting reads back as exactly the pairs that were checked, in order of address and then larger mask first, and the report has those counts. After a line or a range that it can't read, or a refusal, nothing is printed on standard output and the exit code isn't 0.
 

@@ -454,6 +454,7 @@ fn refuse(reason: NoPlan, request: Request) -> u8 {
     :too_few_left(pages) => {
       stop(1, "found no set that leaves enough: the best leaves {share_of(request.need, pages)}")
     }
+    :nothing_left => stop(1, "found no set that leaves any memory")
   }
 }
 

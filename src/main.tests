@@ -92,7 +92,7 @@ test "no failures print no setting" with scenarios {
 
 test "pages past the last address aren't lost, and failures there are refused" with scenarios {
   with_tool(() => {
-    printed = run_command("-n 1 --last-address 2fff", input: "1000\n2000\n").stdout
+    printed = run_command("-n 1 --last-address 6fff", input: "5000\n6000\n").stdout
     expect printed.contains("Memory lost: 3 pages")
     expect run_command("failures --last-address 2fff")
       == refusal(2, "the failure at 0x3ff0 is past --last-address")
@@ -281,6 +281,11 @@ test "what's printed keeps every rule, or the refusal is the one that's due" (se
     } else if addresses.first_where(address => essential.has(address / 4096)) is some(clash) {
       reason = "the failure at 0x{clash.hex(1)} is in an essential page"
       expect ran == refusal(1, "no set of patterns exists: {reason}")
+    } else if ran == nothing_left() {
+      expect avoids_all(
+        run_command("{command} {more_memory}", input: log),
+        List.filled_by(end, page => u64(page)),
+      )
     } else if ran.exit_code != 0 {
       expect not essential.is_empty() and failing.size > limit
       expect ran.exit_code == 1 and ran.stdout == "" and ran.stderr.contains("found no set")
@@ -291,6 +296,7 @@ test "what's printed keeps every rule, or the refusal is the one that's due" (se
       })
 
       lost = avoided.count(page => page < end)
+      expect lost < end
       expect pairs.size <= limit and pairs.all(((_, mask)) => mask % 4096 == 0)
       expect failing.all(page => avoided.has(page)) and not essential.any(page => avoided.has(page))
       expect ran.stdout.contains("Memory lost: {lost} page")
@@ -298,6 +304,16 @@ test "what's printed keeps every rule, or the refusal is the one that's due" (se
       expect ran.stdout.contains("good:      {lost - failing.size} page")
     }
   })
+}
+
+// Without a search, memory that's far from the failures doesn't change the set. So adding some
+// shows the set that a run refused for leaving nothing.
+const more_memory = "--last-address ffffffff"
+const more_map = "fffff000-ffffffff usable"
+
+fn avoids_all(ran: CommandResult, pages: [u64]) -> Bool {
+  pairs = printed_pairs(ran.stdout)
+  pages.all(page => is_avoided(pairs, page))
 }
 
 // Reads the boot setting, and expects the table below it to have the same pairs.
@@ -471,6 +487,8 @@ test "with a map, what's printed keeps every rule, or the refusal is the one tha
     } else if failing.first_where(page => essential.has(page)) is some(clash) {
       reason = "the failure at 0x{(clash * 4096).hex(1)} is in an essential page"
       expect ran == refusal(1, "no set of patterns exists: {reason}")
+    } else if ran == nothing_left() {
+      expect avoids_all(run_with_map("{map.join("\n")}\n{more_map}", options, log), usable)
     } else if ran.exit_code != 0 {
       expect failing.size > limit
       expect ran.exit_code == 1
@@ -484,7 +502,7 @@ test "with a map, what's printed keeps every rule, or the refusal is the one tha
         (usable.count(page => avoided.has(page)), usable.count(page => failing.has(page)))
       expect pairs.size <= limit and pairs.all(pair => is_smallest(pair, failing))
       expect failing.all(page => avoided.has(page)) and not essential.any(page => avoided.has(page))
-      expect ran.stdout.contains("\nMemory left: {usable.size - lost} page")
+      expect lost < usable.size and ran.stdout.contains("\nMemory left: {usable.size - lost} page")
       if not failing.is_empty() {
         expect ran.stdout.contains("Memory lost: {lost} page")
         expect ran.stdout.contains("failing:   {bad} page")
@@ -811,7 +829,8 @@ test "with kept pairs, what's printed keeps every rule, or the refusal is the on
   room = "--patterns allows {limit} and --keep gives {kept.size.with_noun("pair", "pairs")}"
 
   with_tool(() => {
-    ran = run_command(command, input: failing.map(page => "{(page * 4096).hex(1)}\n").join(""))
+    log = failing.map(page => "{(page * 4096).hex(1)}\n").join("")
+    ran = run_command(command, input: log)
     if failing.first_where(page => essential.has(page)) is some(clash) {
       expect ran == no_set("the failure at 0x{(clash * 4096).hex(1)} is in an essential page")
     } else if kept.first_where(pair => essential.any(page => is_avoided([pair], page)))
@@ -821,12 +840,15 @@ test "with kept pairs, what's printed keeps every rule, or the refusal is the on
       expect ran == no_set(room)
     } else if kept.size == limit and not missed.is_empty() {
       expect ran == no_set("{room}, but a failure needs one more")
+    } else if ran == nothing_left() {
+      expect avoids_all(run_command("{command} {more_memory}", input: log), pages[..end])
     } else if ran.exit_code != 0 {
       expect not essential.is_empty() and kept.size + missed.size > limit
       expect ran.exit_code == 1 and ran.stdout == "" and ran.stderr.contains("found no set")
     } else {
       pairs = printed_pairs(ran.stdout)
       lost = pages[..end].count(page => is_avoided(pairs, page))
+      expect lost < end
       expect pairs.size <= limit and pairs == pairs.sorted_by(((address, mask)) => (address, ~mask))
       expect pairs.filter(pair => kept.has(pair)) == kept
       expect pairs.all(pair => kept.has(pair) or is_smallest(pair, missed))

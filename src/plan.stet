@@ -76,6 +76,7 @@ pub type NoPlan =
   | no_room  // The kept pairs miss a failure, and no more patterns are allowed.
   | not_found  // A set may still exist.
   | too_few_left(pages: PageCount)  // Another set may leave more.
+  | nothing_left  // Another set may leave some.
 
 // This is the startup code's test, on the two numbers that are printed for each pattern.
 pub spec fn is_avoided(patterns: [Pattern], address: u64) -> Bool {
@@ -238,6 +239,12 @@ pub fn make(request: Request) -> Plan {
     }
   }
 
+  claim if fails :nothing_left {
+    needed == 0
+      and last is_safe(_, found) returned true
+      and left_below(found, request.memory, all_pages) == 0
+  }
+
   // Kept pairs are only refused if no set that has them could keep the other rules.
   spec room = request.max_patterns - request.kept.size
   spec is_all_kept = every address in request.addresses { is_avoided(request.kept, address) }
@@ -250,7 +257,7 @@ pub fn make(request: Request) -> Plan {
 
   spec has_room = room > 0 or (room == 0 and is_all_kept)
   claim if request.essential.is_empty() and outside is none and needed == 0 and has_room {
-    succeeds
+    succeeds or fails :nothing_left
   }
 
   proof size_counts_failing(request)
@@ -278,6 +285,8 @@ pub fn make(request: Request) -> Plan {
   lost_pages = counting.lost_pages(patterns, memory)
   left = usable_pages - lost_pages
   if not request.need.is_met_by(left) { fail NoPlan.too_few_left(left) }
+  if left == 0 { fail NoPlan.nothing_left }
+  proof some_page_is_left(patterns, memory, all_pages)
   Plan {
     patterns,
     failing_pages,

@@ -34,8 +34,10 @@ test "failures may be repeated, out of order, or in the same page" {
     == Plan { patterns: [drawn("xx")], failing_pages: 2, lost_pages: 4 }
 }
 
-test "the two ends of the address space merge into all of it" {
-  expect plan_for(Case { failures: [0, u64.max_value()], max_patterns: 1 }).lost_pages == 1 << 52
+test "the two ends of the address space merge into all of it, which leaves nothing" {
+  expect plan_for(Case { failures: [0, u64.max_value()], max_patterns: 1 }) fails :nothing_left
+  expect plan_for(Case { failures: [0, u64.max_value() / 2], max_patterns: 1 }).lost_pages
+    == 1 << 51
 }
 
 test "each kind of refusal has its own reason" {
@@ -74,15 +76,28 @@ test "a plan keeps the rules, and one is found if each failing page can have a p
     effort: u32(Int(searches)),
   }
 
-  plan = plan_for(request) catch :not_found {
-    expect not essential.is_empty() and Set.of(failures.map(page_of)).size > max_patterns
+  end = Int(last_address / 4096) + 1
+  plan = plan_for(request) catch reason {
+    if reason is :nothing_left {
+      // Merging takes no notice of the last address, and the search only improves on its set.
+      merged = plan_for(Case { ..request, memory: unbounded, effort: 0 }) catch :not_found {
+        expect searches
+        return
+      }
+
+      expect masked_pages(merged.patterns, end).size == end
+    } else {
+      expect reason is :not_found
+      expect not essential.is_empty() and Set.of(failures.map(page_of)).size > max_patterns
+    }
+
     return
   }
 
   expect failures.all(address => is_masked(plan.patterns, address))
   expect plan.patterns.size <= max_patterns
   expect not masked_pages(plan.patterns, 512).any(page => essential.any(range => range.has(page)))
-  expect plan.lost_pages == masked_pages(plan.patterns, Int(last_address / 4096) + 1).size
+  expect plan.lost_pages == masked_pages(plan.patterns, end).size < end
 }
 
 test "the order of the failures doesn't change what the search finds" {

@@ -16,6 +16,20 @@ proof fn memory_splits(patterns: [Pattern], addresses: [u64], memory: Memory, en
   if end > 0 { memory_splits(patterns, addresses, memory, end - 1) }
 }
 
+proof fn some_page_is_left(patterns: [Pattern], memory: Memory, end: PageCount) {
+  require left_below(patterns, memory, end) != 0
+  claim any address: u64 {
+    memory.is_usable(address / 4096) and not is_avoided(patterns, address)
+  }
+
+  page = u64(end - 1)
+  if memory.is_usable(page) and not is_covered(patterns, page) {
+    prove memory.is_usable(page * 4096 / 4096) and not is_avoided(patterns, page * 4096)
+  } else {
+    some_page_is_left(patterns, memory, end - 1)
+  }
+}
+
 proof fn size_counts_missed(request: Request, missed: PageSet, end: PageCount) {
   require every page: u64 {
     missed.has(page) == (request.failing.has(page) and not is_covered(request.kept, page))
