@@ -218,6 +218,18 @@ test "a comment doesn't hide what follows a carriage return" with scenarios {
   })
 }
 
+test "a carriage return isn't a space in a range, or before a comment" with scenarios {
+  address = "expected a hexadecimal address of up to 64 bits"
+  range = "expected a hexadecimal address, or FIRST-LAST with the lower first"
+  with_tool(() => {
+    line = each("1000\r-2000", "1000-\r2000", "1000\r# tables", "1000-2000 \r #")
+    scenarios.write_file("ranges", "# firmware\r\n{line}\r\n")
+    expect run_command("--essential-file ranges", input: "5008\n")
+      == refusal(2, "line 2 of ranges: {range}")
+    expect run_command("", input: "1008\r\n5008\r# pass 2\n") == refusal(2, "line 2: {address}")
+  })
+}
+
 test "however its lines end, a file is refused or means what it does with line feeds" (seed: u16)
     with scenarios {
   var rng = random.new(seed), text = "", addresses = List<Text>()
@@ -408,6 +420,7 @@ test "a map that can't be used stops the run" with scenarios {
       "1000 free",
       "# tables\r1000 essential",
       "0 usable #\r1000 essential",
+      "0 usable\r# by hand",
     ] {
       expect run_with_map("{good}\n{line}", "", "") == refusal(2, "line 3 of map: {expected}")
     }
