@@ -230,6 +230,38 @@ test "a carriage return isn't a space in a range, or before a comment" with scen
   })
 }
 
+test "wherever a carriage return is put, it's refused just if there's text on both sides"
+    with scenarios {
+  (file, line) = each(
+    ("log", " 0x5008 # a b "),
+    ("log", " # a"),
+    ("ranges", " 1000 - 2000 # a "),
+    ("ranges", "1000-2000"),
+    ("map", " 0 - ffff usable # a "),
+    ("map", "[ 0.0] BIOS-e820: [mem 0-ffff] usable#"),
+  )
+
+  command = "log --essential-file ranges --memory-map map --effort 0"
+  with_tool(() => {
+    scenarios.write_file("log", "9000\n")
+    scenarios.write_file("ranges", "")
+    scenarios.write_file("map", "0-ffff usable")
+    scenarios.write_file(file, "\n{line}\n")
+    expected = run_command(command)
+    expect expected.exit_code == 0
+    for at in 0..=line.size {
+      scenarios.write_file(file, "\n{line[..at]}\r{line[at..]}\n")
+      ran = run_command(command)
+      if line[..at].is_blank() or line[at..].is_blank() {
+        expect ran == expected
+      } else {
+        place = if file == "log" { "line 2:" } else { "line 2 of {file}:" }
+        expect ran.exit_code == 2 and ran.stdout == "" and ran.stderr.contains(place)
+      }
+    }
+  })
+}
+
 test "however its lines end, a file is refused or means what it does with line feeds" (seed: u16)
     with scenarios {
   var rng = random.new(seed), text = "", addresses = List<Text>()
