@@ -119,7 +119,7 @@ These are rough times on four cores with AVX-512. With only AVX2, the first thre
 The claims at the top of src/main.stet are about the text that's printed, and those on `plan.make` are about the counts and the refusals.
 
 **Proved**
-- **Reading.** If the log is accepted, each of its lines was blank, a comment or an address, and the failures are exactly those addresses. That holds for a file or a pipe of any size. No range from `--essential` or an essential file is left out. A comment in the log or an essential file never hides an address that follows a carriage return.
+- **Reading.** If the log is accepted, each of its lines was blank, a comment or an address, and the failures are exactly those addresses. That holds for a file or a pipe of any size. No range from `--essential` or an essential file is left out. A line of the log, an essential file or the map that has text on both sides of a carriage return is never accepted, even if that's in a comment.
 - **Cut logs.** A log that stops partway through a line, in a file or a pipe, never gives a boot setting or a verdict on the computer.
 - **Gathering.** The failing pages are exactly the pages of those addresses.
 - **The map.** A report is only printed if as many maps were read as were given. Only blank lines and comments are skipped. Given the ranges that were read, the usable and essential pages are exactly those described above, however the ranges overlap and in whatever order they come. Reading a line's range and kind, and refusing a line of the wrong form, are only tested. Everything that's proved of a run with a map relies on that.

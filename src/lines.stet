@@ -32,11 +32,12 @@ pub spec fn is_bad(line: [u8]) -> Bool {
   not entry_of(line).is_empty() and address_on(line) is none
 }
 
-// No comment, in the log or in an essential file, hides a digit that's after a carriage return.
-pub proof fn no_line_is_hidden(line: [u8], at: Int, later: Int) {
-  require line.find_or_end('#') < at < later < line.size
-  require line[at] == '\r', digit_of(line[later]) < 16
-  claim is_bad(line) and parsing.range_in(entry_of(line)) is none
+// Text on both sides of a carriage return makes a line unreadable, in the log or a map. So no
+// comment hides what follows one.
+pub proof fn no_line_is_hidden(line: [u8], earlier: Int, at: Int, later: Int) {
+  require 0 <= earlier < at < later < line.size
+  require not is_space(line[earlier]), line[at] == '\r', not is_space(line[later])
+  claim parsing.looks_like_two(line) and is_bad(line) and parsing.map_entry(entry_of(line)) is none
 }
 
 // Working out a layout costs about as much as reading this many lines one by one.

@@ -11,7 +11,7 @@ import ./lines
 import ./memory { Memory, unbounded }
 import ./memory_map { Entry, Kind, MemoryMap }
 import ./need { Need, no_need }
-import ./parsing { entry_of }
+import ./parsing { entry_of, looks_like_two }
 import ./pattern { Pattern, all_pages }
 import ./plan { NoPlan, PatternLimit, Request }
 import ./reading
@@ -357,7 +357,8 @@ fn read_essential_file(file: cli.File) -> List<PageRange> {
   claim if succeeds {
     last io.Reader.read_all returned contents
       and every line in tester_log.lines_in(contents, true) {
-        entry_of(line).is_empty() or lists_range(result, entry_of(line))
+        not looks_like_two(line)
+          and (entry_of(line).is_empty() or lists_range(result, entry_of(line)))
       }
   }
 
@@ -365,7 +366,7 @@ fn read_essential_file(file: cli.File) -> List<PageRange> {
   var ranges = List<PageRange>()
   for at, text in without_comments(contents) {
     if text.is_empty() { continue }
-    ranges.push(parsing.page_range(text) else fail not_a_range("line {at + 1} of {file}"))
+    ranges.push(parsing.range_entry(text) else fail not_a_range("line {at + 1} of {file}"))
   }
 
   ranges

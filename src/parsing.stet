@@ -5,15 +5,16 @@ import ./pattern { Pattern }
 
 // What's left of a line without its comment and the spaces at its ends.
 pub spec fn entry_of(line: [u8]) -> [u8] {
-  start = line.find_or_end('#')
-  if hides_a_line(line[start..]) { line } else { line[..start].trim() }
+  if looks_like_two(line) { line } else { line[..line.find_or_end('#')].trim() }
 }
 
-// What follows a carriage return looks like a line of its own, and may be an address. So such a
-// comment is left in, which makes its line unreadable.
-pub spec fn hides_a_line(comment: [u8]) -> Bool {
-  any at in 0..comment.size {
-    comment[at] == '\r' and any later in at..comment.size { not is_space(comment[later]) }
+// The line has text on both sides of a carriage return. Such a line is left whole, and no entry may
+// have a carriage return, so it's unreadable.
+pub spec fn looks_like_two(line: [u8]) -> Bool {
+  any at in 0..line.size {
+    line[at] == '\r'
+      and (any earlier in 0..at { not is_space(line[earlier]) })
+      and any later in at..line.size { not is_space(line[later]) }
   }
 }
 
@@ -34,8 +35,7 @@ pub spec fn address_in(text: [u8]) -> u64? {
 pub fn without_comment(line: [u8]) -> [u8] {
   claim result == entry_of(line)
 
-  start = line.find_or_end('#')
-  if line[start..].trim_end().has('\r') { line } else { line[..start].trim() }
+  if line.trim().has('\r') { line } else { line[..line.find_or_end('#')].trim() }
 }
 
 pub fn address(text: [u8]) -> u64? {
@@ -75,6 +75,13 @@ pub fn page_range(text: [u8]) -> PageRange? {
   address_range(text)?.pages()
 }
 
+// Reads an essential file's entry.
+pub fn range_entry(text: [u8]) -> PageRange? {
+  claim result == if text.has('\r') { none } else { range_in(text) }
+
+  if text.has('\r') { none } else { page_range(text) }
+}
+
 fn address_range(text: [u8]) -> AddressRange? {
   (before, after) = text.cut('-')
   first = try address(before.trim())
@@ -112,6 +119,8 @@ pub fn pairs(setting: [u8]) -> List<Pattern>? {
 
 // Reads `RANGE KIND`, or the kernel's `[TIME] BIOS-e820: [mem RANGE] KIND`.
 pub fn map_entry(text: [u8]) -> Entry? {
+  claim if text.has('\r') { result is none }
+
   if text.has('\r') { return none }  // It would pass for a space, but it looks like two lines.
   for kind in Kind.all {
     rest = before_word(text, kind.label) else continue

@@ -72,7 +72,7 @@ spec fn Layout.digit_place(self, number: Int, at: Int) -> Int {
 spec fn has_entry_at(line: [u8], from: Int, to: Int, stop: Int) -> Bool {
   0 <= from < to <= stop <= line.size
     and (stop == line.size or line[stop] == '#')
-    and not parsing.hides_a_line(line[stop..])
+    and not parsing.looks_like_two(line)
     and (every k in 0..from { is_space(line[k]) })
     and (every k in from..to { digit_of(line[k]) < 36 })
     and (every k in to..stop { is_space(line[k]) })
@@ -98,7 +98,7 @@ proof fn last_digits_are_the_address(shape: Shape) {
   body = line[..line.size - 1]
   stop = body.find_or_end('#')
   prove line.find_or_end('#') == if stop == body.size { line.size } else { stop }
-  prove not parsing.hides_a_line(body[stop..])
+  prove not parsing.looks_like_two(body)
   from = spaces_from(body[..stop], 0)
   prove from <= shape.start
   entry = body[from..shape.end]
