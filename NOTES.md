@@ -16,13 +16,14 @@ None.
 10. Any setting that's printed has every pair that I asked to keep, unchanged.
 11. No map that I give is silently ignored.
 12. A printed setting always leaves some memory.
+13. On logs of a few wide faults, or of a stuck bit among essential ranges, with weak cells besides, allowing more patterns never costs me the setting, or over 5% more lost memory than a smaller limit does.
 
 ## Other rules
 - The boot setting is `badmem=ADDRESS,MASK,...`, in hexadecimal. A 1 in a mask is a bit that has to match, and a 0 is a wildcard.
 - Five patterns are allowed unless the user gives another number, and `--patterns` has no upper limit.
 - A page is 4 KiB. It's given up whole, so the low 12 bits of every pattern are wildcards.
 - If an essential page fails, no set can keep both rule 1 and rule 3, so the command names the address and prints no patterns.
-- The search needn't find the best set, and allowing more patterns can lose slightly more memory.
+- The search needn't find the best set.
 - If the set that it finds, with any kept pairs, leaves no page, it prints nothing on standard output and exits with 1. With a map, only usable pages count. Every other refusal comes first, including those of `--need`.
 - The same failures and options give the same patterns, in whatever order the failures come and on any number of cores.
 - A byte-order mark is skipped at the start of the log, an essential file or the map.

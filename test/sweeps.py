@@ -34,3 +34,31 @@ def pages_lost(limit, options=""):
         return None
     assert result.returncode == 0, (command, result.stderr)
     return int(re.search(r"Memory lost: ([\d,]+)", result.stdout)[1].replace(",", ""))
+
+
+def check_limits(limits, options=""):
+    """A larger limit never costs the setting, or over 5% more memory than any smaller one."""
+    losses = {}
+    for limit in limits:
+        lost = pages_lost(limit, options)
+        if losses:
+            assert lost is not None and lost <= 1.05 * min(losses.values()), (limit, lost, losses)
+        if lost is not None:
+            losses[limit] = lost
+    assert losses, "no limit got a setting"
+
+
+def check_drawn_logs(seed, limit_count):
+    """Draws a benchmark log and two of stuck bits, and this many limits from each of four spans."""
+    rng = random.Random(seed)
+
+    def limits():
+        spans = range(5, 21), range(21, 37), range(37, 129), range(129, 600)
+        return sorted(limit for span in spans for limit in rng.sample(span, limit_count))
+
+    write_benchmark(seed)
+    check_limits(limits(), rng.choice(["", "--essential-file essential"]))
+    for _ in range(2):
+        cells, failures = rng.choice([30, 60, 200]), rng.choice([20_000, 100_000, 300_000])
+        write_stuck_bit(rng.getrandbits(16), rng.randint(12, 33), cells, failures)
+        check_limits(limits(), "--essential-file essential")
