@@ -51,6 +51,9 @@ pub data Goal {
 // These patterns cover all the goal's pages. A kept pair's pages are lost anyway, so they're free.
 data Solution { patterns: List<Pattern>, lost: PageCount }
 
+// One of the independent searches, with what it has learned so far.
+data Chain { number: Size, rng: Rng, sample: Sample, patterns: List<Pattern> = [] }
+
 // Returns the best set that it finds. The time is proportional to `effort`, and at 0 it only
 // merges.
 pub fn find(goal: Goal, effort: u32) -> List<Pattern>? {
@@ -58,16 +61,36 @@ pub fn find(goal: Goal, effort: u32) -> List<Pattern>? {
     result is not none
   }
 
-  merged = merging.condense(goal.pages, goal.limit, goal.essential, goal.memory)
-  start = merged.map(patterns => goal.solution(patterns))
-  is_best_possible = goal.limit == 1 or start?.lost == goal.pages.usable_size(goal.memory)
-  if effort == 0 or is_best_possible { return merged }
+  var chains = List<Chain>()
+  goal.improved(goal.merged(), edit chains, effort)?.patterns
+}
 
-  results = parallel.filled_by(chain_count, chain => goal.run_chain(chain, start, effort))
-  best = try results.filter_map(found => found).min_by(found => (found.lost, found.patterns.size))
+fn Goal.merged(self) -> Solution? {
+  claim if @limit >= 1 and (@essential.ranges.is_empty() or @pages.size <= @limit) {
+    result is not none
+  }
+
+  @solution(try merging.condense(@pages, @limit, @essential, @memory))
+}
+
+// The chains go on from where they were, and are started if there are none yet.
+fn Goal.improved(self, take start: Solution?, edit chains: List<Chain>, effort: u32) -> Solution? {
+  claim if start is not none { result is not none }
+
+  is_best_possible = @limit == 1 or start?.lost == @pages.usable_size(@memory)
+  if effort == 0 or is_best_possible { return start }
+
+  runs = parallel.filled_by(chain_count, number => {
+    var chain = chains.get(number) else @new_chain(number)
+    found = @run_chain(edit chain, start, effort)
+    (chain, found)
+  })
+
+  chains = runs.map(run => run.0)
+  best = try runs.filter_map(run => run.1).min_by(found => (found.lost, found.patterns.size))
 
   // The moves use every pattern that they may, so join those that gain nothing by being apart.
-  merging.merge_down(best.patterns, goal.limit, goal.essential, goal.memory)
+  @solution(merging.merge_down(best.patterns, @limit, @essential, @memory))
 }
 
 fn Goal.solution(self, take patterns: List<Pattern>) -> Solution {
@@ -93,50 +116,56 @@ fn Goal.slowdown(self) -> Int {
   if @memory is :mapped(map) { max(map.usable_index.panel_count(), 1) } else { 1 }
 }
 
-fn Goal.run_chain(self, chain: Size, start: Solution?, effort: u32) -> Solution? {
+fn Goal.is_sampled(self) -> Bool { @pages.size > capacity }
+
+fn Goal.new_chain(self, number: Size) -> Chain {
+  var rng = random.new(number)
+  pages = if @is_sampled() { @pages.sample(first_sample_size, edit rng) } else { @pages.list() }
+  Chain { number, rng, sample: Sample(pages) }
+}
+
+fn Goal.run_chain(self, edit chain: Chain, start: Solution?, effort: u32) -> Solution? {
   claim if start is not none { result is not none }
 
-  var rng = random.new(chain)
-  is_sampled = @pages.size > capacity
-  var sample = if is_sampled {
-    Sample(@pages.sample(first_sample_size, edit rng))
-  } else {
-    Sample(@pages.list())
-  }
-
-  var best = start, patterns: List<Pattern> = start?.patterns else []
-  var work = 0
+  if start is some(given) { chain.patterns = given.patterns }
+  var best = start, work = 0
   fence = if @is_narrow() { some(Fence(@essential)) } else { none }
   budget = Int(effort) * annealing_work_per_effort
   for number in 0..round_count {
     if work > max_rounds_of_work * budget { break }
-    if chain % 2 == 1 and number % rounds_per_restart == 0 { patterns.clear() }
-    problem = Problem { sample, essential: @essential, memory: @memory, limit: @limit }
+    if chain.number % 2 == 1 and number % rounds_per_restart == 0 { chain.patterns.clear() }
+    problem = Problem {
+      sample: chain.sample,
+      essential: @essential,
+      memory: @memory,
+      limit: @limit,
+    }
+
     temperature = temperatures[number % temperatures.size] / F64(@limit)
     round = Round {
       problem,
-      start: patterns,
+      start: chain.patterns,
       temperature,
       budget: budget / @slowdown(),
       kept: @kept,
     }
 
-    patterns = if fence is some(tables) {
-      narrow_search.anneal(round, tables, edit work, edit rng)
+    chain.patterns = if fence is some(tables) {
+      narrow_search.anneal(round, tables, edit work, edit chain.rng)
     } else {
-      round.anneal(edit work, edit rng)
+      round.anneal(edit work, edit chain.rng)
     }
 
-    work += @pages.size * patterns.size
-    missed = fitting.missed_pages(@pages, patterns)
-    growth = fitting.grown(patterns, missed, @limit, @essential, @memory)
+    work += @pages.size * chain.patterns.size
+    missed = fitting.missed_pages(@pages, chain.patterns)
+    growth = fitting.grown(chain.patterns, missed, @limit, @essential, @memory)
     if growth.patterns is some(complete) {
       found = @solution(fitting.tightened(@pages, complete))
       if found.lost < (best?.lost else Int.max_value()) { best = found }
     }
 
-    if is_sampled {
-      for page in pages_to_add(missed, growth.outliers, edit rng) { sample.add(page) }
+    if @is_sampled() {
+      for page in pages_to_add(missed, growth.outliers, edit chain.rng) { chain.sample.add(page) }
     }
   }
 
