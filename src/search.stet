@@ -3,6 +3,10 @@
 // The moves only look at a sample of the failing pages, so they cost the same however many there
 // are. After each round, the result is tried on every page, and some that it missed join the
 // sample. That's how a lone failure among a million is found.
+//
+// Spare patterns get spent on fitting the sample's accidents, and the result is then far off on the
+// other pages. So a large limit is reached by a ladder of smaller ones, keeping the best set so
+// far.
 import parallel
 import random { Rng }
 import ./counting { PageCount }
@@ -20,24 +24,43 @@ import ./sample { Sample, capacity }
 
 // The number of independent searches is fixed, so that every computer gives the same answer.
 const chain_count = 4
-const round_count = 32
 const added_per_round = 48
-const first_sample_size = capacity - round_count * added_per_round
+const first_sample_size = capacity - Stint.full.rounds * added_per_round
 
-// Half of the chains start afresh this often, which helps most when there are few patterns.
+// How long the chains run at one limit. A ladder's rung needs little once it has a set to start
+// from.
+//
+// Time is measured in work and not by the clock, so that runs repeat. A unit is about one
+// comparison of two patterns, and the table has the annealing's work for each round.
+table Stint | rounds: Int | work_per_effort: Int {
+  full      | 32          | 100_000
+  medium    | 16          | 25_000
+  short     | 8           | 12_500
+}
+
+// The ladder starts at this limit. Each flight then has a rung at every `stride`, up to its `top`.
+const first_rung = 20
+const last_rung = 128
+
+data Flight { top: Int, stride: Int }
+
+const flights = [
+  Flight { top: 32, stride: 1 },
+  Flight { top: 64, stride: 4 },
+  Flight { top: last_rung, stride: 8 },
+]
+
+// In a full stint, half of the chains start afresh this often, which helps most when there are few
+// patterns.
 const rounds_per_restart = 4
 
 // Rounds take turns with these. Each is about how much a move may add to the loss, as a share of an
 // average pattern's.
 const temperatures = [0.3, 0.1, 0.03, 0.003]
 
-// Time is measured in work and not by the clock, so that runs repeat. A unit is about one
-// comparison of two patterns.
-const annealing_work_per_effort = 100_000  // This is for each round.
-
-// A chain ends early once it has done this many rounds' worth of work. That only happens with so
-// many patterns that counting or fitting them costs far more than the annealing does.
-const max_rounds_of_work = 4 * round_count
+// A stint ends early once it has done this much work for each of its rounds. That only happens with
+// so many patterns that counting or fitting them costs far more than the annealing does.
+const max_work_per_effort = 4 * Stint.full.work_per_effort
 
 // None of the pages is essential, or covered by a kept pair. The limit is on the new patterns.
 pub data Goal {
@@ -62,7 +85,48 @@ pub fn find(goal: Goal, effort: u32) -> List<Pattern>? {
   }
 
   var chains = List<Chain>()
-  goal.improved(goal.merged(), edit chains, effort)?.patterns
+  needs_ladder = goal.is_sampled() and first_rung < goal.limit < goal.pages.size
+  climbed = if needs_ladder { goal.climb(edit chains, effort) } else { none }
+  if needs_ladder and goal.limit <= last_rung { return climbed?.patterns }
+  goal.improved(better(climbed, goal.merged()), edit chains, :full, effort)?.patterns
+}
+
+// The limit only decides where this stops, and how far the last rung's set is merged down. So up to
+// the last rung, a larger limit never does worse.
+fn Goal.climb(self, edit chains: List<Chain>, effort: u32) -> Solution? {
+  require @limit > first_rung
+  claim if @essential.ranges.is_empty() { result is not none }
+
+  var rung = @limited_to(first_rung)
+  var best = rung.improved(rung.merged(), edit chains, :full, effort)
+  for flight in flights {
+    if rung.limit >= @limit { break }
+    merged = @limited_to(flight.top).merged()
+    while rung.limit < min(flight.top, @limit) {
+      rung = @limited_to(rung.limit + flight.stride)
+      start = better(best, rung.merged_down(merged))
+      found =
+        rung.improved(start, edit chains, if start is none { :medium } else { :short }, effort)
+      best = better(best, @merged_down(found))
+    }
+  }
+
+  best
+}
+
+fn Goal.limited_to(self, limit: Int) -> Goal { Goal { ..self, limit } }
+
+// The first wins a tie.
+fn better(take first: Solution?, take second: Solution?) -> Solution? {
+  claim (result is none) == (first is none and second is none)
+
+  if first is some(held) and held.lost <= (second?.lost else all_pages) { first } else { second }
+}
+
+// Returns none if essential pages keep the set over the limit.
+fn Goal.merged_down(self, wider: Solution?) -> Solution? {
+  patterns = merging.merge_down((try wider).patterns, @limit, @essential, @memory)
+  if patterns.size <= @limit { @solution(patterns) } else { none }
 }
 
 fn Goal.merged(self) -> Solution? {
@@ -74,7 +138,13 @@ fn Goal.merged(self) -> Solution? {
 }
 
 // The chains go on from where they were, and are started if there are none yet.
-fn Goal.improved(self, take start: Solution?, edit chains: List<Chain>, effort: u32) -> Solution? {
+fn Goal.improved(
+  self,
+  take start: Solution?,
+  edit chains: List<Chain>,
+  stint: Stint,
+  effort: u32,
+) -> Solution? {
   claim if start is not none { result is not none }
 
   is_best_possible = @limit == 1 or start?.lost == @pages.usable_size(@memory)
@@ -82,7 +152,7 @@ fn Goal.improved(self, take start: Solution?, edit chains: List<Chain>, effort: 
 
   runs = parallel.filled_by(chain_count, number => {
     var chain = chains.get(number) else @new_chain(number)
-    found = @run_chain(edit chain, start, effort)
+    found = @run_chain(edit chain, start, stint, effort)
     (chain, found)
   })
 
@@ -124,16 +194,23 @@ fn Goal.new_chain(self, number: Size) -> Chain {
   Chain { number, rng, sample: Sample(pages) }
 }
 
-fn Goal.run_chain(self, edit chain: Chain, start: Solution?, effort: u32) -> Solution? {
+fn Goal.run_chain(
+  self,
+  edit chain: Chain,
+  start: Solution?,
+  stint: Stint,
+  effort: u32,
+) -> Solution? {
   claim if start is not none { result is not none }
 
   if start is some(given) { chain.patterns = given.patterns }
   var best = start, work = 0
   fence = if @is_narrow() { some(Fence(@essential)) } else { none }
-  budget = Int(effort) * annealing_work_per_effort
-  for number in 0..round_count {
-    if work > max_rounds_of_work * budget { break }
-    if chain.number % 2 == 1 and number % rounds_per_restart == 0 { chain.patterns.clear() }
+  budget = Int(effort) * stint.work_per_effort
+  restarts = stint is :full and chain.number % 2 == 1
+  for number in 0..stint.rounds {
+    if work > stint.rounds * Int(effort) * max_work_per_effort { break }
+    if restarts and number % rounds_per_restart == 0 { chain.patterns.clear() }
     problem = Problem {
       sample: chain.sample,
       essential: @essential,
@@ -165,11 +242,20 @@ fn Goal.run_chain(self, edit chain: Chain, start: Solution?, effort: u32) -> Sol
     }
 
     if @is_sampled() {
-      for page in pages_to_add(missed, growth.outliers, edit chain.rng) { chain.sample.add(page) }
+      chain.learn(pages_to_add(missed, growth.outliers, edit chain.rng))
     }
   }
 
   best
+}
+
+// A sample that's full forgets some pages at random. Any that matter will be missed, and come back.
+fn Chain.learn(edit self, pages: [Page]) {
+  if @sample.pages.size + pages.size > capacity {
+    @sample = Sample(@rng.sample(@sample.pages, capacity - Stint.short.rounds * added_per_round))
+  }
+
+  for page in pages { @sample.add(page) }
 }
 
 // The outliers go first. Patterns that fit the sample too closely miss thousands of a wide fault's

@@ -1,5 +1,5 @@
 import ./essential { PageRange }
-import ./helpers { around, drawn, entry, is_masked, masked_pages }
+import ./helpers { around, drawn, entry, is_masked, masked_pages, random_essential }
 import ./memory { unbounded }
 import ./memory_map { MemoryMap }
 import ./pattern { Page, all_pages }
@@ -85,6 +85,42 @@ test "it finds three thin faults and a stray page, among more pages than the sam
   expect pages.size > capacity
   expect Set.of(find(goal, 0) else []) != Set.of(faults)
   expect Set.of(find(goal, 1) else []) == Set.of(faults)
+}
+
+test "on the ladder, a larger limit keeps the set, and loses no more at all" {
+  set_time_limit(120s)
+  var rng = random.new(1)
+  essential = random_essential(14, 6, edit rng)
+  (memory, kept): (Memory, List<Pattern>) = match each(0..3) {
+    0 => (unbounded, [])
+    1 => (:mapped(MemoryMap([entry(0x10_0000, 0x2ff_ffff, :usable)])), [])
+    else => (unbounded, [drawn("x1xxx0xxxx1xxx")])
+  }
+
+  // Bit 3 is stuck, and there are some weak cells.
+  failing = List
+    .filled_by(4000, k => Page(rng.below(1 << 14) | (Int(k >= 60) << 3)))
+    .filter(page => essential.allows(Pattern.only(page)) and not is_masked(kept, page * 4096))
+  (pages, effort) = (PageSet(failing.sorted()), each(u32(0), 1))
+  expect pages.size > capacity
+
+  var least: PageCount? = none
+  for limit in [first_rung, 21, 32, 33, 35, 36, 37, 65, last_rung, last_rung + 1] {
+    goal = Goal { pages, essential, memory, limit, kept }
+    found = find(goal, effort) else {
+      expect least is none
+      continue
+    }
+
+    expect found.size <= limit and pages.is_covered_by(found)
+    expect found.all(pattern => essential.allows(pattern))
+    expect found.all(pattern => around(failing.filter(page => pattern.has(page))) == pattern)
+    lost = counting.lost_pages(kept + found, memory)
+    expect lost <= (least else all_pages)
+    least = lost
+  }
+
+  expect least is not none
 }
 
 // Pages all over the address space give wide patterns that nearly all overlap.
