@@ -92,8 +92,17 @@ The other rules still hold, so it prints no setting and exits with 1 if:
 - a kept pair covers an essential page
 - less is left than `--need` asks for. More patterns can't help if the kept pairs alone take too much.
 
+## Allowing more patterns
+On logs of a few wide faults, or of a stuck bit among essential ranges, with weak cells besides, allowing more patterns shouldn't cost you the setting, or over 5% more memory than a smaller limit does. None of that is proved. Here is how far it's assured, with the other options the same, and leaving out kept pairs and their pages.
+
+- **From 20 to 128 patterns, with over 2,048 failing pages,** it holds by design on any log, and nothing more is lost at all. A larger limit repeats a smaller one's search, and keeps its best set. A limit past 128 does at least as well as any of those.
+- **Against a limit under 20, or between two past 128,** each has a search of its own, and it's only been tried. It held on 36 drawn logs of 20,000 to a million failures, at 24 limits from 5 to 600. It also held at every limit from 14 to 20 on 144 logs of a stuck bit that got a setting by then.
+- **With 2,048 failing pages or fewer,** every limit has a search of its own. Of 24 such logs of a stuck bit, none lost its setting, and one lost 5.2% more with 65 patterns than with 64.
+
 ## How it works
-It merges patterns greedily by their differing bits (src/merging.stet), improves them by simulated annealing on a sample of the failures (src/search.stet), and checks the answer (src/plan.stet). The search can miss a better set, or the only one, so allowing more patterns can lose slightly more memory.
+It merges patterns greedily by their differing bits (src/merging.stet), improves them by simulated annealing on a sample of the failures (src/search.stet), and checks the answer (src/plan.stet). The search can miss a better set, or the only one.
+
+With more failing pages than the sample's 2,048, spare patterns would be spent on fitting the sample. So a limit over 20 is reached by a ladder: it searches with 20, and then briefly at larger limits up to 128, keeping the best set so far. A limit between two rungs gets the upper one's set, merged down, if that's better than the lower one's. One past 128 gets a last search of its own.
 
 The log is read in pieces on all cores (src/reading.stet), and only its distinct words are kept. src/narrow/ has vector versions of the merging and the annealing, for failures in the first 128 GiB, up to 30 patterns, no map and no kept pairs. They make the same moves as the general code, which handles everything else, so a change to the search has to be made in both.
 
@@ -107,10 +116,12 @@ These are rough times on four cores with AVX-512. With only AVX2, the first thre
 | Ten passes over a million in 16 GiB, which is nine million lines | 5 | 0.18 s | 10 MB |
 | The same | 10 | 0.12 s | 10 MB |
 | The same | 20 | 0.12 s | 11 MB |
+| The same | 200 | 1.5 s | 15 MB |
 | A million at random in 64 GiB | 20 | 0.6 s | 30 MB |
-| The same | 1,000 | 8 s | 32 MB |
+| The same | 1,000 | 15 s | 37 MB |
 | A million strewn across all 64 address bits | 5 | 3 s | 150 MB |
 | The ten passes, or a million at random in 64 GiB, with a 100-line map | 20 | 2 s | 20 MB |
+| The ten passes, with that map | 200 | 8 s | 20 MB |
 | A million at random in 64 GiB, with ten kept pairs | 20 | 1.5 s | 30 MB |
 
 `bench/run.sh PROGRAM...` times the first three. Merging slows down in proportion to the number of patterns, so many thousands aren't practical. Counting overlaps exactly is exponential at worst: over failures that are strewn across all 64 address bits, a hundred patterns can take half a minute, and more can take far longer.
@@ -142,6 +153,7 @@ The claims at the top of src/main.stet are about the text that's printed, and th
 
 **Only tested**
 - That the files opened are the ones named, that the log isn't also an essential file, and that the map is neither.
+- That allowing more patterns does no harm, as far as that's said above.
 - That a map with no usable page is refused, and that `--need` changes nothing when enough is left.
 - That a good log, range, map or list of pairs is accepted, and each message's wording, line number and exit code.
 - The table below the setting, the rounded sizes, which other bits are taken to be stuck, and that those are the ones printed.
@@ -150,4 +162,4 @@ The claims at the top of src/main.stet are about the text that's printed, and th
 - That the search's count is exact with a map. The printed counts don't depend on it.
 - That src/narrow/ makes the same moves as the general code, on generated inputs.
 
-src/main.tests compares whole runs with a model, test/cut_log.py cuts a log of a million lines, test/million.py checks the printed setting page by page for a million failures, with and without a map or kept pairs, test/lone_failures.py compares the loss with that of planted faults, and test/ten_passes.py holds the program to its recorded answers for the benchmark.
+src/main.tests compares whole runs with a model, test/cut_log.py cuts a log of a million lines, test/million.py checks the printed setting page by page for a million failures, with and without a map or kept pairs, test/lone_failures.py compares the loss with that of planted faults, test/larger_limits.py and test/drawn_limits.py compare limits, as slow/drawn_limits.py does at length outside the gate, and test/ten_passes.py holds the program to its recorded answers for the benchmark.

@@ -20,7 +20,7 @@ All of these are now settled, and the answers are among the rules in NOTES.md.
 ## 2027-01-08, after the memory map and `--keep`
 I ran some 46,000 random requests against a separate model, mixing overlapping maps, kept pairs, essential ranges and `--need`, up to the last 64-bit address. No setting broke a rule, no count, stuck bit or provable refusal was wrong, and nothing panicked. The search found the least loss in 117 small cases with a map and up to three kept pairs, and came within 5% of the planted faults in 216 larger ones, with up to 100 patterns. I also tried odd text, links, pipes, closed streams, a log cut or replaced in use, one core against four, and a million failures with maps of up to 5,000 lines.
 
-### Bug, not yet fixed
+### Bug, since fixed
 1. **With a few hundred patterns, it loses far more memory than with 20, and `--need` refuses a computer that has enough.** Make the input with `python3 bench/make_log.py log ess 1` and `echo 0-3ffffffff usable > map`.
 
    | `tmp/main log -n N` | 20 | 30 | 100 | 200 | 300 | 500 | 1,000 |
@@ -30,12 +30,12 @@ I ran some 46,000 random requests against a separate model, mixing overlapping m
    - **The right answer** is about 436,443 pages or fewer from 30 up. The set of 30 is allowed by every larger limit, and README.md and NOTES.md only let more patterns lose "slightly more". With 500 it loses 69% more, or 1.2 GiB, without warning. Seeds 2 and 3 lose 69% and 48% more. `--effort 3000` still loses 660,710 pages.
    - **With `--memory-map map --need 14G`,** `-n 20` prints a setting that leaves 3,755,176 pages, so `-n 200` should print one too. It exits with 1: "found no set that leaves enough: the best leaves 3,644,813 of the 3,670,016 pages needed". README.md says that more patterns might then help, but here it takes fewer.
 
-### Questions for the owner
-I saw each of these. None breaks a rule, but each could hurt a user.
+### Questions that were put to the owner
+All of these are now settled, and the answers are among the rules in NOTES.md.
 
 - **Should an empty or cut essential file be refused?** Take the failures `3ff01000` and `40001000`, with `-n 1`. The essential file `7ff00000-7fffffff` rightly gets no setting. Cut to `7ff00000` with no line feed, or empty, it gets one that covers part of that range. So does example_map.txt cut to four lines, though that cut can't be seen.
 - **Should a second `--memory-map` be refused?** It silently replaces the first, though `--essential-file` adds up. Those two failures, with example_map.txt and then the map above, get a setting that covers the first map's `ACPI NVS`.
-- **Should kept pairs count toward `--patterns`?** This is the open question in NOTES.md. A setting usually has all five pairs, so keeping it and adding one new fault gives "no set of patterns exists". example.txt's setting does, with the new failure `15c40000`.
+- **Should kept pairs count toward `--patterns`?** A setting usually has all five pairs, so keeping it and adding one new fault gives "no set of patterns exists". example.txt's setting does, with the new failure `15c40000`.
 - **Should it say so when the kept pairs alone break `--need`?** An empty log with example_map.txt, `--keep 100000000,ffffffff80000000` and `--need 3G` gets the message that means more patterns might help. None can.
 - **Should a short mask be refused?** `--keep 5000,fffff000` covers one page in every 4 GiB. Without a map or a last address, it reports 16 TiB lost.
 
@@ -44,7 +44,7 @@ I looked where the last review didn't: faults that aren't one pattern (unaligned
 
 What held: all 150 logs of planted faults got a set within 5% of the planted one. On 194 mixed logs with up to 20 patterns, a map without holes, keeping part of the program's own setting, or ten times the effort changed the loss by more than 10% just once. A million failures at each of twelve strides took about 2 s at most.
 
-### Bug, not yet fixed
+### Bug, since fixed
 1. **Among twenty essential ranges, allowing a few more patterns loses gigabytes more, or loses the setting altogether.** The last review's bug needed hundreds of patterns, and is still there. This one shows from about 30. The input is a 16 GiB computer with the benchmark's essential ranges, one stuck bit and 60 weak cells:
 
    ```
@@ -70,8 +70,8 @@ What held: all 150 logs of planted faults got a set within 5% of the planted one
    - **With each limit from 33 to 50 it exits with 1,** saying that it "found no set". The search may miss a set, but README.md says to try more effort or more patterns, and here fewer are what help. `-n 40 --effort 3000` still finds none.
    - **Other logs do it too.** With `2 24 60` in place of `3 12 60`, 26 patterns lose 2,750,260 pages, 27 to 31 get no set, and 37 lose 4,061,012. Six of 309 mixed logs, each tried at ten limits up to 100, lost their setting or over 15% more memory at a larger limit. All six had essential ranges. None of 48 logs like the one above did, with three essential ranges and 5 to 30 patterns.
 
-### Questions for the owner
-I saw each of these. None breaks a rule, but each could hurt a user.
+### Questions that were put to the owner
+All of these are now settled, and the answers are among the rules in NOTES.md.
 
 - **Should a setting that leaves no memory be refused?** 5,000 failures at random in 4 GiB, with `--last-address ffffffff`, get `badmem=0x0,0xffffffff00000000` and exit code 0. The report says that 4 GiB is lost, but not that this is all of it.
 - **Should a few weak cells hide a stuck bit?** A million failures in 4 GiB that all have bit 28 set name that bit. Add the seven cells `1000008`, `2000008` and so on to `7000008`, and the answer is "none", since a block with one failure has the same vote as one with thousands.

@@ -1,5 +1,5 @@
 #!/usr/bin/env python3
-"""Compares drawn limits on 36 drawn logs, which takes about ten minutes.
+"""Compares drawn limits on 36 drawn logs, which takes about a quarter of an hour.
 
 usage: PROGRAM=tmp/main slow/drawn_limits.py
 """

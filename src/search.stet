@@ -91,8 +91,8 @@ pub fn find(goal: Goal, effort: u32) -> List<Pattern>? {
   goal.improved(better(climbed, goal.merged()), edit chains, :full, effort)?.patterns
 }
 
-// The limit only decides where this stops, and how far the last rung's set is merged down. So up to
-// the last rung, a larger limit never does worse.
+// The limit only decides where this stops, and how far the set that it ends with is merged down. So
+// up to the last rung, a larger limit never does worse.
 fn Goal.climb(self, edit chains: List<Chain>, effort: u32) -> Solution? {
   require @limit > first_rung
   claim if @essential.ranges.is_empty() { result is not none }
@@ -105,9 +105,8 @@ fn Goal.climb(self, edit chains: List<Chain>, effort: u32) -> Solution? {
     while rung.limit < min(flight.top, @limit) {
       rung = @limited_to(rung.limit + flight.stride)
       start = better(best, rung.merged_down(merged))
-      found =
-        rung.improved(start, edit chains, if start is none { :medium } else { :short }, effort)
-      best = better(best, @merged_down(found))
+      stint: Stint = if start is none { :medium } else { :short }
+      best = better(best, @merged_down(rung.improved(start, edit chains, stint, effort)))
     }
   }
 
