@@ -74,7 +74,7 @@ claim before io.write_stdout(printed) {
   }
 }
 
-// Rules 4 and 8: its counts are those of the plan whose pairs it holds.
+// Rule 4: its counts are those of the plan whose pairs it holds.
 claim before io.write_stdout(printed) {
   last plan.make returned found
     and parsing.are_pairs(report.setting_in(printed), found.patterns)
@@ -82,14 +82,7 @@ claim before io.write_stdout(printed) {
     and report.has_pages_left(printed, found)
 }
 
-// Rules 5 and 6: nothing else is printed on standard output, but for --help.
-claim never uses Stdout except [io.write_stdout, cli.read, cli.report, print_help]
-claim before print_help(_) { cli.read<Options> failed _ }
-
-// Rule 7: like a setting, a verdict on the computer needs a log that was accepted.
-claim before refuse(_, _) { last reading.read_log returned _ }
-
-// Rule 8: the pages lost and left are those of the map that was read.
+// Rule 4: the pages lost and left are those of the map that was read.
 claim before io.write_stdout(_) {
   last plan.make returned found and every read_map(_) returned map {
     found.lost_pages == counting.covered_below(found.patterns, :mapped(map), all_pages)
@@ -98,7 +91,21 @@ claim before io.write_stdout(_) {
   }
 }
 
-// Rule 9: its plan leaves as many bytes as were asked for.
+// Rules 5 and 6: nothing else is printed on standard output, but for --help.
+claim never uses Stdout except [io.write_stdout, cli.read, cli.report, print_help]
+claim before print_help(_) { cli.read<Options> failed _ }
+
+// Rule 6: like a setting, a verdict on the computer needs a log that was accepted.
+claim before refuse(_, _) { last reading.read_log returned _ }
+
+// Rule 7: the printed setting leaves a usable page.
+claim before io.write_stdout(printed) {
+  last read_memory returned known and any address: u64 {
+    (known else unbounded).is_usable(address / 4096) and not report.avoids(printed, address)
+  }
+}
+
+// Rule 7: its plan leaves as many bytes as were asked for.
 claim before io.write_stdout(_) {
   last cli.read<Options> returned options
     and last plan.make returned found
@@ -107,7 +114,7 @@ claim before io.write_stdout(_) {
     }
 }
 
-// Rule 10: it has every pair that was given to --keep, unchanged.
+// Rule 8: it has every pair that was given to --keep, unchanged.
 claim before io.write_stdout(printed) {
   last cli.read<Options> returned options
     and every text in options.keep { report.has_pairs(printed, parsing.numbers_in(text)) }
@@ -122,16 +129,9 @@ claim before io.write_stdout(printed) {
   }
 }
 
-// Rule 11: every map that was given is read, so the claims above hold for each.
+// Rule 9: every map that was given is read, so the claims above hold for each.
 claim before io.write_stdout(_) {
   last cli.read<Options> returned options and read_map.calls.size == options.memory_map.size
-}
-
-// Rule 12: the printed setting leaves a usable page.
-claim before io.write_stdout(printed) {
-  last read_memory returned known and any address: u64 {
-    (known else unbounded).is_usable(address / 4096) and not report.avoids(printed, address)
-  }
 }
 
 fn main() -> u8 {
