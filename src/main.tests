@@ -1,23 +1,12 @@
-// These tests run the real main on a simulated machine.
+// These are whole runs of the command. src/runs/ has more, by subject.
 import random
 import server/scenarios { CommandResult, run_command }
 import ./helpers { is_plainly_usable, kinds_in, random_entries }
-
-fn with_tool(scene: fn()) {
-  scenarios.run(
-    main,
-    autostart: false,
-    files: [
-      ("failures", "# pass 1\r\n0x0008\r\n\r\n  3ff0  # again\n3ff0\n"),
-      ("firmware", "# tables\n1000-1fff\n"),
-    ],
-    scene,
-  )
+import ./runs/refusals {
+  bad_address, bad_input, bad_range, cut_short, in_essential_page, no_set, no_usable_page,
+  not_found, nothing_left, outside_map, past_last_address, too_few_healthy, too_few_left,
 }
-
-fn refusal(exit_code: u8, message: Str) -> CommandResult {
-  CommandResult { exit_code, stderr: "badmask: {message}\n" }
-}
+import ./runs/tool { log_of_stuck_bits, printed_pairs, run_with_map, with_tool }
 
 test "it prints the setting, the patterns and the memory lost" with scenarios {
   stdout = """
@@ -40,9 +29,8 @@ test "it prints the setting, the patterns and the memory lost" with scenarios {
 }
 
 test "stuck bits are named, and one pattern covers their failures" with scenarios {
-  input = List.filled_by(64, i => (0x4000 * i + 0x2000 + 8 * (i * 73 % 512)).hex(1)).join("\n")
   with_tool(() => {
-    printed = run_command("--effort 1", input: "{input}\n").stdout
+    printed = run_command("--effort 1", input: log_of_stuck_bits()).stdout
     expect printed.starts_with("badmem=0x2000,0xfffffffffff03000\n")
     expect printed.ends_with("address bits: bit 12 (fails when 0), bit 13 (fails when 1)\n")
   })
@@ -94,39 +82,29 @@ test "pages past the last address aren't lost, and failures there are refused" w
   with_tool(() => {
     printed = run_command("-n 1 --last-address 6fff", input: "5000\n6000\n").stdout
     expect printed.contains("Memory lost: 3 pages")
-    expect run_command("failures --last-address 2fff")
-      == refusal(2, "the failure at 0x3ff0 is past --last-address")
+    expect run_command("failures --last-address 2fff") == past_last_address(0x3ff0)
   })
 }
 
 test "it says when essential pages leave no set, and prints no patterns" with scenarios {
-  not_found = "found no set of at most 1 pattern that covers every failure and no essential page"
   with_tool(() => {
-    expect run_command("failures -n 1 -e 9000 -e 2abc") == refusal(1, not_found)
-    expect run_command("failures -n 1 --essential-file firmware") == refusal(1, not_found)
+    expect run_command("failures -n 1 -e 9000 -e 2abc") == not_found("1 pattern")
+    expect run_command("failures -n 1 --essential-file firmware") == not_found("1 pattern")
     expect run_command("failures -n 2 --essential-file firmware").exit_code == 0
-    expect run_command("failures -e 2000-3000")
-      == refusal(1, "no set of patterns exists: the failure at 0x3ff0 is in an essential page")
+    expect run_command("failures -e 2000-3000") == in_essential_page(0x3ff0)
   })
 }
 
 test "input that can't be read stops the run" with scenarios {
-  address = "expected a hexadecimal address of up to 64 bits"
-  range = "expected a hexadecimal address, or FIRST-LAST with the lower first"
   with_tool(() => {
     scenarios.write_file("bad", "1000\n\n12 34\n")
-    expect run_command("bad") == refusal(2, "line 3: {address}")
-    expect run_command("failures --last-address 4G") == refusal(2, "--last-address: {address}")
-    expect run_command("failures -e 2-1") == refusal(2, "--essential 2-1: {range}")
-    expect run_command("failures --essential-file bad") == refusal(2, "line 3 of bad: {range}")
-    expect run_command("missing") == refusal(2, "\"missing\": no such file or folder")
+    expect run_command("bad") == bad_address("line 3")
+    expect run_command("failures --last-address 4G") == bad_address("--last-address")
+    expect run_command("failures -e 2-1") == bad_range("--essential 2-1")
+    expect run_command("failures --essential-file bad") == bad_range("line 3 of bad")
+    expect run_command("missing") == bad_input("\"missing\": no such file or folder")
     expect run_command("failures -n 0").exit_code == 2
   })
-}
-
-fn cut_short(line_number: Int) -> CommandResult {
-  reason = "no line feed ends it, so the log may have been cut short"
-  refusal(2, "line {line_number}: {reason}; if the log is whole, add one")
 }
 
 test "a log that stops partway through a line is refused" with scenarios {
@@ -134,8 +112,7 @@ test "a log that stops partway through a line is refused" with scenarios {
     options = each("", "-e 0-fffff", "--last-address fffff")
     expect run_command(options, input: "0x0731e2c8\n0x2a5c") == cut_short(2)
     expect run_command(options, input: "# pass 1 of") == cut_short(1)
-    expect run_command(options, input: "1000\n12 34\n2a5c")
-      == refusal(2, "line 2: expected a hexadecimal address of up to 64 bits")
+    expect run_command(options, input: "1000\n12 34\n2a5c") == bad_address("line 2")
 
     scenarios.write_file("log", "0x00002000\r\n0x0731e2c8\r\n0x")
     expect run_command("log {options}") == cut_short(3)
@@ -200,33 +177,27 @@ test "every line of every essential file counts, however it begins and ends" wit
   with_tool(() => {
     scenarios.write_file("more", line)
     files = each("more --essential-file firmware", "firmware --essential-file more")
-    expect run_command("failures --essential-file {files}")
-      == refusal(1, "no set of patterns exists: the failure at 0x3ff0 is in an essential page")
+    expect run_command("failures --essential-file {files}") == in_essential_page(0x3ff0)
   })
 }
 
 test "a comment doesn't hide what follows a carriage return" with scenarios {
-  address = "expected a hexadecimal address of up to 64 bits"
-  range = "expected a hexadecimal address, or FIRST-LAST with the lower first"
   with_tool(() => {
     log = each("# pass 1\r1000\r5000\r", "1000 # a\r5000 # b\r", "# 10%\r# 20%\r5000\n9000\n")
-    expect run_command("", input: "{log}\n") == refusal(2, "line 1: {address}")
+    expect run_command("", input: "{log}\n") == bad_address("line 1")
     expect run_command("", input: "# pass 1\r1000\r5000\r") == cut_short(1)
 
     scenarios.write_file("bad", "# tables\r1000-1fff\r")
-    expect run_command("failures -n 1 --essential-file bad") == refusal(2, "line 1 of bad: {range}")
+    expect run_command("failures -n 1 --essential-file bad") == bad_range("line 1 of bad")
   })
 }
 
 test "a carriage return isn't a space in a range, or before a comment" with scenarios {
-  address = "expected a hexadecimal address of up to 64 bits"
-  range = "expected a hexadecimal address, or FIRST-LAST with the lower first"
   with_tool(() => {
     line = each("1000\r-2000", "1000-\r2000", "1000\r# tables", "1000-2000 \r #")
     scenarios.write_file("ranges", "# firmware\r\n{line}\r\n")
-    expect run_command("--essential-file ranges", input: "5008\n")
-      == refusal(2, "line 2 of ranges: {range}")
-    expect run_command("", input: "1008\r\n5008\r# pass 2\n") == refusal(2, "line 2: {address}")
+    expect run_command("--essential-file ranges", input: "5008\n") == bad_range("line 2 of ranges")
+    expect run_command("", input: "1008\r\n5008\r# pass 2\n") == bad_address("line 2")
   })
 }
 
@@ -317,14 +288,13 @@ test "what's printed keeps every rule, or the refusal is the one that's due" (se
     ran = run_command(command, input: log)
     failing = Set.of(addresses.map(address => address / 4096))
     if bad_line is some(at) and not (is_cut and at == addresses.size - 1) {
-      expect ran == refusal(2, "line {at + 1}: expected a hexadecimal address of up to 64 bits")
+      expect ran == bad_address("line {at + 1}")
     } else if is_cut {
       expect ran == cut_short(addresses.size)
     } else if addresses.first_where(address => address >= end * 4096) is some(past) {
-      expect ran == refusal(2, "the failure at 0x{past.hex(1)} is past --last-address")
+      expect ran == past_last_address(u64(past))
     } else if addresses.first_where(address => essential.has(address / 4096)) is some(clash) {
-      reason = "the failure at 0x{clash.hex(1)} is in an essential page"
-      expect ran == refusal(1, "no set of patterns exists: {reason}")
+      expect ran == in_essential_page(u64(clash))
     } else if ran == nothing_left() {
       expect avoids_all(
         run_command("{command} {more_memory}", input: log),
@@ -335,9 +305,7 @@ test "what's printed keeps every rule, or the refusal is the one that's due" (se
       expect ran.exit_code == 1 and ran.stdout == "" and ran.stderr.contains("found no set")
     } else {
       pairs = printed_pairs(ran.stdout)
-      avoided = List.filled_by(256, page => page).filter(page => {
-        pairs.any(((address, mask)) => u64(page * 4096) & mask == address)
-      })
+      avoided = List.filled_by(256, page => page).filter(page => is_avoided(pairs, u64(page)))
 
       lost = avoided.count(page => page < end)
       expect lost < end
@@ -358,24 +326,6 @@ const more_map = "fffff000-ffffffff usable"
 fn avoids_all(ran: CommandResult, pages: [u64]) -> Bool {
   pairs = printed_pairs(ran.stdout)
   pages.all(page => is_avoided(pairs, page))
-}
-
-// Reads the boot setting, and expects the table below it to have the same pairs.
-fn printed_pairs(stdout: Str) -> List<(u64, u64)> {
-  rows = stdout.lines()
-  numbers = rows[0].trim_prefix("badmem=").split(',').map(number => {
-    parsing.address(number) else panic("the setting has something that isn't a number")
-  })
-
-  pairs = numbers.chunks(2).map(pair => (pair[0], pair[1]))
-  expect rows[3..=3 + pairs.size].join("\n")
-    == pairs.map(((address, mask)) => "0x{address.hex(16)}  0x{mask.hex(16)}\n").join("")
-  pairs
-}
-
-fn run_with_map(map: Str, options: Str, log: Str) -> CommandResult {
-  scenarios.write_file("map", map)
-  run_command("--memory-map map {options}", input: log)
 }
 
 const handwritten_map =
@@ -421,19 +371,16 @@ test "a failure outside the map ranks after a bad line, and before an essential 
   log = "0x7ff00010\n0x80000008\n0x180000000\n"
   with_tool(() => {
     expect run_with_map(map, "", "{log}1") == cut_short(4)
-    expect run_with_map(map, "", log)
-      == refusal(2, "the failure at 0x80000008 is outside the memory map")
-    expect run_with_map(map, "", "0x7ff00010\n")
-      == refusal(1, "no set of patterns exists: the failure at 0x7ff00010 is in an essential page")
+    expect run_with_map(map, "", log) == outside_map(0x80000008)
+    expect run_with_map(map, "", "0x7ff00010\n") == in_essential_page(0x7ff00010)
   })
 }
 
 test "three of a map's kinds mark essential pages" with scenarios {
-  not_found = "found no set of at most 1 pattern that covers every failure and no essential page"
   (start, log) = ("0-fffff usable\n3ff0-3fff", "0x1008\n0x2010\n")
   with_tool(() => {
     for kind in ["essential", "ACPI data", "ACPI NVS"] {
-      expect run_with_map("{start} {kind}\n", "-n 1", log) == refusal(1, not_found)
+      expect run_with_map("{start} {kind}\n", "-n 1", log) == not_found("1 pattern")
     }
 
     for kind in ["usable", "reserved", "unusable"] {
@@ -454,20 +401,20 @@ test "a map that can't be used stops the run" with scenarios {
       "0 usable #\r1000 essential",
       "0 usable\r# by hand",
     ] {
-      expect run_with_map("{good}\n{line}", "", "") == refusal(2, "line 3 of map: {expected}")
+      expect run_with_map("{good}\n{line}", "", "") == bad_input("line 3 of map: {expected}")
     }
 
     for map in ["", "0-ffe usable", "0-fff usable\n5 reserved"] {
-      expect run_with_map(map, "", "") == refusal(2, "--memory-map map has no usable page")
+      expect run_with_map(map, "", "") == no_usable_page()
     }
 
     expect run_with_map(good, "--last-address ffff", "")
-      == refusal(2, "--memory-map and --last-address can't be used together")
+      == bad_input("--memory-map and --last-address can't be used together")
     expect run_with_map(good, "./map", "")
-      == refusal(2, "--memory-map map is also the log of failures")
+      == bad_input("--memory-map map is also the log of failures")
     expect run_with_map(good, "--essential-file firmware --essential-file ./map", "")
-      == refusal(2, "--memory-map map is also an essential file")
-    expect run_command("--memory-map missing") == refusal(2, "\"missing\": no such file or folder")
+      == bad_input("--memory-map map is also an essential file")
+    expect run_command("--memory-map missing") == bad_input("\"missing\": no such file or folder")
   })
 }
 
@@ -480,7 +427,7 @@ test "a second map is refused, even if it's the same file" with scenarios {
 
     (first, second) = (each("firmware", "plain"), each("plain", "firmware"))
     expect run_command("-n 1 --memory-map {first} --memory-map {second}", input: log)
-      == refusal(2, "--memory-map can only be given once")
+      == bad_input("--memory-map can only be given once")
   })
 }
 
@@ -525,13 +472,11 @@ test "with a map, what's printed keeps every rule, or the refusal is the one tha
   with_tool(() => {
     ran = run_with_map(map.join("\n"), options, log)
     if usable.is_empty() {
-      expect ran == refusal(2, "--memory-map map has no usable page")
+      expect ran == no_usable_page()
     } else if failing.first_where(page => not mapped.has(page)) is some(outside) {
-      expect ran
-        == refusal(2, "the failure at 0x{(outside * 4096).hex(1)} is outside the memory map")
+      expect ran == outside_map(outside * 4096)
     } else if failing.first_where(page => essential.has(page)) is some(clash) {
-      reason = "the failure at 0x{(clash * 4096).hex(1)} is in an essential page"
-      expect ran == refusal(1, "no set of patterns exists: {reason}")
+      expect ran == in_essential_page(clash * 4096)
     } else if ran == nothing_left() {
       expect avoids_all(run_with_map("{map.join("\n")}\n{more_map}", options, log), usable)
     } else if ran.exit_code != 0 {
@@ -541,8 +486,7 @@ test "with a map, what's printed keeps every rule, or the refusal is the one tha
         and ran.stderr.contains("found no set of at most")
     } else {
       pairs: List<(u64, u64)> = if failing.is_empty() { [] } else { printed_pairs(ran.stdout) }
-      avoided =
-        pages.filter(page => pairs.any(((address, mask)) => (page * 4096) & mask == address))
+      avoided = pages.filter(page => is_avoided(pairs, page))
       (lost, bad) =
         (usable.count(page => avoided.has(page)), usable.count(page => failing.has(page)))
       expect pairs.size <= limit and pairs.all(pair => is_smallest(pair, failing))
@@ -594,14 +538,6 @@ test "a hole from 2 to 4 GiB doesn't get bit 31 named" with scenarios {
   })
 }
 
-fn too_few_healthy(counts: Str) -> CommandResult {
-  refusal(1, "no set of patterns exists: at most {counts} pages needed can be left")
-}
-
-fn too_few_left(counts: Str) -> CommandResult {
-  refusal(1, "found no set that leaves enough: the best leaves {counts} pages needed")
-}
-
 test "it says why too little is left, even with no failures" with scenarios {
   with_tool(() => {
     expect run_with_map("0-3fffff usable\n", "--need 4M", "0x5008\n0x5ff0\n")
@@ -616,9 +552,9 @@ test "it says why too little is left, even with no failures" with scenarios {
 test "--need takes a size and a map" with scenarios {
   with_tool(() => {
     expect run_command("--need 0M {each("", "--last-address ffff")}")
-      == refusal(2, "--need can't be used without --memory-map")
+      == bad_input("--need can't be used without --memory-map")
     expect run_with_map("0-fff usable", "--need 1.5G", "")
-      == refusal(2, "--need 1.5G: expected a whole number and then M or G")
+      == bad_input("--need 1.5G: expected a whole number and then M or G")
   })
 }
 
@@ -792,11 +728,9 @@ test "--keep takes only pairs that the boot setting could have" with scenarios {
   )
   with_tool(() => {
     expect run_command("{each("", "--keep 0,0")} --keep {bad}", input: "0x5008\n")
-      == refusal(2, "--keep {bad}: {expected}")
+      == bad_input("--keep {bad}: {expected}")
   })
 }
-
-fn no_set(reason: Str) -> CommandResult { refusal(1, "no set of patterns exists: {reason}") }
 
 test "kept pairs count toward the limit, once each" with scenarios {
   keep = "--keep 4000,fffffffffffff000,5000,fffffffffffff000 --keep 0x04000,0xFFFFFFFFFFFFF000"
@@ -836,9 +770,8 @@ test "a kept pair's pages count against --need" with scenarios {
 }
 
 test "failures that a kept pair covers still have a say on stuck bits" with scenarios {
-  input = List.filled_by(64, i => (0x4000 * i + 0x2000 + 8 * (i * 73 % 512)).hex(1)).join("\n")
   with_tool(() => {
-    ran = run_command("--keep 2000,fffffffffff03000", input: "{input}\n")
+    ran = run_command("--keep 2000,fffffffffff03000", input: log_of_stuck_bits())
     expect ran.stdout.ends_with("address bits: bit 12 (fails when 0), bit 13 (fails when 1)\n")
   })
 }
@@ -877,7 +810,7 @@ test "with kept pairs, what's printed keeps every rule, or the refusal is the on
     log = failing.map(page => "{(page * 4096).hex(1)}\n").join("")
     ran = run_command(command, input: log)
     if failing.first_where(page => essential.has(page)) is some(clash) {
-      expect ran == no_set("the failure at 0x{(clash * 4096).hex(1)} is in an essential page")
+      expect ran == in_essential_page(clash * 4096)
     } else if kept.first_where(pair => essential.any(page => is_avoided([pair], page)))
         is some(bad) {
       expect ran == no_set("--keep 0x{bad.0.hex(1)},0x{bad.1.hex(1)} covers an essential page")
@@ -905,8 +838,6 @@ test "with kept pairs, what's printed keeps every rule, or the refusal is the on
     }
   })
 }
-
-fn nothing_left() -> CommandResult { refusal(1, "found no set that leaves any memory") }
 
 test "a set that leaves no memory is refused, however the memory's end is known" with scenarios {
   with_tool(() => {
