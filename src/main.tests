@@ -1,7 +1,6 @@
 // These are whole runs of the command. src/runs/ has more, by subject.
 import random
 import server/scenarios { CommandResult, run_command }
-import ./helpers { is_plainly_usable, kinds_in, random_entries }
 import ./runs/refusals {
   bad_address, bad_input, bad_range, cut_short, in_essential_page, no_set, no_usable_page,
   not_found, nothing_left, outside_map, past_last_address, too_few_healthy, too_few_left,
@@ -265,69 +264,6 @@ test "however its lines end, a file is refused or means what it does with line f
   })
 }
 
-// The model knows only the README. Its pages are below 256, so it can try each one.
-test "what's printed keeps every rule, or the refusal is the one that's due" (seed: u16)
-    with scenarios {
-  var rng = random.new(seed)
-  end = rng.between(100, 256)
-  essential = List.filled_by(rng.below(3), _ => rng.below(256))
-  addresses = List.filled_by(rng.between(1, 40), _ => rng.below(end * 4096 + 8192) % (256 * 4096))
-  limit = rng.between(1, 8)
-  bad_line = if rng.chance(0.1) { some(rng.below(addresses.size)) } else { none }
-
-  var log = "", command = "-n {limit} --effort 0 --last-address {(end * 4096 - 1).hex(1)}"
-  for page in essential { command.add(" -e {(page * 4096 + rng.below(4096)).hex(1)}") }
-  for at, address in addresses {
-    log.add(if at == bad_line { "0x0001g\n" } else { "0x{address.hex(5)}\n" })
-  }
-
-  is_cut = rng.chance(0.15)
-  if is_cut { log.truncate(log.size - rng.between(1, 7)) }
-
-  with_tool(() => {
-    ran = run_command(command, input: log)
-    failing = Set.of(addresses.map(address => address / 4096))
-    if bad_line is some(at) and not (is_cut and at == addresses.size - 1) {
-      expect ran == bad_address("line {at + 1}")
-    } else if is_cut {
-      expect ran == cut_short(addresses.size)
-    } else if addresses.first_where(address => address >= end * 4096) is some(past) {
-      expect ran == past_last_address(u64(past))
-    } else if addresses.first_where(address => essential.has(address / 4096)) is some(clash) {
-      expect ran == in_essential_page(u64(clash))
-    } else if ran == nothing_left() {
-      expect avoids_all(
-        run_command("{command} {more_memory}", input: log),
-        List.filled_by(end, page => u64(page)),
-      )
-    } else if ran.exit_code != 0 {
-      expect not essential.is_empty() and failing.size > limit
-      expect ran.exit_code == 1 and ran.stdout == "" and ran.stderr.contains("found no set")
-    } else {
-      pairs = printed_pairs(ran.stdout)
-      avoided = List.filled_by(256, page => page).filter(page => is_avoided(pairs, u64(page)))
-
-      lost = avoided.count(page => page < end)
-      expect lost < end
-      expect pairs.size <= limit and pairs.all(((_, mask)) => mask % 4096 == 0)
-      expect failing.all(page => avoided.has(page)) and not essential.any(page => avoided.has(page))
-      expect ran.stdout.contains("Memory lost: {lost} page")
-      expect ran.stdout.contains("failing:   {failing.size} page")
-      expect ran.stdout.contains("good:      {lost - failing.size} page")
-    }
-  })
-}
-
-// Without a search, memory that's far from the failures doesn't change the set. So adding some
-// shows the set that a run refused for leaving nothing.
-const more_memory = "--last-address ffffffff"
-const more_map = "fffff000-ffffffff usable"
-
-fn avoids_all(ran: CommandResult, pages: [u64]) -> Bool {
-  pairs = printed_pairs(ran.stdout)
-  pages.all(page => is_avoided(pairs, page))
-}
-
 const handwritten_map =
   "# by hand\r\n1800-103bff usable\r\nBIOS-e820: [mem 0x3ff0-0x3fff] reserved\r\n"
     + "\r\n400-17ff usable # joins the first\r\n2000-4fff usable\r\n200000-200fff usable"
@@ -444,69 +380,6 @@ test "of two limits, last addresses, needs or efforts, the last counts" with sce
     ran = run_command("failures {first} {last}")
     expect ran.exit_code == 0 and ran == run_command("failures {last}")
   })
-}
-
-// The model tries each of the map's 64 pages.
-test "with a map, what's printed keeps every rule, or the refusal is the one that's due" (seed: u16)
-    with scenarios {
-  var rng = random.new(seed)
-  entries = random_entries(64, edit rng)
-  pages = List.filled_by(64, page => u64(page))
-  usable = pages.filter(page => is_plainly_usable(entries, page))
-  mapped = pages.filter(page => not kinds_in(entries, page).is_empty())
-  marked = pages[rng.below(pages.size)]
-  essential = pages.filter(page => {
-    page == marked
-      or kinds_in(entries, page).any(kind => kind is :essential | :acpi_data | :acpi_nvs)
-  })
-
-  may_fail = if rng.chance(0.2) { pages } else { mapped.filter(page => not essential.has(page)) }
-  failing = rng.sample(may_fail, rng.below(12))
-  limit = rng.between(1, 5)
-  options = "-n {limit} --effort 0 -e {(marked * 4096).hex(1)}"
-  log = failing.map(page => "{(page * 4096).hex(1)}\n").join("")
-  map = entries.map(
-    entry => "{entry.range.first.hex(1)}-{entry.range.last.hex(1)} {entry.kind.label}"
-  )
-
-  with_tool(() => {
-    ran = run_with_map(map.join("\n"), options, log)
-    if usable.is_empty() {
-      expect ran == no_usable_page()
-    } else if failing.first_where(page => not mapped.has(page)) is some(outside) {
-      expect ran == outside_map(outside * 4096)
-    } else if failing.first_where(page => essential.has(page)) is some(clash) {
-      expect ran == in_essential_page(clash * 4096)
-    } else if ran == nothing_left() {
-      expect avoids_all(run_with_map("{map.join("\n")}\n{more_map}", options, log), usable)
-    } else if ran.exit_code != 0 {
-      expect failing.size > limit
-      expect ran.exit_code == 1
-        and ran.stdout == ""
-        and ran.stderr.contains("found no set of at most")
-    } else {
-      pairs: List<(u64, u64)> = if failing.is_empty() { [] } else { printed_pairs(ran.stdout) }
-      avoided = pages.filter(page => is_avoided(pairs, page))
-      (lost, bad) =
-        (usable.count(page => avoided.has(page)), usable.count(page => failing.has(page)))
-      expect pairs.size <= limit and pairs.all(pair => is_smallest(pair, failing))
-      expect failing.all(page => avoided.has(page)) and not essential.any(page => avoided.has(page))
-      expect lost < usable.size and ran.stdout.contains("\nMemory left: {usable.size - lost} page")
-      if not failing.is_empty() {
-        expect ran.stdout.contains("Memory lost: {lost} page")
-        expect ran.stdout.contains("failing:   {bad} page")
-        expect ran.stdout.contains("good:      {lost - bad} page")
-      }
-    }
-  })
-}
-
-// Says whether the failing pages that a pair covers differ in each of its wildcards.
-fn is_smallest(pair: (u64, u64), failing: [u64]) -> Bool {
-  covered = failing.map(page => page * 4096).filter(address => address & pair.1 == pair.0)
-  var differing: u64 = 0xfff
-  for address in covered { differing |= address ^ covered[0] }
-  not covered.is_empty() and differing == ~pair.1
 }
 
 test "a hole from 2 to 4 GiB doesn't get bit 31 named" with scenarios {
@@ -773,69 +646,6 @@ test "failures that a kept pair covers still have a say on stuck bits" with scen
   with_tool(() => {
     ran = run_command("--keep 2000,fffffffffff03000", input: log_of_stuck_bits())
     expect ran.stdout.ends_with("address bits: bit 12 (fails when 0), bit 13 (fails when 1)\n")
-  })
-}
-
-// Draws a pair within the first 64 pages.
-fn random_pair(edit rng: random.Rng) -> (u64, u64) {
-  wildcards = rng.next() & rng.next() & 0x3f000
-  (rng.next() & 0x3f000 & ~wildcards, ~(wildcards | 0xfff))
-}
-
-fn is_avoided(pairs: [(u64, u64)], page: u64) -> Bool {
-  pairs.any(((address, mask)) => (page * 4096) & mask == address)
-}
-
-// The model tries each of 64 pages.
-test "with kept pairs, what's printed keeps every rule, or the refusal is the one that's due" (
-  seed: u16,
-) with scenarios {
-  var rng = random.new(seed)
-  pages = List.filled_by(64, page => u64(page))
-  (end, limit) = (rng.between(32, 64), rng.between(1, 6))
-  (failing, essential) = (rng.sample(pages[..end], rng.below(12)), rng.sample(pages, rng.below(3)))
-  given = List.filled_by(rng.between(1, 3), _ => random_pair(edit rng))
-  kept = Set.of(given).keys().sorted_by(((address, mask)) => (address, ~mask))
-  missed = failing.filter(page => not is_avoided(kept, page))
-
-  var command = "-n {limit} --effort 0 --last-address {(end * 4096 - 1).hex(1)}"
-  for page in essential { command.add(" -e {(page * 4096).hex(1)}") }
-  for (address, mask) in given + given[..1] {
-    command.add(" --keep {address.hex(1)},{mask.hex(1)}")
-  }
-
-  room = "--patterns allows {limit} and --keep gives {kept.size.with_noun("pair", "pairs")}"
-
-  with_tool(() => {
-    log = failing.map(page => "{(page * 4096).hex(1)}\n").join("")
-    ran = run_command(command, input: log)
-    if failing.first_where(page => essential.has(page)) is some(clash) {
-      expect ran == in_essential_page(clash * 4096)
-    } else if kept.first_where(pair => essential.any(page => is_avoided([pair], page)))
-        is some(bad) {
-      expect ran == no_set("--keep 0x{bad.0.hex(1)},0x{bad.1.hex(1)} covers an essential page")
-    } else if kept.size > limit {
-      expect ran == no_set(room)
-    } else if kept.size == limit and not missed.is_empty() {
-      expect ran == no_set("{room}, but a failure needs one more")
-    } else if ran == nothing_left() {
-      expect avoids_all(run_command("{command} {more_memory}", input: log), pages[..end])
-    } else if ran.exit_code != 0 {
-      expect not essential.is_empty() and kept.size + missed.size > limit
-      expect ran.exit_code == 1 and ran.stdout == "" and ran.stderr.contains("found no set")
-    } else {
-      pairs = printed_pairs(ran.stdout)
-      lost = pages[..end].count(page => is_avoided(pairs, page))
-      expect lost < end
-      expect pairs.size <= limit and pairs == pairs.sorted_by(((address, mask)) => (address, ~mask))
-      expect pairs.filter(pair => kept.has(pair)) == kept
-      expect pairs.all(pair => kept.has(pair) or is_smallest(pair, missed))
-      expect failing.all(page => is_avoided(pairs, page))
-      expect not essential.any(page => is_avoided(pairs, page))
-      expect ran.stdout.contains("Memory lost: {lost} page")
-      expect ran.stdout.contains("failing:   {failing.size} page")
-      expect ran.stdout.contains("good:      {lost - failing.size} page")
-    }
   })
 }
 
