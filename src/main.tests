@@ -84,3 +84,64 @@ test "of two limits, last addresses, needs or efforts, the last counts" with sce
     expect ran.exit_code == 0 and ran == run_command("failures {last}")
   })
 }
+
+test "an earlier limit or last address has no effect" with scenarios {
+  stdout = """
+    badmem=0x4000,0xffffffffffffc000
+
+    Address             Mask
+    0x0000000000004000  0xffffffffffffc000
+
+    Memory lost: 3 pages (12 KiB)
+      failing:   2 pages (8 KiB)
+      good:      1 page (4 KiB)
+
+    Likely stuck address bits: none
+
+    """
+  with_tool(() => {
+    expect run_command("-n 2 --last-address fff -n 1 --last-address 6fff", input: "5008\n6010\n")
+      == CommandResult { stdout }
+  })
+}
+
+test "failures past 128 GiB get a set that avoids an essential page" with scenarios {
+  stdout = """
+    badmem=0x4000000000,0xfffffffffffe3000,0x4000003000,0xfffffffffffff000
+
+    Address             Mask
+    0x0000004000000000  0xfffffffffffe3000
+    0x0000004000003000  0xfffffffffffff000
+
+    Memory lost: 9 pages (36 KiB)
+      failing:   3 pages (12 KiB)
+      good:      6 pages (24 KiB)
+
+    Likely stuck address bits: none
+
+    """
+  log = "4000000008\n4000003010\n400001c018\n"
+  with_tool(() => {
+    expect run_command("-n 2 -e 4000001000 --effort 1", input: log) == CommandResult { stdout }
+  })
+}
+
+test "--help lists every option, and doesn't call the map repeatable" with scenarios {
+  stdout = """
+    usage: badmask [options] [FILE]
+    Condenses failing memory addresses into a few address and mask pairs. All addresses are
+    hexadecimal.
+      FILE                    the failing addresses, one to a line; standard input if left out
+      -n, --patterns N        the most patterns that the boot setting accepts (at least 1) (5 by default)
+      --keep PAIRS            ADDRESS,MASK,... of an old setting to keep; they count toward --patterns (can be repeated)
+      -e, --essential RANGE   an address, or FIRST-LAST, whose pages no pattern may cover (can be repeated)
+      --essential-file PATH   a file of essential addresses or ranges, one to a line (can be repeated)
+      --last-address ADDRESS  the last address in memory, so that no page past it counts as lost
+      --memory-map PATH       a file of FIRST-LAST KIND lines, or the kernel's BIOS-e820 lines
+      --need SIZE             the least memory that has to be left, such as 3500M or 3G; only with a map
+      --effort N              how long to search for a better set; 0 only merges (100 by default)
+      -h, --help
+
+    """
+  with_tool(() => { expect run_command("--help") == CommandResult { stdout } })
+}

@@ -1,8 +1,8 @@
 // Runs on input with stray carriage returns.
 import random
-import server/scenarios { run_command }
-import ./refusals { bad_address, bad_range, cut_short }
-import ./tool { with_tool }
+import server/scenarios { CommandResult, run_command }
+import ./refusals { bad_address, bad_range, cut_short, in_essential_page }
+import ./tool { run_with_map, with_tool }
 
 test "a comment doesn't hide what follows a carriage return" with scenarios {
   with_tool(() => {
@@ -85,5 +85,20 @@ test "however its lines end, a file is refused or means what it does with line f
       expect ran.exit_code == 2 and ran.stdout == ""
       expect text.lines().any(line => line.trim().has('\r'))
     }
+  })
+}
+
+test "a map's line may begin and end with a carriage return" with scenarios {
+  map = "\u{feff}0-180fff usable # by hand\r\n\r5000 reserved\r"
+  stdout =
+    "No failing addresses were given, so no memory is lost.\nMemory left: 384 pages (1.5 MiB)\n"
+  with_tool(() => {
+    expect run_with_map(map, "--need 1M", "\u{feff}# all passed\r\n") == CommandResult { stdout }
+  })
+}
+
+test "on the command line, a carriage return in a range is a space" with scenarios {
+  with_tool(() => {
+    expect run_command("-e '1000\r-2000'", input: "9008\n2ff8\n1008\n") == in_essential_page(0x2ff8)
   })
 }

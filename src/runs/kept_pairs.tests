@@ -139,6 +139,8 @@ test "kept pairs count toward the limit, once each" with scenarios {
     expect run_command("-n 2 {keep}", input: "{log}6000\n")
       == no_set("--patterns allows 2 and --keep gives 2 pairs, but a failure needs one more")
     expect printed_pairs(run_command("-n 3 {keep}", input: "{log}6000\n9000\n").stdout).size == 3
+    expect run_command("-n 1 --keep 4000,ffffffffffffe000", input: "5008\n6008\n")
+      == no_set("--patterns allows 1 and --keep gives 1 pair, but a failure needs one more")
     expect run_command("-n 1 {keep}", input: "40") == cut_short(1)
   })
 }
@@ -154,5 +156,14 @@ test "a kept pair that covers an essential page is refused, however that's marke
     }
 
     expect run_with_map("0-ffff usable\n2ff0-2fff ACPI NVS", keep, log) == refused
+  })
+}
+
+test "the lowest kept pair over an essential page is named, even if too many are kept"
+    with scenarios {
+  keep = "--keep 8000,ffffffffffffe000,4000,ffffffffffffe000"
+  with_tool(() => {
+    expect run_command("-n 1 {keep} -e 9000 -e 5000", input: "20008\n")
+      == no_set("--keep 0x4000,0xffffffffffffe000 covers an essential page")
   })
 }

@@ -91,6 +91,8 @@ test "a map that can't be used stops the run" with scenarios {
       == bad_input("--memory-map map is also the log of failures")
     expect run_with_map(good, "--essential-file firmware --essential-file ./map", "")
       == bad_input("--memory-map map is also an essential file")
+    expect run_command("--memory-map firmware --essential-file ./firmware", input: "5008\n")
+      == bad_input("--memory-map firmware is also an essential file")
     expect run_command("--memory-map missing") == bad_input("\"missing\": no such file or folder")
   })
 }

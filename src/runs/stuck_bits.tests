@@ -80,3 +80,12 @@ test "failures that a kept pair covers still have a say on stuck bits" with scen
     expect ran.stdout.ends_with("address bits: bit 12 (fails when 0), bit 13 (fails when 1)\n")
   })
 }
+
+test "the highest bits only get a vote if memory is said to reach them" with scenarios {
+  log = List.filled_by(32, i => "{(i << 24).hex(1)}\n").join("")
+  with_tool(() => {
+    expect run_command("--effort 0", input: log).stdout.ends_with("bit 23 (fails when 0)\n")
+    expect run_command("--effort 0 --last-address ffffffffffffffff", input: log).stdout
+      .ends_with("bit 63 (fails when 0)\n")
+  })
+}
