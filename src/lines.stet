@@ -2,7 +2,7 @@
 // are read several at a time, and any other line is read by itself.
 import masks
 import ./bit_tricks { has_bit }
-import ./parsing { address_in, entry_of, has_prefix, is_space }
+import ./parsing { address_in, content_of, has_prefix, is_space }
 
 part proofs/layout, proofs/lines
 
@@ -26,18 +26,19 @@ pub spec fn are_good(lines: [List<u8>]) -> Bool {
   every line in lines { not is_bad(line) }
 }
 
-pub spec fn address_on(line: [u8]) -> u64? { address_in(entry_of(line)) }
+pub spec fn address_on(line: [u8]) -> u64? { address_in(try content_of(line)) }
 
 pub spec fn is_bad(line: [u8]) -> Bool {
-  not entry_of(line).is_empty() and address_on(line) is none
+  text = content_of(line) else return true
+  not text.is_empty() and address_in(text) is none
 }
 
-// Text on both sides of a carriage return makes a line unreadable, in the log or a map. So no
+// Text on both sides of a carriage return makes a line unreadable, in every kind of file. So no
 // comment hides what follows one.
 pub proof fn no_line_is_hidden(line: [u8], earlier: Int, at: Int, later: Int) {
   require 0 <= earlier < at < later < line.size
   require not is_space(line[earlier]), line[at] == '\r', not is_space(line[later])
-  claim parsing.looks_like_two(line) and is_bad(line) and parsing.map_entry(entry_of(line)) is none
+  claim parsing.looks_like_two(line) and content_of(line) is none and is_bad(line)
 }
 
 // Working out a layout costs about as much as reading this many lines one by one.
@@ -94,12 +95,12 @@ fn Lines.add_first(edit self, text: [u8]) -> Size {
   claim if not old @has_bad_line { @has_bad_line == is_bad(first) }
 
   end = text.find_or_end('\n')
-  entry = parsing.without_comment(text[..end])
+  content = parsing.content(text[..end])
   @count += 1
-  if parsing.address(entry) is some(address) {
+  if content is some(written) and parsing.address(written) is some(address) {
     @addresses.push(address)
   } else {
-    @has_bad_line = not entry.is_empty()
+    @has_bad_line = content is not some([])
   }
 
   min(end + 1, text.size)

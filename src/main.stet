@@ -11,7 +11,7 @@ import ./lines
 import ./memory { Memory, unbounded }
 import ./memory_map { Entry, Kind, MemoryMap }
 import ./need { Need, no_need }
-import ./parsing { entry_of, looks_like_two }
+import ./parsing { content_of }
 import ./pattern { Pattern, all_pages }
 import ./plan { NoPlan, PatternLimit, Request }
 import ./reading
@@ -269,18 +269,11 @@ fn read_memory(options: Options) -> Memory? {
 
 fn read_map(file: cli.File) -> MemoryMap {
   claim if succeeds {
-    last io.Reader.read_all returned contents
-      and are_map_lines(tester_log.lines_in(contents, true), result.entries)
+    last io.Reader.read_all returned bytes
+      and are_map_lines(tester_log.lines_in(bytes, true), result.entries)
   }
 
-  contents = io.reader(file.path()).read_all()
-  var entries = List<Entry>()
-  for at, text in without_comments(contents) {
-    if text.is_empty() { continue }
-    entries.push(parsing.map_entry(text) else fail not_a_map_entry("line {at + 1} of {file}"))
-  }
-
-  map = MemoryMap(entries)
+  map = MemoryMap(read_items(file, parsing.map_entry, not_a_map_entry))
   if map.usable.list.is_empty() {
     fail BadInput { message: "--memory-map {file} has no usable page" }
   }
@@ -291,11 +284,13 @@ fn read_map(file: cli.File) -> MemoryMap {
 // Each line is blank or gives one of the entries, and each entry is from a line.
 spec fn are_map_lines(all: [List<u8>], entries: [Entry]) -> Bool {
   (every line in all {
-    entry_of(line).is_empty()
-      or (parsing.map_entry(entry_of(line)) is some(entry) and entries.has(entry))
+    content_of(line) is some(text)
+      and (text.is_empty() or (parsing.map_entry(text) is some(entry) and entries.has(entry)))
   })
     and every entry in entries {
-      any line in all { parsing.map_entry(entry_of(line)) == entry }
+      any line in all {
+        content_of(line) is some(text) and parsing.map_entry(text) == entry
+      }
     }
 }
 
@@ -342,7 +337,7 @@ fn read_essential(options: Options, memory: Memory) -> List<PageRange> {
 
   var ranges: List<PageRange> = if memory is :mapped(map) { map.essential() } else { [] }
   for text in options.essential {
-    ranges.push(parsing.page_range(text) else fail not_a_range("--essential {text}"))
+    ranges.push(parsing.essential_pages(text) else fail not_a_range("--essential {text}"))
   }
 
   for file in options.essential_file { ranges.append(read_essential_file(file)) }
@@ -350,40 +345,52 @@ fn read_essential(options: Options, memory: Memory) -> List<PageRange> {
 }
 
 spec fn lists_range(ranges: [PageRange], text: [u8]) -> Bool {
-  parsing.range_in(text) is some(range) and ranges.has(range)
+  parsing.essential_pages_in(text) is some(range) and ranges.has(range)
 }
 
 fn read_essential_file(file: cli.File) -> List<PageRange> {
   claim if succeeds {
-    last io.Reader.read_all returned contents
-      and every line in tester_log.lines_in(contents, true) {
-        not looks_like_two(line)
-          and (entry_of(line).is_empty() or lists_range(result, entry_of(line)))
-      }
+    last io.Reader.read_all returned bytes and every line in tester_log.lines_in(bytes, true) {
+      content_of(line) is some(text) and (text.is_empty() or lists_range(result, text))
+    }
   }
 
-  contents = io.reader(file.path()).read_all()
-  var ranges = List<PageRange>()
-  for at, text in without_comments(contents) {
-    if text.is_empty() { continue }
-    ranges.push(parsing.range_entry(text) else fail not_a_range("line {at + 1} of {file}"))
-  }
-
-  ranges
+  read_items(file, parsing.essential_pages, not_a_range)
 }
 
-// Returns what's left of each line of an essential file or a map.
-fn without_comments(contents: [u8]) -> List<[u8]> {
-  spec all = tester_log.lines_in(contents, true)
-  claim result.size == all.size and every at, line in all { result[at] == entry_of(line) }
+// Reads an item from each line that isn't blank or a comment. `complaint` is given the place of the
+// first line that can't be read.
+fn read_items<T: Owned>(
+  file: cli.File,
+  parse: fn([u8]) -> T?,
+  complaint: fn(Str) -> BadInput,
+) -> List<T> {
+  bytes = io.reader(file.path()).read_all()
+  var items = List<T>()
+  for at, line in split_lines(bytes) {
+    text = parsing.content(line) else fail complaint(place_of(at, file))
+    if not text.is_empty() {
+      items.push(parse(text) else fail complaint(place_of(at, file)))
+    }
+  }
 
-  var found = List<[u8]>(), rest = contents.strip_prefix(tester_log.byte_order_mark) else contents
+  items
+}
+
+fn place_of(line_index: Size, file: cli.File) -> Text { "line {line_index + 1} of {file}" }
+
+// This skips any byte-order mark at the start.
+fn split_lines(bytes: [u8]) -> List<[u8]> {
+  spec all = tester_log.lines_in(bytes, true)
+  claim result.size == all.size and every at, line in all { result[at] == line }
+
+  var found = List<[u8]>(), rest = bytes.strip_prefix(tester_log.byte_order_mark) else bytes
   while not rest.is_empty() {
     invariant found.size <= all.size and all[found.size..] == lines.lines_of(rest)
-    invariant every at, text in found { text == entry_of(all[at]) }
+    invariant every at, line in found { line == all[at] }
 
     end = rest.find_or_end('\n')
-    found.push(parsing.without_comment(rest[..end]))
+    found.push(rest[..end])
     rest = rest[min(end + 1, rest.size)..]
   }
 

@@ -3,13 +3,13 @@ import ./essential { PageRange }
 import ./memory_map { AddressRange, Entry, Kind }
 import ./pattern { Pattern }
 
-// What's left of a line without its comment and the spaces at its ends.
-pub spec fn entry_of(line: [u8]) -> [u8] {
-  if looks_like_two(line) { line } else { line[..line.find_or_end('#')].trim() }
+// A line's content is what's left without its comment and the spaces at its ends. A line that looks
+// like two is unreadable, in every kind of file, and gives none.
+pub spec fn content_of(line: [u8]) -> [u8]? {
+  if looks_like_two(line) { none } else { line[..line.find_or_end('#')].trim() }
 }
 
-// The line has text on both sides of a carriage return. Such a line is left whole, and no entry may
-// have a carriage return, so it's unreadable.
+// The line has text on both sides of a carriage return.
 pub spec fn looks_like_two(line: [u8]) -> Bool {
   any at in 0..line.size {
     line[at] == '\r'
@@ -19,6 +19,12 @@ pub spec fn looks_like_two(line: [u8]) -> Bool {
 }
 
 pub spec fn is_space(byte: u8) -> Bool { byte is ' ' | '\t' | '\n' | '\r' | 12 }
+
+pub fn content(line: [u8]) -> [u8]? {
+  claim result == content_of(line)
+
+  if line.trim().has('\r') { none } else { line[..line.find_or_end('#')].trim() }
+}
 
 pub spec fn has_prefix(text: [u8]) -> Bool {
   text.size >= 2 and text[0] == '0' and text[1] is 'x' | 'X'
@@ -30,12 +36,6 @@ pub spec fn address_in(text: [u8]) -> u64? {
   value = value_of_digits(digits, 16)
   is_hex = digits.size > 0 and every digit in digits { digit_of(digit) < 16 }
   if is_hex and value <= u64.max_value() { u64(value) } else { none }
-}
-
-pub fn without_comment(line: [u8]) -> [u8] {
-  claim result == entry_of(line)
-
-  if line.trim().has('\r') { line } else { line[..line.find_or_end('#')].trim() }
 }
 
 pub fn address(text: [u8]) -> u64? {
@@ -57,8 +57,8 @@ pub fn address(text: [u8]) -> u64? {
   value
 }
 
-// The meaning of FIRST-LAST, or of a single address: every page that it touches.
-pub spec fn range_in(text: [u8]) -> PageRange? {
+// The meaning of an essential range: every page that it touches.
+pub spec fn essential_pages_in(text: [u8]) -> PageRange? {
   dash = text.find_or_end('-')
   first = try address_in(text[..dash].trim())
   last = if dash == text.size { first } else { try address_in(text[dash + 1..].trim()) }
@@ -69,19 +69,14 @@ pub spec fn range_in(text: [u8]) -> PageRange? {
   }
 }
 
-pub fn page_range(text: [u8]) -> PageRange? {
-  claim result == range_in(text)
+// Reads a range from --essential or an essential file.
+pub fn essential_pages(text: [u8]) -> PageRange? {
+  claim result == essential_pages_in(text)
 
   address_range(text)?.pages()
 }
 
-// Reads an essential file's entry.
-pub fn range_entry(text: [u8]) -> PageRange? {
-  claim result == if text.has('\r') { none } else { range_in(text) }
-
-  if text.has('\r') { none } else { page_range(text) }
-}
-
+// Reads FIRST-LAST or a single address, as both an essential range and a map write them.
 fn address_range(text: [u8]) -> AddressRange? {
   (before, after) = text.cut('-')
   first = try address(before.trim())
@@ -119,9 +114,6 @@ pub fn pairs(setting: [u8]) -> List<Pattern>? {
 
 // Reads `RANGE KIND`, or the kernel's `[TIME] BIOS-e820: [mem RANGE] KIND`.
 pub fn map_entry(text: [u8]) -> Entry? {
-  claim if text.has('\r') { result is none }
-
-  if text.has('\r') { return none }  // It would pass for a space, but it looks like two lines.
   for kind in Kind.all {
     rest = before_word(text, kind.label) else continue
     return Entry { range: try address_range(kernel_range(rest) else rest), kind }

@@ -13,13 +13,13 @@ test "anything else isn't an address" {
 }
 
 test "a range has every page that it touches" {
-  expect page_range("0-fffff") == PageRange { first: 0, last: 255 }
-  expect page_range("0x1fff - 0x2000") == PageRange { first: 1, last: 2 }
-  expect page_range("5123") == PageRange { first: 5, last: 5 }
+  expect essential_pages("0-fffff") == PageRange { first: 0, last: 255 }
+  expect essential_pages("0x1fff - 0x2000") == PageRange { first: 1, last: 2 }
+  expect essential_pages("5123") == PageRange { first: 5, last: 5 }
 }
 
 test "a range needs both ends, in order" {
-  expect page_range(each("", "-", "1-", "-1", "2-1", "1-2-3")) is none
+  expect essential_pages(each("", "-", "1-", "-1", "2-1", "1-2-3")) is none
 }
 
 test "pairs read back, however they're written" (a: u64, b: u64) {
@@ -59,7 +59,7 @@ test "anything else isn't a list of pairs" {
   expect pairs(text) is none
 }
 
-expect without_comment(" 1a\t# pass 2") == "1a".bytes
+expect content(" 1a\t# pass 2") == "1a".bytes
 
 test "a line of a map reads back, in either form" (a: u64, b: u64) {
   (first, last, kind) = (min(a, b), max(a, b), each(Kind.all))
@@ -92,8 +92,6 @@ test "anything else isn't a line of a map" {
     "0-fff un usable",
     "fff-0 usable",
     "0-10000000000000000 usable",
-    "0-fff\rusable",
-    "0\r-fff usable",
     "[0.0] 0-fff usable",
     "[mem 0-fff] usable",
     "BIOS-e820: 0-fff usable",

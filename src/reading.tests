@@ -27,9 +27,10 @@ fn plain_log(memory: Memory, essential: Essential) -> Kept {
       fail BadLine { number, problem: :no_line_feed }
     }
 
-    entry = parsing.without_comment(line)
-    if not entry.is_empty() {
-      addresses.push(parsing.address(entry) else fail BadLine { number, problem: :not_an_address })
+    unreadable = BadLine { number, problem: :not_an_address }
+    content = parsing.content(line) else fail unreadable
+    if not content.is_empty() {
+      addresses.push(parsing.address(content) else fail unreadable)
     }
   })
 

@@ -68,8 +68,8 @@ spec fn Layout.digit_place(self, number: Int, at: Int) -> Int {
   if at >= @shape.start { number * @line_size + at } else { @line_size - 1 }
 }
 
-// The line's entry is at `from..to`, and its comment or its end is at `stop`.
-spec fn has_entry_at(line: [u8], from: Int, to: Int, stop: Int) -> Bool {
+// The line's content is at `from..to`, and its comment or its end is at `stop`.
+spec fn has_content_at(line: [u8], from: Int, to: Int, stop: Int) -> Bool {
   0 <= from < to <= stop <= line.size
     and (stop == line.size or line[stop] == '#')
     and not parsing.looks_like_two(line)
@@ -78,9 +78,9 @@ spec fn has_entry_at(line: [u8], from: Int, to: Int, stop: Int) -> Bool {
     and (every k in to..stop { is_space(line[k]) })
 }
 
-proof fn entry_is_at(line: [u8], from: Int, to: Int, stop: Int) {
-  require has_entry_at(line, from, to, stop)
-  claim entry_of(line) == line[from..to]
+proof fn content_is_at(line: [u8], from: Int, to: Int, stop: Int) {
+  require has_content_at(line, from, to, stop)
+  claim content_of(line) == line[from..to]
 }
 
 proof fn last_digits_are_the_address(shape: Shape) {
@@ -101,8 +101,8 @@ proof fn last_digits_are_the_address(shape: Shape) {
   prove not parsing.looks_like_two(body)
   from = spaces_from(body[..stop], 0)
   prove from <= shape.start
-  entry = body[from..shape.end]
-  first = if has_prefix(entry) { from + 2 } else { from }
+  content = body[from..shape.end]
+  first = if has_prefix(content) { from + 2 } else { from }
   prove every k in first..shape.end { digit_of(line[k]) < 16 }
 
   if first < shape.start { sixteen_digits_fill(line[first..shape.end]) }
@@ -114,12 +114,12 @@ proof fn last_digits_are_the_address(shape: Shape) {
   }
 }
 
-// The entry starts at `from` and its digits at `first`. Any before the shape's own are zeros.
+// The content starts at `from` and its digits at `first`. Any before the shape's own are zeros.
 proof fn fitting_line_reads(shape: Shape, other: [u8], from: Int, first: Int, stop: Int) {
   spec line = shape.line
 
   require shape.is_in_bounds(), shape.fits(other), line.find_or_end('\n') == line.size - 1
-  require has_entry_at(line[..line.size - 1], from, shape.end, stop), from <= first <= shape.start
+  require has_content_at(line[..line.size - 1], from, shape.end, stop), from <= first <= shape.start
   require first == from or (first == from + 2 and has_prefix(line[from..shape.end]))
   require every k in first..shape.end { digit_of(line[k]) < 16 }
   require value_of_digits(line[first..shape.start], 16) == 0
@@ -127,7 +127,7 @@ proof fn fitting_line_reads(shape: Shape, other: [u8], from: Int, first: Int, st
   claim shape.gives_address(other)
 
   body = other[..other.size - 1]
-  entry_is_at(body, from, shape.end, stop)
+  content_is_at(body, from, shape.end, stop)
   digits_join(line[first..shape.start], other[shape.start..shape.end])
   digits_are_bounded(other[shape.start..shape.end])
 }

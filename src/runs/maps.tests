@@ -74,6 +74,8 @@ test "a map that can't be used stops the run" with scenarios {
     for line in [
       "1000-1fff",
       "1000 free",
+      "0-fff\rusable",
+      "0\r-fff usable",
       "# tables\r1000 essential",
       "0 usable #\r1000 essential",
       "0 usable\r# by hand",
