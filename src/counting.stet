@@ -19,7 +19,7 @@ pub type Method = plain | indexed
 
 // Without a map there's no index, so both methods are proved.
 pub spec fn Method.is_proved_for(self, memory: Memory) -> Bool {
-  self is :plain or memory is :up_to(_)
+  self is :plain or memory is not :mapped(_)
 }
 
 // The meaning of the count: try every page below `end`, and add one if it's usable and covered.
@@ -90,7 +90,9 @@ pub inline fn usable_pages(pattern: Pattern, memory: Memory, method: Method = :p
   claim if method.is_proved_for(memory) { result == outside(pattern, [], memory, all_pages) }
 
   proof usable_by_kind(pattern, memory, all_pages)
+  proof all_are_inside(pattern, all_pages)
   match memory {
+    :unbounded => pattern.page_count()
     :up_to(last_address) => pages_below(pattern, Int(page_of(last_address)) + 1)
     :mapped(map) if method is :indexed => map.usable_index.pages_in(pattern)
     :mapped(map) => pages_among(pattern, map.usable)
@@ -101,7 +103,7 @@ pub inline fn usable_pages(pattern: Pattern, memory: Memory, method: Method = :p
 // notice of a last address.
 pub inline fn price(pattern: Pattern, memory: Memory) -> PageCount {
   match memory {
-    :up_to(_) => pattern.page_count()
+    :unbounded | :up_to(_) => pattern.page_count()
     :mapped(map) => map.usable_index.pages_in(pattern)
   }
 }

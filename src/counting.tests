@@ -2,13 +2,12 @@ import random
 import ./helpers {
   drawn, entry, first_pages, is_plainly_usable, masked_pages, random_entries, small_pattern,
 }
-import ./memory { unbounded }
 import ./memory_map { MemoryMap }
 
 test "a page that two patterns cover is counted once" {
-  expect lost_pages([drawn("1xx"), drawn("x1x")], unbounded) == 6
-  expect lost_pages([drawn("1xx"), drawn("1xx"), drawn("101")], unbounded) == 4
-  expect lost_pages([], unbounded) == 0
+  expect lost_pages([drawn("1xx"), drawn("x1x")], :unbounded) == 6
+  expect lost_pages([drawn("1xx"), drawn("1xx"), drawn("101")], :unbounded) == 4
+  expect lost_pages([], :unbounded) == 0
 }
 
 test "pages past the end of memory aren't lost" {
@@ -39,7 +38,7 @@ test "it agrees with trying every page when many narrow patterns cross" {
 
 test "52 halves of the address space, which all overlap, leave one page" {
   halves = List.filled_by(52, bit => Pattern { first: u64(1) << bit, last: all_pages - 1 })
-  expect lost_pages(halves, unbounded) == all_pages - 1
+  expect lost_pages(halves, :unbounded) == all_pages - 1
 }
 
 test "with a map, it agrees with trying every page" (ends: List<(u8, u8)>, seed: u16) {

@@ -1,6 +1,5 @@
 import random
 import ./helpers { small_range }
-import ./memory { unbounded }
 
 test "any run of moves keeps to the limit, avoids essential pages and knows what it covers" (
   failing: List<u8>,
@@ -14,7 +13,7 @@ test "any run of moves keeps to the limit, avoids essential pages and knows what
   if pages.is_empty() { return }
 
   sample = Sample(pages)
-  problem = Problem { sample, essential, memory: unbounded, limit: Int(seed) % 4 + 1 }
+  problem = Problem { sample, essential, memory: :unbounded, limit: Int(seed) % 4 + 1 }
   var rng = random.new(seed), cover = Cover(problem, [], edit rng)
   for move in moves {
     cover.apply(move, problem, edit rng)

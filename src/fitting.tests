@@ -1,7 +1,6 @@
 import random
 import ./essential { PageRange }
 import ./helpers { drawn, is_masked, masked_pages, random_pattern, small_pattern }
-import ./memory { unbounded }
 import ./pattern { Page }
 import ./plain_fitting
 
@@ -36,6 +35,6 @@ test "it agrees with visiting every page" (seed: u16) {
   missed = missed_pages(pages, patterns)
   expect missed.list() == plain_fitting.missed_pages(pages.list(), patterns)
   expect tightened(pages, patterns) == plain_fitting.tightened(pages.list(), patterns)
-  expect grown(patterns, missed, limit, essential, unbounded)
-    == plain_fitting.grown(patterns, missed.list(), limit, essential, unbounded)
+  expect grown(patterns, missed, limit, essential, :unbounded)
+    == plain_fitting.grown(patterns, missed.list(), limit, essential, :unbounded)
 }

@@ -8,7 +8,7 @@ import system
 import ./counting
 import ./essential { Essential, PageRange, is_marked }
 import ./lines
-import ./memory { Memory, unbounded }
+import ./memory { Memory }
 import ./memory_map { Entry, Kind, MemoryMap }
 import ./need { Need, no_need }
 import ./parsing { content_of }
@@ -100,8 +100,8 @@ claim before refuse(_, _) { last reading.read_log returned _ }
 
 // Rule 7: the printed setting leaves a usable page.
 claim before io.write_stdout(printed) {
-  last read_memory returned known and any address: u64 {
-    (known else unbounded).is_usable(address / 4096) and not report.avoids(printed, address)
+  last read_memory returned memory and any address: u64 {
+    memory.is_usable(address / 4096) and not report.avoids(printed, address)
   }
 }
 
@@ -178,7 +178,7 @@ fn print_help(help: [LogLine]) -> u8 {
 // The stuck bits are found here, so that the failing words can be freed before the search.
 fn read_input(options: Options) -> (Request, List<StuckBit>) {
   claim if succeeds {
-    last read_memory returned known and result.0.memory == (known else unbounded)
+    last read_memory returned described and result.0.memory == described
   }
 
   claim if succeeds {
@@ -187,13 +187,12 @@ fn read_input(options: Options) -> (Request, List<StuckBit>) {
 
   kept = read_kept(options)
   needed = read_need(options)
-  known = read_memory(options)
-  memory = known else unbounded
+  memory = read_memory(options)
   check_inputs_differ(options)
   essential = read_essential(options, memory)
   log = reading.read_log(options.file?.path(), memory, Essential(essential))
   request = Request(log, essential, kept, options.patterns, memory, needed, options.effort)
-  (request, stuck.likely_bits(log.failures, known))
+  (request, stuck.likely_bits(log.failures, memory))
 }
 
 fn read_kept(options: Options) -> List<Pattern> {
@@ -238,13 +237,12 @@ fn read_need(options: Options) -> Need {
     else fail BadInput { message: "--need {size}: expected a whole number and then M or G" }
 }
 
-// Returns none if the options say nothing of the memory.
-fn read_memory(options: Options) -> Memory? {
+fn read_memory(options: Options) -> Memory {
   claim if succeeds {
     if options.last_address is some(text) {
-      result is some(:up_to(last)) and last == parsing.address_in(text)
+      result is :up_to(last) and last == parsing.address_in(text)
     } else if options.memory_map.is_empty() {
-      result is none
+      result is :unbounded
     } else {
       last read_map returned map and result == Memory.mapped(map)
     }
@@ -262,7 +260,7 @@ fn read_memory(options: Options) -> Memory? {
     fail BadInput { message: "--memory-map can only be given once" }
   }
 
-  file = try options.memory_map.first()
+  file = options.memory_map.first() else return :unbounded
   check_map_differs(file, options)
   Memory.mapped(read_map(file))
 }
@@ -433,7 +431,7 @@ fn refuse(reason: NoPlan, request: Request) -> u8 {
   match reason {
     :outside_memory(address) => {
       place = match request.memory {
-        :up_to(_) => "past --last-address"
+        :unbounded | :up_to(_) => "past --last-address"
         :mapped(_) => "outside the memory map"
       }
 

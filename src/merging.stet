@@ -2,7 +2,7 @@
 import parallel
 import ./counting { price }
 import ./essential { Essential }
-import ./memory { Memory, unbounded }
+import ./memory { Memory }
 import ./narrow/fence { Fence }
 import ./narrow/merging as narrow_merging
 import ./narrow/rows
@@ -88,7 +88,7 @@ simd fn condense_block(
     narrow_merging.merge_down(edit row, limit, fence)
     row.list()
   } else {
-    merge_down(unmerged, limit, essential, unbounded)
+    merge_down(unmerged, limit, essential, :unbounded)
   }
 
   if patterns.size <= limit { patterns } else { none }

@@ -7,26 +7,26 @@ import ./helpers {
 import ./memory_map { MemoryMap }
 
 test "the pages that differ in the fewest bits are merged first" {
-  patterns = condense(PageSet([0b000000, 0b011110, 0b100001]), 2, Essential([]), unbounded) else []
+  patterns = condense(PageSet([0b000000, 0b011110, 0b100001]), 2, Essential([]), :unbounded) else []
   expect Set.of(patterns) == Set.of([drawn("x0000x"), drawn("011110")])
 }
 
 test "a failing row or column takes one pattern, even if more are allowed" {
   row = List.filled_by(256, i => Page(512 + i))
   column = List.filled_by(256, i => Page(8 * i + 5))
-  expect condense(PageSet(row), 5, Essential([]), unbounded) == some([drawn("10xxxxxxxx")])
-  expect condense(PageSet(column), 5, Essential([]), unbounded) == some([drawn("xxxxxxxx101")])
+  expect condense(PageSet(row), 5, Essential([]), :unbounded) == some([drawn("10xxxxxxxx")])
+  expect condense(PageSet(column), 5, Essential([]), :unbounded) == some([drawn("xxxxxxxx101")])
 }
 
 test "a block that's large enough for two cores gives the same answer" {
   pages = List.filled_by(min_parallel_pages, i => Page(2 * i))
-  expect condense(PageSet(pages), 5, Essential([]), unbounded) == some([drawn("xxxxxxxxxxxx0")])
+  expect condense(PageSet(pages), 5, Essential([]), :unbounded) == some([drawn("xxxxxxxxxxxx0")])
 }
 
 test "a merge that would cover an essential page is passed over" {
   essential = Essential([PageRange { first: 1, last: 1 }])
-  expect condense(PageSet([0b0000, 0b0011]), 1, essential, unbounded) is none
-  patterns = condense(PageSet([0b00000, 0b00011, 0b11100]), 2, essential, unbounded) else []
+  expect condense(PageSet([0b0000, 0b0011]), 1, essential, :unbounded) is none
+  patterns = condense(PageSet([0b00000, 0b00011, 0b11100]), 2, essential, :unbounded) else []
   expect Set.of(patterns) == Set.of([drawn("xxx00"), drawn("00011")])
 }
 
@@ -35,13 +35,13 @@ test "a block that can't be merged at all gives no set, unless each page may hav
   pages = PageSet(all.filter(page => page.count_ones() % 2 == 0))
   others = all.filter(page => page.count_ones() % 2 == 1)
   essential = Essential(others.map(page => PageRange { first: page, last: page }))
-  expect condense(pages, 63, essential, unbounded) is none
-  expect (condense(pages, 64, essential, unbounded) else []).size == 64
+  expect condense(pages, 63, essential, :unbounded) is none
+  expect (condense(pages, 64, essential, :unbounded) else []).size == 64
 }
 
 test "a merge costs the pages that it adds" (left: (u8, u8), right: (u8, u8)) {
   (a, b) = (small_pattern(left), small_pattern(right))
-  expect added_pages(a, b, unbounded)
+  expect added_pages(a, b, :unbounded)
     == masked_pages([a.merged(b)]).size - masked_pages([a, b]).size
 }
 
@@ -60,7 +60,7 @@ test "merging drops no page, and stops short only if no merge is allowed" (
   limit = each(1, 3)
   essential = Essential(shapes.map(small_range))
   before = ends.map(small_pattern).filter(pattern => essential.allows(pattern))
-  after = merge_down(before, limit, essential, unbounded)
+  after = merge_down(before, limit, essential, :unbounded)
   expect Set.of(masked_pages(after)).has_all(Set.of(masked_pages(before)))
   expect after.all(pattern => essential.allows(pattern))
   if after.size > limit {
@@ -76,7 +76,7 @@ fn plain_block(pages: [Page], limit: Int, essential: Essential) -> List<Pattern>
   middle = pages.partition_point(page => (page >> top_bit) & 1 == 0)
   low = try plain_block(pages[..middle], limit, essential)
   high = try plain_block(pages[middle..], limit, essential)
-  patterns = merge_down(low + high, limit, essential, unbounded)
+  patterns = merge_down(low + high, limit, essential, :unbounded)
   if patterns.size <= limit { patterns } else { none }
 }
 

@@ -1,7 +1,7 @@
 // Turns a request into a set of patterns. The heuristics only propose a set, which is checked here.
 import ./counting { PageCount, is_covered }
 import ./essential { Essential, PageRange }
-import ./memory { Memory, unbounded }
+import ./memory { Memory }
 import ./misplaced { Misplaced }
 import ./need { Need }
 import ./page_set { PageSet }

@@ -11,7 +11,7 @@ data Case {
   essential: List<PageRange> = [],
   kept: List<Pattern> = [],
   max_patterns: PatternLimit,
-  memory: Memory = unbounded,
+  memory: Memory = :unbounded,
   effort: u32 = 0,
 }
 
@@ -80,7 +80,7 @@ test "a plan keeps the rules, and one is found if each failing page can have a p
   plan = plan_for(request) catch reason {
     if reason is :nothing_left {
       // Merging takes no notice of the last address, and the search only improves on its set.
-      merged = plan_for(Case { ..request, memory: unbounded, effort: 0 }) catch :not_found {
+      merged = plan_for(Case { ..request, memory: :unbounded, effort: 0 }) catch :not_found {
         expect searches
         return
       }

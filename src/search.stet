@@ -163,7 +163,7 @@ fn Goal.improved(
 }
 
 fn Goal.solution(self, take patterns: List<Pattern>) -> Solution {
-  claim if @memory is :up_to(_) {
+  claim if @memory is not :mapped(_) {
     result.lost == counting.added_loss(@kept, result.patterns, @memory)
   }
 
@@ -174,7 +174,7 @@ fn Goal.solution(self, take patterns: List<Pattern>) -> Solution {
 
 // The vector code knows nothing of holes or kept pairs.
 fn Goal.is_narrow(self) -> Bool {
-  @memory is :up_to(_)
+  @memory is not :mapped(_)
     and @kept.is_empty()
     and @limit <= narrow_search.max_patterns
     and page_at(@pages.groups.last() else 0, 0) < narrow_pages
@@ -306,7 +306,7 @@ pub fn Round.anneal(self, edit work: Int, edit rng: Rng) -> List<Pattern> {
 }
 
 fn Round.score(self, cover: Cover, edit work: Int) -> Score {
-  claim if @problem.memory is :up_to(_) {
+  claim if @problem.memory is not :mapped(_) {
     result.lost == counting.added_loss(@kept, cover.patterns(), @problem.memory)
   }
 

@@ -1,6 +1,5 @@
 import ./essential { PageRange }
 import ./helpers { around, drawn, entry, is_masked, masked_pages, random_essential }
-import ./memory { unbounded }
 import ./memory_map { MemoryMap }
 import ./pattern { Page, all_pages }
 
@@ -41,7 +40,7 @@ test "on small cases it finds the least loss, or that there's no set" {
   (pages, essential_pages) = (chosen[..8].sorted(), chosen[8..])
   essential = Essential(essential_pages.map(page => PageRange { first: page, last: page }))
   failing = PageSet(pages)
-  found = find(Goal { pages: failing, essential, memory: unbounded, limit: 3 }, 1)
+  found = find(Goal { pages: failing, essential, memory: :unbounded, limit: 3 }, 1)
   expect found.map(patterns => masked_pages(patterns).size) == least_loss(pages, essential_pages)
 }
 
@@ -66,7 +65,7 @@ test "with kept pairs, it loses the fewest other pages" {
   for page in others { usable |= u64(1) << page }
   pages = rng.sample(others, 8).sorted()
   (failing, essential) = (PageSet(pages), Essential([]))
-  found = find(Goal { pages: failing, essential, memory: unbounded, limit: 3, kept }, 1) else []
+  found = find(Goal { pages: failing, essential, memory: :unbounded, limit: 3, kept }, 1) else []
   expect others.count(page => is_masked(found, page * 4096)) == least_loss(pages, [], usable)
   expect found.all(pattern => around(pages.filter(page => pattern.has(page))) == pattern)
 }
@@ -81,7 +80,7 @@ test "it finds three thin faults and a stray page, among more pages than the sam
   }
 
   (pages, essential) = (PageSet(failing.keys().sorted()), Essential([]))
-  goal = Goal { pages, essential, memory: unbounded, limit: 4 }
+  goal = Goal { pages, essential, memory: :unbounded, limit: 4 }
   expect pages.size > capacity
   expect Set.of(find(goal, 0) else []) != Set.of(faults)
   expect Set.of(find(goal, 1) else []) == Set.of(faults)
@@ -92,9 +91,9 @@ test "on the ladder, a larger limit keeps the set, and loses no more at all" {
   var rng = random.new(1)
   essential = random_essential(14, 6, edit rng)
   (memory, kept): (Memory, List<Pattern>) = match each(0..3) {
-    0 => (unbounded, [])
+    0 => (:unbounded, [])
     1 => (:mapped(MemoryMap([entry(0x10_0000, 0x2ff_ffff, :usable)])), [])
-    else => (unbounded, [drawn("x1xxx0xxxx1xxx")])
+    else => (:unbounded, [drawn("x1xxx0xxxx1xxx")])
   }
 
   // Bit 3 is stuck, and there are some weak cells.
@@ -128,6 +127,6 @@ test "the search ends soon even if its patterns are slow to count" {
   var rng = random.new(1)
   pages = PageSet(List.filled_by(600, _ => Page(rng.below(all_pages))).sorted())
   essential = Essential([])
-  expect find(Goal { pages, essential, memory: unbounded, limit: 56 }, 1) is some(patterns)
+  expect find(Goal { pages, essential, memory: :unbounded, limit: 56 }, 1) is some(patterns)
     and fitting.missed_pages(pages, patterns).size == 0
 }

@@ -33,14 +33,14 @@ const word_bits = region_bits - byte_bits
 const batch_size = 2048
 
 // Memory is taken to end at the highest failure, unless more is known.
-pub fn likely_bits(failures: WordSet, known: Memory?) -> List<StuckBit> {
+pub fn likely_bits(failures: WordSet, described: Memory) -> List<StuckBit> {
   // If the tester may only report cache lines or pages, no bit within one is blamed.
   claim every named in result {
     (named.bit >= 6 or any address: u64 { failures.has(address) and address % 64 >= 8 })
       and (named.bit >= 12 or any address: u64 { failures.has(address) and address % 4096 >= 8 })
   }
 
-  memory = known else Memory.up_to(failures.highest)
+  memory = if described is :unbounded { Memory.up_to(failures.highest) } else { described }
   votes = all_votes(failures, memory)
 
   var found = List<StuckBit>()
@@ -60,7 +60,7 @@ pub fn likely_bits(failures: WordSet, known: Memory?) -> List<StuckBit> {
 fn address_bits(memory: Memory) -> Int {
   match memory {
     :up_to(last_address) => last_address.bit_width()
-    :mapped(_) => 64
+    :unbounded | :mapped(_) => 64
   }
 }
 
@@ -134,6 +134,7 @@ fn add_votes(edit votes: Votes, sorted: [u64], bit: Int, memory: Memory) {
 // Says whether any of a block's addresses is in memory. With a map, that's in a usable page.
 inline fn is_in_memory(block: u64, size: u64, memory: Memory) -> Bool {
   match memory {
+    :unbounded => true
     :up_to(last_address) => block <= last_address
     :mapped(map) => not map.usable.reached_by(pages_of(block, size)).is_empty()
   }
@@ -142,6 +143,7 @@ inline fn is_in_memory(block: u64, size: u64, memory: Memory) -> Bool {
 // If this is true, each of the region's addresses is in memory.
 inline fn is_well_inside(region: u64, memory: Memory) -> Bool {
   match memory {
+    :unbounded => true
     :up_to(last_address) => region < last_address >> region_bits
     :mapped(_) => {
       pages = pages_of(address_of(region, 0), 1 << region_bits)

@@ -3,7 +3,7 @@ import ./helpers { entry }
 import ./memory_map { Entry, MemoryMap }
 
 fn likely_in(failures: [u64], last_address: u64?) -> List<StuckBit> {
-  likely_bits(WordSet(failures), last_address.map(last => Memory.up_to(last)))
+  likely_bits(WordSet(failures), if last_address is some(last) { :up_to(last) } else { :unbounded })
 }
 
 fn scattered(count: Size, end: Int) -> List<u64> {

@@ -1,7 +1,6 @@
 import random
 import /src/cover { Problem }
 import /src/helpers { random_essential, random_failures }
-import /src/memory { unbounded }
 import /src/sample as general
 
 test "it finds the general version's pattern, with the same draws" (seed: u16) {
@@ -12,7 +11,7 @@ test "it finds the general version's pattern, with the same draws" (seed: u16) {
   if pages.is_empty() { return }
 
   (narrow, wide) = (sample.of<32>(pages), general.Sample(pages))
-  problem = Problem { sample: wide, essential, memory: unbounded, limit: 1 }
+  problem = Problem { sample: wide, essential, memory: :unbounded, limit: 1 }
   var dice = Dice(rng)
   expect dense_pattern(narrow.everything, narrow, Fence(essential), edit dice)?.wide()
     == problem.dense_pattern(wide.everything, edit rng)

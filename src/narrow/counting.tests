@@ -1,7 +1,6 @@
 import random
 import /src/counting as general
 import /src/helpers { first_pages, random_pattern }
-import /src/memory { unbounded }
 import /src/pattern { all_pages }
 
 fn check_against_general<n>(seed: u16) {
@@ -9,7 +8,7 @@ fn check_against_general<n>(seed: u16) {
   bits = rng.between(1, rows.narrow_bits)
   patterns = List.filled_by(rng.between(0, n), _ => random_pattern(bits, edit rng))
   end = if rng.chance(0.5) { all_pages } else { rng.between(1, 1 << bits) }
-  memory = if end == all_pages { unbounded } else { first_pages(end) }
+  memory = if end == all_pages { :unbounded } else { first_pages(end) }
   var counter = Counter(end)
   expect counter.lost_pages(rows.narrowed<n>(patterns), edit work)
     == general.metered_lost_pages(patterns, [], memory, :indexed, edit general_work)

@@ -1,6 +1,5 @@
 import random
 import /src/helpers { random_essential, random_pattern }
-import /src/memory { unbounded }
 import /src/merging as general
 import /src/pattern { Page, Pattern }
 
@@ -20,7 +19,7 @@ fn check_against_general<n>(seed: u16) {
   limit = rng.between(1, n / 2)
   var row = rows.narrowed<n>(patterns)
   merge_down(edit row, limit, Fence(essential))
-  expect row.list() == general.merge_down(patterns, limit, essential, unbounded)
+  expect row.list() == general.merge_down(patterns, limit, essential, :unbounded)
 }
 
 test "it makes the general version's merges" (seed: u16) {

@@ -1,7 +1,7 @@
 // One round of simulated annealing, with rows that are as short as the problem allows.
 import random { Rng }
 import /src/cover as general
-import /src/pattern { Pattern, page_of }
+import /src/pattern { Pattern, all_pages, page_of }
 import /src/search as general_search
 import ./counting { Counter }
 import ./cover { Problem, max_extra }
@@ -32,8 +32,12 @@ simd fn anneal_in<n, w>(
   edit work: Int,
   edit rng: Rng,
 ) -> List<Pattern> {
-  :up_to(last_address) = round.problem.memory else panic("a map needs the general search")
-  end = Int(page_of(last_address)) + 1
+  end = match round.problem.memory {
+    :unbounded => all_pages
+    :up_to(last_address) => Int(page_of(last_address)) + 1
+    :mapped(_) => panic("a map needs the general search")
+  }
+
   pages = sample.of<w>(round.problem.sample.pages)
   problem = Problem { sample: pages, fence, limit: round.problem.limit }
   var dice = Dice(rng), counter = Counter(end), shelves = cover.empty_shelves<w>()

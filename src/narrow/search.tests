@@ -1,5 +1,4 @@
 import /src/helpers { first_pages, random_essential, random_failures }
-import /src/memory { unbounded }
 import /src/sample as general_sample
 
 fn check_against_general(bits: Int, count: Int, limit: Int, edit rng: Rng) {
@@ -8,7 +7,7 @@ fn check_against_general(bits: Int, count: Int, limit: Int, edit rng: Rng) {
   if pages.is_empty() { return }
 
   sampled = general_sample.Sample(pages.first_items(sample.capacity))
-  memory = if rng.chance(0.5) { unbounded } else { first_pages(Int(pages.max() else 0) + 1) }
+  memory = if rng.chance(0.5) { :unbounded } else { first_pages(Int(pages.max() else 0) + 1) }
   problem = general.Problem { sample: sampled, essential, memory, limit }
   budget = 10 * problem.work_per_move()
   var general_rng = copy rng, work = 0, general_work = 0, start = List<Pattern>()

@@ -160,6 +160,7 @@ proof fn block_has_no_gap(block: Pattern, page: u64) {
 
 proof fn usable_by_kind(region: Pattern, memory: Memory, end: PageCount) {
   claim outside(region, [], memory, end) == match memory {
+    :unbounded => inside(region, end)
     :up_to(last_address) => inside(region, min(end, Int(page_of(last_address)) + 1))
     :mapped(map) => among(region, map.usable.list, end)
   }

@@ -1,7 +1,7 @@
 part of plan
 
 proof fn size_counts_failing(request: Request) {
-  claim request.failing.size == failing_below(request.addresses, unbounded, all_pages)
+  claim request.failing.size == failing_below(request.addresses, :unbounded, all_pages)
 
   page_set.size_is_exact(request.failing)
 }
