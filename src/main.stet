@@ -9,7 +9,8 @@ import ./counting
 import ./essential { Essential, PageRange, is_marked }
 import ./lines
 import ./memory { Memory }
-import ./memory_map { Entry, Kind, MemoryMap }
+import ./memory_map { Entry, MemoryMap }
+import ./messages { BadInput, not_a_map_entry, not_a_range, not_an_address, not_pairs }
 import ./need { Need, no_need }
 import ./parsing { content_of }
 import ./pattern { Pattern, all_pages }
@@ -41,8 +42,6 @@ Options is cli.Cli {
   last_address as "--last-address ADDRESS",
   need as "--need SIZE"
 }
-
-type BadInput { message: Text }
 
 // Rule 1: the printed setting avoids every address on the log's lines.
 claim before io.write_stdout(printed) {
@@ -147,7 +146,7 @@ fn main() -> u8 {
   (request, stuck_bits) = read_input(options) catch e {
     return match e {
       BadInput(bad) => stop(2, bad.message)
-      tester_log.BadLine(line) => stop(2, unreadable(line).message)
+      tester_log.BadLine(line) => stop(2, messages.unreadable(line).message)
       io.Error(error) => stop(2, "{error}")
     }
   }
@@ -395,82 +394,9 @@ fn split_lines(bytes: [u8]) -> List<[u8]> {
   found
 }
 
-fn unreadable(line: tester_log.BadLine) -> BadInput {
-  place = "line {line.number}"
-  match line.problem {
-    :not_an_address => not_an_address(place)
-    :no_line_feed => {
-      reason = "no line feed ends it, so the log may have been cut short"
-      BadInput { message: "{place}: {reason}; if the log is whole, add one" }
-    }
-  }
-}
-
-fn not_an_address(place: Str) -> BadInput {
-  BadInput { message: "{place}: expected a hexadecimal address of up to 64 bits" }
-}
-
-fn not_a_range(place: Str) -> BadInput {
-  BadInput {
-    message: "{place}: expected a hexadecimal address, or FIRST-LAST with the lower first",
-  }
-}
-
-fn not_pairs(place: Str) -> BadInput {
-  rules = "each mask ending in 000, and each address 0 wherever its mask is"
-  BadInput { message: "{place}: expected hexadecimal ADDRESS,MASK pairs, with {rules}" }
-}
-
-fn not_a_map_entry(place: Str) -> BadInput {
-  forms = "FIRST-LAST or BIOS-e820: [mem FIRST-LAST]"
-  kinds = Kind.all.map(kind => kind.label).join(", ")
-  BadInput { message: "{place}: expected {forms}, and then one of {kinds}" }
-}
-
 fn refuse(reason: NoPlan, request: Request) -> u8 {
-  match reason {
-    :outside_memory(address) => {
-      place = match request.memory {
-        :unbounded | :up_to(_) => "past --last-address"
-        :mapped(_) => "outside the memory map"
-      }
-
-      stop(2, "the failure at 0x{address.hex(1)} is {place}")
-    }
-    :essential_page_fails(address) => {
-      stop(
-        1,
-        "no set of patterns exists: the failure at 0x{address.hex(1)} is in an essential page",
-      )
-    }
-    :too_few_healthy(pages) => {
-      stop(1, "no set of patterns exists: at most {share_of(request.need, pages)} can be left")
-    }
-    :kept_covers_essential(pair) => {
-      stop(1, "no set of patterns exists: --keep {report.pair(pair)} covers an essential page")
-    }
-    :too_many_kept => stop(1, "no set of patterns exists: {room_in(request)}")
-    :no_room => {
-      stop(1, "no set of patterns exists: {room_in(request)}, but a failure needs one more")
-    }
-    :not_found => {
-      limit = request.max_patterns.with_noun("pattern", "patterns")
-      stop(1, "found no set of at most {limit} that covers every failure and no essential page")
-    }
-    :too_few_left(pages) => {
-      stop(1, "found no set that leaves enough: the best leaves {share_of(request.need, pages)}")
-    }
-    :nothing_left => stop(1, "found no set that leaves any memory")
-  }
-}
-
-fn room_in(request: Request) -> Text {
-  pairs = request.kept.size.with_noun("pair", "pairs")
-  "--patterns allows {request.max_patterns} and --keep gives {pairs}"
-}
-
-fn share_of(needed: Need, pages: Int) -> Text {
-  "{pages.with_commas()} of the {needed.with_commas()} pages needed"
+  is_bad_input = reason is :outside_memory(_)
+  stop(if is_bad_input { 2 } else { 1 }, messages.refusal(reason, request))
 }
 
 // Prints the message on standard error, with any control characters escaped, and returns the code.
