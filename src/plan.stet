@@ -134,68 +134,62 @@ pub spec fn left_below(patterns: [Pattern], memory: Memory, end: PageCount) -> I
     + Int(memory.is_usable(page) and not is_covered(patterns, page))
 }
 
-pub fn make(request: Request) -> Plan {
-  claim if succeeds { result.patterns.size <= request.max_patterns }
-  claim if succeeds {
-    every address in request.addresses { is_avoided(result.patterns, address) }
-  }
+// The patterns avoid the whole of each failing page, and nothing in an essential one.
+spec fn avoid_the_right_pages(patterns: [Pattern], request: Request) -> Bool {
+  (every address: u64 {
+    if is_failing(request.addresses, address / 4096) { is_avoided(patterns, address) }
+  })
+    and every address: u64 {
+      if is_essential(request, address) { not is_avoided(patterns, address) }
+    }
+}
 
+// Even if nothing is needed, a computer can't start without memory.
+spec fn leave_enough(patterns: [Pattern], request: Request) -> Bool {
+  left_below(patterns, request.memory, all_pages) >= request.need.pages.value()
+    and any address: u64 {
+      request.memory.is_usable(address / 4096) and not is_avoided(patterns, address)
+    }
+}
+
+// The patterns go by address, and of two with the same address, the larger mask comes first.
+spec fn are_in_order(patterns: [Pattern]) -> Bool {
+  every k in 1..patterns.size {
+    (earlier, later) = (patterns[k - 1], patterns[k])
+    earlier.address() < later.address()
+      or (earlier.address() == later.address() and earlier.mask() >= later.mask())
+  }
+}
+
+// What's lost and doesn't fail is good memory. With a map, every usable page is lost or left.
+spec fn has_exact_counts(plan: Plan, request: Request) -> Bool {
+  memory = request.memory
+  plan.lost_pages == counting.covered_below(plan.patterns, memory, all_pages)
+    and plan.failing_pages == failing_below(request.addresses, memory, all_pages)
+    and plan.lost_pages - plan.failing_pages
+      == good_below(plan.patterns, request.addresses, memory, all_pages)
+    and if memory is :mapped(_) {
+      plan.left_pages is some(left)
+        and left == left_below(plan.patterns, memory, all_pages)
+        and plan.lost_pages + left == counting.usable_below(memory, all_pages)
+    } else {
+      plan.left_pages is none
+    }
+}
+
+pub fn make(request: Request) -> Plan {
+  // These claims are on a plan.
+  claim if succeeds { result.patterns.size <= request.max_patterns }
+  claim if succeeds { avoid_the_right_pages(result.patterns, request) }
+  claim if succeeds { leave_enough(result.patterns, request) }
+  claim if succeeds { are_in_order(result.patterns) }
+  claim if succeeds { has_exact_counts(result, request) }
   claim if succeeds {
     every pair in request.kept { result.patterns.has(pair) }
   }
 
-  // The rest of each failing page is avoided too.
-  claim if succeeds {
-    every address: u64 {
-      if is_failing(request.addresses, address / 4096) { is_avoided(result.patterns, address) }
-    }
-  }
-
-  claim if succeeds {
-    every address: u64 {
-      if is_essential(request, address) { not is_avoided(result.patterns, address) }
-    }
-  }
-
-  claim if succeeds {
-    result.lost_pages == counting.covered_below(result.patterns, request.memory, all_pages)
-  }
-
-  claim if succeeds {
-    result.failing_pages == failing_below(request.addresses, request.memory, all_pages)
-  }
-
-  // The rest of the loss is good memory.
-  claim if succeeds {
-    result.lost_pages - result.failing_pages
-      == good_below(result.patterns, request.addresses, request.memory, all_pages)
-  }
-
-  // With a map, the pages left are exact too, and every usable page is either lost or left.
-  claim if succeeds {
-    if request.memory is :mapped(_) {
-      result.left_pages is some(left)
-        and left == left_below(result.patterns, request.memory, all_pages)
-        and result.lost_pages + left == counting.usable_below(request.memory, all_pages)
-    } else {
-      result.left_pages is none
-    }
-  }
-
-  claim if succeeds {
-    every k in 1..result.patterns.size {
-      result.patterns[k - 1].address() <= result.patterns[k].address()
-    }
-  }
-
-  claim if succeeds {
-    every k in 1..result.patterns.size {
-      result.patterns[k - 1].address() < result.patterns[k].address()
-        or result.patterns[k - 1].mask() >= result.patterns[k].mask()
-    }
-  }
-
-  // It refuses a misplaced failure just when there is one, and names the first.
+  // The rest are on refusals, in the order of NoPlan. It refuses a misplaced failure just when
+  // there is one, and names the first.
   spec outside = request.addresses.first_where(address => not request.memory.includes(address))
   spec in_essential = request.addresses.first_where(address => is_essential(request, address))
   claim if outside is some(address) {
@@ -210,39 +204,14 @@ pub fn make(request: Request) -> Plan {
     never fails :essential_page_fails(_)
   }
 
-  // It only gives up if some pages are essential, and too many fail for each to have a pattern.
-  claim if fails :not_found {
-    not request.essential.is_empty()
-      and request.kept.size + missed_below(request, all_pages) > request.max_patterns
-  }
-
-  // A plan leaves what's needed. It only says that none could if too few pages are healthy.
+  // It only says that no set could leave enough if too few pages are healthy.
   spec needed = request.need.pages.value()
   spec healthy = counting.usable_below(request.memory, all_pages)
     - failing_below(request.addresses, request.memory, all_pages)
-  claim if succeeds {
-    left_below(result.patterns, request.memory, all_pages) >= needed
-  }
-
   claim if outside is none and in_essential is none and healthy < needed {
     fails :too_few_healthy(pages) and pages == healthy
   } else {
     never fails :too_few_healthy(_)
-  }
-
-  claim if fails :too_few_left(pages) { pages < needed <= healthy }
-
-  // Even if nothing is needed, a computer can't start without memory.
-  claim if succeeds {
-    any address: u64 {
-      request.memory.is_usable(address / 4096) and not is_avoided(result.patterns, address)
-    }
-  }
-
-  claim if fails :nothing_left {
-    needed == 0
-      and last is_safe(_, found) returned true
-      and left_below(found, request.memory, all_pages) == 0
   }
 
   // Kept pairs are only refused if no set that has them could keep the other rules.
@@ -255,6 +224,20 @@ pub fn make(request: Request) -> Plan {
   claim if fails :too_many_kept { room < 0 }
   claim if fails :no_room { room == 0 and not is_all_kept }
 
+  // It only gives up if some pages are essential, and too many fail for each to have a pattern.
+  claim if fails :not_found {
+    not request.essential.is_empty() and missed_below(request, all_pages) > room
+  }
+
+  // The set that it finds may leave too little.
+  claim if fails :too_few_left(pages) { pages < needed <= healthy }
+  claim if fails :nothing_left {
+    needed == 0
+      and last is_safe(_, found) returned true
+      and left_below(found, request.memory, all_pages) == 0
+  }
+
+  // With nothing in the way, it always finds a set.
   spec has_room = room > 0 or (room == 0 and is_all_kept)
   claim if request.essential.is_empty() and outside is none and needed == 0 and has_room {
     succeeds or fails :nothing_left

@@ -44,8 +44,5 @@ proof fn size_counts_missed(request: Request, missed: PageSet, end: PageCount) {
 
 proof fn larger_masks_come_first(patterns: [Pattern]) {
   require every k in 1..patterns.size { patterns[k - 1] <= patterns[k] }
-  claim every k in 1..patterns.size {
-    patterns[k - 1].address() < patterns[k].address()
-      or patterns[k - 1].mask() >= patterns[k].mask()
-  }
+  claim are_in_order(patterns)
 }
