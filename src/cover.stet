@@ -3,11 +3,10 @@
 import random { Rng }
 import ./bit_tricks { each_bit }
 import ./counting { price }
-import ./essential { Essential }
-import ./memory { Memory }
 import ./merging
 import ./pattern { Page, Pattern }
 import ./sample { Sample, Subset }
+import ./terms { Terms }
 
 // The most patterns that one move drops.
 pub const max_dropped = 3
@@ -15,10 +14,12 @@ pub const max_dropped = 3
 // A repair is abandoned once it has met this many pages that no pattern may grow over.
 pub const max_refusals = 8
 
-pub data Problem { sample: read Sample, essential: read Essential, memory: read Memory, limit: Int }
+pub data Problem { sample: read Sample, terms: Terms }
 
 // Estimates a move's time, in comparisons of two patterns. The numbers come from measurements.
-pub fn Problem.work_per_move(self) -> Int { @limit * (300 + 50 * @essential.range_count().isqrt()) }
+pub fn Problem.work_per_move(self) -> Int {
+  @terms.limit * (300 + 50 * @terms.essential.range_count().isqrt())
+}
 
 // A pattern, and the sample's pages that it covers.
 data Slot { pattern: Pattern, members: Subset }
@@ -54,15 +55,15 @@ pub fn Cover.apply(edit self, move: Move, problem: Problem, edit rng: Rng) {
     :regrow => @drop_some(edit rng)
     :carve => {
       @drop_some(edit rng)
-      while @slots.size < problem.limit {
+      while @slots.size < problem.terms.limit {
         dense = problem.dense_pattern(@uncovered(problem.sample), edit rng) else break
         @slots.push(problem.slot(dense))
       }
     }
     :remerge => {
       for _ in 0..rng.between(1, 2) { @split_one(problem, edit rng) }
-      var merged = merging.merge_down(@patterns(), problem.limit, problem.essential, problem.memory)
-      while merged.size > problem.limit { _ = merged.swap_remove(rng.below(merged.size)) }
+      var merged = problem.terms.merge_down(@patterns())
+      while merged.size > problem.terms.limit { _ = merged.swap_remove(rng.below(merged.size)) }
       @slots = merged.map(pattern => problem.slot(pattern))
     }
   }
@@ -78,16 +79,11 @@ fn Cover.drop_some(edit self, edit rng: Rng) {
 
 // Covers as much of the sample as it can, shrinks each pattern, and puts any spare ones to use.
 fn Cover.repair(edit self, problem: Problem, edit rng: Rng) {
+  terms = problem.terms
   var orphans = @uncovered(problem.sample), patterns = @patterns(), refusals = 0
   while refusals < max_refusals {
     page = take_random(edit orphans, problem.sample, edit rng) else break
-    at = merging.absorb(
-      edit patterns,
-      page,
-      problem.limit,
-      problem.essential,
-      problem.memory,
-    ) else {
+    at = merging.absorb(edit patterns, page, terms.limit, terms.essential, terms.memory) else {
       refusals += 1
       continue
     }
@@ -98,7 +94,7 @@ fn Cover.repair(edit self, problem: Problem, edit rng: Rng) {
   }
 
   @tighten(problem)
-  for _ in @slots.size..problem.limit { @split_one(problem, edit rng) }
+  for _ in @slots.size..terms.limit { @split_one(problem, edit rng) }
 }
 
 // Shrinks each pattern in turn around the pages that no other covers, and drops it if it has none.
@@ -129,7 +125,7 @@ fn Cover.split_one(edit self, problem: Problem, edit rng: Rng) {
   each_bit(slot.pattern.wildcards(), bit => {
     if problem.sample.enclose_halves(own, slot.pattern, bit) is some((low, high)) {
       // Ties are broken at random.
-      rank = (price(low, problem.memory) + price(high, problem.memory), rng.next())
+      rank = (price(low, problem.terms.memory) + price(high, problem.terms.memory), rng.next())
       if rank < best_rank { (best, best_rank) = (some((low, high)), rank) }
     }
   })
@@ -157,7 +153,7 @@ pub fn Problem.dense_pattern(self, pages: Subset, edit rng: Rng) -> Pattern? {
       if bias >= best_bias { (best_bit, best_bias) = (bit, bias) }
     })
 
-    if best_bias < threshold and @essential.allows(pattern) { return pattern }
+    if best_bias < threshold and @terms.essential.allows(pattern) { return pattern }
     (zeros, ones) = @sample.divide(left, best_bit)
     left = if ones.count() > zeros.count() { ones } else { zeros }
     pattern = @sample.enclose(left, pattern) else panic("the fuller side is empty")

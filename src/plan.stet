@@ -7,6 +7,7 @@ import ./need { Need }
 import ./page_set { PageSet }
 import ./pattern { Pattern, all_pages }
 import ./search { Goal }
+import ./terms { Terms }
 import ./tester_log { TesterLog }
 import ./word_set
 
@@ -300,8 +301,8 @@ fn new_patterns(request: Request) -> List<Pattern> {
   if limit == 0 { fail NoPlan.no_room }
 
   essential = Essential(request.essential)
-  goal = Goal { pages, essential, memory: request.memory, limit, kept }
-  search.find(goal, request.effort) else fail NoPlan.not_found
+  terms = Terms { essential, memory: request.memory, limit, kept }
+  search.find(Goal { pages, terms }, request.effort) else fail NoPlan.not_found
 }
 
 fn is_safe(request: Request, patterns: [Pattern]) -> Bool {

@@ -11,9 +11,7 @@ import parallel
 import random { Rng }
 import ./counting { PageCount }
 import ./cover { Cover, Move, Problem }
-import ./essential { Essential }
 import ./fitting
-import ./memory { Memory }
 import ./merging
 import ./narrow/fence { Fence }
 import ./narrow/rows { narrow_pages }
@@ -21,6 +19,7 @@ import ./narrow/search as narrow_search
 import ./page_set { PageSet, page_at }
 import ./pattern { Page, Pattern, all_pages }
 import ./sample { Sample, capacity }
+import ./terms { Terms }
 
 // The number of independent searches is fixed, so that every computer gives the same answer.
 const chain_count = 4
@@ -62,16 +61,10 @@ const temperatures = [0.3, 0.1, 0.03, 0.003]
 // so many patterns that counting or fitting them costs far more than the annealing does.
 const max_work_per_effort = 4 * Stint.full.work_per_effort
 
-// None of the pages is essential, or covered by a kept pair. The limit is on the new patterns.
-pub data Goal {
-  pages: read PageSet,
-  essential: read Essential,
-  memory: read Memory,
-  limit: Int,
-  kept: [Pattern] = [],
-}
+// None of the pages is essential, or covered by a kept pair.
+pub data Goal { pages: read PageSet, terms: Terms }
 
-// These patterns cover all the goal's pages. A kept pair's pages are lost anyway, so they're free.
+// These patterns cover all the goal's pages.
 data Solution { patterns: List<Pattern>, lost: PageCount }
 
 // One of the independent searches, with what it has learned so far.
@@ -80,30 +73,31 @@ data Chain { number: Size, rng: Rng, sample: Sample, patterns: List<Pattern> = [
 // Returns the best set that it finds. The time is proportional to `effort`, and at 0 it only
 // merges.
 pub fn find(goal: Goal, effort: u32) -> List<Pattern>? {
-  claim if goal.limit >= 1 and (goal.essential.ranges.is_empty() or goal.pages.size <= goal.limit) {
+  claim if goal.terms.limit >= 1
+      and (goal.terms.essential.ranges.is_empty() or goal.pages.size <= goal.terms.limit) {
     result is not none
   }
 
   var chains = List<Chain>()
-  needs_ladder = goal.is_sampled() and first_rung < goal.limit < goal.pages.size
+  needs_ladder = goal.is_sampled() and first_rung < goal.terms.limit < goal.pages.size
   climbed = if needs_ladder { goal.climb(edit chains, effort) } else { none }
-  if needs_ladder and goal.limit <= last_rung { return climbed?.patterns }
+  if needs_ladder and goal.terms.limit <= last_rung { return climbed?.patterns }
   goal.improved(better(climbed, goal.merged()), edit chains, :full, effort)?.patterns
 }
 
 // The limit only decides where this stops, and how far the set that it ends with is merged down. So
 // up to the last rung, a larger limit never does worse.
 fn Goal.climb(self, edit chains: List<Chain>, effort: u32) -> Solution? {
-  require @limit > first_rung
-  claim if @essential.ranges.is_empty() { result is not none }
+  require @terms.limit > first_rung
+  claim if @terms.essential.ranges.is_empty() { result is not none }
 
   var rung = @limited_to(first_rung)
   var best = rung.improved(rung.merged(), edit chains, :full, effort)
   for flight in flights {
-    if rung.limit >= @limit { break }
+    if rung.terms.limit >= @terms.limit { break }
     merged = @limited_to(flight.top).merged()
-    while rung.limit < min(flight.top, @limit) {
-      rung = @limited_to(rung.limit + flight.stride)
+    while rung.terms.limit < min(flight.top, @terms.limit) {
+      rung = @limited_to(rung.terms.limit + flight.stride)
       start = better(best, rung.merged_down(merged))
       stint: Stint = if start is none { :medium } else { :short }
       best = better(best, @merged_down(rung.improved(start, edit chains, stint, effort)))
@@ -113,7 +107,7 @@ fn Goal.climb(self, edit chains: List<Chain>, effort: u32) -> Solution? {
   best
 }
 
-fn Goal.limited_to(self, limit: Int) -> Goal { Goal { ..self, limit } }
+fn Goal.limited_to(self, limit: Int) -> Goal { Goal { ..self, terms: Terms { ..@terms, limit } } }
 
 // The first wins a tie.
 fn better(take first: Solution?, take second: Solution?) -> Solution? {
@@ -124,16 +118,17 @@ fn better(take first: Solution?, take second: Solution?) -> Solution? {
 
 // Returns none if essential pages keep the set over the limit.
 fn Goal.merged_down(self, wider: Solution?) -> Solution? {
-  patterns = merging.merge_down((try wider).patterns, @limit, @essential, @memory)
-  if patterns.size <= @limit { @solution(patterns) } else { none }
+  patterns = @terms.merge_down((try wider).patterns)
+  if patterns.size <= @terms.limit { @solution(patterns) } else { none }
 }
 
 fn Goal.merged(self) -> Solution? {
-  claim if @limit >= 1 and (@essential.ranges.is_empty() or @pages.size <= @limit) {
+  claim if @terms.limit >= 1
+      and (@terms.essential.ranges.is_empty() or @pages.size <= @terms.limit) {
     result is not none
   }
 
-  @solution(try merging.condense(@pages, @limit, @essential, @memory))
+  @solution(try merging.condense(@pages, @terms.limit, @terms.essential, @terms.memory))
 }
 
 // The chains go on from where they were, and are started if there are none yet.
@@ -146,7 +141,7 @@ fn Goal.improved(
 ) -> Solution? {
   claim if start is not none { result is not none }
 
-  is_best_possible = @limit == 1 or start?.lost == @pages.usable_size(@memory)
+  is_best_possible = @terms.limit == 1 or start?.lost == @pages.usable_size(@terms.memory)
   if effort == 0 or is_best_possible { return start }
 
   runs = parallel.filled_by(chain_count, number => {
@@ -159,30 +154,30 @@ fn Goal.improved(
   best = try runs.filter_map(run => run.1).min_by(found => (found.lost, found.patterns.size))
 
   // The moves use every pattern that they may, so join those that gain nothing by being apart.
-  @solution(merging.merge_down(best.patterns, @limit, @essential, @memory))
+  @solution(@terms.merge_down(best.patterns))
 }
 
 fn Goal.solution(self, take patterns: List<Pattern>) -> Solution {
-  claim if @memory is not :mapped(_) {
-    result.lost == counting.added_loss(@kept, result.patterns, @memory)
+  claim if @terms.memory is not :mapped(_) {
+    result.lost == counting.added_loss(@terms.kept, result.patterns, @terms.memory)
   }
 
   var work = 0
-  lost = counting.metered_lost_pages(patterns, @kept, @memory, :indexed, edit work)
+  lost = @terms.lost_pages(patterns, edit work)
   Solution { patterns, lost }
 }
 
 // The vector code knows nothing of holes or kept pairs.
 fn Goal.is_narrow(self) -> Bool {
-  @memory is not :mapped(_)
-    and @kept.is_empty()
-    and @limit <= narrow_search.max_patterns
+  @terms.memory is not :mapped(_)
+    and @terms.kept.is_empty()
+    and @terms.limit <= narrow_search.max_patterns
     and page_at(@pages.groups.last() else 0, 0) < narrow_pages
 }
 
 // With a large map, a unit of work takes up to this many times as long.
 fn Goal.slowdown(self) -> Int {
-  if @memory is :mapped(map) { max(map.usable_index.panel_count(), 1) } else { 1 }
+  if @terms.memory is :mapped(map) { max(map.usable_index.panel_count(), 1) } else { 1 }
 }
 
 fn Goal.is_sampled(self) -> Bool { @pages.size > capacity }
@@ -204,26 +199,17 @@ fn Goal.run_chain(
 
   if start is some(given) { chain.patterns = given.patterns }
   var best = start, work = 0
-  fence = if @is_narrow() { some(Fence(@essential)) } else { none }
+  fence = if @is_narrow() { some(Fence(@terms.essential)) } else { none }
   budget = Int(effort) * stint.work_per_effort
   restarts = stint is :full and chain.number % 2 == 1
   for number in 0..stint.rounds {
     if work > stint.rounds * Int(effort) * max_work_per_effort { break }
     if restarts and number % rounds_per_restart == 0 { chain.patterns.clear() }
-    problem = Problem {
-      sample: chain.sample,
-      essential: @essential,
-      memory: @memory,
-      limit: @limit,
-    }
-
-    temperature = temperatures[number % temperatures.size] / F64(@limit)
     round = Round {
-      problem,
+      problem: Problem { sample: chain.sample, terms: @terms },
       start: chain.patterns,
-      temperature,
+      temperature: temperatures[number % temperatures.size] / F64(@terms.limit),
       budget: budget / @slowdown(),
-      kept: @kept,
     }
 
     chain.patterns = if fence is some(tables) {
@@ -234,7 +220,7 @@ fn Goal.run_chain(
 
     work += @pages.size * chain.patterns.size
     missed = fitting.missed_pages(@pages, chain.patterns)
-    growth = fitting.grown(chain.patterns, missed, @limit, @essential, @memory)
+    growth = fitting.grown(chain.patterns, missed, @terms.limit, @terms.essential, @terms.memory)
     if growth.patterns is some(complete) {
       found = @solution(fitting.tightened(@pages, complete))
       if found.lost < (best?.lost else Int.max_value()) { best = found }
@@ -272,13 +258,7 @@ pub data Score { uncovered: Size, lost: PageCount }
 Score is Ordered
 
 // The temperature is the one that it starts at, and the budget is in units of work.
-pub data Round {
-  problem: Problem,
-  start: [Pattern],
-  temperature: F64,
-  budget: Int,
-  kept: [Pattern] = [],
-}
+pub data Round { problem: Problem, start: [Pattern], temperature: F64, budget: Int }
 
 pub inline fn Round.temperature_at(self, work_left: Int) -> F64 {
   @temperature * F64(work_left) / F64(@budget)
@@ -306,19 +286,14 @@ pub fn Round.anneal(self, edit work: Int, edit rng: Rng) -> List<Pattern> {
 }
 
 fn Round.score(self, cover: Cover, edit work: Int) -> Score {
-  claim if @problem.memory is not :mapped(_) {
-    result.lost == counting.added_loss(@kept, cover.patterns(), @problem.memory)
+  spec terms = @problem.terms
+  claim if terms.memory is not :mapped(_) {
+    result.lost == counting.added_loss(terms.kept, cover.patterns(), terms.memory)
   }
 
   Score {
     uncovered: cover.uncovered(@problem.sample).count(),
-    lost: counting.metered_lost_pages(
-      cover.patterns(),
-      @kept,
-      @problem.memory,
-      :indexed,
-      edit work,
-    ),
+    lost: @problem.terms.lost_pages(cover.patterns(), edit work),
   }
 }
 

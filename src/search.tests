@@ -1,7 +1,8 @@
-import ./essential { PageRange }
+import ./essential { Essential, PageRange }
 import ./helpers { around, drawn, entry, is_masked, masked_pages, random_essential }
 import ./memory_map { MemoryMap }
 import ./pattern { Page, all_pages }
+import ./memory { Memory }
 
 // The plain version tries every way to share out the pages, which are below 64, among 3 patterns.
 // `usable` has a bit for each page that counts.
@@ -40,7 +41,7 @@ test "on small cases it finds the least loss, or that there's no set" {
   (pages, essential_pages) = (chosen[..8].sorted(), chosen[8..])
   essential = Essential(essential_pages.map(page => PageRange { first: page, last: page }))
   failing = PageSet(pages)
-  found = find(Goal { pages: failing, essential, memory: :unbounded, limit: 3 }, 1)
+  found = find(Goal { pages: failing, terms: Terms { essential, memory: :unbounded, limit: 3 } }, 1)
   expect found.map(patterns => masked_pages(patterns).size) == least_loss(pages, essential_pages)
 }
 
@@ -52,7 +53,7 @@ test "with holes, it loses the fewest usable pages, and no pattern is larger tha
   map = MemoryMap(runs.map(((start, end)) => entry(start * 4096, end * 4096 - 1, :usable)))
   pages = rng.sample(all, 8).sorted()
   (failing, essential, memory) = (PageSet(pages), Essential([]), Memory.mapped(map))
-  found = find(Goal { pages: failing, essential, memory, limit: 3 }, 1) else []
+  found = find(Goal { pages: failing, terms: Terms { essential, memory, limit: 3 } }, 1) else []
   expect masked_pages(found).count(page => (usable >> page) & 1 == 1)
     == least_loss(pages, [], usable)
   expect found.all(pattern => around(pages.filter(page => pattern.has(page))) == pattern)
@@ -65,7 +66,10 @@ test "with kept pairs, it loses the fewest other pages" {
   for page in others { usable |= u64(1) << page }
   pages = rng.sample(others, 8).sorted()
   (failing, essential) = (PageSet(pages), Essential([]))
-  found = find(Goal { pages: failing, essential, memory: :unbounded, limit: 3, kept }, 1) else []
+  found = find(
+    Goal { pages: failing, terms: Terms { essential, memory: :unbounded, limit: 3, kept } },
+    1,
+  ) else []
   expect others.count(page => is_masked(found, page * 4096)) == least_loss(pages, [], usable)
   expect found.all(pattern => around(pages.filter(page => pattern.has(page))) == pattern)
 }
@@ -80,7 +84,7 @@ test "it finds three thin faults and a stray page, among more pages than the sam
   }
 
   (pages, essential) = (PageSet(failing.keys().sorted()), Essential([]))
-  goal = Goal { pages, essential, memory: :unbounded, limit: 4 }
+  goal = Goal { pages, terms: Terms { essential, memory: :unbounded, limit: 4 } }
   expect pages.size > capacity
   expect Set.of(find(goal, 0) else []) != Set.of(faults)
   expect Set.of(find(goal, 1) else []) == Set.of(faults)
@@ -105,7 +109,7 @@ test "on the ladder, a larger limit keeps the set, and loses no more at all" {
 
   var least: PageCount? = none
   for limit in [first_rung, 21, 32, 33, 35, 36, 37, 65, last_rung, last_rung + 1] {
-    goal = Goal { pages, essential, memory, limit, kept }
+    goal = Goal { pages, terms: Terms { essential, memory, limit, kept } }
     found = find(goal, effort) else {
       expect least is none
       continue
@@ -127,6 +131,7 @@ test "the search ends soon even if its patterns are slow to count" {
   var rng = random.new(1)
   pages = PageSet(List.filled_by(600, _ => Page(rng.below(all_pages))).sorted())
   essential = Essential([])
-  expect find(Goal { pages, essential, memory: :unbounded, limit: 56 }, 1) is some(patterns)
+  expect find(Goal { pages, terms: Terms { essential, memory: :unbounded, limit: 56 } }, 1)
+      is some(patterns)
     and fitting.missed_pages(pages, patterns).size == 0
 }

@@ -2,6 +2,7 @@ import random
 import /src/cover { Problem }
 import /src/helpers { random_essential, random_failures }
 import /src/sample as general
+import /src/terms { Terms }
 
 test "it finds the general version's pattern, with the same draws" (seed: u16) {
   var rng = random.new(seed)
@@ -11,7 +12,7 @@ test "it finds the general version's pattern, with the same draws" (seed: u16) {
   if pages.is_empty() { return }
 
   (narrow, wide) = (sample.of<32>(pages), general.Sample(pages))
-  problem = Problem { sample: wide, essential, memory: :unbounded, limit: 1 }
+  problem = Problem { sample: wide, terms: Terms { essential, memory: :unbounded, limit: 1 } }
   var dice = Dice(rng)
   expect dense_pattern(narrow.everything, narrow, Fence(essential), edit dice)?.wide()
     == problem.dense_pattern(wide.everything, edit rng)

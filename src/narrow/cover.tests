@@ -2,6 +2,7 @@ import random
 import /src/cover as general
 import /src/helpers { random_essential, random_failures }
 import /src/sample as general_sample
+import /src/terms { Terms }
 
 fn check_against_general<n, w>(seed: u16) {
   var rng = random.new(seed)
@@ -13,7 +14,10 @@ fn check_against_general<n, w>(seed: u16) {
   limit = rng.between(1, n - max_extra)
   (narrow, wide, fence) = (sample.of<w>(pages), general_sample.Sample(pages), Fence(essential))
   problem = Problem { sample: narrow, fence, limit }
-  general_problem = general.Problem { sample: wide, essential, memory: :unbounded, limit }
+  general_problem = general.Problem {
+    sample: wide,
+    terms: Terms { essential, memory: :unbounded, limit },
+  }
 
   var dice = Dice(rng), shelves = empty_shelves<w>()
   var current = of(rows.no_patterns<n>(), narrow, edit shelves)

@@ -16,9 +16,9 @@ type Score = general_search.Score
 pub const max_patterns = 32 - max_extra
 
 pub fn anneal(round: Round, fence: Fence, edit work: Int, edit rng: Rng) -> List<Pattern> {
-  require round.problem.limit <= max_patterns
+  require round.problem.terms.limit <= max_patterns
 
-  match (round.problem.limit + max_extra <= 16, round.problem.sample.pages.size <= 32 * 32) {
+  match (round.problem.terms.limit + max_extra <= 16, round.problem.sample.pages.size <= 32 * 32) {
     (true, true) => anneal_in<16, 32>(round, fence, edit work, edit rng)
     (true, false) => anneal_in<16, 64>(round, fence, edit work, edit rng)
     (false, true) => anneal_in<32, 32>(round, fence, edit work, edit rng)
@@ -32,14 +32,14 @@ simd fn anneal_in<n, w>(
   edit work: Int,
   edit rng: Rng,
 ) -> List<Pattern> {
-  end = match round.problem.memory {
+  end = match round.problem.terms.memory {
     :unbounded => all_pages
     :up_to(last_address) => Int(page_of(last_address)) + 1
     :mapped(_) => panic("a map needs the general search")
   }
 
   pages = sample.of<w>(round.problem.sample.pages)
-  problem = Problem { sample: pages, fence, limit: round.problem.limit }
+  problem = Problem { sample: pages, fence, limit: round.problem.terms.limit }
   var dice = Dice(rng), counter = Counter(end), shelves = cover.empty_shelves<w>()
   var current = cover.of(rows.narrowed<n>(round.start), pages, edit shelves)
   var score = Score {

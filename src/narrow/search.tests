@@ -1,5 +1,6 @@
 import /src/helpers { first_pages, random_essential, random_failures }
 import /src/sample as general_sample
+import /src/terms { Terms }
 
 fn check_against_general(bits: Int, count: Int, limit: Int, edit rng: Rng) {
   essential = random_essential(bits, rng.below(4), edit rng)
@@ -8,7 +9,7 @@ fn check_against_general(bits: Int, count: Int, limit: Int, edit rng: Rng) {
 
   sampled = general_sample.Sample(pages.first_items(sample.capacity))
   memory = if rng.chance(0.5) { :unbounded } else { first_pages(Int(pages.max() else 0) + 1) }
-  problem = general.Problem { sample: sampled, essential, memory, limit }
+  problem = general.Problem { sample: sampled, terms: Terms { essential, memory, limit } }
   budget = 10 * problem.work_per_move()
   var general_rng = copy rng, work = 0, general_work = 0, start = List<Pattern>()
   for temperature in [0.3, 0.01] {
