@@ -9,13 +9,14 @@
 // far.
 import parallel
 import random { Rng }
+import ./annealing { Round }
 import ./counting { PageCount }
-import ./cover { Cover, Move, Problem }
+import ./cover { Problem }
 import ./fitting
 import ./merging
+import ./narrow/annealing as narrow_annealing
 import ./narrow/fence { Fence }
 import ./narrow/rows { narrow_pages }
-import ./narrow/search as narrow_search
 import ./page_set { PageSet, page_at }
 import ./pattern { Page, Pattern, all_pages }
 import ./sample { Sample, capacity }
@@ -171,7 +172,7 @@ fn Goal.solution(self, take patterns: List<Pattern>) -> Solution {
 fn Goal.is_narrow(self) -> Bool {
   @terms.memory is not :mapped(_)
     and @terms.kept.is_empty()
-    and @terms.limit <= narrow_search.max_patterns
+    and @terms.limit <= narrow_annealing.max_patterns
     and page_at(@pages.groups.last() else 0, 0) < narrow_pages
 }
 
@@ -213,7 +214,7 @@ fn Goal.run_chain(
     }
 
     chain.patterns = if fence is some(tables) {
-      narrow_search.anneal(round, tables, edit work, edit chain.rng)
+      narrow_annealing.anneal(round, tables, edit work, edit chain.rng)
     } else {
       round.anneal(edit work, edit chain.rng)
     }
@@ -250,62 +251,4 @@ fn pages_to_add(missed: PageSet, outliers: PageSet, edit rng: Rng) -> List<Page>
   for page in missed.sample(added_per_round, edit rng) { pages.push_unique(page) }
   pages.truncate(added_per_round)
   pages
-}
-
-// Covering the sample comes first, so the fields' order matters.
-pub data Score { uncovered: Size, lost: PageCount }
-
-Score is Ordered
-
-// The temperature is the one that it starts at, and the budget is in units of work.
-pub data Round { problem: Problem, start: [Pattern], temperature: F64, budget: Int }
-
-pub inline fn Round.temperature_at(self, work_left: Int) -> F64 {
-  @temperature * F64(work_left) / F64(@budget)
-}
-
-// Makes random moves while the temperature falls to 0, and returns the best set that it saw.
-pub fn Round.anneal(self, edit work: Int, edit rng: Rng) -> List<Pattern> {
-  problem = @problem
-  var current = Cover(problem, @start, edit rng), score = @score(current, edit work)
-  var best = current.patterns(), best_score = score
-  deadline = work + @budget
-  while work < deadline {
-    cooled = @temperature_at(deadline - work)
-    work += problem.work_per_move()
-    var next = copy current
-    next.apply(Move.all[rng.below(Move.all.size)], problem, edit rng)
-    next_score = @score(next, edit work)
-    if not is_accepted(next_score, score, cooled, () => rng.float()) { continue }
-
-    (current, score) = (next, next_score)
-    if score <= best_score { (best, best_score) = (current.patterns(), score) }
-  }
-
-  best
-}
-
-fn Round.score(self, cover: Cover, edit work: Int) -> Score {
-  spec terms = @problem.terms
-  claim if terms.memory is not :mapped(_) {
-    result.lost == counting.added_loss(terms.kept, cover.patterns(), terms.memory)
-  }
-
-  Score {
-    uncovered: cover.uncovered(@problem.sample).count(),
-    lost: @problem.terms.lost_pages(cover.patterns(), edit work),
-  }
-}
-
-pub inline fn is_accepted(
-  next: Score,
-  current: Score,
-  temperature: F64,
-  draw: fn() -> F64,
-) -> Bool {
-  if next.uncovered != current.uncovered { return next.uncovered < current.uncovered }
-  chance = draw()
-  if next.lost <= current.lost { return true }
-  tolerance = temperature * -(1.0 - chance).ln()
-  F64(next.lost) <= F64(current.lost) * (1.0 + tolerance)
 }

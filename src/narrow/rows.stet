@@ -1,5 +1,10 @@
-// The modules in this folder give the same answers as those of the same names above it. They're for
-// failures in the first 128 GiB, where a page's number and a position fit in one 32-bit lane.
+// This folder is for failures in the first 128 GiB, where a page's number and a position fit in one
+// 32-bit lane. Its annealing, counting, cover, merging and sample give the same answers as the
+// general modules of those names above it, which are their models. The others stand in for parts:
+// - carving and splitting, for the general cover's `dense_pattern` and `split_one`
+// - subset, for the general sample's Subset
+// - fence, for Essential, and dice, for an Rng
+// - this one, for a Pattern and a list of them
 //
 // A row is a small array that the processor works on all at once.
 import masks

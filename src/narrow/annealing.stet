@@ -1,17 +1,14 @@
 // One round of simulated annealing, with rows that are as short as the problem allows.
 import random { Rng }
+import /src/annealing { Round, Score, is_accepted }
 import /src/cover as general
 import /src/pattern { Pattern, all_pages, page_of }
-import /src/search as general_search
 import ./counting { Counter }
 import ./cover { Problem, max_extra }
 import ./dice { Dice }
 import ./fence { Fence }
 import ./rows
 import ./sample
-
-type Round = general_search.Round
-type Score = general_search.Score
 
 pub const max_patterns = 32 - max_extra
 
@@ -60,9 +57,7 @@ simd fn anneal_in<n, w>(
       lost: counter.lost_pages(next.patterns, edit work),
     }
 
-    if not general_search.is_accepted(next_score, score, temperature, () => dice.float()) {
-      continue
-    }
+    if not is_accepted(next_score, score, temperature, () => dice.float()) { continue }
 
     (current, score) = (next, next_score)
     if score <= best_score { (best, best_score) = (current.patterns, score) }
