@@ -1,12 +1,13 @@
 // Turns a request into a set of patterns. The heuristics only propose a set, which is checked here.
 import ./counting { PageCount, is_covered }
 import ./essential { Essential, PageRange }
+import ./goal { Goal }
 import ./memory { Memory }
 import ./misplaced { Misplaced }
 import ./need { Need }
 import ./page_set { PageSet }
 import ./pattern { Pattern, all_pages }
-import ./search { Goal }
+import ./search
 import ./terms { Terms }
 import ./tester_log { TesterLog }
 import ./word_set

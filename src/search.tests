@@ -1,8 +1,15 @@
+import random
+import ./counting { PageCount }
 import ./essential { Essential, PageRange }
+import ./fitting
 import ./helpers { around, drawn, entry, is_masked, masked_pages, random_essential }
-import ./memory_map { MemoryMap }
-import ./pattern { Page, all_pages }
+import ./ladder { first_rung, last_rung }
 import ./memory { Memory }
+import ./memory_map { MemoryMap }
+import ./page_set { PageSet }
+import ./pattern { Page, all_pages }
+import ./sample { capacity }
+import ./terms { Terms }
 
 // The plain version tries every way to share out the pages, which are below 64, among 3 patterns.
 // `usable` has a bit for each page that counts.
