@@ -10,7 +10,7 @@ import tempfile
 
 sys.dont_write_bytecode = True
 sys.path.insert(0, str(pathlib.Path(__file__).resolve().parent.parent / "test"))
-from sweeps import check_drawn_logs
+from drawn_limits import check_drawn_logs  # This is the one in test/.
 
 os.environ["PROGRAM"] = os.path.abspath(os.environ["PROGRAM"])
 with tempfile.TemporaryDirectory() as folder:

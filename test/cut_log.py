@@ -1,7 +1,10 @@
 #!/usr/bin/env python3
 """Cuts a log of a million lines, and gives it as a file, as redirected input and through a pipe."""
 import pathlib
-import subprocess
+import sys
+
+sys.dont_write_bytecode = True
+from helpers import run_in_shell
 
 LINE_SIZE = 11
 PIECE_SIZE = 60 * 1024
@@ -12,7 +15,7 @@ def runs(size):
     pathlib.Path("log").write_bytes(log[:size])
     for command in '"$PROGRAM" log', '"$PROGRAM" < log', 'cat log | "$PROGRAM"':
         command += " --effort 0 -e 0-fffff"
-        yield subprocess.run(command, shell=True, capture_output=True, text=True, timeout=60)
+        yield run_in_shell(command)
 
 
 for size in len(log) - 1, len(log) - 5, PIECE_SIZE - 1, PIECE_SIZE, PIECE_SIZE + 1:

@@ -3,10 +3,11 @@
 
 The program has to find a set, and lose hardly more than the patterns that made the failures.
 """
-import os
 import random
-import re
-import subprocess
+import sys
+
+sys.dont_write_bytecode = True
+from helpers import pages_lost, run
 
 PAGE_BITS = 22  # 16 GiB
 
@@ -27,11 +28,6 @@ for seed in range(12):
     failing = lone + [page for pages in wide for page in pages if rng.random() < 0.8]
     essential = set(rng.sample(range(1 << PAGE_BITS), rng.choice([0, 20, 2000]))) - planted
 
-    command = [os.environ["PROGRAM"], "-n", str(len(wide) + len(lone))]
-    for page in essential:
-        command += ["-e", f"{page * 4096:x}"]
-    log = "".join(f"{page * 4096:x}\n" for page in failing)
-    result = subprocess.run(command, input=log, capture_output=True, text=True, timeout=60)
-    assert result.returncode == 0, (seed, result.stderr)
-    lost = int(re.search(r"Memory lost: ([\d,]+)", result.stdout)[1].replace(",", ""))
+    options = f"-n {len(wide) + len(lone)}" + "".join(f" -e {page * 4096:x}" for page in essential)
+    lost = pages_lost(run(options, "".join(f"{page * 4096:x}\n" for page in failing)))
     assert lost <= 1.02 * len(planted), (seed, lost, len(planted))

@@ -1,28 +1,30 @@
 #!/usr/bin/env python3
 """Runs the built program on a million failures, and checks what it prints page by page."""
 import itertools
-import os
 import random
 import re
-import subprocess
+import sys
 import time
+
+sys.dont_write_bytecode = True
+from helpers import run
 
 FAILURES = 1_000_000
 PAGE_BITS = 24  # 64 GiB
 rng = random.Random(1)
 
 
-def run(pages, limit, essential, end, has_map=False, kept=()):
+def run_on(pages, limit, essential, end, has_map=False, kept=()):
     """Each essential range is a first and a last page, and `end` is the number of pages."""
-    command = [os.environ["PROGRAM"], "-n", str(limit)]
-    command += ["--memory-map", "map"] if has_map else ["--last-address", f"{end * 4096 - 1:x}"]
+    options = f"-n {limit}"
+    options += " --memory-map map" if has_map else f" --last-address {end * 4096 - 1:x}"
     for first, last in essential:
-        command += ["-e", f"{first * 4096:x}-{last * 4096 + 4095:x}"]
+        options += f" -e {first * 4096:x}-{last * 4096 + 4095:x}"
     for address, mask in kept:
-        command += ["--keep", f"{address:x},{mask:x}"]
+        options += f" --keep {address:x},{mask:x}"
     text = "".join(f"{page * 4096 + rng.getrandbits(12):x}\n" for page in pages)
     start = time.monotonic()
-    result = subprocess.run(command, input=text, capture_output=True, text=True, timeout=60)
+    result = run(options, text)
     print(f"{len(pages)} failures, {limit} patterns: {time.monotonic() - start:.1f} s")
     return result
 
@@ -32,7 +34,7 @@ def check(pages, limit, essential=(), end=1 << PAGE_BITS, usable=None, kept=()):
 
     If there's a map, `usable` has a byte for each page, which is 1 if it counts.
     """
-    result = run(pages, limit, essential, end, has_map=usable is not None, kept=kept)
+    result = run_on(pages, limit, essential, end, has_map=usable is not None, kept=kept)
     assert result.returncode == 0, result.stderr
     numbers = [int(n, 16) for n in re.match(r"badmem=(.*)\n", result.stdout)[1].split(",")]
     assert len(numbers) <= 2 * limit
@@ -84,7 +86,7 @@ end = 3 << 22
 scattered = [1 << bit for bit in range(8, PAGE_BITS)]
 scattered += rng.sample(range(256, end), FAILURES - len(scattered))
 check(scattered, 16, [(0, 255)], end)
-refused = run(scattered, 15, [(0, 255)], end)
+refused = run_on(scattered, 15, [(0, 255)], end)
 assert (refused.returncode, refused.stdout) == (1, "") and "found no set" in refused.stderr
 
 # A map of 100 lines, whose holes have all sizes, may overlap, and begin and end inside pages.

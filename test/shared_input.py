@@ -2,7 +2,10 @@
 """Gives one pipe as two of the log, an essential file and the map, by every pair of its names."""
 import os
 import pathlib
-import subprocess
+import sys
+
+sys.dont_write_bytecode = True
+from helpers import run_in_shell
 
 os.symlink("/dev/stdin", "link")
 pathlib.Path("other").write_text("9000\n")
@@ -11,7 +14,7 @@ NAMES = ["/dev/stdin", "/dev/fd/0", "/dev/fd/3", "link"]
 
 def run(arguments, piped="1000"):
     command = f'echo {piped} | "$PROGRAM" {arguments} 3<&0'
-    return subprocess.run(command, shell=True, capture_output=True, text=True, timeout=60)
+    return run_in_shell(command)
 
 
 for essential in NAMES:
