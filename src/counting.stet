@@ -92,10 +92,10 @@ pub inline fn usable_pages(pattern: Pattern, memory: Memory, method: Method = :p
   proof usable_by_kind(pattern, memory, all_pages)
   proof all_are_inside(pattern, all_pages)
   match memory {
-    :unbounded => pattern.page_count()
-    :up_to(last_address) => pages_below(pattern, Int(page_of(last_address)) + 1)
     :mapped(map) if method is :indexed => map.usable_index.pages_in(pattern)
     :mapped(map) => pages_among(pattern, map.usable)
+    :up_to(last_address) => pages_below(pattern, Int(page_of(last_address)) + 1)
+    :unbounded => pattern.page_count()
   }
 }
 

@@ -1,6 +1,6 @@
 // Greedy merging: always join the two patterns whose merge adds the fewest pages.
 import parallel
-import ./counting { price }
+import ./counting { PageCount, price }
 import ./essential { Essential }
 import ./memory { Memory }
 import ./narrow/fence { Fence }
@@ -167,11 +167,12 @@ inline fn best_offer(patterns: [Pattern], at: Size, essential: Essential, memory
   claim if essential.ranges.is_empty() and patterns.size >= 2 { result.cost < impossible }
 
   own = patterns[at]
+  own_price = price(own, memory)
   var best = Offer { cost: impossible }
   for partner, other in patterns {
     invariant if essential.ranges.is_empty() and partner > Int(at == 0) { best.cost < impossible }
 
-    cost = added_pages(own, other, memory)
+    cost = added_pages(own, own_price, other, memory)
     if cost < best.cost and partner != at and essential.allows(own.merged(other)) {
       best = Offer { cost, partner }
     }
@@ -181,12 +182,12 @@ inline fn best_offer(patterns: [Pattern], at: Size, essential: Essential, memory
 }
 
 // Counts the pages that the merge of two patterns covers, and neither does alone. With a map, only
-// usable ones count.
-inline fn added_pages(a: Pattern, b: Pattern, memory: Memory) -> Int {
+// usable ones count. The caller has the first one's price, which it needs for every partner.
+inline fn added_pages(a: Pattern, a_price: PageCount, b: Pattern, memory: Memory) -> Int {
   claim result < impossible
 
   in_both = if a.overlaps(b) { price(a.intersection(b), memory) } else { 0 }
-  price(a.merged(b), memory) - price(a, memory) - price(b, memory) + in_both
+  price(a.merged(b), memory) - a_price - price(b, memory) + in_both
 }
 
 // Covers one more page, with a new pattern if the limit has room, or else by growing the one that

@@ -41,7 +41,7 @@ test "a block that can't be merged at all gives no set, unless each page may hav
 
 test "a merge costs the pages that it adds" (left: (u8, u8), right: (u8, u8)) {
   (a, b) = (small_pattern(left), small_pattern(right))
-  expect added_pages(a, b, :unbounded)
+  expect added_pages(a, price(a, :unbounded), b, :unbounded)
     == masked_pages([a.merged(b)]).size - masked_pages([a, b]).size
 }
 
@@ -49,7 +49,8 @@ test "with a map, it costs the usable ones" (left: (u8, u8), right: (u8, u8), se
   var rng = random.new(seed)
   (a, b, entries) = (small_pattern(left), small_pattern(right), random_entries(256, edit rng))
   added = masked_pages([a.merged(b)]).filter(page => not a.has(page) and not b.has(page))
-  expect added_pages(a, b, :mapped(MemoryMap(entries)))
+  memory = Memory.mapped(MemoryMap(entries))
+  expect added_pages(a, price(a, memory), b, memory)
     == added.count(page => is_plainly_usable(entries, page))
 }
 
