@@ -1,11 +1,13 @@
 # badmask
 
-Condenses failing memory addresses into a few address and mask pairs, giving up as little good memory as it can, so that a computer's startup code can avoid the bad parts.
+A computer with faulty memory can still be used if its startup code avoids the bad parts. But a memory tester may report thousands of failing addresses, and the `badmem=` boot setting accepts only a few patterns, each an address with some of its bits marked as wildcards.
+
+badmask reads the tester's log, and prints a setting that covers every failure while giving up as little good memory as it can. It keeps clear of any pages that you mark as essential, says exactly how much memory is lost, and handles a million failures in seconds.
 
 ## Running it
-`stet build` writes the program to tmp/main. Give it a file, or standard input, with one failing address on each line. Every address is hexadecimal, with or without `0x`, and `#` starts a comment.
+Run `stet build`, which writes the program to tmp/main. Give it a file, or standard input, with one failing address on each line. Every address is hexadecimal, with or without `0x`, and `#` starts a comment.
 
-Faulty computers crash under test, so a log whose last line has no line feed is refused: it may have been cut short. If you know that it's whole, add one. A cut just after a line feed can't be seen, and an empty log means that nothing failed, so make sure that the tester finished.
+This run covers the eleven failures in example.txt with three patterns, and keeps them out of the first MiB.
 
     $ tmp/main example.txt --patterns 3 --essential 0-fffff
     badmem=0x731a000,0xfffffffffff7b000,0x2a5c4000,0xffffffffffffc000,0x40103000,0xfffffffffc3ff000
@@ -21,24 +23,22 @@ Faulty computers crash under test, so a log whose last line has no line feed is 
 
     Likely stuck address bits: none
 
-The first line is the boot setting. An address is avoided if `address & MASK == ADDRESS` for any of its pairs.
+The first line is the boot setting, which is a list of address and mask pairs. A 1 in a mask is a bit that has to match, and a 0 is a wildcard, so an address is avoided if `address & MASK == ADDRESS` for any of the pairs. They go in order of address, and of two with the same address, the larger mask comes first.
 
-The stuck bits are a hint, and don't affect the patterns. Some testers only report cache lines or pages, so if bits 3 to 5, or 3 to 11, are all 0 in every failing address, none of them is named. Bits that really are all stuck in that way are missed. And one large fault can get healthy bits named, since its addresses agree on them.
+Memory is given up in whole pages. The report says how many are lost, and how many of those were good. Its counts are exact, and the sizes beside them are rounded. The last line names any address bits that have the same value in nearly all the failures.
 
 | Option | Meaning |
 |-|-|
-| `-n`, `--patterns N` | The most patterns to use. The default is 5. |
-| `--keep PAIRS` | Pairs from an old setting, to print unchanged. They count toward `--patterns`. It can be repeated. |
-| `-e`, `--essential RANGE` | An address, or `FIRST-LAST` with both ends included, whose pages no pattern may cover. It can be repeated. |
-| `--essential-file PATH` | A file of those, one to a line. |
-| `--last-address ADDRESS` | The last address in memory. Without it or a map, memory ends at the last 64-bit address, so pages count as lost or left even if the computer doesn't have them. |
-| `--memory-map PATH` | The computer's memory map, in place of `--last-address`. A second one is bad input. |
-| `--need SIZE` | The least memory that must be left, such as `3500M` or `3G`, in MiB or GiB. It needs a map. |
-| `--effort N` | How long to search. The default is 100, and 0 only merges. |
+| `-n`, `--patterns N` | This is the most patterns to use. The default is 5. |
+| `--keep PAIRS` | These pairs from an old setting are printed unchanged, and count toward `--patterns`. It can be repeated. |
+| `-e`, `--essential RANGE` | No pattern may cover the pages of this address, or of `FIRST-LAST` with both ends included. It can be repeated. |
+| `--essential-file PATH` | This file has an essential address or range on each line. It can be repeated. |
+| `--last-address ADDRESS` | Memory ends at this address, so no page past it counts as lost. |
+| `--memory-map PATH` | This file has the computer's memory map, in place of `--last-address`. A second one is bad input. |
+| `--need SIZE` | At least this many MiB or GiB must be left, such as `3500M` or `3G`. It needs a map. |
+| `--effort N` | This sets how long to search. The default is 100, and 0 only merges patterns, with no search. |
 
-It exits with 0 for success, 1 if it finds no set within the limit that has the kept pairs, avoids the essential pages and leaves enough, 2 for bad input, and 3 if the output couldn't be written. If it finds no set, try more effort, more patterns or fewer essential pages.
-
-It never prints a setting that leaves no page, and says "found no set that leaves any memory" instead. Give `--last-address` or a map for that to protect a real computer.
+It exits with 0 for success, 1 if it finds no set of patterns that meets your terms, 2 for bad input, and 3 if the output couldn't be written. If it finds no set, it says why and prints no setting. More effort, more patterns or fewer essential pages may then help.
 
 ## With a memory map
 Real memory has holes. Given a map, it counts only the usable pages, covers holes for free, and says how much is left.
@@ -63,9 +63,9 @@ A map has one range to a line, in either of these forms. The second is what `dme
     100000-7fffffff usable
     [    0.000000] BIOS-e820: [mem 0x000000007ff00000-0x000000007fffffff] ACPI NVS
 
-The kinds are `usable`, `reserved`, `unusable`, `essential`, `ACPI data` and `ACPI NVS`, and the last three mark essential pages. A page is usable if the `usable` ranges together hold all of it, and no range of another kind touches it. A failure in a page that no range touches is bad input.
+The kinds are `usable`, `reserved`, `unusable`, `essential`, `ACPI data` and `ACPI NVS`, and the last three mark essential pages. Ranges may overlap, and come in any order. A page is usable if the `usable` ranges together hold all of it, and no range of another kind touches it. A failure in a page that no range touches is bad input.
 
-If less is left than `--need` asks for, it prints no setting. "No set of patterns exists" means that too few pages are free of failures, and "found no set that leaves enough" means that more patterns might help. It goes by the exact count and not the rounded size, so the run above would fail with `--need 4G`.
+`--need` never changes which patterns are found, but if they leave less than it asks for, no setting is printed. "No set of patterns exists" then means that too few pages are free of failures, and "found no set that leaves enough" means that more patterns might help. It goes by the exact count and not the rounded size, so the run above would fail with `--need 4G`.
 
 ## Keeping an old setting
 Some faults come and go, so a new log may miss one. Give `--keep` the setting that the computer boots with now, with or without `badmem=`. Here the log no longer shows the fault at 0x15c40000.
@@ -85,31 +85,49 @@ Some faults come and go, so a new log may miss one. Give `--keep` the setting th
 
     Likely stuck address bits: none
 
-Kept pairs are never changed or dropped, and the new patterns are for the failing pages that they miss. A kept pair's pages count as lost, but only those that fail in this log count as failing.
+Kept pairs are never changed or dropped. The new patterns are for the failing pages that they miss, and each is the smallest one around those that it covers. A kept pair's pages count as lost, but only those that fail in this log count as failing. The stuck bits still come from the whole log.
 
-The other rules still hold, so it prints no setting and exits with 1 if:
-- there are more kept pairs than `--patterns` allows, or just as many and they miss a failure
-- a kept pair covers an essential page
-- less is left than `--need` asks for. More patterns can't help if the kept pairs alone take too much.
+It prints no setting, and exits with 1, if a kept pair covers an essential page, or if there are more of them than `--patterns` allows, or just as many and they miss a failure. `--need` still applies too, and more patterns can't help if the kept pairs alone take too much.
 
-## Allowing more patterns
-On logs of a few wide faults, or of a stuck bit among essential ranges, with weak cells besides, allowing more patterns shouldn't cost you the setting, or over 5% more memory than a smaller limit does. None of that is proved. Here is how far it's assured, with the other options the same, and leaving out kept pairs and their pages.
+## Limits that you should know
+**Make sure that the tester finished.** Faulty computers crash under test, so a log whose last line has no line feed is refused, since it may have been cut short. If you know that it's whole, add one. But a cut just after a line feed can't be seen, in a file or a pipe, and an empty log means that nothing failed. A map or an essential file needs no last line feed. If one was cut, it's taken as whole so long as what's left can be read, and the pages that it no longer marks aren't protected.
 
-- **From 20 to 128 patterns, with over 2,048 failing pages,** it holds by design on any log, and nothing more is lost at all. A larger limit repeats a smaller one's search, and keeps its best set. A limit past 128 does at least as well as any of those.
-- **Against a limit under 20, or between two past 128,** each has a search of its own, and it's only been tried. It held on 36 drawn logs of 20,000 to a million failures, at 24 limits from 5 to 600. It also held at every limit from 14 to 20 on 144 logs of a stuck bit that got a setting by then.
-- **With 2,048 failing pages or fewer,** every limit has a search of its own. Of 24 such logs of a stuck bit, none lost its setting, and one lost 5.2% more with 65 patterns than with 64.
+**Say how much memory there is.** It never prints a setting that leaves no page, and says "found no set that leaves any memory" instead. But without `--last-address` or a map, it takes memory to end at the last 64-bit address, so pages count as lost or left even if the computer doesn't have them.
 
-## How it works
-It merges patterns greedily by their differing bits (src/merging.stet), improves them by simulated annealing on a sample of the failures (src/search.stet), and checks the answer (src/plan.stet). The search can miss a better set, or the only one.
+**The search can miss a better set, or the only one.** A refusal that begins "found no set" doesn't mean that none exists.
 
-With more failing pages than the sample's 2,048, spare patterns would be spent on fitting the sample. So a limit over 20 is reached by a ladder: it searches with 20, and then briefly at larger limits up to 128, keeping the best set so far. A limit between two rungs gets the upper one's set, merged down, if that's better than the lower one's. One past 128 gets a last search of its own.
+**The stuck bits are only a hint,** and don't affect the patterns. Some testers only report cache lines or pages, so if bits 3 to 5, or 3 to 11, are all 0 in every failing address, none of them is named. Bits that really are all stuck in that way are missed. And one large fault can get healthy bits named, since its addresses agree on them.
 
-The log is read in pieces on all cores (src/reading.stet), and only its distinct words are kept. src/narrow/ has vector versions of the merging and the annealing, for failures in the first 128 GiB, up to 30 patterns, no map and no kept pairs. They make the same moves as the general code, which handles everything else, so a change to the search has to be made in both.
+**Allowing more patterns can lose more memory.** Take a log with over 2,048 failing pages, from a few wide faults or a stuck bit among essential ranges, with weak cells besides. There a larger limit shouldn't cost you the setting, or over 5% more memory than a smaller one does. That isn't proved. Here is how far it's assured, with the other options the same, and leaving out kept pairs and their pages.
+- From 20 to 128 patterns, it holds by design on any log of that size, and nothing more is lost at all. A larger limit repeats a smaller one's search, and keeps its best set. A limit past 128 does at least as well as any of those.
+- Against a limit under 20, or between two past 128, it's only been tried, since each has a search of its own. It held on 36 drawn logs of 20,000 to a million failures, at 24 limits from 5 to 600. It also held at every limit from 14 to 20 on 144 logs of a stuck bit that got a setting by then.
+- A log with 2,048 failing pages or fewer can exceed the 5%, since every limit has a search of its own. On one of about 300 failures, a larger limit lost 7.4% more.
 
-A map's usable pages are kept as aligned blocks (src/blocks.stet). The search counts them by an index (src/block_index.stet), and the report by visiting them.
+**Very many patterns are slow.** Merging slows down in proportion to their number, so many thousands aren't practical. Counting overlaps exactly is exponential at worst. Over failures that are strewn across all 64 address bits, a hundred patterns can take half a minute, and more can take far longer.
+
+## What's proved, and what's only tested
+Three rules are **checked on every run**: the patterns cover every failing address, there are no more than you allowed, and they cover no address in an essential page. It's proved that a setting which passes the check keeps those rules, from the log's lines to the printed text. One that didn't pass would stop the program before it printed anything.
+
+These things are **proved**, for input of any size.
+- **No failure, range or kept pair is left out.** If a log is accepted, its failures are exactly the addresses on its lines, and every other line is blank or a comment. Every essential range and every map that you give is read, and only their blank lines and comments are skipped. Every kept pair is printed unchanged.
+- **Damaged input gives no setting.** That goes for a line or a range that it can't read, a line with text on both sides of a carriage return, and a log that stops partway through a line. After one of those, or if it finds no set, nothing is printed on standard output, and the exit code isn't 0.
+- **The counts are exact,** however patterns or ranges overlap, and they're those of the setting that's printed. With a map, the usable and essential pages are just as described above, given the ranges that were read, and the pages lost and left add up to the usable ones.
+- **A setting leaves enough.** It always leaves a usable page, and never less than `--need`.
+- **It blames the right thing.** The first failure outside memory stops the run, or else the first in an essential page does, and no other is ever blamed. It only concludes that the kept pairs or `--need` rule out every set, or that its own set leaves no memory, if that's so.
+- **The search finds a set** if no page is essential and the kept pairs leave room, or if there are enough patterns for each kept pair and each other failing page to have its own. That set may still leave too little memory, even when another would leave enough.
+
+These things are **only tested**.
+- The search ends, its set passes the check, and it finds a good one, or any at all when essential pages are in the way. It's compared with trying every set on small cases, and with planted faults on large ones.
+- Neither `--need` nor the order of the failures changes the set, each new pattern is as small as it can be, and a kept pair is printed just once.
+- Good input is accepted, and the files that are opened are the ones that you named. One file in two roles is refused, and so is a map with no usable page.
+- A line of the map is read as the range and kind that it gives, and one of the wrong form is refused. Everything that's proved of a run with a map relies on that.
+- A refusal's message gives the reason that was found, with the right numbers and exit code, and a run is held to no stricter terms than you gave.
+- The table below the setting, the rounded sizes and the stuck bits are right. Of the stuck bits, it's only proved that bits 3 to 5, or 3 to 11, are never taken to be stuck if they're 0 in every failure.
+
+The proofs are about runs that end without a panic, on a log that doesn't change while it's read. They take the standard library on trust, including its parsing of the command line, and that work on several cores gives a plain loop's result.
 
 ## Speed
-These are rough times on four cores with AVX-512. With only AVX2, the first three take about half as long again.
+These are rough times on four cores with AVX-512. With only AVX2, the first three take about half as long again. `bench/run.sh PROGRAM...` times those three.
 
 | Failures | Patterns | Time | Memory |
 |-|-|-|-|
@@ -124,42 +142,17 @@ These are rough times on four cores with AVX-512. With only AVX2, the first thre
 | The ten passes, with that map | 200 | 8 s | 20 MB |
 | A million at random in 64 GiB, with ten kept pairs | 20 | 1.5 s | 30 MB |
 
-`bench/run.sh PROGRAM...` times the first three. Merging slows down in proportion to the number of patterns, so many thousands aren't practical. Counting overlaps exactly is exponential at worst: over failures that are strewn across all 64 address bits, a hundred patterns can take half a minute, and more can take far longer.
+## Working on it
+NOTES.md has the rules that must always hold, and the finer points of the program's behavior. Before a change lands, `stet prove --thorough` and `stet test --thorough --scripts` have to pass.
 
-## What's proved, checked and tested
-The claims at the top of src/main.stet are about the text that's printed, and those on `plan.make` are about the counts and the refusals.
+A run goes through these steps.
+1. src/inputs.stet turns the options and their files into a request. src/reading.stet reads the log in pieces on all cores, and keeps only its distinct words.
+2. src/search.stet proposes a set. It merges patterns greedily by their differing bits, and then several chains of simulated annealing improve them on a sample of 2,048 failing pages. With more pages than that, it reaches a limit over 20 by a ladder of smaller ones.
+3. src/plan.stet checks the set and counts its pages. The claims on `plan.make` are about the counts and the refusals.
+4. src/main.stet prints the report, or the reason for none. Its claims are about the text that's printed.
 
-**Proved**
-- **Reading.** If the log is accepted, each of its lines was blank, a comment or an address, and the failures are exactly those addresses. That holds for a file or a pipe of any size. No range from `--essential` or an essential file is left out. A line of the log, an essential file or the map that has text on both sides of a carriage return is never accepted, even if that's in a comment.
-- **Cut logs.** A log that stops partway through a line, in a file or a pipe, never gives a boot setting or a verdict on the computer.
-- **Gathering.** The failing pages are exactly the pages of those addresses.
-- **The map.** A report is only printed if as many maps were read as were given. Only blank lines and comments are skipped. Given the ranges that were read, the usable and essential pages are exactly those described above, however the ranges overlap and in whatever order they come. Reading a line's range and kind, and refusing a line of the wrong form, are only tested. Everything that's proved of a run with a map relies on that.
-- **Counting.** The counts of lost, failing and good pages are exact, however the patterns overlap. With a map they're of usable pages alone, the count of pages left is exact too, and lost and left add up to the usable pages.
-- **The search's count.** Without a map, the count by which the search chooses among its finished sets is exact too. It leaves out the kept pairs' pages, which every set loses. On most runs, the trial steps that lead to those sets use a faster count, which is only tested against the proved one.
-- **Kept pairs.** A printed setting has every pair that was given to `--keep`, unchanged, so it avoids every address that they do. It only says that a kept pair covers an essential page, or that the kept pairs are too many or leave no room for a failure, if that's so.
-- **Enough memory.** A printed setting always leaves a usable page, and never leaves less than `--need`. It only says that its set leaves no memory if that's so. If the log has no problem and too few usable pages are free of failures, it says that no set could leave enough. It never says so otherwise.
-- **Misplaced failures.** A failure past `--last-address` or outside the map stops the run, and if there's none, so does one in an essential page. The first such failure is the one that's named, and no other is ever blamed.
-- **Finding a set.** The search always finds one if no page is essential, or if there are enough patterns for each kept pair and each other failing page to have its own. That set may still leave no memory, or too little for `--need`, even when another would leave enough.
-- **Stuck bits.** Bits 3 to 5, or 3 to 11, are never taken to be stuck if they're all 0 in every failing address.
-- **Printing.** The boot setting reads back as exactly the pairs that were checked, in order of address and then larger mask first, and the report has those counts. After a line or a range that it can't read, or a refusal, nothing is printed on standard output and the exit code isn't 0.
+src/narrow/ has vector versions of the merging and the annealing, for failures in the first 128 GiB, up to 30 patterns, no map and no kept pairs. The general code handles everything else, and is their model. Tests check that the two make the same moves, so a change to the search has to be made in both.
 
-**Checked on every run:** the patterns cover every failing address, there are no more than allowed, and they cover no address in an essential page. It's proved that a set that passes the check keeps these three rules, from the log's lines to the printed setting. One that didn't pass would stop the program before it printed anything.
+The search compares its sets by quicker counts than the report's. The one for finished sets is proved exact when there's no map. The count by a map's index and the vector count are only tested, and the printed counts don't depend on either.
 
-**Where the proofs stop**
-- They're about runs that end without a panic. That the search ends, and that its set passes the check, is only tested.
-- What's proved of a refusal is the reason that's chosen. It's only tested that the message gives that reason, and that the run was held to no more than was asked: no smaller `--patterns`, no larger `--need`, and no extra essential page or kept pair.
-- They assume that the log doesn't change while it's read. A log that was cut just after a line feed looks like a whole one, and so does a pipe whose writer died there. A map or an essential file that was cut anywhere is taken as whole if what's left can be read, and the pages that it no longer marks aren't protected.
-- They take the standard library on trust, including its parsing of the command line, and that work on several cores gives a plain loop's result.
-
-**Only tested**
-- That the files opened are the ones named, that the log isn't also an essential file, and that the map is neither.
-- That allowing more patterns does no harm, as far as that's said above.
-- That a map with no usable page is refused, and that `--need` changes nothing when enough is left.
-- That a good log, range, map or list of pairs is accepted, and each message's wording, line number and exit code.
-- The table below the setting, the rounded sizes, which other bits are taken to be stuck, and that those are the ones printed.
-- That the search finds a good set, or any set when essential pages are in the way, and that the order of the failures doesn't change it. It's compared with trying every set on small cases, and with planted faults on large ones.
-- That a kept pair is printed just once, and that each new pattern is the smallest one around the failing pages that it covers and no kept pair does.
-- That the search's count is exact with a map. The printed counts don't depend on it.
-- That src/narrow/ makes the same moves as the general code, on generated inputs.
-
-src/main.tests compares whole runs with a model, test/cut_log.py cuts a log of a million lines, test/million.py checks the printed setting page by page for a million failures, with and without a map or kept pairs, test/lone_failures.py compares the loss with that of planted faults, test/larger_limits.py and test/drawn_limits.py compare limits, as slow/drawn_limits.py does at length outside the gate, and test/ten_passes.py holds the program to its recorded answers for the benchmark.
+Each module's tests are beside it, and src/runs/ tests whole runs on a simulated machine. The scripts in test/ run the built program, mostly on large logs. slow/drawn_limits.py compares many more limits, and is run by hand.
